@@ -1,0 +1,83 @@
+// Every bite of fruit in the village, and the energy that each thrush has in reserve. Other
+// modules can change a Ledger only through these methods, so its claims hold whatever they do.
+
+pub const bites_per_fruit = 6
+pub const bite_energy = 1000
+
+// A thrush can hold ten bites' worth.
+pub const full_reserve = 10 * bite_energy
+
+// This counts the birds that are away in the hills as well as those in the village.
+pub const bird_count = 96
+
+pub type BirdId = Int where 0 <= it < bird_count
+pub type Bites = Int where 0 <= it <= bites_per_fruit
+pub type Energy = Int where 0 <= it <= full_reserve
+
+// `fruit` has the bites that are left in each fruit. `brought` is the energy that birds have
+// carried in from outside the village.
+pub type Ledger {
+  pub readonly fruit: List<Bites>,
+  pub readonly reserves: List<Energy>,
+  pub readonly eaten: Int,
+  pub readonly brought: Int,
+  pub readonly burned: Int,
+} where reserves.size == bird_count
+  // Every bite that was ever hung is either still there or has been eaten once.
+  claim @fruit.sum() + @eaten == @fruit.size * bites_per_fruit
+  // No bite feeds two birds, and no energy comes from nowhere.
+  claim @reserves.sum() + @burned == @brought + @eaten * bite_energy
+
+pub fn Ledger.new() -> Ledger {
+  Ledger { fruit: [], reserves: List.filled(bird_count, 0), eaten: 0, brought: 0, burned: 0 }
+}
+
+// Adds a whole fruit, and returns its number.
+pub fn Ledger.hang(edit self) -> Size {
+  claim result == old @fruit.size and @fruit == old @fruit + [bites_per_fruit]
+  claim @reserves == old @reserves
+
+  @fruit.push(bites_per_fruit)
+  @fruit.size - 1
+}
+
+pub fn Ledger.has_room(self, bird: BirdId) -> Bool { @reserves[bird] + bite_energy <= full_reserve }
+
+// Moves one bite from a fruit to a bird, unless the fruit is finished or the bird is full.
+pub fn Ledger.bite(edit self, bird: BirdId, fruit: Size) -> Bool {
+  require fruit < @fruit.size
+  claim result == (old @fruit[fruit] > 0 and old @reserves[bird] + bite_energy <= full_reserve)
+  claim if not result { identical(self, old self) }
+  claim if result { @fruit[fruit] == old @fruit[fruit] - 1 }
+  claim if result { @reserves[bird] == old @reserves[bird] + bite_energy }
+  claim @fruit.size == old @fruit.size
+  claim every other, left in old @fruit { other == fruit or @fruit[other] == left }
+  claim every other, reserve in old @reserves { other == bird or @reserves[other] == reserve }
+
+  if @fruit[fruit] == 0 or not @has_room(bird) { return false }
+  @fruit[fruit] -= 1
+  @eaten += 1
+  @reserves[bird] += bite_energy
+  true
+}
+
+// Spends this much of a bird's reserve, or all that it has, and returns what was spent.
+pub fn Ledger.burn(edit self, bird: BirdId, wanted: Energy) -> Energy {
+  claim result == min(wanted, old @reserves[bird])
+  claim @reserves[bird] == old @reserves[bird] - result and @fruit == old @fruit
+  claim every other, reserve in old @reserves { other == bird or @reserves[other] == reserve }
+
+  spent = min(wanted, @reserves[bird])
+  @reserves[bird] -= spent
+  @burned += spent
+  spent
+}
+
+// A bird flies in from the hills, where it has fed until it has at least this much.
+pub fn Ledger.arrive(edit self, bird: BirdId, reserve: Energy) {
+  claim @reserves[bird] == max(reserve, old @reserves[bird]) and @fruit == old @fruit
+
+  gained = max(reserve - @reserves[bird], 0)
+  @reserves[bird] += gained
+  @brought += gained
+}

@@ -1,0 +1,27 @@
+test "two birds that share a fruit get six bites between them" {
+  var ledger = Ledger()
+  fruit = ledger.hang()
+  for _ in 0..5 {
+    _ = ledger.bite(0, fruit)
+    _ = ledger.bite(1, fruit)
+  }
+
+  expect ledger.fruit == [0] and ledger.eaten == 6
+  expect ledger.reserves[0] == 3000 and ledger.reserves[1] == 3000
+}
+
+test "a full bird leaves the fruit whole" {
+  var ledger = Ledger()
+  fruit = ledger.hang()
+  ledger.arrive(0, 9001)
+  expect not ledger.bite(0, fruit)
+  expect ledger.fruit == [6]
+}
+
+test "a bird can't burn more than it has" {
+  var ledger = Ledger()
+  ledger.arrive(3, 500)
+  expect ledger.burn(3, 200) == 200
+  expect ledger.burn(3, 900) == 300
+  expect ledger.reserves[3] == 0 and ledger.burned == 500
+}
