@@ -1,0 +1,128 @@
+// Who owns what, and whom each owner is chasing.
+import ./circle { Circle, Point, Reach }
+import ./guarding { Survey, Tally, Verdict }
+import ./ledger { BirdId }
+
+// An owner remembers this many seconds, including the one that's under way.
+pub const memory_seconds = 12
+
+// `seconds` has a Tally for each second that the owner remembers, with the newest last.
+pub type Claim {
+  pub readonly circle: Circle,
+  pub readonly quarry: BirdId? = none,
+  seconds: List<Tally> = List.filled(memory_seconds, Tally {}),
+} where seconds.size == memory_seconds
+
+pub fn Claim.recent(self) -> Tally {
+  Tally {
+    cost: @seconds.sum(second => second.cost),
+    repelled: @seconds.sum(second => second.repelled),
+    stolen: @seconds.sum(second => second.stolen),
+  }
+}
+
+pub type Claims { pub readonly held: Map<BirdId, Claim> = Map() }
+  // No two claims overlap.
+  claim every a, first in @held {
+    every b, second in @held { a == b or first.circle.is_clear_of(second.circle) }
+  }
+
+pub fn Claims.new() -> Claims { Claims {} }
+
+pub proof fn no_fruit_has_two_owners(claims: Claims, a: BirdId, b: BirdId, fruit: Point) {
+  require claims.held.has(a) and claims.held.has(b)
+  claim if claims.held[a].circle.contains(fruit) and claims.held[b].circle.contains(fruit) {
+    a == b
+  }
+
+  circle.nothing_is_in_both(claims.held[a].circle, claims.held[b].circle, fruit)
+}
+
+pub fn Claims.owner_of(self, point: Point) -> BirdId? {
+  for owner, held in @held {
+    if held.circle.contains(point) { return owner }
+  }
+
+  none
+}
+
+// Whether this bird could hold this circle without crossing anyone else's.
+pub fn Claims.has_room(self, bird: BirdId, wanted: Circle) -> Bool {
+  @held.all((owner, held) => owner == bird or held.circle.is_clear_of(wanted))
+}
+
+pub fn Claims.stake(edit self, bird: BirdId, wanted: Circle) -> Bool {
+  claim result == (not old @held.has(bird) and old @has_room(bird, wanted))
+  claim if result { @held.has(bird) and @held[bird].circle == wanted }
+  claim if not result { identical(self, old self) }
+  claim every owner, held in old @held { @held.get(owner) == held }
+
+  if @held.has(bird) or not @has_room(bird, wanted) { return false }
+  @held[bird] = Claim { circle: wanted }
+  true
+}
+
+// An owner can't turn to a second intruder until it has ended its chase of the first.
+pub fn Claims.start_chase(edit self, owner: BirdId, intruder: BirdId) -> Bool {
+  require @held.has(owner)
+  claim result == (old @held[owner].quarry is none and intruder != owner)
+  claim if result { @held.has(owner) and @held[owner].quarry == intruder }
+  claim if not result { identical(self, old self) }
+
+  if @held[owner].quarry is not none or intruder == owner { return false }
+  @held[owner].quarry = intruder
+  true
+}
+
+pub fn Claims.end_chase(edit self, owner: BirdId) {
+  require @held.has(owner)
+  claim @held.has(owner) and @held[owner].quarry is none
+
+  @held[owner].quarry = none
+}
+
+// Adds to what the owner remembers of this second.
+pub fn Claims.note(edit self, owner: BirdId, news: Tally) {
+  require @held.has(owner)
+  spec before = old @held[owner].seconds
+  spec now = memory_seconds - 1
+  claim @held.has(owner) and @held[owner].seconds[now] == before[now].plus(news)
+  claim @held[owner].seconds[..now] == before[..now]
+  claim @held[owner].quarry == old @held[owner].quarry
+
+  edit newest = @held[owner].seconds[memory_seconds - 1]
+  newest = newest.plus(news)
+}
+
+// The owner does its sums and acts on them. It then forgets its oldest second, so call this once a
+// second.
+pub fn Claims.review(edit self, owner: BirdId, survey: Survey) -> Verdict {
+  require @held.has(owner)
+  spec recent = old @held[owner].recent()
+  spec is_losing = recent.cost > guarding.expected_saving(recent, survey.stock)
+  claim @held.has(owner) == not (is_losing or survey.stock == 0)
+  claim (result == :abandon) == not @held.has(owner)
+  claim if @held.has(owner) { @held[owner].quarry == old @held[owner].quarry }
+  claim every other, held in old @held { other == owner or @held.get(other) == held }
+
+  verdict = guarding.judge(@held[owner].recent(), survey)
+  match verdict {
+    :expand => @move_border(owner, 1)
+    :shrink => @move_border(owner, -1)
+    :hold => {}
+    :abandon => @held.swap_remove(owner)
+  }
+
+  if edit @held.get(owner) is some(held) { held.seconds = held.seconds[1..] + [Tally {}] }
+
+  verdict
+}
+
+// The border stays where it is if it's at its limit, or would cross a neighbor's.
+fn Claims.move_border(edit self, owner: BirdId, change: Int) {
+  require @held.has(owner)
+
+  reach = Reach.of(@held[owner].circle.reach + change) else return
+  wanted = Circle { ..@held[owner].circle, reach }
+  if @has_room(owner, wanted) { @held[owner].circle = wanted }
+}
