@@ -1,0 +1,49 @@
+import shading { Vec2, vec2 }
+import test_tabs { BrowserTab, TestColor, css, open_blank_tab, open_tab, role, wait }
+import ./world/village
+
+with test_tabs
+
+// In a window of this size, each of the village's units is four pixels.
+const pixels_per_unit = 4.0
+
+fn open_village() -> BrowserTab {
+  tab = open_blank_tab()
+  tab.add_gpu()
+  tab.resize(800, 500)
+  tab.visit("/")
+  wait(50ms)
+  tab
+}
+
+fn color_at(tab: BrowserTab, at: Vec2) -> TestColor {
+  tab.color_at(css("canvas"), F64(at.x) * pixels_per_unit, F64(at.y) * pixels_per_unit)
+}
+
+// Lets time pass without drawing it, since the tests' GPU is slow.
+fn skip(tab: BrowserTab, time: Duration) {
+  tab.set_gpu_drawing(false)
+  tab.set_frame_rate(5)
+  wait(time)
+  tab.set_gpu_drawing(true)
+  wait(200ms)
+}
+
+fn is_snow(color: TestColor) -> Bool { color.r > 190 and color.g > 190 and color.b > 190 }
+fn is_blue(color: TestColor) -> Bool { Int(color.b) > Int(color.r) + 30 }
+
+test "a browser with no GPU is told so" {
+  tab = open_tab("/")
+  expect tab.texts(role(:alert)) == ["This page needs WebGPU, which this browser doesn't offer."]
+}
+
+test "a stream runs through the snow under a blue sky, which darkens at night" {
+  set_time_limit(120s)
+  tab = open_village()
+  expect is_blue(color_at(tab, vec2(70, 6))) and color_at(tab, vec2(70, 6)).b > 150
+  expect is_snow(color_at(tab, vec2(90, 104)))
+  expect is_blue(color_at(tab, vec2(village.stream_x(108), 108)))
+
+  skip(tab, 40s)
+  expect color_at(tab, vec2(70, 6)).b < 130
+}

@@ -1,0 +1,27 @@
+// The last days of winter, counted in ticks.
+
+pub const ticks_per_second = 60
+pub const tick_seconds: F32 = 1.0 / 60.0
+pub const day_ticks = 48 * ticks_per_second
+pub const winter_days = 10
+pub const winter_ticks = winter_days * day_ticks
+
+// The share of a day that has gone by when the birds settle for the night.
+pub const nightfall: F32 = 0.86
+
+pub type Calendar { pub readonly ticks: Size = 0 }
+
+pub fn Calendar.new() -> Calendar { Calendar {} }
+
+pub fn Calendar.step(edit self) { @ticks += 1 }
+
+pub fn Calendar.seconds(self) -> F32 { F32(@ticks) * tick_seconds }
+
+// This runs from 0.0 at dawn to 1.0 at the next dawn. A winter opens a little after sunrise.
+pub fn Calendar.time_of_day(self) -> F32 {
+  F32((@ticks + day_ticks / 10) % day_ticks) / F32(day_ticks)
+}
+
+pub fn Calendar.is_night(self) -> Bool { @time_of_day() >= nightfall }
+
+pub fn Calendar.days_left(self) -> Int { max(winter_ticks - @ticks, 0).ceil_div(day_ticks) }

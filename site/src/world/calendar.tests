@@ -1,0 +1,9 @@
+fn after(seconds: u16) -> Calendar { Calendar { ticks: Int(seconds) * ticks_per_second } }
+
+test "the days count down to spring" {
+  expect [u16(0), 47, 48, 479, 480].map(seconds => after(seconds).days_left()) == [10, 10, 9, 1, 0]
+}
+
+test "each day has a short night" {
+  expect [u16(0), 36, 37, 43, 44].filter(seconds => after(seconds).is_night()) == [37, 43]
+}
