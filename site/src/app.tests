@@ -1,6 +1,7 @@
 import shading { Vec2, vec2 }
 import test_tabs { BrowserTab, TestColor, css, open_blank_tab, open_tab, role, wait }
 import ./world/village
+import ./world/world { World }
 
 with test_tabs
 
@@ -30,6 +31,8 @@ fn skip(tab: BrowserTab, time: Duration) {
 }
 
 fn is_snow(color: TestColor) -> Bool { color.r > 190 and color.g > 190 and color.b > 190 }
+fn is_orange(color: TestColor) -> Bool { color.r > 190 and color.g < 190 and color.b < 110 }
+fn is_dark(color: TestColor) -> Bool { color.r < 110 and color.g < 110 and color.b < 110 }
 fn is_blue(color: TestColor) -> Bool { Int(color.b) > Int(color.r) + 30 }
 
 test "a browser with no GPU is told so" {
@@ -46,4 +49,14 @@ test "a stream runs through the snow under a blue sky, which darkens at night" {
 
   skip(tab, 40s)
   expect color_at(tab, vec2(70, 6)).b < 130
+}
+
+test "each tree stands on a dark trunk, and its fruit hangs where the world has it" {
+  set_time_limit(120s)
+  tab = open_village()
+  for site, tree in World().orchard.trees {
+    expect is_dark(color_at(tab, tree.joints[1].at))
+    expect tree.tips[..5].count(tip => is_orange(color_at(tab, tip + vec2(0, 1)))) >= 4
+    expect not is_orange(color_at(tab, village.plots[site].crown - vec2(0, 20)))
+  }
 }

@@ -3,7 +3,7 @@ import browser
 import gpu
 import graphics
 import ./camera
-import ../scene/scene
+import ../scene/scene { Scene }
 import ../world/calendar
 import ../world/world { World }
 
@@ -36,6 +36,8 @@ task find_gpu {
 task play {
   run while @has_gpu == true and @screen is some(canvas)
 
+  picture = Scene(@winter)
+
   // Starting partway into a tick keeps a 60 Hz screen from getting no tick and then two.
   var last_frame = await Window.next_frame(), unspent_ms = tick_ms / 2.0
   loop {
@@ -48,6 +50,6 @@ task play {
     }
 
     graphics.resize_to_display(canvas)
-    scene.draw(canvas, @winter, camera.frame(F32(canvas.width) / F32(max(canvas.height, 1))))
+    picture.draw(canvas, @winter, camera.frame(F32(canvas.width) / F32(max(canvas.height, 1))))
   }
 }

@@ -22,8 +22,9 @@ fn terraces(at: Vec2, light: Light) -> Rgb {
   bank = smoothstep(0, 0.025, down) * smoothstep(0.5, 0, down)
   bank_height = smoothstep(0.15, 0.7, noise(vec2(at.x * 0.03, floor(level) * 7)))
   drifts = noise(vec2(at.x * 0.05, at.y * 0.22))
-  snow =
-    light.snow(bank * (0.2 + bank_height * 0.65) + drifts * 0.16 + smoothstep(85, 150, at.y) * 0.3)
+  snow = light.snow(
+    bank * (0.2 + bank_height * 0.65) + drifts * 0.2 + 0.1 + smoothstep(85, 150, at.y) * 0.3
+  )
   snow.mix(light.on(straw), stubble(at, level) * 0.55)
 }
 

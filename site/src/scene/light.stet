@@ -1,10 +1,12 @@
 // The light at one moment. Everything is colored by it, which makes the parts look like one print.
 import math { pi }
-import shading { Rgb, Vec2, rgb, sin, smoothstep, srgb, vec2, white }
+import shading { Rgb, Vec2, mix, sin, smoothstep, srgb, vec2, white }
 import ../world/calendar { Calendar, nightfall }
 
 // `sunlit` and `shaded` are the colors of snow, in the open and in shadow.
 pub data Palette { zenith: Rgb, horizon: Rgb, sunlit: Rgb, shaded: Rgb }
+
+pub const moon = vec2(104, 13)
 
 const dawn = palette(0x6f8fb8, 0xfbd9bd, 0xfff1e6, 0xb4bcdc)
 const noon = palette(0x4f86b5, 0xe6efee, 0xfdfcf7, 0xb3c8e2)
@@ -57,3 +59,10 @@ pub fn Light.snow(self, shadow: F32) -> Rgb { @palette.sunlit.mix(@palette.shade
 
 // How much of a pixel a shape covers, given the distance to its edge, which is negative inside.
 pub fn Light.cover(self, distance: F32) -> F32 { smoothstep(@pixel * 0.7, @pixel * -0.7, distance) }
+
+// Where a point's shadow falls, if the snow under it is at the height `ground`. The sun and the
+// moon are behind the village, so shadows fan out toward the viewer.
+pub fn Light.shadow_of(self, at: Vec2, ground: F32) -> Vec2 {
+  source_x = mix(@sun.x, moon.x, @night)
+  vec2(at.x, ground) + vec2((at.x - source_x) * 0.006, 0.3) * (ground - at.y)
+}

@@ -2,14 +2,13 @@
 import shading {
   Rgb, Vec2, abs, exp, floor, fract, noise, random, rgb, sin, smoothstep, srgb, vec2,
 }
-import ./light { Light }
+import ./light { Light, moon }
 import ../world/village { skyline }
 
 const sun_color = srgb(0xfff3dc)
 const low_sun_color = srgb(0xff9d76)
 const moon_color = srgb(0xfdf6d8)
 const forest = srgb(0x2c4a60)
-const moon_at = vec2(104, 13)
 
 pub fn color_at(at: Vec2, light: Light) -> Rgb {
   var color = open_sky(at, light)
@@ -33,8 +32,8 @@ fn with_sun(behind: Rgb, at: Vec2, light: Light) -> Rgb {
 }
 
 fn with_moon(behind: Rgb, at: Vec2, light: Light) -> Rgb {
-  distance = (at - moon_at).length()
-  crescent = max(distance - 3.8, 3.5 - (at - moon_at - vec2(1.7, -0.9)).length())
+  distance = (at - moon).length()
+  crescent = max(distance - 3.8, 3.5 - (at - moon - vec2(1.7, -0.9)).length())
   shine = max(light.cover(crescent), exp(distance * -0.2) * 0.12) + starlight(at, light)
   behind.mix(moon_color, min(shine, 1) * light.night.powi(2))
 }
