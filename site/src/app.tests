@@ -60,3 +60,15 @@ test "each tree stands on a dark trunk, and its fruit hangs where the world has 
     expect not is_orange(color_at(tab, village.plots[site].crown - vec2(0, 20)))
   }
 }
+
+test "the houses have snowy roofs, and windows that glow at night" {
+  set_time_limit(120s)
+  tab = open_village()
+  house = village.houses[6]
+  expect is_snow(color_at(tab, house.foot - vec2(0.2, 1.1) * house.size))
+  expect is_dark(color_at(tab, house.foot - vec2(0.7, 0.15) * house.size))
+
+  skip(tab, 40s)
+  window = color_at(tab, house.foot + vec2(0.32, -0.32) * house.size)
+  expect window.r > 190 and window.b < 130
+}

@@ -3,18 +3,31 @@ import browser
 import gpu
 import graphics { Frame, RenderPass }
 import shading { Camera2d, Rgb, Vec2, black }
+import ./cedars { Cedar }
 import ./fields
+import ./houses
 import ./light { Light }
 import ./persimmons
 import ./sky
 import ./strokes { Stroke }
+import ../world/village { House }
 import ../world/world { World }
 
 // What never moves is sent to the GPU once.
-pub type Scene { woodwork: gpu.Buffer<Stroke> }
+pub type Scene {
+  telegraph: gpu.Buffer<Stroke>,
+  cedars: gpu.Buffer<Cedar>,
+  houses: gpu.Buffer<House>,
+  trees: gpu.Buffer<Stroke>,
+}
 
 pub fn Scene.new(world: World) -> Scene {
-  Scene { woodwork: gpu.Buffer.of(world.orchard.trees.flat_map(strokes.of_tree)) }
+  Scene {
+    telegraph: gpu.Buffer.of(strokes.of_telegraph()),
+    cedars: gpu.Buffer.of(cedars.plant()),
+    houses: gpu.Buffer.of(village.houses),
+    trees: gpu.Buffer.of(world.orchard.trees.flat_map(strokes.of_tree)),
+  }
 }
 
 pub fn Scene.draw(self, canvas: HTMLCanvasElement, world: World, camera: Camera2d) {
@@ -23,8 +36,11 @@ pub fn Scene.draw(self, canvas: HTMLCanvasElement, world: World, camera: Camera2
   frame.render_to_screen(black, (edit pass) => {
     pass.camera = camera
     pass.fill(pixel => landscape(pixel.position_2d(), light))
-    strokes.draw_shadows(edit pass, @woodwork, light)
-    strokes.draw(edit pass, @woodwork, light)
+    strokes.draw(edit pass, @telegraph, light)
+    cedars.draw(edit pass, @cedars, light)
+    houses.draw(edit pass, @houses, light)
+    strokes.draw_shadows(edit pass, @trees, light)
+    strokes.draw(edit pass, @trees, light)
     persimmons.draw(edit pass, world, light)
   })
 }

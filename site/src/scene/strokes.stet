@@ -5,8 +5,10 @@ import shading { Quad, Rgb, Rgba, Vec2, noise, smoothstep, srgb, vec2 }
 import ./light { Light }
 import ./shapes
 import ../world/tree { Tree }
+import ../world/village
 
 const bark = srgb(0x33282b)
+const weathered_wood = srgb(0x4d4a58)
 
 // `ground` is the height of the snow that it stands in or over.
 pub data Stroke { from: Vec2, to: Vec2, from_radius: F32, to_radius: F32, color: Rgb, ground: F32 }
@@ -26,6 +28,50 @@ pub fn of_tree(tree: Tree) -> List<Stroke> {
       ground: tree.joints[0].at.y,
     }
   })
+}
+
+// A line that sags between two points.
+pub fn of_line(from: Vec2, to: Vec2, radius: F32, color: Rgb, ground: F32) -> List<Stroke> {
+  List.filled_by(16, k => Stroke {
+    from: village.sagging(from, to, F32(k) / 16),
+    to: village.sagging(from, to, F32(k + 1) / 16),
+    from_radius: radius,
+    to_radius: radius,
+    color,
+    ground,
+  })
+}
+
+pub fn of_telegraph() -> List<Stroke> {
+  (color, ground) = (weathered_wood, village.skyline + 5)
+  var strokes = List<Stroke>()
+  for index, top in village.poles {
+    if index > 0 {
+      strokes.append(of_line(village.poles[index - 1], top, 0.075, color, ground))
+    }
+
+    pole = Stroke {
+      from: vec2(top.x, ground),
+      to: top - vec2(0, 1),
+      from_radius: 0.36,
+      to_radius: 0.24,
+      color,
+      ground,
+    }
+
+    strokes.push(pole)
+    for arm in [top + vec2(0, 0.5), top + vec2(0, 2.4)] {
+      strokes.push(Stroke {
+        ..pole,
+        from: arm - vec2(2, 0),
+        to: arm + vec2(2, 0),
+        from_radius: 0.17,
+        to_radius: 0.17,
+      })
+    }
+  }
+
+  strokes
 }
 
 pub fn draw_shadows(edit pass: RenderPass, strokes: gpu.Buffer<Stroke>, light: Light) {
@@ -86,7 +132,8 @@ fn Stroke.wood_at(self, at: Vec2, light: Light) -> Rgba {
 fn Stroke.snow_at(self, at: Vec2, light: Light) -> Rgba {
   levelness = smoothstep(0.3, 0.8, (@to - @from).normalize_or_zero().x.abs())
   depth = levelness * smoothstep(0.09, 0.16, @to_radius) * (0.5 + noise(at * 0.7) * 0.7)
-  distance = @distance_to(at + vec2(0, depth * (0.3 + @to_radius * 0.5))) - depth * 0.1
+  heaped = @distance_to(at + vec2(0, depth * (0.3 + @to_radius * 0.5))) - depth * 0.1
+  distance = max(heaped, at.y - @ground)
   rim = smoothstep(-0.18, 0, distance)
   (light.snow(rim * 0.35) * 1.04).with_alpha(light.cover(distance) * smoothstep(0.05, 0.25, depth))
 }

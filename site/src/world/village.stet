@@ -30,3 +30,40 @@ pub const plots: List<Plot> = [
   Plot { name: "the east tree", foot: vec2(177, 117), crown: vec2(175, 92), radius: 19 },
   Plot { name: "the old tree", foot: vec2(22, 117), crown: vec2(25, 92), radius: 20 },
 ]
+
+// A farmhouse whose door is at `foot`. `size` is half of its width.
+pub data House { foot: Vec2, size: F32 }
+
+// They're listed from far to near.
+pub const houses: List<House> = [
+  House { foot: vec2(-14, 62), size: 7 },
+  House { foot: vec2(6, 59), size: 4.6 },
+  House { foot: vec2(197, 60), size: 5 },
+  House { foot: vec2(127, 64), size: 7 },
+  House { foot: vec2(74, 67), size: 8 },
+  House { foot: vec2(216, 66), size: 8 },
+  House { foot: vec2(21, 67), size: 9.5 },
+  House { foot: vec2(181, 67), size: 9 },
+]
+
+// The ridge of the roof is this many of a house's sizes above its foot, and reaches this many to
+// each side.
+pub const ridge_height: F32 = 1.52
+pub const ridge_half_width: F32 = 0.56
+
+// The tops of the telegraph poles, from left to right. Flocks gather on the wire between them.
+pub const poles: List<Vec2> = [
+  vec2(-90, 34),
+  vec2(-30, 31),
+  vec2(32, 29),
+  vec2(84, 27),
+  vec2(137, 28),
+  vec2(192, 30),
+  vec2(250, 32),
+  vec2(310, 34),
+]
+
+// A point on a line that sags between two ends, as `along` goes from 0.0 to 1.0.
+pub fn sagging(from: Vec2, to: Vec2, along: F32) -> Vec2 {
+  from.mix(to, along) + vec2(0, along * (1 - along) * (9 + (to.x - from.x) * 0.15))
+}
