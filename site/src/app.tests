@@ -54,7 +54,7 @@ test "a stream runs through the snow under a blue sky, which darkens at night" {
 test "each tree stands on a dark trunk, and its fruit hangs where the world has it" {
   set_time_limit(120s)
   tab = open_village()
-  for site, tree in World().orchard.trees {
+  for site, tree in World(1).orchard.trees {
     expect is_dark(color_at(tab, tree.joints[1].at))
     expect tree.tips[..5].count(tip => is_orange(color_at(tab, tip + vec2(0, 1)))) >= 4
     expect not is_orange(color_at(tab, village.plots[site].crown - vec2(0, 20)))

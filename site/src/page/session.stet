@@ -16,7 +16,7 @@ pub var has_gpu: Bool? = none
 var screen: HTMLCanvasElement? = none
 
 // The world lives on the CPU, so it goes on from where it was if the GPU is lost.
-var winter = World()
+var winter = World(1)
 
 pub fn show_on(canvas: HTMLCanvasElement) { @screen = canvas }
 

@@ -1,5 +1,6 @@
 // The lie of the land. x runs right and y runs down, and a thrush is about four units long.
 import shading { Vec2, sin, vec2 }
+import ./dice { Dice }
 
 pub const width: F32 = 200
 pub const height: F32 = 125
@@ -66,4 +67,33 @@ pub const poles: List<Vec2> = [
 // A point on a line that sags between two ends, as `along` goes from 0.0 to 1.0.
 pub fn sagging(from: Vec2, to: Vec2, along: F32) -> Vec2 {
   from.mix(to, along) + vec2(0, along * (1 - along) * (9 + (to.x - from.x) * 0.15))
+}
+
+// Whether a bird could stand on the ground here, clear of the stream, the houses and the trees.
+pub fn is_open_snow(at: Vec2) -> Bool {
+  3 < at.x < width - 3
+    and 70 < at.y < height - 10
+    and (at.x - stream_x(at.y)).abs() > stream_half_width(at.y) * 1.5 + 2
+    and plots.all(
+      plot => (at - plot.crown).length() > plot.radius + 4 and (at - plot.foot).length() > 5
+    )
+}
+
+// A spot on a roof or in the open snow.
+pub fn resting_place(edit dice: Dice) -> Vec2 {
+  house = houses[dice.below(houses.size)]
+  if dice.one_in(2) and 0 < house.foot.x < width {
+    along = dice.between(-0.85, 0.85) * ridge_half_width
+    return house.foot + vec2(along, -ridge_height) * house.size
+  }
+
+  loop {
+    spot = vec2(dice.between(0, width), dice.between(skyline, height))
+    if is_open_snow(spot) { return spot }
+  }
+}
+
+// Birds come and go over the hills, at a place that's out of the picture on either side.
+pub fn nearest_gate(at: Vec2) -> Vec2 {
+  vec2(if at.x < width / 2 { -75 } else { width + 75 }, -25)
 }

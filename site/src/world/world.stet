@@ -1,15 +1,38 @@
-// One winter in the village. It knows nothing of the page or the GPU.
-import ./calendar { Calendar }
+// One winter in the village. It knows nothing of the page or the GPU. The modules beside this one
+// say how each kind of bird behaves.
+import ./bird { Bird }
+import ./calendar { Calendar, ticks_per_second }
+import ./dice { Dice }
+import ./migration
 import ./orchard { Orchard }
-import ../rules/ledger { Ledger }
+import ./wanderers
+import ../rules/ledger { Ledger, bird_count }
+import ../rules/tactics
 
-pub data World { ledger: Ledger, orchard: Orchard, calendar: Calendar = Calendar() }
+// `birds` is numbered as in the Ledger.
+pub data World {
+  ledger: Ledger,
+  orchard: Orchard,
+  dice: Dice,
+  calendar: Calendar = Calendar(),
+  birds: List<Bird> = List.filled(bird_count, Bird {}),
+}
 
-pub fn World.new() -> World {
+pub fn World.new(seed: Int) -> World {
   var ledger = Ledger()
   orchard = Orchard(edit ledger)
-  World { ledger, orchard }
+  var world = World { ledger, orchard, dice: Dice(seed) }
+  migration.populate(edit world)
+  world
 }
 
 // Moves everything on by one tick.
-pub fn World.step(edit self) { @calendar.step() }
+pub fn World.step(edit self) {
+  @calendar.step()
+  migration.step(edit self)
+  for id in 0..bird_count {
+    if not @birds[id].is_here() { continue }
+    _ = @ledger.burn(id, tactics.resting_rate(false) / ticks_per_second)
+    wanderers.step(edit self, id)
+  }
+}

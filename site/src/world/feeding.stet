@@ -1,0 +1,43 @@
+// Finding a fruit, and eating it a bite at a time.
+import shading { Vec2, vec2 }
+import ./orchard { Fruit }
+import ./village
+import ./world { World }
+import ../rules/ledger { BirdId }
+
+pub const ticks_per_bite = 54
+
+// A fruit that this bird might go for, out of those that are `wanted` and that no other bird has
+// its eye on. It prefers one that's near `from`, or that's already been opened.
+pub fn pick_fruit(edit world: World, from: Vec2, wanted: fn(Fruit) -> Bool) -> Size? {
+  taken = Set.of(world.birds.filter_map(bird => bird.fruit()))
+  var best: Size? = none, least_effort = F32.infinity()
+  for index, fruit in world.orchard.fruit {
+    bites = world.ledger.fruit[index]
+    if bites == 0 or taken.has(index) or not wanted(fruit) { continue }
+    effort = (fruit.stalk - from).length() + F32(bites) * 2 + world.dice.between(0, 14)
+    if effort < least_effort { (best, least_effort) = (index, effort) }
+  }
+
+  best
+}
+
+// A bird stands beside a fruit on the side toward the trunk, and leans out to it.
+fn facing_at(world: World, fruit: Fruit) -> F32 {
+  if fruit.point.x < world.orchard.sites[fruit.site].center.x { -1 } else { 1 }
+}
+
+// Does one tick of flying to a fruit or pecking at it. Returns true once there's no more to be had
+// from it, because it's finished or the bird is full.
+pub fn feed(edit world: World, id: BirdId, index: Size) -> Bool {
+  fruit = world.orchard.fruit[index]
+  facing = facing_at(world, fruit)
+  edit body = world.birds[id].body
+  body.settle_on(fruit.stalk + vec2(facing * -2.1, 1.1) * village.nearness(fruit.stalk.y))
+  if body.is_perched() {
+    body.facing = facing
+    if body.perched_ticks % ticks_per_bite == 0 { _ = world.ledger.bite(id, index) }
+  }
+
+  world.ledger.fruit[index] == 0 or not world.ledger.has_room(id)
+}

@@ -1,0 +1,46 @@
+// Birds come down from the hills while the village has fruit to spare.
+import ./bird { Bird }
+import ./flight { Body }
+import ./village
+import ./wanderers
+import ./world { World }
+import ../rules/ledger { BirdId }
+
+pub const usual_birds = 48
+
+// The village draws one bird for each so many bites that it has left, up to the usual number.
+const bites_per_bird = 10
+
+pub fn birds_here(world: World) -> Int { world.birds.count(bird => bird.is_here()) }
+
+pub fn birds_drawn(world: World) -> Int {
+  min(usual_birds, world.ledger.fruit.sum() / bites_per_bird)
+}
+
+// A winter opens with the birds already in the village, and some hungrier than others.
+pub fn populate(edit world: World) {
+  for id in 0..usual_birds {
+    world.ledger.arrive(id, 4000 + world.dice.below(6000))
+    wanderers.rest(edit world, id)
+    if world.birds[id].doing is :resting(spot) {
+      world.birds[id].body = Body { at: spot, facing: world.dice.between(-1, 1).sign() }
+    }
+  }
+}
+
+pub fn step(edit world: World) {
+  if world.calendar.is_night()
+      or not world.dice.one_in(90)
+      or birds_here(world) >= birds_drawn(world) {
+    return
+  }
+
+  if world.birds.find_where(bird => not bird.is_here()) is some(id) { fly_in(edit world, id) }
+}
+
+fn fly_in(edit world: World, id: BirdId) {
+  world.ledger.arrive(id, 4000 + world.dice.below(2000))
+  gate = village.nearest_gate(village.resting_place(edit world.dice))
+  world.birds[id] = Bird { body: Body { at: gate + world.dice.within(8) } }
+  wanderers.rest(edit world, id)
+}
