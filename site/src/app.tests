@@ -1,5 +1,6 @@
 import shading { Vec2, vec2 }
 import test_tabs { BrowserTab, TestColor, css, open_blank_tab, open_tab, role, wait }
+import ./scene/thrushes
 import ./world/village
 import ./world/world { World }
 
@@ -30,9 +31,19 @@ fn skip(tab: BrowserTab, time: Duration) {
   wait(200ms)
 }
 
+// The middle of the folded wing of a bird whose feet are here.
+fn wing_of(feet: Vec2) -> Vec2 {
+  feet - vec2(0, (thrushes.leg_height + 0.1) * village.nearness(feet.y))
+}
+
 fn is_snow(color: TestColor) -> Bool { color.r > 190 and color.g > 190 and color.b > 190 }
 fn is_orange(color: TestColor) -> Bool { color.r > 190 and color.g < 190 and color.b < 110 }
 fn is_dark(color: TestColor) -> Bool { color.r < 110 and color.g < 110 and color.b < 110 }
+
+fn is_chestnut(color: TestColor) -> Bool {
+  100 < color.r < 175 and Int(color.r) > Int(color.g) + 35 and color.b < 90
+}
+
 fn is_blue(color: TestColor) -> Bool { Int(color.b) > Int(color.r) + 30 }
 
 test "a browser with no GPU is told so" {
@@ -71,4 +82,13 @@ test "the houses have snowy roofs, and windows that glow at night" {
   skip(tab, 40s)
   window = color_at(tab, house.foot + vec2(0.32, -0.32) * house.size)
   expect window.r > 190 and window.b < 130
+}
+
+test "resting thrushes are drawn where the world has them" {
+  set_time_limit(120s)
+  tab = open_village()
+  world = World(1)
+  for id in 10..14 {
+    expect is_chestnut(color_at(tab, wing_of(world.birds[id].body.at)))
+  }
 }

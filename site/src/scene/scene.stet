@@ -10,6 +10,7 @@ import ./light { Light }
 import ./persimmons
 import ./sky
 import ./strokes { Stroke }
+import ./thrushes
 import ../world/village { House }
 import ../world/world { World }
 
@@ -42,6 +43,7 @@ pub fn Scene.draw(self, canvas: HTMLCanvasElement, world: World, camera: Camera2
     strokes.draw_shadows(edit pass, @trees, light)
     strokes.draw(edit pass, @trees, light)
     persimmons.draw(edit pass, world, light)
+    thrushes.draw(edit pass, world, light)
   })
 }
 

@@ -1,0 +1,63 @@
+// Poses each bird for what it's doing, and draws it.
+import gpu
+import graphics { RenderPass }
+import shading { Quad, cos, fract, random, sin, smoothstep, vec2 }
+import ./light { Light }
+import ./plumage { Figure }
+import ../world/bird { Bird }
+import ../world/feeding
+import ../world/village
+import ../world/world { World }
+
+// The middle of a bird's body is this far above its feet.
+pub const leg_height: F32 = 1.3
+
+pub fn draw(edit pass: RenderPass, world: World, light: Light) {
+  var figures = List<Figure>()
+  for id, bird in world.birds {
+    if bird.is_here() { figures.push(pose(bird, random(id), light)) }
+  }
+
+  // Those in the air pass in front of those that are perched.
+  figures.sort_by(figure => figure.is_flying)
+  pass.draw_quads(
+    gpu.Buffer.of(figures),
+    :premultiplied,
+    figure => Quad.square(figure.center, figure.size * 3.9),
+    (pixel, figure) => figure.color_at(pixel.position_2d(), light),
+  )
+}
+
+fn pose(bird: Bird, variety: F32, light: Light) -> Figure {
+  body = bird.body
+  size = village.nearness(body.at.y) * (0.98 + variety * 0.1)
+  Figure {
+    center: body.at - vec2(0, leg_height * size),
+    size,
+    facing: body.facing,
+    pitch: pitch(bird, variety, light),
+    is_flying: not body.is_perched(),
+    wingbeat: body.wingbeat,
+    plumpness: if body.is_perched() { light.night * 0.2 } else { -0.14 },
+    tail_flick: smoothstep(0.93, 1, sin(light.time * (1.1 + variety) + variety * 50)),
+    variety,
+  }
+}
+
+// How far its head is tipped down, in radians.
+fn pitch(bird: Bird, variety: F32, light: Light) -> F32 {
+  body = bird.body
+  if not body.is_perched() {
+    // It rears up as it slows down to land.
+    climb = body.velocity.y.atan2(body.velocity.x.abs() + 8) * 0.8
+    return climb - smoothstep(16, 4, body.velocity.length()) * 0.6
+  }
+
+  if bird.doing is :feeding(_) {
+    // The last of three pecks is the one that takes the bite.
+    pecks = F32(body.perched_ticks) * 3 / F32(feeding.ticks_per_bite)
+    return 0.05 + fract(pecks).powi(2) * 0.6
+  }
+
+  -0.5 + cos(light.time * 0.8 + variety * 30) * 0.08 + light.night * 0.25
+}
