@@ -64,3 +64,11 @@ pub fn judge(recent: Tally, survey: Survey) -> Verdict {
   if survey.beyond == 0 and survey.at_edge == 0 { return :shrink }
   :hold
 }
+
+// Whether it would pay comfortably to clear this crowd off this many bites. The birds have to be
+// chased one at a time, and each chase gives all of those that are left time for a bite.
+pub fn is_worth_staking(crowd: Size, stock: Size, is_cold: Bool) -> Bool {
+  if stock <= meal or crowd > 20 { return false }
+  clearing = Tally { cost: crowd * 2 * chase_rate(is_cold), repelled: crowd, stolen: crowd * crowd }
+  clearing.cost * 2 <= expected_saving(clearing, stock)
+}

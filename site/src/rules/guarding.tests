@@ -17,3 +17,10 @@ test "a quiet owner stops at the last fruit, and draws in from bare branches" {
   expect judge(Tally {}, Survey { stock: 160, at_edge: 0, beyond: 0 }) == :shrink
   expect judge(Tally {}, Survey { stock: 0, at_edge: 0, beyond: 30 }) == :abandon
 }
+
+test "a bird stakes a claim among a few others, but not in a feast or for a scrap" {
+  expect [0, 2, 3, 30].map(crowd => is_worth_staking(crowd, 160, false))
+    == [true, true, true, false]
+  expect not is_worth_staking(4, 160, false) and not is_worth_staking(3, 160, true)
+  expect not is_worth_staking(0, 3, false)
+}

@@ -3,7 +3,15 @@ import shading { Vec2, vec2 }
 import ./flight { Body }
 
 // Each of these includes the flight to the place where it's done.
-pub type Doing = away | resting(spot: Vec2) | feeding(fruit: Size) | leaving
+pub type Doing =
+  | away
+  | resting(spot: Vec2)
+  | feeding(fruit: Size)
+  | fleeing(refuge: Vec2)
+  | settling(site: Size)
+  | watching(post: Vec2)
+  | chasing
+  | leaving
 
 pub data Bird { body: Body = Body { at: vec2(0, -100) }, doing: Doing = :away }
 
@@ -11,4 +19,11 @@ pub fn Bird.is_here(self) -> Bool { @doing is not :away }
 
 pub fn Bird.fruit(self) -> Size? {
   if @doing is :feeding(fruit) { fruit } else { none }
+}
+
+// Puts it straight on the perch that it was making for.
+pub fn Bird.start_in_place(edit self) {
+  if @doing is :resting(perch) | :watching(perch) {
+    @body = Body { at: perch, facing: shading.sin(perch.x * 9).sign(), perched_ticks: 1 }
+  }
 }

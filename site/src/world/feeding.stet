@@ -3,6 +3,7 @@ import shading { Vec2, vec2 }
 import ./orchard { Fruit }
 import ./village
 import ./world { World }
+import ../rules/guarding { Tally }
 import ../rules/ledger { BirdId }
 
 pub const ticks_per_bite = 54
@@ -36,8 +37,15 @@ pub fn feed(edit world: World, id: BirdId, index: Size) -> Bool {
   body.settle_on(fruit.stalk + vec2(facing * -2.1, 1.1) * village.nearness(fruit.stalk.y))
   if body.is_perched() {
     body.facing = facing
-    if body.perched_ticks % ticks_per_bite == 0 { _ = world.ledger.bite(id, index) }
+    if body.perched_ticks % ticks_per_bite == 0 { take_bite(edit world, id, index) }
   }
 
   world.ledger.fruit[index] == 0 or not world.ledger.has_room(id)
+}
+
+fn take_bite(edit world: World, id: BirdId, index: Size) {
+  if not world.ledger.bite(id, index) { return }
+  if world.claims.owner_of(world.orchard.fruit[index].point) is some(owner) and owner != id {
+    world.claims.note(owner, Tally { stolen: 1 })
+  }
 }

@@ -22,9 +22,7 @@ pub fn populate(edit world: World) {
   for id in 0..usual_birds {
     world.ledger.arrive(id, 4000 + world.dice.below(6000))
     wanderers.rest(edit world, id)
-    if world.birds[id].doing is :resting(spot) {
-      world.birds[id].body = Body { at: spot, facing: world.dice.between(-1, 1).sign() }
-    }
+    world.birds[id].start_in_place()
   }
 }
 

@@ -3,12 +3,18 @@ import shading { Vec2, vec2 }
 import ./calendar { ticks_per_second }
 import ./feeding
 import ./flight
+import ./orchard { Fruit }
+import ./settling
 import ./village
 import ./world { World }
+import ../rules/circle { Circle }
 import ../rules/ledger { BirdId }
 
 // A bird starts looking for food when its reserve falls below this.
 pub const hunger_line = 6500
+
+// It notices unguarded fruit from this far off.
+const sight: F32 = 45
 
 pub fn step(edit world: World, id: BirdId) {
   match world.birds[id].doing {
@@ -18,9 +24,12 @@ pub fn step(edit world: World, id: BirdId) {
       if is_time_to_think(world, id) { think(edit world, id, spot) }
     }
     :feeding(fruit) => if feeding.feed(edit world, id, fruit) {
-      feed_on_or_rest(edit world, id, world.orchard.fruit[fruit].site)
+      feed_at(edit world, id, world.orchard.fruit[fruit].site)
     }
+    :fleeing(refuge) => flee(edit world, id, refuge)
+    :settling(site) => settling.step(edit world, id, site)
     :leaving => fly_away(edit world, id)
+    :watching(_) | :chasing => panic("only an owner watches or chases")
   }
 }
 
@@ -35,6 +44,8 @@ fn think(edit world: World, id: BirdId, spot: Vec2) {
     world.birds[id].doing = :leaving
   } else if world.ledger.reserves[id] < hunger_line {
     look_for_food(edit world, id)
+  } else if world.dice.one_in(25) and settling.look_for_claim(edit world, id) {
+    return
   } else if world.dice.one_in(18) {
     rest(edit world, id)
   } else if world.dice.one_in(3) and village.is_open_snow(spot) {
@@ -44,18 +55,42 @@ fn think(edit world: World, id: BirdId, spot: Vec2) {
 }
 
 fn look_for_food(edit world: World, id: BirdId) {
-  if feeding.pick_fruit(edit world, world.birds[id].body.at, _ => true) is some(fruit) {
-    world.birds[id].doing = :feeding(fruit)
-  }
+  if go_for_unguarded(edit world, id, sight) { return }
+  if world.dice.one_in(12) { _ = go_for(edit world, id, _ => true) }
 }
 
-fn feed_on_or_rest(edit world: World, id: BirdId, site: Size) {
-  next = feeding.pick_fruit(edit world, world.birds[id].body.at, fruit => fruit.site == site)
-  if next is some(fruit) and world.ledger.has_room(id) {
-    world.birds[id].doing = :feeding(fruit)
-  } else {
-    rest(edit world, id)
-  }
+fn go_for_unguarded(edit world: World, id: BirdId, distance: F32) -> Bool {
+  (from, claims) = (world.birds[id].body, world.claims)
+  go_for(
+    edit world,
+    id,
+    fruit => from.distance_to(fruit.stalk) < distance and claims.owner_of(fruit.point) is none,
+  )
+}
+
+fn go_for(edit world: World, id: BirdId, wanted: fn(Fruit) -> Bool) -> Bool {
+  fruit = feeding.pick_fruit(edit world, world.birds[id].body.at, wanted) else return false
+  world.birds[id].doing = :feeding(fruit)
+  true
+}
+
+// Sends a bird to a fruit at this site, or to rest if it's full or there's none to be had.
+pub fn feed_at(edit world: World, id: BirdId, site: Size) {
+  is_fed = not world.ledger.has_room(id)
+  if is_fed or not go_for(edit world, id, fruit => fruit.site == site) { rest(edit world, id) }
+}
+
+// An intruder bolts for the nearest border, and upward if it can.
+pub fn frighten(edit world: World, id: BirdId, border: Circle) {
+  center = orchard.place_of(border.center)
+  outward = world.birds[id].body.at - center + world.dice.within(3) - vec2(0, 4)
+  refuge = center + outward.normalize_or_zero() * (F32(border.reach) + 22)
+  world.birds[id].doing = :fleeing(refuge)
+}
+
+fn flee(edit world: World, id: BirdId, refuge: Vec2) {
+  world.birds[id].body.steer(refuge, flight.darting_speed, 5)
+  if world.birds[id].body.distance_to(refuge) < 6 { rest(edit world, id) }
 }
 
 // Sends a bird to a roof or a patch of snow. Of a few tries, it takes the one with the most room.

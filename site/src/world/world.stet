@@ -3,18 +3,24 @@
 import ./bird { Bird }
 import ./calendar { Calendar, ticks_per_second }
 import ./dice { Dice }
+import ./event { Event }
 import ./migration
+import ./owners
+import ./settling
 import ./orchard { Orchard }
 import ./wanderers
+import ../rules/claims { Claims }
 import ../rules/ledger { Ledger, bird_count }
 import ../rules/tactics
 
-// `birds` is numbered as in the Ledger.
+// `birds` is numbered as in the Ledger. `events` has what happened in the latest tick.
 pub data World {
   ledger: Ledger,
   orchard: Orchard,
   dice: Dice,
   calendar: Calendar = Calendar(),
+  claims: Claims = Claims(),
+  events: List<Event> = [],
   birds: List<Bird> = List.filled(bird_count, Bird {}),
 }
 
@@ -23,16 +29,18 @@ pub fn World.new(seed: Int) -> World {
   orchard = Orchard(edit ledger)
   var world = World { ledger, orchard, dice: Dice(seed) }
   migration.populate(edit world)
+  settling.seat_first_owners(edit world)
   world
 }
 
 // Moves everything on by one tick.
 pub fn World.step(edit self) {
+  @events.clear()
   @calendar.step()
   migration.step(edit self)
   for id in 0..bird_count {
     if not @birds[id].is_here() { continue }
     _ = @ledger.burn(id, tactics.resting_rate(false) / ticks_per_second)
-    wanderers.step(edit self, id)
+    if @claims.held.has(id) { owners.step(edit self, id) } else { wanderers.step(edit self, id) }
   }
 }

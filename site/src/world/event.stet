@@ -1,0 +1,9 @@
+// What happened in a tick that a viewer might want to be shown or told.
+import ../rules/ledger { BirdId }
+
+// An owner either `gave_up`, with the cost and the saving that it compared, or found its claim
+// `stripped` of fruit.
+pub type Event =
+  | staked(bird: BirdId, site: Size)
+  | gave_up(bird: BirdId, site: Size, cost: Int, saving: Int)
+  | stripped(bird: BirdId, site: Size)

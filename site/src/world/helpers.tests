@@ -1,0 +1,38 @@
+// Scenes for the tests to start from.
+import ./bird { Bird }
+import ./calendar { ticks_per_second }
+import ./event { Event }
+import ./flight { Body }
+import ./orchard
+import ./wanderers
+import ./world { World }
+import ../rules/ledger { BirdId }
+
+// The first owners have the numbers of their trees.
+pub const old_tree = 6
+
+// Returns all that happened.
+pub fn run_for(edit world: World, seconds: Int) -> List<Event> {
+  var events = List<Event>()
+  for _ in 0..seconds * ticks_per_second {
+    world.step()
+    events.extend(world.events)
+  }
+
+  events
+}
+
+// A village in which everyone has just eaten, so that nothing stirs for a while.
+pub fn sated_village() -> World {
+  var world = World(1)
+  for id in 0..ledger.bird_count { world.ledger.arrive(id, ledger.full_reserve) }
+  world
+}
+
+// Makes a bird hungry, and sets it down at a site to feed.
+pub fn send_intruder(edit world: World, id: BirdId, site: Size) {
+  _ = world.ledger.burn(id, 7000)
+  center = orchard.place_of(world.orchard.sites[site].center)
+  world.birds[id] = Bird { body: Body { at: center + world.dice.within(8) } }
+  wanderers.feed_at(edit world, id, site)
+}

@@ -1,0 +1,145 @@
+// The life of a thrush that holds a claim.
+import shading { Vec2, vec2 }
+import ./calendar { ticks_per_second }
+import ./feeding
+import ./flight
+import ./orchard { place_of }
+import ./wanderers
+import ./world { World }
+import ../rules/circle { Circle }
+import ../rules/guarding { Survey, Tally }
+import ../rules/ledger { BirdId, bite_energy }
+
+// An owner eats little and often, so that it's never too weak to fight.
+const appetite_line = 8000
+
+// An intruder takes fright when the owner is this close.
+const striking_distance: F32 = 3.5
+
+// An owner can see this many units beyond its border.
+const outlook = 7
+
+pub fn step(edit world: World, id: BirdId) {
+  if world.claims.held[id].quarry is some(quarry) {
+    chase(edit world, id, quarry)
+  } else if find_intruder(world, id) is some(intruder) and world.claims.start_chase(id, intruder) {
+    world.birds[id].doing = :chasing
+  } else {
+    keep_watch(edit world, id)
+  }
+
+  if wanderers.is_time_to_think(world, id) { review(edit world, id) }
+}
+
+// The nearest bird that has been at the owner's fruit for long enough to be noticed, which takes
+// longer in a wide claim. An owner with nothing in reserve has to eat before it can fight.
+fn find_intruder(world: World, id: BirdId) -> BirdId? {
+  if world.ledger.reserves[id] < bite_energy { return none }
+  border = world.claims.held[id].circle
+  var nearest: BirdId? = none, least_distance = F32.infinity()
+  for other in 0..ledger.bird_count {
+    body = world.birds[other].body
+    if other == id or body.perched_ticks < border.reach * 3 { continue }
+    if not is_after_fruit_in(world, other, border) { continue }
+    distance = world.birds[id].body.distance_to(body.at)
+    if distance < least_distance { (nearest, least_distance) = (other, distance) }
+  }
+
+  nearest
+}
+
+fn is_after_fruit_in(world: World, id: BirdId, border: Circle) -> Bool {
+  world.birds[id].fruit() is some(fruit) and border.contains(world.orchard.fruit[fruit].point)
+}
+
+// A chase lasts until the intruder is over the border, so it costs more in a wide claim.
+fn chase(edit world: World, id: BirdId, quarry: BirdId) {
+  border = world.claims.held[id].circle
+  cost = world.ledger.burn(id, guarding.chase_rate(false) / ticks_per_second)
+  world.claims.note(id, Tally { cost })
+
+  prey = world.birds[quarry].body
+  world.birds[id].body.steer(prey.at, flight.darting_speed, 7)
+  is_close = world.birds[id].body.distance_to(prey.at) < striking_distance
+  if is_after_fruit_in(world, quarry, border) {
+    if is_close { wanderers.frighten(edit world, quarry, border) }
+  } else if world.birds[quarry].doing is not :fleeing(_) {
+    end_chase(edit world, id)
+  } else if prey.distance_to(place_of(border.center)) > F32(border.reach) + 7 {
+    world.claims.note(id, Tally { repelled: 1 })
+    end_chase(edit world, id)
+  }
+}
+
+fn end_chase(edit world: World, id: BirdId) {
+  world.claims.end_chase(id)
+  take_post(edit world, id)
+}
+
+// Sends an owner to a twig high in its claim, from which it can see the rest.
+pub fn take_post(edit world: World, id: BirdId) {
+  border = world.claims.held[id].circle
+  ideal = place_of(border.center) - vec2(0, F32(border.reach) * 0.6) + world.dice.within(5)
+  twigs = world.orchard.fruit.filter(fruit => border.contains(fruit.point))
+  post = twigs.min_by(fruit => (fruit.stalk - ideal).length())?.stalk else ideal
+  world.birds[id].doing = :watching(post)
+}
+
+fn keep_watch(edit world: World, id: BirdId) {
+  match world.birds[id].doing {
+    :feeding(fruit) => if feeding.feed(edit world, id, fruit) { take_post(edit world, id) }
+    :watching(post) => {
+      world.birds[id].body.settle_on(post)
+      if wanderers.is_time_to_think(world, id) { think(edit world, id) }
+    }
+    else => take_post(edit world, id)
+  }
+}
+
+fn think(edit world: World, id: BirdId) {
+  if world.calendar.is_night() { return }
+  if world.ledger.reserves[id] < appetite_line {
+    // It eats from the edge first, where the fruit is hardest to keep.
+    border = world.claims.held[id].circle
+    edge = place_of(border.center) + world.dice.within(1).normalize_or_zero() * F32(border.reach)
+    if feeding.pick_fruit(edit world, edge, fruit => border.contains(fruit.point)) is some(fruit) {
+      world.birds[id].doing = :feeding(fruit)
+    }
+  } else if world.dice.one_in(7) {
+    take_post(edit world, id)
+  } else if world.dice.one_in(2) {
+    world.birds[id].body.facing *= -1
+  }
+}
+
+// Counts the bites in and around a claim. Those that a neighbor holds aren't there for the taking.
+pub fn survey(world: World, border: Circle) -> Survey {
+  var found = Survey { stock: 0, at_edge: 0, beyond: 0 }
+  (inner, outer) = (border.reach - 1, border.reach + outlook)
+  for index, fruit in world.orchard.fruit {
+    (bites, distance) = (world.ledger.fruit[index], border.center.squared_distance(fruit.point))
+    if border.contains(fruit.point) {
+      found.stock += bites
+      if distance >= inner * inner { found.at_edge += bites }
+    } else if distance < outer * outer and world.claims.owner_of(fruit.point) is none {
+      found.beyond += bites
+    }
+  }
+
+  found
+}
+
+fn review(edit world: World, id: BirdId) {
+  held = world.claims.held[id]
+  (recent, found) = (held.recent(), survey(world, held.circle))
+  site = world.orchard.site_at(held.circle.center)
+  if world.claims.review(id, found) != :abandon { return }
+
+  saving = guarding.expected_saving(recent, found.stock)
+  world.events.push(
+    if found.stock == 0 { :stripped(id, site) } else { :gave_up(id, site, recent.cost, saving) }
+  )
+
+  // If it can't keep the fruit, it may as well join the feast.
+  wanderers.feed_at(edit world, id, site)
+}

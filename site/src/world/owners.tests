@@ -1,0 +1,36 @@
+import ./helpers { old_tree, run_for, sated_village, send_intruder }
+
+test "an owner drives out a lone intruder, and remembers just the energy that it burned" {
+  var world = sated_village()
+  send_intruder(edit world, 20, old_tree)
+  expect run_for(edit world, 5) == []
+  recent = world.claims.held[old_tree].recent()
+  expect recent.repelled == 1 and 0 < recent.cost
+  expect world.ledger.reserves[old_tree] == 10_000 - 5 * 120 - recent.cost
+  expect world.ledger.reserves[20] == 3000 - 5 * 120 + recent.stolen * bite_energy
+}
+
+test "while an owner chases one of a crowd the rest eat, until it gives up" {
+  var world = sated_village()
+  for id in 20..36 { send_intruder(edit world, id, old_tree) }
+  [:gave_up(owner, site, cost, saving), ..] = run_for(edit world, 10)[..] else panic("it held on")
+  expect owner == old_tree and site == old_tree and cost > saving
+  expect not world.claims.held.has(old_tree)
+}
+
+test "once the feast is over a bird stakes a small claim, which grows to cover the tree" {
+  var world = sated_village()
+  for id in 20..36 { send_intruder(edit world, id, old_tree) }
+  events = run_for(edit world, 32)
+  expect events.any(event => event is :staked(_, site) and site == old_tree)
+
+  owner = world.claims.owner_of(world.orchard.sites[old_tree].center) else panic("it's vacant")
+  expect world.claims.held[owner].circle.reach > 12
+}
+
+test "a survey counts the bites inside a claim apart from those beyond it" {
+  world = sated_village()
+  border = Circle { ..world.claims.held[old_tree].circle, reach: 24 }
+  whole_tree = world.orchard.trees[old_tree].tips.size * ledger.bites_per_fruit
+  expect survey(world, border) == Survey { stock: whole_tree, at_edge: 0, beyond: 0 }
+}
