@@ -1,6 +1,9 @@
 import shading { Vec2, vec2 }
 import test_tabs { BrowserTab, TestColor, css, open_blank_tab, open_tab, role, wait }
+import ./scene/territories
 import ./scene/thrushes
+import ./world/helpers { old_tree, run_for }
+import ./world/orchard
 import ./world/village
 import ./world/world { World }
 
@@ -34,6 +37,21 @@ fn skip(tab: BrowserTab, time: Duration) {
 // The middle of the folded wing of a bird whose feet are here.
 fn wing_of(feet: Vec2) -> Vec2 {
   feet - vec2(0, (thrushes.leg_height + 0.1) * village.nearness(feet.y))
+}
+
+fn is_dyed(color: TestColor, site: Size) -> Bool {
+  dye = Int(territories.dye_of(site))
+  [(color.r, dye >> 16), (color.g, (dye >> 8) & 255), (color.b, dye & 255)].all(
+    ((seen, wanted)) => (Int(seen) - wanted).abs() < 60
+  )
+}
+
+// Whether the picture has a ring of this site's color at this distance from its center.
+fn has_ring(tab: BrowserTab, world: World, site: Size, reach: Int) -> Bool {
+  center = orchard.place_of(world.orchard.sites[site].center)
+  [F32(0), -0.3, 0.3].any(slack => {
+    is_dyed(color_at(tab, center + vec2(0.6, -0.8) * (F32(reach) + slack)), site)
+  })
 }
 
 fn is_snow(color: TestColor) -> Bool { color.r > 190 and color.g > 190 and color.b > 190 }
@@ -91,4 +109,21 @@ test "resting thrushes are drawn where the world has them" {
   for id in 10..14 {
     expect is_chestnut(color_at(tab, wing_of(world.birds[id].body.at)))
   }
+}
+
+test "a claim is ringed in its color, and its owner wears a scarf to match" {
+  set_time_limit(120s)
+  tab = open_village()
+  var world = World(1)
+  _ = run_for(edit world, 2)
+  skip(tab, 1750ms)
+
+  reach = world.claims.held[old_tree].circle.reach
+  expect has_ring(tab, world, old_tree, reach) and not has_ring(tab, world, old_tree, reach + 3)
+
+  id = world.birds.find_where(bird => bird.doing is :watching(_) and bird.body.perched_ticks > 60)
+    else panic("no owner has kept still")
+  body = world.birds[id].body
+  neck = body.at + vec2(body.facing * 0.75, -2.3) * village.nearness(body.at.y)
+  expect is_dyed(color_at(tab, neck), id)
 }

@@ -36,7 +36,7 @@ task find_gpu {
 task play {
   run while @has_gpu == true and @screen is some(canvas)
 
-  picture = Scene(@winter)
+  var picture = Scene(@winter)
 
   // Starting partway into a tick keeps a 60 Hz screen from getting no tick and then two.
   var last_frame = await Window.next_frame(), unspent_ms = tick_ms / 2.0
@@ -46,6 +46,7 @@ task play {
     last_frame = now
     while unspent_ms >= tick_ms {
       @winter.step()
+      picture.follow(@winter)
       unspent_ms -= tick_ms
     }
 

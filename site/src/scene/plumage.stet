@@ -6,15 +6,16 @@ import shading {
 import ./light { Light }
 import ./shapes { blend, ellipse, paint, taper }
 
-const back = srgb(0x584438)
+const back = srgb(0x40322e)
 const dark = srgb(0x241b1c)
 const cream = srgb(0xf6ecd9)
-const chestnut = srgb(0x99522c)
+const chestnut = srgb(0x83472b)
 const horn = srgb(0xd9a441)
 
 const head = vec2(1.15, -0.42)
 
 // `pitch` tips the head down. `plumpness` is 0.0 for a bird that's neither sleek nor fluffed up.
+// Only an owner has a `scarf`, and any other bird's is transparent.
 pub data Figure {
   center: Vec2,
   size: F32,
@@ -25,6 +26,7 @@ pub data Figure {
   plumpness: F32,
   tail_flick: F32,
   variety: F32,
+  scarf: Rgba,
 }
 
 pub fn Figure.color_at(self, place: Vec2, light: Light) -> Rgba {
@@ -36,9 +38,10 @@ pub fn Figure.color_at(self, place: Vec2, light: Light) -> Rgba {
   on_head = (at - head).rotate(direction(min(@pitch, 0) * 0.85))
   outline = min(blend(@trunk(at), on_head.length() - 0.6, 0.45), @tail(at))
 
-  // A thin pale edge sets it off from the branches behind it.
+  // A pale edge sets it off from the branches behind it, and an owner has its color around that.
   var picture = transparent
-  paint(edit picture, light.snow(0), scaled.cover(outline - 0.13) * 0.85)
+  paint(edit picture, @scarf.rgb(), smoothstep(1, 0.3, outline) * @scarf.a * 0.8)
+  paint(edit picture, light.snow(0), scaled.cover(outline - 0.2) * 0.95)
   if @is_flying {
     paint(
       edit picture,
@@ -61,7 +64,21 @@ pub fn Figure.color_at(self, place: Vec2, light: Light) -> Rgba {
     scaled.cover(outline),
   )
   @paint_near_wing(edit picture, at, scaled)
+  paint(
+    edit picture,
+    light.on_bright(@scarf.rgb()),
+    scaled.cover(@knitting(at, light.time)) * @scarf.a,
+  )
   picture
+}
+
+// The scarf goes around the neck, and its end streams out behind.
+fn Figure.knitting(self, at: Vec2, time: F32) -> F32 {
+  collar = taper(at, vec2(0.5, -0.78), vec2(1.15, 0.33), 0.27, 0.25)
+  behind = max(0.5 - at.x, 0)
+  flutter = sin(behind * 3.2 - time * (if @is_flying { 22 } else { 5 })) * behind * 0.14
+  loose_end = taper(at + vec2(0, flutter), vec2(0.45, -0.85), vec2(-1.45, -1.45), 0.19, 0.27)
+  min(collar, loose_end)
 }
 
 fn Figure.trunk(self, at: Vec2) -> F32 { ellipse(at, vec2(1.38, 0.88 + @plumpness)) }

@@ -10,7 +10,9 @@ import ./light { Light }
 import ./persimmons
 import ./sky
 import ./strokes { Stroke }
+import ./territories { Territories }
 import ./thrushes
+import ../world/calendar { tick_seconds }
 import ../world/village { House }
 import ../world/world { World }
 
@@ -20,6 +22,7 @@ pub type Scene {
   cedars: gpu.Buffer<Cedar>,
   houses: gpu.Buffer<House>,
   trees: gpu.Buffer<Stroke>,
+  territories: Territories = Territories(),
 }
 
 pub fn Scene.new(world: World) -> Scene {
@@ -31,6 +34,9 @@ pub fn Scene.new(world: World) -> Scene {
   }
 }
 
+// Call this after each of the world's ticks.
+pub fn Scene.follow(edit self, world: World) { @territories.follow(world, tick_seconds) }
+
 pub fn Scene.draw(self, canvas: HTMLCanvasElement, world: World, camera: Camera2d) {
   frame = Frame.new(canvas)
   light = Light.new(world.calendar, camera.size.y / F32(frame.height))
@@ -41,6 +47,7 @@ pub fn Scene.draw(self, canvas: HTMLCanvasElement, world: World, camera: Camera2
     cedars.draw(edit pass, @cedars, light)
     houses.draw(edit pass, @houses, light)
     strokes.draw_shadows(edit pass, @trees, light)
+    @territories.draw(edit pass, light)
     strokes.draw(edit pass, @trees, light)
     persimmons.draw(edit pass, world, light)
     thrushes.draw(edit pass, world, light)

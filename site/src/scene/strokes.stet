@@ -7,7 +7,7 @@ import ./shapes
 import ../world/tree { Tree }
 import ../world/village
 
-const bark = srgb(0x33282b)
+const bark = srgb(0x5b4d52)
 const weathered_wood = srgb(0x4d4a58)
 
 // `ground` is the height of the snow that it stands in or over.
@@ -124,7 +124,7 @@ fn Stroke.shadow(self, light: Light) -> Stroke {
 fn Stroke.wood_at(self, at: Vec2, light: Light) -> Rgba {
   grain = noise(at * vec2(4, 0.8)) * smoothstep(0.25, 0.8, @to_radius)
   buried = at.y - @ground - (noise(at * 1.2) - 0.3) * 0.7
-  light.on(@color * (1 + grain * grain * 2.2))
+  light.on(@color * (1 + grain * grain * 0.9 - grain * 0.7))
     .with_alpha(light.cover(max(@distance_to(at), buried)))
 }
 

@@ -1,9 +1,11 @@
 // Poses each bird for what it's doing, and draws it.
 import gpu
 import graphics { RenderPass }
-import shading { Quad, cos, fract, random, sin, smoothstep, vec2 }
+import shading { Quad, Rgba, cos, fract, random, sin, smoothstep, srgb, transparent, vec2 }
 import ./light { Light }
 import ./plumage { Figure }
+import ./territories
+import ../rules/ledger { BirdId }
 import ../world/bird { Bird }
 import ../world/feeding
 import ../world/village
@@ -15,7 +17,9 @@ pub const leg_height: F32 = 1.3
 pub fn draw(edit pass: RenderPass, world: World, light: Light) {
   var figures = List<Figure>()
   for id, bird in world.birds {
-    if bird.is_here() { figures.push(pose(bird, random(id), light)) }
+    if bird.is_here() {
+      figures.push(pose(bird, scarf_of(world, id), random(id), light))
+    }
   }
 
   // Those in the air pass in front of those that are perched.
@@ -28,9 +32,14 @@ pub fn draw(edit pass: RenderPass, world: World, light: Light) {
   )
 }
 
-fn pose(bird: Bird, variety: F32, light: Light) -> Figure {
+fn scarf_of(world: World, id: BirdId) -> Rgba {
+  held = world.claims.held.get(id) else return transparent
+  srgb(territories.dye_of(world.orchard.site_at(held.circle.center))).opaque()
+}
+
+fn pose(bird: Bird, scarf: Rgba, variety: F32, light: Light) -> Figure {
   body = bird.body
-  size = village.nearness(body.at.y) * (0.98 + variety * 0.1)
+  size = village.nearness(body.at.y) * (1 + variety * 0.1 + scarf.a * 0.2)
   Figure {
     center: body.at - vec2(0, leg_height * size),
     size,
@@ -41,6 +50,7 @@ fn pose(bird: Bird, variety: F32, light: Light) -> Figure {
     plumpness: if body.is_perched() { light.night * 0.2 } else { -0.14 },
     tail_flick: smoothstep(0.93, 1, sin(light.time * (1.1 + variety) + variety * 50)),
     variety,
+    scarf,
   }
 }
 

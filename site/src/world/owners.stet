@@ -79,7 +79,7 @@ fn end_chase(edit world: World, id: BirdId) {
 // Sends an owner to a twig high in its claim, from which it can see the rest.
 pub fn take_post(edit world: World, id: BirdId) {
   border = world.claims.held[id].circle
-  ideal = place_of(border.center) - vec2(0, F32(border.reach) * 0.6) + world.dice.within(5)
+  ideal = place_of(border.center) - vec2(0, F32(border.reach) * 1.3) + world.dice.within(9)
   twigs = world.orchard.fruit.filter(fruit => border.contains(fruit.point))
   post = twigs.min_by(fruit => (fruit.stalk - ideal).length())?.stalk else ideal
   world.birds[id].doing = :watching(post)
@@ -129,15 +129,21 @@ pub fn survey(world: World, border: Circle) -> Survey {
   found
 }
 
-fn review(edit world: World, id: BirdId) {
+// An owner's recent costs, and the saving that it will weigh them against.
+pub fn balance(world: World, id: BirdId) -> (Int, Int) {
   held = world.claims.held[id]
-  (recent, found) = (held.recent(), survey(world, held.circle))
-  site = world.orchard.site_at(held.circle.center)
+  (held.recent().cost, guarding.expected_saving(held.recent(), survey(world, held.circle).stock))
+}
+
+fn review(edit world: World, id: BirdId) {
+  border = world.claims.held[id].circle
+  (cost, saving) = balance(world, id)
+  found = survey(world, border)
   if world.claims.review(id, found) != :abandon { return }
 
-  saving = guarding.expected_saving(recent, found.stock)
+  site = world.orchard.site_at(border.center)
   world.events.push(
-    if found.stock == 0 { :stripped(id, site) } else { :gave_up(id, site, recent.cost, saving) }
+    if found.stock == 0 { :stripped(id, site) } else { :gave_up(id, site, cost, saving) }
   )
 
   // If it can't keep the fruit, it may as well join the feast.

@@ -56,7 +56,9 @@ fn think(edit world: World, id: BirdId, spot: Vec2) {
 
 fn look_for_food(edit world: World, id: BirdId) {
   if go_for_unguarded(edit world, id, sight) { return }
-  if world.dice.one_in(12) { _ = go_for(edit world, id, _ => true) }
+  if world.ledger.reserves[id] < 2000 or world.dice.one_in(12) {
+    _ = go_for(edit world, id, _ => true)
+  }
 }
 
 fn go_for_unguarded(edit world: World, id: BirdId, distance: F32) -> Bool {

@@ -1,0 +1,95 @@
+// Each claim is a ring that's brushed in its owner's color. It frays as guarding stops paying, and
+// blows apart when the owner gives up.
+import gpu
+import graphics { RenderPass }
+import math { tau }
+import shading {
+  Quad, Rgb, Rgba, Vec2, abs, direction, fract, mix, noise, sin, smoothstep, srgb, vec2,
+}
+import ./light { Light }
+import ../rules/ledger { BirdId }
+import ../world/orchard { place_of }
+import ../world/owners
+import ../world/world { World }
+
+// Neighboring trees get dyes that are far apart, and none is near the color of the fruit.
+const dyes: List<u32> = [0x7656b0, 0x138a8a, 0xc73a5c, 0x4a8c3c, 0x2f5fb3, 0xa83f8e, 0xc29312]
+
+pub fn dye_of(site: Size) -> u32 { dyes[site % dyes.size] }
+
+// `strain` is the owner's costs over its saving. `drawn` is how much of the way around the brush
+// has come, and `gone` how far the ring has blown apart. All three run from 0.0 to 1.0.
+data Ring {
+  owner: BirdId,
+  center: Vec2,
+  radius: F32,
+  color: Rgb,
+  strain: F32 = 0,
+  drawn: F32 = 0,
+  gone: F32 = 0,
+}
+
+// The rings follow the claims smoothly, and linger after them.
+pub type Territories { rings: List<Ring> = [] }
+
+pub fn Territories.new() -> Territories { Territories {} }
+
+pub fn Territories.follow(edit self, world: World, seconds: F32) {
+  for owner, held in world.claims.held {
+    if @rings.any(ring => ring.owner == owner and ring.gone == 0) { continue }
+    color = srgb(dye_of(world.orchard.site_at(held.circle.center)))
+    @rings.push(Ring {
+      owner,
+      center: place_of(held.circle.center),
+      radius: F32(held.circle.reach),
+      color,
+    })
+  }
+
+  for edit ring in @rings { ring.follow(world, seconds) }
+  @rings.retain(ring => ring.gone < 1)
+}
+
+fn Ring.follow(edit self, world: World, seconds: F32) {
+  if @gone == 0
+      and world.claims.held.get(@owner) is some(held)
+      and place_of(held.circle.center) == @center {
+    (cost, saving) = owners.balance(world, @owner)
+    ease = min(seconds * 3, 1)
+    @strain = mix(@strain, min(F32(cost) / F32(max(saving, 1)), 1), ease)
+    @radius = mix(@radius, F32(held.circle.reach), ease)
+    @drawn = min(@drawn + seconds * 0.9, 1)
+  } else {
+    @gone += seconds * 0.6
+    @radius += seconds * 4
+  }
+}
+
+pub fn Territories.draw(self, edit pass: RenderPass, light: Light) {
+  pass.draw_quads(
+    gpu.Buffer.of(@rings),
+    :alpha,
+    ring => Quad.square(ring.center, ring.radius + 4),
+    (pixel, ring) => ring.color_at(pixel.position_2d() - ring.center, light),
+  )
+}
+
+fn Ring.color_at(self, at: Vec2, light: Light) -> Rgba {
+  around = fract(at.y.atan2(at.x) / tau + 0.3)
+  heading = direction(around * tau)
+  tremble = sin(around * tau * 9 + light.time * 14) * @strain * @strain * 0.3
+  outside = at.length() - @radius - tremble - (noise(heading * 1.5 + @center) - 0.5) * 0.7
+
+  // The brush lands heavily and lifts as it comes around, and its bristles leave streaks.
+  half_width = mix(0.62, 0.2, around) * smoothstep(-0.004, 0.012, around) + @gone * 1.6
+  bristles = noise(vec2(outside * 5, around * 26) + @center)
+  dryness = around * 0.3 + @gone
+  gaps = noise(heading * (@radius * 0.55) + vec2(light.time * 0.5, outside * @gone * 2))
+  ink = light.cover(abs(outside) - half_width) * smoothstep(dryness - 0.12, dryness, bristles)
+    * smoothstep(-0.04, 0.04, gaps - @strain * 0.55) * smoothstep(0, 0.02, @drawn * 1.02 - around)
+
+  wash = light.cover(outside) * (0.07 + smoothstep(-7, 0, outside) * 0.17)
+  held = @drawn * (1 - @strain * 0.6) * smoothstep(0.4, 0, @gone)
+  color = @color.mix(shading.white, light.night * 0.12)
+  color.with_alpha(max(ink * 0.92, wash * held * (1 + light.night * 0.3)))
+}
