@@ -1,4 +1,4 @@
-const plenty = Survey { stock: 160, at_edge: 12, beyond: 30 }
+const plenty = Survey { stock: 240, at_edge: 12, beyond: 30 }
 
 fn circle_at(x: circle.Coordinate) -> Circle { Circle { center: Point { x, y: 0 }, reach: 6 } }
 

@@ -5,7 +5,7 @@ import ./ledger { bite_energy }
 pub const meal = 3
 
 // An owner counts on saving one bite in this many just by being seen on guard.
-const deterred_share = 16
+const deterred_share = 24
 
 // The energy that a second of chasing burns.
 pub fn chase_rate(is_cold: Bool) -> Size {

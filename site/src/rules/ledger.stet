@@ -1,7 +1,7 @@
 // Every bite of fruit in the village, and the energy that each thrush has in reserve. Other
 // modules can change a Ledger only through these methods, so its claims hold whatever they do.
 
-pub const bites_per_fruit = 6
+pub const bites_per_fruit = 8
 pub const bite_energy = 1000
 
 // A thrush can hold ten bites' worth.

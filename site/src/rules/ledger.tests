@@ -1,4 +1,4 @@
-test "two birds that share a fruit get six bites between them" {
+test "two birds that share a fruit get eight bites between them" {
   var ledger = Ledger()
   fruit = ledger.hang()
   for _ in 0..5 {
@@ -6,8 +6,8 @@ test "two birds that share a fruit get six bites between them" {
     _ = ledger.bite(1, fruit)
   }
 
-  expect ledger.fruit == [0] and ledger.eaten == 6
-  expect ledger.reserves[0] == 3000 and ledger.reserves[1] == 3000
+  expect ledger.fruit == [0] and ledger.eaten == 8
+  expect ledger.reserves[0] == 4000 and ledger.reserves[1] == 4000
 }
 
 test "a full bird leaves the fruit whole" {
@@ -15,7 +15,7 @@ test "a full bird leaves the fruit whole" {
   fruit = ledger.hang()
   ledger.arrive(0, 9001)
   expect not ledger.bite(0, fruit)
-  expect ledger.fruit == [6]
+  expect ledger.fruit == [8]
 }
 
 test "a bird can't burn more than it has" {

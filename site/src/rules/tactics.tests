@@ -8,8 +8,8 @@ const peckish = Prospect {
 }
 
 test "a richer claim takes a larger flock, and the cold makes it smaller" {
-  expect [6, 60, 300, 600].map(stock => flock_needed(stock, false)) == [3, 4, 9, 15]
-  expect flock_needed(300, true) == 8
+  expect [6, 90, 450, 900].map(stock => flock_needed(stock, false)) == [3, 4, 9, 15]
+  expect flock_needed(450, true) == 8
 }
 
 test "a wanderer waits for a flock that's well on its way" {

@@ -70,9 +70,9 @@ fn Persimmon.color_at(self, place: Vec2, light: Light) -> Rgba {
 fn Persimmon.distance_to_notches(self, at: Vec2) -> F32 {
   mirrored = vec2(if @variety > 0.5 { at.x } else { -at.x }, at.y)
   var nearest: F32 = 9
-  for bite in 0..5 {
+  for bite in 0..bites_per_fruit - 1 {
     if F32(bite) < @bites_gone {
-      center = direction(F32(bite) * 0.78 - 0.2) * (0.98 - F32(bite) * 0.11)
+      center = direction(F32(bite) * 0.58 - 0.2) * (1.02 - F32(bite) * 0.085)
       nearest = min(nearest, (mirrored - center).length() - 0.48)
     }
   }

@@ -7,13 +7,21 @@ pub type Doing =
   | away
   | resting(spot: Vec2)
   | feeding(fruit: Size)
-  | fleeing(refuge: Vec2)
+  | flocking(flock: Size)
+  | fleeing(refuge: Vec2, site: Size)
   | settling(site: Size)
   | watching(post: Vec2)
   | chasing
   | leaving
 
-pub data Bird { body: Body = Body { at: vec2(0, -100) }, doing: Doing = :away }
+// A raider returns to the fruit for as many `comebacks` as it has. `scares` counts the times that
+// it has been chased off alone since it last ate its fill.
+pub data Bird {
+  body: Body = Body { at: vec2(0, -100) },
+  doing: Doing = :away,
+  comebacks: Size = 0,
+  scares: Size = 0,
+}
 
 pub fn Bird.is_here(self) -> Bool { @doing is not :away }
 

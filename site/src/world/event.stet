@@ -7,3 +7,4 @@ pub type Event =
   | staked(bird: BirdId, site: Size)
   | gave_up(bird: BirdId, site: Size, cost: Int, saving: Int)
   | stripped(bird: BirdId, site: Size)
+  | raided(owner: BirdId, site: Size, birds: Size)

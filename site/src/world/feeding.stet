@@ -9,14 +9,15 @@ import ../rules/ledger { BirdId }
 pub const ticks_per_bite = 54
 
 // A fruit that this bird might go for, out of those that are `wanted` and that no other bird has
-// its eye on. It prefers one that's near `from`, or that's already been opened.
+// its eye on. It prefers one that's near `from`, out at the end of a branch, or already opened.
 pub fn pick_fruit(edit world: World, from: Vec2, wanted: fn(Fruit) -> Bool) -> Size? {
   taken = Set.of(world.birds.filter_map(bird => bird.fruit()))
   var best: Size? = none, least_effort = F32.infinity()
   for index, fruit in world.orchard.fruit {
     bites = world.ledger.fruit[index]
     if bites == 0 or taken.has(index) or not wanted(fruit) { continue }
-    effort = (fruit.stalk - from).length() + F32(bites) * 2 + world.dice.between(0, 14)
+    outward = (fruit.stalk - orchard.place_of(world.orchard.sites[fruit.site].center)).length()
+    effort = (fruit.stalk - from).length() - outward + F32(bites) * 2 + world.dice.between(0, 20)
     if effort < least_effort { (best, least_effort) = (index, effort) }
   }
 

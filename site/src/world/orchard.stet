@@ -10,7 +10,7 @@ import ../rules/ledger { Ledger }
 const tree_seed = 11
 
 // A place with fruit, around whose `center` a bird may stake a claim.
-pub data Site { name: Text, center: Point }
+pub data Site { name: Text, center: Point, first_fruit: Size, fruit_count: Size }
 
 // A fruit hangs just below `stalk`. `point` is the place by which it counts as in a claim or not.
 pub data Fruit { stalk: Vec2, point: Point, site: Size }
@@ -34,12 +34,13 @@ pub fn Orchard.new(edit ledger: Ledger) -> Orchard {
 }
 
 fn Orchard.add_site(edit self, edit ledger: Ledger, name: Str, center: Vec2, stalks: [Vec2]) {
+  site = Site { name, center: point_of(center), first_fruit: @fruit.size, fruit_count: stalks.size }
   for stalk in stalks {
     _ = ledger.hang()
     @fruit.push(Fruit { stalk, point: point_of(stalk), site: @sites.size })
   }
 
-  @sites.push(Site { name, center: point_of(center) })
+  @sites.push(site)
 }
 
 // The site that a claim with this center was staked on.

@@ -15,5 +15,5 @@ test "every tree has enough to last a resting bird until spring" {
   var ledger = Ledger()
   orchard = Orchard(edit ledger)
   needed = calendar.winter_ticks / calendar.ticks_per_second * tactics.resting_rate(false)
-  for tree in orchard.trees { expect tree.tips.size * 6000 > needed }
+  for tree in orchard.trees { expect tree.tips.size * 8000 > needed }
 }

@@ -63,7 +63,7 @@ fn chase(edit world: World, id: BirdId, quarry: BirdId) {
   is_close = world.birds[id].body.distance_to(prey.at) < striking_distance
   if is_after_fruit_in(world, quarry, border) {
     if is_close { wanderers.frighten(edit world, quarry, border) }
-  } else if world.birds[quarry].doing is not :fleeing(_) {
+  } else if world.birds[quarry].doing is not :fleeing(_, _) {
     end_chase(edit world, id)
   } else if prey.distance_to(place_of(border.center)) > F32(border.reach) + 7 {
     world.claims.note(id, Tally { repelled: 1 })

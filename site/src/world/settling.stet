@@ -8,11 +8,15 @@ import ../rules/circle { Circle }
 import ../rules/guarding
 import ../rules/ledger { BirdId }
 
-// A claim starts small, and grows if it pays.
-const first_reach = 9
-
+// A claim starts just wide enough for half of what's left at its site, and grows if it pays.
 fn first_claim(world: World, site: Size) -> Circle {
-  Circle { center: world.orchard.sites[site].center, reach: first_reach }
+  var wanted = Circle { center: world.orchard.sites[site].center, reach: circle.least_reach }
+  half = world.bites_at(site) / 2
+  while wanted.reach + 2 <= circle.most_reach and owners.survey(world, wanted).stock < half {
+    wanted.reach += 2
+  }
+
+  wanted
 }
 
 // How many other birds are feeding at a site, or on their way to.
@@ -21,6 +25,7 @@ pub fn crowd_at(world: World, site: Size) -> Size {
 }
 
 fn looks_worth_guarding(world: World, id: BirdId, site: Size) -> Bool {
+  if world.bites_at(site) == 0 { return false }
   wanted = first_claim(world, site)
   if not world.claims.has_room(id, wanted) { return false }
   guarding.is_worth_staking(crowd_at(world, site), owners.survey(world, wanted).stock, false)

@@ -3,18 +3,22 @@ import shading { Vec2, vec2 }
 import ./calendar { ticks_per_second }
 import ./feeding
 import ./flight
+import ./flocks
 import ./orchard { Fruit }
 import ./settling
 import ./village
 import ./world { World }
 import ../rules/circle { Circle }
 import ../rules/ledger { BirdId }
+import ../rules/tactics { Prospect }
 
-// A bird starts looking for food when its reserve falls below this.
-pub const hunger_line = 6500
+const starving_line = 1200
+
+// A bird starts looking for food when its reserve falls below this. Some are greedier than others.
+pub fn hunger_line(id: BirdId) -> Int { 4200 + id * 5 % 13 * 320 }
 
 // It notices unguarded fruit from this far off.
-const sight: F32 = 45
+const sight: F32 = 30
 
 pub fn step(edit world: World, id: BirdId) {
   match world.birds[id].doing {
@@ -26,7 +30,11 @@ pub fn step(edit world: World, id: BirdId) {
     :feeding(fruit) => if feeding.feed(edit world, id, fruit) {
       feed_at(edit world, id, world.orchard.fruit[fruit].site)
     }
-    :fleeing(refuge) => flee(edit world, id, refuge)
+    :flocking(number) => {
+      flocks.keep_up(edit world, id, number)
+      if is_time_to_think(world, id) { think_in_flock(edit world, id, number) }
+    }
+    :fleeing(refuge, site) => flee(edit world, id, refuge, site)
     :settling(site) => settling.step(edit world, id, site)
     :leaving => fly_away(edit world, id)
     :watching(_) | :chasing => panic("only an owner watches or chases")
@@ -42,7 +50,7 @@ fn think(edit world: World, id: BirdId, spot: Vec2) {
   if world.calendar.is_night() { return }
   if world.ledger.reserves[id] == 0 {
     world.birds[id].doing = :leaving
-  } else if world.ledger.reserves[id] < hunger_line {
+  } else if world.ledger.reserves[id] < hunger_line(id) {
     look_for_food(edit world, id)
   } else if world.dice.one_in(25) and settling.look_for_claim(edit world, id) {
     return
@@ -56,7 +64,52 @@ fn think(edit world: World, id: BirdId, spot: Vec2) {
 
 fn look_for_food(edit world: World, id: BirdId) {
   if go_for_unguarded(edit world, id, sight) { return }
-  if world.ledger.reserves[id] < 2000 or world.dice.one_in(12) {
+  if world.claims.held.is_empty() {
+    _ = go_for(edit world, id, _ => true)
+    return
+  }
+
+  (owner, number) = (easiest_owner(edit world, id), flocks.best_for(world, id))
+  match tactics.choose(prospect(world, id, owner, number)) {
+    :wait_for_flock => flocks.join(edit world, id, number)
+    :slip_in => {
+      border = world.claims.held[owner].circle
+      _ = go_for(edit world, id, fruit => border.contains(fruit.point))
+    }
+  }
+}
+
+// Of two owners that it happens to look at, the one that's nearer, unless the other is busy.
+fn easiest_owner(edit world: World, id: BirdId) -> BirdId {
+  seen = List.filled_by(2, _ => world.claims.held.key_at(world.dice.below(world.claims.held.size)))
+  seen.min_by(owner => {
+    distance = world.birds[id].body.distance_to(world.birds[owner].body.at)
+    if world.birds[owner].doing == :chasing { distance / 3 } else { distance }
+  }) else panic("it looked at two")
+}
+
+// Some birds are bolder than others, and any of them loses its nerve as it's chased.
+pub fn nerve_of(world: World, id: BirdId) -> i16 {
+  i16(id * 37 % 11 * 400 - 1400 - min(world.birds[id].scares, 3) * 1200)
+}
+
+fn prospect(world: World, id: BirdId, owner: BirdId, flock: Size) -> Prospect {
+  held = world.claims.held[owner]
+  Prospect {
+    reserve: world.ledger.reserves[id],
+    nerve: nerve_of(world, id),
+    reach: held.circle.reach,
+    is_owner_busy: held.quarry is not none,
+    missing: u8(world.flocks[flock].missing()),
+    is_cold: false,
+  }
+}
+
+// A bird that can't wait any longer drops out, and takes its chances alone.
+fn think_in_flock(edit world: World, id: BirdId, number: Size) {
+  if world.calendar.is_night() or world.flocks[number].plan == :advancing { return }
+  if world.ledger.reserves[id] < starving_line {
+    flocks.leave(edit world, id, number)
     _ = go_for(edit world, id, _ => true)
   }
 }
@@ -79,6 +132,7 @@ fn go_for(edit world: World, id: BirdId, wanted: fn(Fruit) -> Bool) -> Bool {
 // Sends a bird to a fruit at this site, or to rest if it's full or there's none to be had.
 pub fn feed_at(edit world: World, id: BirdId, site: Size) {
   is_fed = not world.ledger.has_room(id)
+  if is_fed { world.birds[id].scares = 0 }
   if is_fed or not go_for(edit world, id, fruit => fruit.site == site) { rest(edit world, id) }
 }
 
@@ -87,19 +141,26 @@ pub fn frighten(edit world: World, id: BirdId, border: Circle) {
   center = orchard.place_of(border.center)
   outward = world.birds[id].body.at - center + world.dice.within(3) - vec2(0, 4)
   refuge = center + outward.normalize_or_zero() * (F32(border.reach) + 22)
-  world.birds[id].doing = :fleeing(refuge)
+  world.birds[id].doing = :fleeing(refuge, world.orchard.site_at(border.center))
 }
 
-fn flee(edit world: World, id: BirdId, refuge: Vec2) {
+fn flee(edit world: World, id: BirdId, refuge: Vec2, site: Size) {
   world.birds[id].body.steer(refuge, flight.darting_speed, 5)
-  if world.birds[id].body.distance_to(refuge) < 6 { rest(edit world, id) }
+  if world.birds[id].body.distance_to(refuge) > 6 { return }
+  if world.birds[id].comebacks > 0 {
+    world.birds[id].comebacks -= 1
+    feed_at(edit world, id, site)
+  } else {
+    world.birds[id].scares += 1
+    rest(edit world, id)
+  }
 }
 
 // Sends a bird to a roof or a patch of snow. Of a few tries, it takes the one with the most room.
 pub fn rest(edit world: World, id: BirdId) {
   spots = List.filled_by(4, _ => village.resting_place(edit world.dice))
   spot = spots.max_by(spot => elbow_room(world, spot)) else panic("there are four spots")
-  world.birds[id].doing = :resting(spot)
+  (world.birds[id].doing, world.birds[id].comebacks) = (:resting(spot), 0)
 }
 
 fn elbow_room(world: World, spot: Vec2) -> F32 {

@@ -4,13 +4,14 @@ import ./bird { Bird }
 import ./calendar { Calendar, ticks_per_second }
 import ./dice { Dice }
 import ./event { Event }
+import ./flocks { Flock }
 import ./migration
 import ./owners
 import ./settling
 import ./orchard { Orchard }
 import ./wanderers
 import ../rules/claims { Claims }
-import ../rules/ledger { Ledger, bird_count }
+import ../rules/ledger { BirdId, Ledger, bird_count }
 import ../rules/tactics
 
 // `birds` is numbered as in the Ledger. `events` has what happened in the latest tick.
@@ -20,6 +21,7 @@ pub data World {
   dice: Dice,
   calendar: Calendar = Calendar(),
   claims: Claims = Claims(),
+  flocks: List<Flock> = List.filled_by(flocks.flock_count, number => Flock(number)),
   events: List<Event> = [],
   birds: List<Bird> = List.filled(bird_count, Bird {}),
 }
@@ -38,9 +40,17 @@ pub fn World.step(edit self) {
   @events.clear()
   @calendar.step()
   migration.step(edit self)
+  for number in 0..@flocks.size { flocks.step(edit self, number) }
   for id in 0..bird_count {
     if not @birds[id].is_here() { continue }
     _ = @ledger.burn(id, tactics.resting_rate(false) / ticks_per_second)
     if @claims.held.has(id) { owners.step(edit self, id) } else { wanderers.step(edit self, id) }
   }
 }
+
+pub fn World.bites_at(self, site: Size) -> Int {
+  place = @orchard.sites[site]
+  @ledger.fruit[place.first_fruit..place.first_fruit + place.fruit_count].sum()
+}
+
+pub fn World.owner_at(self, site: Size) -> BirdId? { @claims.owner_of(@orchard.sites[site].center) }

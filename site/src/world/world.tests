@@ -6,3 +6,16 @@ test "hungry birds find the fruit" {
   expect world.ledger.eaten > 100
   expect migration.birds_here(world) == migration.usual_birds
 }
+
+test "left alone, claims fall and form again all winter, and the fruit just lasts" {
+  set_time_limit(120s)
+  var world = World(each(1, 2, 3))
+  at_first = world.ledger.fruit.sum()
+  for _ in 0..4 {
+    events = run_for(edit world, 120)
+    expect events.count(event => event is :gave_up(_, _, _, _)) >= 3
+    expect events.count(event => event is :staked(_, _)) >= 3
+  }
+
+  expect 0 < world.ledger.fruit.sum() < at_first / 4
+}
