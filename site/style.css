@@ -21,3 +21,6 @@ canvas { position: fixed; inset: 0; width: 100%; height: 100%; touch-action: non
 }
 
 .notice { top: 45%; left: 50%; translate: -50% -50%; }
+
+.toolbar { bottom: 12px; left: 50%; translate: -50%; display: flex; gap: 4px; padding: 5px; }
+.toolbar button { white-space: nowrap; }

@@ -1,6 +1,9 @@
 // The page: a canvas that fills the window, with a few panels over it.
 import browser
+import widgets/toasts
+import ./page/pointer
 import ./page/session
+import ./page/toolbar { Toolbar }
 
 view Page() {
   <main class="light">
@@ -8,11 +11,18 @@ view Page() {
       role="img"
       aria-label="Persimmon trees over a snowy village, with thrushes that guard them and flocks that raid them."
       on.mount={session.show_on(element)}
+      on.pointerdown={pointer.press(event)}
+      on.pointermove={pointer.move(event)}
+      on.pointerup={pointer.lift(event)}
+      on.pointercancel={pointer.cancel(event)}
+      on.wheel={pointer.turn_wheel(event)}
     ></canvas>
+    if session.has_gpu == true { <Toolbar/> }
     if session.has_gpu == false {
       <p class="panel notice" role="alert">
         "This page needs WebGPU, which this browser doesn't offer."
       </p>
     }
+    <toasts.ToastList/>
   </main>
 }

@@ -25,6 +25,12 @@ fn color_at(tab: BrowserTab, at: Vec2) -> TestColor {
   tab.color_at(css("canvas"), F64(at.x) * pixels_per_unit, F64(at.y) * pixels_per_unit)
 }
 
+fn tap(tab: BrowserTab, at: Vec2) {
+  tab.point_at(css("canvas"), F64(at.x) * pixels_per_unit, F64(at.y) * pixels_per_unit)
+  tab.pointer_down()
+  tab.pointer_up()
+}
+
 // Lets time pass without drawing it, since the tests' GPU is slow.
 fn skip(tab: BrowserTab, time: Duration) {
   tab.set_gpu_drawing(false)
@@ -126,4 +132,35 @@ test "a claim is ringed in its color, and its owner wears a scarf to match" {
   body = world.birds[id].body
   neck = body.at + vec2(body.facing * 0.75, -2.3) * village.nearness(body.at.y)
   expect is_dyed(color_at(tab, neck), id)
+}
+
+test "a cold snap frosts the corners of the picture, until it has blown over" {
+  set_time_limit(120s)
+  tab = open_village()
+  corner = vec2(1, 1)
+  expect color_at(tab, corner).r < 150
+
+  tab.click("Cold snap")
+  skip(tab, 5s)
+  expect color_at(tab, corner).r > 170
+
+  skip(tab, 26s)
+  expect color_at(tab, corner).r < 150
+}
+
+test "a tap hangs a string there, and a ninth is refused" {
+  set_time_limit(120s)
+  tab = open_village()
+  (spot, fruit) = (vec2(96, 97), vec2(92.7, 98.6))
+  expect not is_orange(color_at(tab, fruit))
+  tap(tab, spot)
+  wait(20ms)
+  expect is_orange(color_at(tab, fruit))
+
+  tab.set_gpu_drawing(false)
+  refusal = "All 8 strings are up. Wait for one to be eaten."
+  for _ in 0..7 { tab.click("Hang a string") }
+  expect not tab.is_visible(refusal)
+  tab.click("Hang a string")
+  expect tab.is_visible(refusal)
 }

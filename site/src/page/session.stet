@@ -2,9 +2,12 @@
 import browser
 import gpu
 import graphics
-import ./camera
+import shading { Vec2, vec2 }
+import widgets/toasts
+import ./camera { Camera }
 import ../scene/scene { Scene }
 import ../world/calendar
+import ../world/strings
 import ../world/world { World }
 
 const tick_ms = 1000.0 / F64(calendar.ticks_per_second)
@@ -17,6 +20,26 @@ var screen: HTMLCanvasElement? = none
 
 // The world lives on the CPU, so it goes on from where it was if the GPU is lost.
 var winter = World(1)
+var lens = Camera()
+
+pub live is_cold = @winter.calendar.is_cold()
+
+pub fn bring_cold_snap() { @winter.calendar.bring_cold_snap() }
+
+// Here and below, `uv` runs from (0, 0) to (1, 1) across the window.
+pub fn tap(uv: Vec2) { hang_string(uv) }
+
+pub fn drag(uv: Vec2, by: Vec2, magnification: F32) { @lens.drag(uv, by, magnification) }
+
+pub fn hang_string_anywhere() {
+  hang_string(vec2(F32(10 + Random.below(80)), F32(30 + Random.below(55))) / 100)
+}
+
+fn hang_string(uv: Vec2) {
+  if not strings.hang(edit @winter, @lens.place_at(uv)) {
+    toasts.show("All {strings.most_strings} strings are up. Wait for one to be eaten.")
+  }
+}
 
 pub fn show_on(canvas: HTMLCanvasElement) { @screen = canvas }
 
@@ -51,6 +74,7 @@ task play {
     }
 
     graphics.resize_to_display(canvas)
-    picture.draw(canvas, @winter, camera.frame(F32(canvas.width) / F32(max(canvas.height, 1))))
+    @lens.resize(F32(max(canvas.width, 1)) / F32(max(canvas.height, 1)))
+    picture.draw(canvas, @winter, @lens.view())
   }
 }

@@ -9,7 +9,7 @@ const deterred_share = 24
 
 // The energy that a second of chasing burns.
 pub fn chase_rate(is_cold: Bool) -> Size {
-  if is_cold { 1260 } else { 780 }
+  if is_cold { 1500 } else { 780 }
 }
 
 // What happened in a claim over some stretch of time. `cost` is the energy that its owner burned in

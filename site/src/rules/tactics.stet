@@ -16,7 +16,7 @@ const seconds_per_recruit = 2
 
 // The energy that a second of doing nothing burns.
 pub fn resting_rate(is_cold: Bool) -> Size {
-  if is_cold { 300 } else { 120 }
+  if is_cold { 240 } else { 120 }
 }
 
 // What an owner would remember of a raid by this many birds.

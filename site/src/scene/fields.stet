@@ -45,7 +45,8 @@ fn with_stream(snow: Rgb, at: Vec2, light: Light) -> Rgb {
   outside = outside_stream(at)
   ripples = noise(vec2(at.x * 0.45, at.y * 2.6 - light.time * 1.6))
   reflected = smoothstep(105, skyline, at.y) * 0.6 + smoothstep(0.68, 0.74, ripples) * 0.3
-  surface = light.on(water).mix(light.snow(0.8), reflected)
+  ice = smoothstep(0, 0.1, light.chill * 0.85 + outside / half_width - 0.1)
+  surface = light.on(water).mix(light.snow(0.8), max(reflected, ice * 0.8))
 
   // The far bank hangs over the water, and shows its shadowed side.
   overhang = light.cover(-outside_stream(at - vec2(0.15, 0.3) * half_width))

@@ -12,6 +12,7 @@ const dawn = palette(0x6f8fb8, 0xfbd9bd, 0xfff1e6, 0xb4bcdc)
 const noon = palette(0x4f86b5, 0xe6efee, 0xfdfcf7, 0xb3c8e2)
 const dusk = palette(0x474f8f, 0xf9b48a, 0xfbdcc8, 0xa39fc9)
 const midnight = palette(0x0d1738, 0x35508a, 0x93a9d6, 0x566a9f)
+const blizzard = palette(0x55677f, 0xaebfd0, 0xd6e4f2, 0x8aa3c6)
 
 fn palette(zenith: u32, horizon: u32, sunlit: u32, shaded: u32) -> Palette {
   Palette {
@@ -31,10 +32,11 @@ fn Palette.mix(self, other: Palette, amount: F32) -> Palette {
   }
 }
 
-// `pixel` is the size of one of the screen's, in the village's units. `night` runs from 0.0 to 1.0.
-pub data Light { palette: Palette, time: F32, pixel: F32, night: F32, sun: Vec2 }
+// `pixel` is the size of one of the screen's, in the village's units. `night` and `chill` run from
+// 0.0 to 1.0.
+pub data Light { palette: Palette, time: F32, pixel: F32, night: F32, chill: F32, sun: Vec2 }
 
-pub fn Light.new(calendar: Calendar, pixel: F32) -> Light {
+pub fn Light.new(calendar: Calendar, chill: F32, pixel: F32) -> Light {
   hour = calendar.time_of_day()
   colors = midnight
     .mix(dawn, smoothstep(-0.01, 0.07, hour))
@@ -44,7 +46,14 @@ pub fn Light.new(calendar: Calendar, pixel: F32) -> Light {
   night = max(smoothstep(0.07, -0.01, hour), smoothstep(0.77, 0.88, hour))
   course = hour / nightfall
   sun = vec2(92 + course * 45, 38 - sin(course * pi).max_ignoring_nan(0).sqrt() * 31)
-  Light { palette: colors, time: calendar.seconds(), pixel, night, sun }
+  Light {
+    palette: colors.mix(blizzard, chill * (0.9 - night * 0.78)),
+    time: calendar.seconds(),
+    pixel,
+    night,
+    chill,
+    sun,
+  }
 }
 
 // How a surface of this color looks in the open.

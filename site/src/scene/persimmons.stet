@@ -5,6 +5,7 @@ import shading { Quad, Rgba, Vec2, direction, random, sin, smoothstep, srgb, tra
 import ./light { Light }
 import ./shapes { ellipse, paint }
 import ../rules/ledger { bites_per_fruit }
+import ../world/strings
 import ../world/village
 import ../world/world { World }
 
@@ -21,15 +22,17 @@ pub const drop: F32 = 1.05
 data Persimmon { stalk: Vec2, radius: F32, bites_gone: F32, variety: F32 }
 
 pub fn draw(edit pass: RenderPass, world: World, light: Light) {
-  persimmons = List.filled_by(world.orchard.fruit.size, index => {
-    stalk = world.orchard.fruit[index].stalk
-    Persimmon {
-      stalk,
-      radius: village.nearness(stalk.y) * (0.8 + random(index) * 0.16),
+  var persimmons = List<Persimmon>()
+  strings_up = strings.still_up(world)
+  for index, fruit in world.orchard.fruit {
+    if fruit.site >= village.plots.size and not strings_up.has(fruit.site) { continue }
+    persimmons.push(Persimmon {
+      stalk: fruit.stalk,
+      radius: village.nearness(fruit.stalk.y) * (0.8 + random(index) * 0.16),
       bites_gone: F32(bites_per_fruit - world.ledger.fruit[index]),
       variety: random(index + 5000),
-    }
-  })
+    })
+  }
 
   pass.draw_quads(
     gpu.Buffer.of(persimmons),

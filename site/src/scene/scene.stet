@@ -8,10 +8,12 @@ import ./fields
 import ./houses
 import ./light { Light }
 import ./persimmons
+import ./racks
 import ./sky
 import ./strokes { Stroke }
 import ./territories { Territories }
 import ./thrushes
+import ./weather { Weather }
 import ../world/calendar { tick_seconds }
 import ../world/village { House }
 import ../world/world { World }
@@ -23,10 +25,12 @@ pub type Scene {
   houses: gpu.Buffer<House>,
   trees: gpu.Buffer<Stroke>,
   territories: Territories = Territories(),
+  weather: Weather,
 }
 
 pub fn Scene.new(world: World) -> Scene {
   Scene {
+    weather: Weather(),
     telegraph: gpu.Buffer.of(strokes.of_telegraph()),
     cedars: gpu.Buffer.of(cedars.plant()),
     houses: gpu.Buffer.of(village.houses),
@@ -35,11 +39,14 @@ pub fn Scene.new(world: World) -> Scene {
 }
 
 // Call this after each of the world's ticks.
-pub fn Scene.follow(edit self, world: World) { @territories.follow(world, tick_seconds) }
+pub fn Scene.follow(edit self, world: World) {
+  @territories.follow(world, tick_seconds)
+  @weather.follow(world.calendar, tick_seconds)
+}
 
 pub fn Scene.draw(self, canvas: HTMLCanvasElement, world: World, camera: Camera2d) {
   frame = Frame.new(canvas)
-  light = Light.new(world.calendar, camera.size.y / F32(frame.height))
+  light = Light.new(world.calendar, @weather.chill, camera.size.y / F32(frame.height))
   frame.render_to_screen(black, (edit pass) => {
     pass.camera = camera
     pass.fill(pixel => landscape(pixel.position_2d(), light))
@@ -49,8 +56,10 @@ pub fn Scene.draw(self, canvas: HTMLCanvasElement, world: World, camera: Camera2
     strokes.draw_shadows(edit pass, @trees, light)
     @territories.draw(edit pass, light)
     strokes.draw(edit pass, @trees, light)
+    racks.draw(edit pass, world, light)
     persimmons.draw(edit pass, world, light)
     thrushes.draw(edit pass, world, light)
+    @weather.draw(edit pass, light)
   })
 }
 

@@ -12,7 +12,7 @@ const forest = srgb(0x2c4a60)
 
 pub fn color_at(at: Vec2, light: Light) -> Rgb {
   var color = open_sky(at, light)
-  color = with_peaks(color, at, light)
+  color = color.mix(with_peaks(color, at, light), 1 - light.chill * 0.7)
   color = with_wooded_ridge(color, at, light, skyline - 13, 0.3)
   with_wooded_ridge(color, at, light, skyline - 4.5, 0.55)
 }
@@ -28,14 +28,17 @@ fn with_sun(behind: Rgb, at: Vec2, light: Light) -> Rgb {
   distance = (at - light.sun).length()
   disc = sun_color.mix(low_sun_color, smoothstep(14, 30, light.sun.y))
   glow = exp(distance * -0.11) * 0.45
-  behind.mix(disc, max(light.cover(distance - 4.2), glow) * (1 - light.night))
+  behind.mix(
+    disc,
+    max(light.cover(distance - 4.2), glow) * (1 - light.night) * (1 - light.chill * 0.9),
+  )
 }
 
 fn with_moon(behind: Rgb, at: Vec2, light: Light) -> Rgb {
   distance = (at - moon).length()
   crescent = max(distance - 3.8, 3.5 - (at - moon - vec2(1.7, -0.9)).length())
   shine = max(light.cover(crescent), exp(distance * -0.2) * 0.12) + starlight(at, light)
-  behind.mix(moon_color, min(shine, 1) * light.night.powi(2))
+  behind.mix(moon_color, min(shine, 1) * light.night.powi(2) * (1 - light.chill * 0.9))
 }
 
 // Each square of a grid has one star, and most of those are too faint to see.

@@ -82,7 +82,9 @@ pub fn draw_shadows(edit pass: RenderPass, strokes: gpu.Buffer<Stroke>, light: L
     (pixel, stroke) => {
       at = pixel.position_2d()
       coverage = light.cover(stroke.shadow(light).distance_to(at))
-      light.snow(0.9).with_alpha(coverage * smoothstep(16, -6, at.y - stroke.ground) * 0.75)
+      light.snow(0.9).with_alpha(
+        coverage * smoothstep(16, -6, at.y - stroke.ground) * (0.75 - light.chill * 0.6)
+      )
     },
   )
 }

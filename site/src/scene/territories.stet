@@ -14,8 +14,9 @@ import ../world/world { World }
 
 // Neighboring trees get dyes that are far apart, and none is near the color of the fruit.
 const dyes: List<u32> = [0x7656b0, 0x138a8a, 0xc73a5c, 0x4a8c3c, 0x2f5fb3, 0xa83f8e, 0xc29312]
+const string_dyes: List<u32> = [0x2591c9, 0xd4629b, 0x7c9a1e, 0x4b3f99, 0x1f7a55]
 
-pub fn dye_of(site: Size) -> u32 { dyes[site % dyes.size] }
+pub fn dye_of(site: Size) -> u32 { dyes.get(site) else string_dyes[site % string_dyes.size] }
 
 // `strain` is the owner's costs over its saving. `drawn` is how much of the way around the brush
 // has come, and `gone` how far the ring has blown apart. All three run from 0.0 to 1.0.

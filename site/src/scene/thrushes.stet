@@ -47,7 +47,7 @@ fn pose(bird: Bird, scarf: Rgba, variety: F32, light: Light) -> Figure {
     pitch: pitch(bird, variety, light),
     is_flying: not body.is_perched(),
     wingbeat: body.wingbeat,
-    plumpness: if body.is_perched() { light.night * 0.2 } else { -0.14 },
+    plumpness: if body.is_perched() { max(light.night * 0.2, light.chill * 0.3) } else { -0.14 },
     tail_flick: smoothstep(0.93, 1, sin(light.time * (1.1 + variety) + variety * 50)),
     variety,
     scarf,

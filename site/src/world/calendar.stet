@@ -9,11 +9,22 @@ pub const winter_ticks = winter_days * day_ticks
 // The share of a day that has gone by when the birds settle for the night.
 pub const nightfall: F32 = 0.86
 
-pub type Calendar { pub readonly ticks: Size = 0 }
+pub const cold_snap_ticks = 25 * ticks_per_second
+
+// `cold_ticks` is what's left of a cold snap.
+pub type Calendar { pub readonly ticks: Size = 0, pub readonly cold_ticks: Size = 0 }
 
 pub fn Calendar.new() -> Calendar { Calendar {} }
 
-pub fn Calendar.step(edit self) { @ticks += 1 }
+pub fn Calendar.step(edit self) {
+  @ticks += 1
+  if @is_cold() { @cold_ticks -= 1 }
+}
+
+// A cold snap that's already blowing starts over.
+pub fn Calendar.bring_cold_snap(edit self) { @cold_ticks = cold_snap_ticks }
+
+pub fn Calendar.is_cold(self) -> Bool { @cold_ticks > 0 }
 
 pub fn Calendar.seconds(self) -> F32 { F32(@ticks) * tick_seconds }
 

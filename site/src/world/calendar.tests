@@ -7,3 +7,14 @@ test "the days count down to spring" {
 test "each day has a short night" {
   expect [u16(0), 36, 37, 43, 44].filter(seconds => after(seconds).is_night()) == [37, 43]
 }
+
+test "a cold snap lasts 25 seconds from the last time that it was brought" {
+  var calendar = Calendar()
+  calendar.bring_cold_snap()
+  for _ in 0..600 { calendar.step() }
+  calendar.bring_cold_snap()
+  for _ in 0..1499 { calendar.step() }
+  expect calendar.is_cold()
+  calendar.step()
+  expect not calendar.is_cold()
+}

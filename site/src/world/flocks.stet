@@ -162,7 +162,8 @@ fn size_up_target(edit world: World, number: Size) {
 
   world.flocks[number].needed = match world.owner_at(world.flocks[number].target) {
     some(owner) => {
-      tactics.flock_needed(owners.survey(world, world.claims.held[owner].circle).stock, false)
+      stock = owners.survey(world, world.claims.held[owner].circle).stock
+      tactics.flock_needed(stock, world.calendar.is_cold())
     }
     none => tactics.largest_flock
   }

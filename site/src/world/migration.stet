@@ -1,4 +1,4 @@
-// Birds come down from the hills while the village has fruit to spare.
+// Birds come down from the hills while the village has fruit to spare, and more come in the cold.
 import ./bird { Bird }
 import ./flight { Body }
 import ./village
@@ -7,14 +7,16 @@ import ./world { World }
 import ../rules/ledger { BirdId }
 
 pub const usual_birds = 48
+const birds_in_the_cold = 84
 
-// The village draws one bird for each so many bites that it has left, up to the usual number.
+// The village draws one bird for each so many bites that it has left, up to those numbers.
 const bites_per_bird = 10
 
 pub fn birds_here(world: World) -> Int { world.birds.count(bird => bird.is_here()) }
 
 pub fn birds_drawn(world: World) -> Int {
-  min(usual_birds, world.ledger.fruit.sum() / bites_per_bird)
+  most = if world.calendar.is_cold() { birds_in_the_cold } else { usual_birds }
+  min(most, world.ledger.fruit.sum() / bites_per_bird)
 }
 
 // A winter opens with the birds already in the village, and some hungrier than others.
@@ -27,17 +29,22 @@ pub fn populate(edit world: World) {
 }
 
 pub fn step(edit world: World) {
-  if world.calendar.is_night()
-      or not world.dice.one_in(90)
-      or birds_here(world) >= birds_drawn(world) {
-    return
-  }
+  odds = if world.calendar.is_cold() { 8 } else { 40 }
+  if world.calendar.is_night() or not world.dice.one_in(odds) { return }
 
-  if world.birds.find_where(bird => not bird.is_here()) is some(id) { fly_in(edit world, id) }
+  staying = world.birds.count(bird => bird.doing is not :away | :leaving)
+  if staying < birds_drawn(world) {
+    if world.birds.find_where(bird => not bird.is_here()) is some(id) { fly_in(edit world, id) }
+  } else if staying > usual_birds and not world.calendar.is_cold() {
+    // Those that the cold drove down go home once they're at a loose end.
+    if world.birds.find_last_where(bird => bird.doing is :resting(_)) is some(id) {
+      world.birds[id].doing = :leaving
+    }
+  }
 }
 
 fn fly_in(edit world: World, id: BirdId) {
-  world.ledger.arrive(id, 4000 + world.dice.below(2000))
+  world.ledger.arrive(id, 5000 + world.dice.below(2000))
   gate = village.nearest_gate(village.resting_place(edit world.dice))
   world.birds[id] = Bird { body: Body { at: gate + world.dice.within(8) } }
   wanderers.rest(edit world, id)

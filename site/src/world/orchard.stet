@@ -33,7 +33,7 @@ pub fn Orchard.new(edit ledger: Ledger) -> Orchard {
   orchard
 }
 
-fn Orchard.add_site(edit self, edit ledger: Ledger, name: Str, center: Vec2, stalks: [Vec2]) {
+pub fn Orchard.add_site(edit self, edit ledger: Ledger, name: Str, center: Vec2, stalks: [Vec2]) {
   site = Site { name, center: point_of(center), first_fruit: @fruit.size, fruit_count: stalks.size }
   for stalk in stalks {
     _ = ledger.hang()

@@ -55,7 +55,7 @@ fn is_after_fruit_in(world: World, id: BirdId, border: Circle) -> Bool {
 // A chase lasts until the intruder is over the border, so it costs more in a wide claim.
 fn chase(edit world: World, id: BirdId, quarry: BirdId) {
   border = world.claims.held[id].circle
-  cost = world.ledger.burn(id, guarding.chase_rate(false) / ticks_per_second)
+  cost = world.ledger.burn(id, guarding.chase_rate(world.calendar.is_cold()) / ticks_per_second)
   world.claims.note(id, Tally { cost })
 
   prey = world.birds[quarry].body
@@ -65,7 +65,7 @@ fn chase(edit world: World, id: BirdId, quarry: BirdId) {
     if is_close { wanderers.frighten(edit world, quarry, border) }
   } else if world.birds[quarry].doing is not :fleeing(_, _) {
     end_chase(edit world, id)
-  } else if prey.distance_to(place_of(border.center)) > F32(border.reach) + 7 {
+  } else if prey.distance_to(place_of(border.center)) > F32(border.reach) + 4 {
     world.claims.note(id, Tally { repelled: 1 })
     end_chase(edit world, id)
   }

@@ -28,7 +28,8 @@ fn looks_worth_guarding(world: World, id: BirdId, site: Size) -> Bool {
   if world.bites_at(site) == 0 { return false }
   wanted = first_claim(world, site)
   if not world.claims.has_room(id, wanted) { return false }
-  guarding.is_worth_staking(crowd_at(world, site), owners.survey(world, wanted).stock, false)
+  stock = owners.survey(world, wanted).stock
+  guarding.is_worth_staking(crowd_at(world, site), stock, world.calendar.is_cold())
 }
 
 // Sends a bird to the nearest site that looks worth guarding, unless another is on its way there.

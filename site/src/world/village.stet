@@ -69,6 +69,13 @@ pub fn sagging(from: Vec2, to: Vec2, along: F32) -> Vec2 {
   from.mix(to, along) + vec2(0, along * (1 - along) * (9 + (to.x - from.x) * 0.15))
 }
 
+// The height of the telegraph wire, anywhere over the village.
+pub fn wire_y(x: F32) -> F32 {
+  next = poles.partition_point(pole => pole.x <= x).clamp(1, poles.size - 1)
+  (from, to) = (poles[next - 1], poles[next])
+  sagging(from, to, (x - from.x) / (to.x - from.x)).y
+}
+
 // Whether a bird could stand on the ground here, clear of the stream, the houses and the trees.
 pub fn is_open_snow(at: Vec2) -> Bool {
   3 < at.x < width - 3

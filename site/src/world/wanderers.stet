@@ -14,8 +14,11 @@ import ../rules/tactics { Prospect }
 
 const starving_line = 1200
 
-// A bird starts looking for food when its reserve falls below this. Some are greedier than others.
-pub fn hunger_line(id: BirdId) -> Int { 4200 + id * 5 % 13 * 320 }
+// A bird starts looking for food when its reserve falls below this. Some are greedier than others,
+// but in the cold none of them puts off a meal.
+pub fn hunger_line(world: World, id: BirdId) -> Int {
+  if world.calendar.is_cold() { 7600 } else { 4200 + id * 5 % 13 * 320 }
+}
 
 // It notices unguarded fruit from this far off.
 const sight: F32 = 30
@@ -50,7 +53,7 @@ fn think(edit world: World, id: BirdId, spot: Vec2) {
   if world.calendar.is_night() { return }
   if world.ledger.reserves[id] == 0 {
     world.birds[id].doing = :leaving
-  } else if world.ledger.reserves[id] < hunger_line(id) {
+  } else if world.ledger.reserves[id] < hunger_line(world, id) {
     look_for_food(edit world, id)
   } else if world.dice.one_in(25) and settling.look_for_claim(edit world, id) {
     return
@@ -101,7 +104,7 @@ fn prospect(world: World, id: BirdId, owner: BirdId, flock: Size) -> Prospect {
     reach: held.circle.reach,
     is_owner_busy: held.quarry is not none,
     missing: u8(world.flocks[flock].missing()),
-    is_cold: false,
+    is_cold: world.calendar.is_cold(),
   }
 }
 

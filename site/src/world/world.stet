@@ -43,7 +43,7 @@ pub fn World.step(edit self) {
   for number in 0..@flocks.size { flocks.step(edit self, number) }
   for id in 0..bird_count {
     if not @birds[id].is_here() { continue }
-    _ = @ledger.burn(id, tactics.resting_rate(false) / ticks_per_second)
+    _ = @ledger.burn(id, tactics.resting_rate(@calendar.is_cold()) / ticks_per_second)
     if @claims.held.has(id) { owners.step(edit self, id) } else { wanderers.step(edit self, id) }
   }
 }

@@ -19,3 +19,13 @@ test "left alone, claims fall and form again all winter, and the fruit just last
 
   expect 0 < world.ledger.fruit.sum() < at_first / 4
 }
+
+test "a cold snap brings a crowd that breaks most of the claims, and they form again afterward" {
+  var world = World(each(1, 2, 3))
+  world.calendar.bring_cold_snap()
+  _ = run_for(edit world, 18)
+  expect migration.birds_here(world) > 75 and world.claims.held.size <= 3
+
+  _ = run_for(edit world, 72)
+  expect world.claims.held.size >= 4 and migration.birds_here(world) <= 50
+}

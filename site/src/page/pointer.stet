@@ -1,0 +1,32 @@
+// Turns what the mouse and fingers do on the canvas into taps, drags and zooms.
+import shading { Vec2, vec2 }
+import extra/gestures { Motion }
+import ./session
+
+var pointers = gestures.Pointers.new()
+
+fn in_window(x: F64, y: F64, event: PointerEvent) -> Vec2 {
+  vec2(F32(x / max(event.width, 1.0)), F32(y / max(event.height, 1.0)))
+}
+
+fn apply(motion: Motion, event: PointerEvent) {
+  (at, by) = (in_window(motion.x, motion.y, event), in_window(motion.dx, motion.dy, event))
+  session.drag(at, by, F32(motion.scale))
+}
+
+pub fn press(event: PointerEvent) { @pointers.press(event) }
+
+pub fn move(event: PointerEvent) {
+  if @pointers.move(event) is some(motion) { apply(motion, event) }
+}
+
+pub fn lift(event: PointerEvent) {
+  if @pointers.lift(event) and event.button == 0 { session.tap(in_window(event.x, event.y, event)) }
+}
+
+pub fn cancel(event: PointerEvent) { @pointers.cancel(event) }
+
+pub fn turn_wheel(event: PointerEvent) {
+  event.prevent_default()
+  apply(gestures.wheel(event, always_zooms: true), event)
+}

@@ -1,0 +1,85 @@
+// The strings of persimmons that the viewer hangs.
+import shading { Vec2, direction, vec2 }
+import ./orchard { place_of }
+import ./settling
+import ./village
+import ./world { World }
+
+pub const most_strings = 8
+
+// A string is a few strands of fruit, which hang from a bamboo bar.
+pub const strand_count = 3
+pub const fruit_per_strand = 4
+pub const strand_gap: F32 = 3.3
+pub const fruit_gap: F32 = 2.2
+
+// The bar is this far above the middle of the fruit.
+pub const bar_height: F32 = 5
+
+// The poles stand this far below the middle of the fruit, and this far to each side.
+pub const pole_height: F32 = 11
+pub const pole_spread: F32 = 5.6
+
+// A string keeps this far from the edge of a tree's crown, and twice as far from another string.
+const clearance: F32 = 6.5
+
+// Hangs a string at the free spot that's nearest to `wanted`, unless too many are up already.
+pub fn hang(edit world: World, wanted: Vec2) -> Bool {
+  if still_up(world).size >= most_strings { return false }
+  center = free_spot_near(world, wanted) else return false
+  stalks = List.filled_by(strand_count * fruit_per_strand, k => {
+    across = F32(k % strand_count - strand_count / 2) * strand_gap
+    center + vec2(across, (F32(k / strand_count) + 0.55) * fruit_gap - bar_height)
+  })
+
+  world.orchard.add_site(edit world.ledger, "a string", center, stalks)
+  invite_claim(edit world, center)
+  true
+}
+
+// The sites of the strings that still have fruit. An empty one is taken down.
+pub fn still_up(world: World) -> List<Size> {
+  var sites = List<Size>()
+  for site in village.plots.size..world.orchard.sites.size {
+    if world.bites_at(site) > 0 { sites.push(site) }
+  }
+
+  sites
+}
+
+// The search spirals outward, by the golden angle.
+fn free_spot_near(world: World, wanted: Vec2) -> Vec2? {
+  others = still_up(world).map(site => place_of(world.orchard.sites[site].center))
+  start = within_reach(wanted)
+  for turn in 0..8000 {
+    spot = within_reach(start + direction(F32(turn) * 2.4) * (F32(turn).sqrt() * 1.5))
+    is_clear = village.plots.all(plot => (spot - plot.crown).length() > plot.radius + clearance)
+      and others.all(other => (spot - other).length() > clearance * 2)
+      and not has_pole_in_stream(spot)
+    if is_clear { return spot }
+  }
+
+  none
+}
+
+// A rack may straddle the stream, or stand to one side of it.
+fn has_pole_in_stream(center: Vec2) -> Bool {
+  ground = center.y + pole_height
+  off_middle = (center.x - village.stream_x(ground)).abs()
+  ground > village.skyline and (off_middle - pole_spread).abs() < village.stream_half_width(ground)
+}
+
+// The nearest whole-numbered spot that's in the village and below the telegraph wire.
+fn within_reach(at: Vec2) -> Vec2 {
+  x = at.x.clamp(8, village.width - 8).round()
+  vec2(x, at.y.clamp(village.wire_y(x) + bar_height + 2, village.height - 20).round())
+}
+
+// The nearest bird with nothing to do sees a chance to own something.
+fn invite_claim(edit world: World, center: Vec2) {
+  idle =
+    List.filled_by(world.birds.size, id => id).filter(id => world.birds[id].doing is :resting(_))
+  if idle.min_by(id => world.birds[id].body.distance_to(center)) is some(id) {
+    world.birds[id].doing = :settling(world.orchard.sites.size - 1)
+  }
+}

@@ -1,0 +1,47 @@
+import ./helpers { run_for, sated_village }
+
+fn last_center(world: World) -> Vec2 {
+  place_of(world.orchard.sites[world.orchard.sites.size - 1].center)
+}
+
+test "a string adds twelve whole fruit where it's asked for, and a bird claims it" {
+  var world = sated_village()
+  before = world.ledger.fruit.sum()
+  expect hang(edit world, vec2(96, 97)) and last_center(world) == vec2(96, 97)
+  expect world.ledger.fruit.sum() == before + 96
+  expect run_for(edit world, 4).any(event => event is :staked(_, 7))
+}
+
+test "wherever they're asked for, eight strings fit in the village, and no more" (x: i16, y: i16) {
+  var world = World(1)
+  for _ in 0..most_strings {
+    expect hang(edit world, vec2(F32(x), F32(y)))
+    at = last_center(world)
+    expect 0 < at.x < village.width and village.wire_y(at.x) < at.y < village.height
+  }
+
+  expect not hang(edit world, vec2(96, 97))
+}
+
+test "an owner expands to take in a string that's hung beside its tree" {
+  var world = sated_village()
+  for id in 7..world.birds.size { world.birds[id].doing = :away }
+  _ = run_for(edit world, 5)
+  expect world.claims.held[1].circle.reach <= 14
+
+  expect hang(edit world, vec2(69, 55))
+  _ = run_for(edit world, 10)
+  expect world.owner_at(7) == 1
+}
+
+test "a string is taken down once it's eaten" {
+  var world = sated_village()
+  expect hang(edit world, vec2(96, 97))
+  for bite in 0..96 {
+    expect still_up(world) == [7]
+    _ = world.ledger.burn(20, 1000)
+    expect world.ledger.bite(20, world.orchard.sites[7].first_fruit + bite / 8)
+  }
+
+  expect still_up(world) == []
+}
