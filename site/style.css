@@ -24,3 +24,23 @@ canvas { position: fixed; inset: 0; width: 100%; height: 100%; touch-action: non
 
 .toolbar { bottom: 12px; left: 50%; translate: -50%; display: flex; gap: 4px; padding: 5px; }
 .toolbar button { white-space: nowrap; }
+
+.almanac { top: 12px; left: 12px; width: 20.5rem; display: grid; grid-template-columns: 1fr auto; gap: 0.3rem 0.5rem; align-items: baseline; }
+.almanac h1 { margin: 0; font-size: 1.1rem; white-space: nowrap; }
+.season { margin: 0; font-size: 0.8rem; color: var(--primary-text); white-space: nowrap; }
+.history { grid-column: 1 / -1; width: 100%; height: 24px; border-radius: 3px; background: rgb(60 50 40 / 0.08); }
+.history polygon { fill: #e5762b; }
+.history rect { fill: #a9cdf0; }
+.census { grid-column: 1 / -1; display: flex; justify-content: space-between; margin: 0; padding: 0; list-style: none; font-size: 0.8rem; font-variant-numeric: tabular-nums; }
+.census li { margin: 0; }
+
+.news { position: fixed; top: 12px; right: 12px; max-width: calc(100vw - 23.5rem); display: grid; justify-items: end; gap: 4px; margin: 0; padding: 0; list-style: none; pointer-events: none; }
+.news li { margin: 0; padding: 0.2rem 0.7rem; border-radius: var(--radius); font-size: 0.8rem; color: var(--foreground); background: var(--paper); animation: news 14s both; }
+@keyframes news { from { opacity: 0; translate: 0 -6px; } 3%, 85% { opacity: 1; translate: 0; } to { opacity: 0; } }
+.swatch { display: inline-block; width: 0.95em; height: 0.95em; margin-right: 0.45em; vertical-align: -0.13em; fill: none; stroke-width: 2.2; }
+
+@media (max-width: 640px) {
+  .almanac { right: 12px; width: auto; }
+  .news { top: 7.2rem; left: 12px; max-width: none; justify-items: start; }
+  .news li:not(:first-child) { display: none; }
+}

@@ -1,6 +1,8 @@
 // The page: a canvas that fills the window, with a few panels over it.
 import browser
 import widgets/toasts
+import widgets/tooltips
+import ./page/almanac { Almanac, News }
 import ./page/pointer
 import ./page/session
 import ./page/toolbar { Toolbar }
@@ -17,12 +19,17 @@ view Page() {
       on.pointercancel={pointer.cancel(event)}
       on.wheel={pointer.turn_wheel(event)}
     ></canvas>
-    if session.has_gpu == true { <Toolbar/> }
+    if session.has_gpu == true {
+      <Almanac/>
+      <News/>
+      <Toolbar/>
+    }
     if session.has_gpu == false {
       <p class="panel notice" role="alert">
         "This page needs WebGPU, which this browser doesn't offer."
       </p>
     }
     <toasts.ToastList/>
+    <tooltips.Tooltips/>
   </main>
 }

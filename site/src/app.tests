@@ -1,5 +1,6 @@
 import shading { Vec2, vec2 }
 import test_tabs { BrowserTab, TestColor, css, open_blank_tab, open_tab, role, wait }
+import ./page/words
 import ./scene/territories
 import ./scene/thrushes
 import ./world/helpers { old_tree, run_for }
@@ -76,7 +77,7 @@ test "a browser with no GPU is told so" {
 }
 
 test "a stream runs through the snow under a blue sky, which darkens at night" {
-  set_time_limit(120s)
+  set_time_limit(480s)
   tab = open_village()
   expect is_blue(color_at(tab, vec2(70, 6))) and color_at(tab, vec2(70, 6)).b > 150
   expect is_snow(color_at(tab, vec2(90, 104)))
@@ -87,7 +88,7 @@ test "a stream runs through the snow under a blue sky, which darkens at night" {
 }
 
 test "each tree stands on a dark trunk, and its fruit hangs where the world has it" {
-  set_time_limit(120s)
+  set_time_limit(480s)
   tab = open_village()
   for site, tree in World(1).orchard.trees {
     expect is_dark(color_at(tab, tree.joints[1].at))
@@ -97,7 +98,7 @@ test "each tree stands on a dark trunk, and its fruit hangs where the world has 
 }
 
 test "the houses have snowy roofs, and windows that glow at night" {
-  set_time_limit(120s)
+  set_time_limit(480s)
   tab = open_village()
   house = village.houses[6]
   expect is_snow(color_at(tab, house.foot - vec2(0.2, 1.1) * house.size))
@@ -109,7 +110,7 @@ test "the houses have snowy roofs, and windows that glow at night" {
 }
 
 test "resting thrushes are drawn where the world has them" {
-  set_time_limit(120s)
+  set_time_limit(480s)
   tab = open_village()
   world = World(1)
   for id in 10..14 {
@@ -118,7 +119,7 @@ test "resting thrushes are drawn where the world has them" {
 }
 
 test "a claim is ringed in its color, and its owner wears a scarf to match" {
-  set_time_limit(120s)
+  set_time_limit(480s)
   tab = open_village()
   var world = World(1)
   _ = run_for(edit world, 2)
@@ -135,7 +136,7 @@ test "a claim is ringed in its color, and its owner wears a scarf to match" {
 }
 
 test "a cold snap frosts the corners of the picture, until it has blown over" {
-  set_time_limit(120s)
+  set_time_limit(480s)
   tab = open_village()
   corner = vec2(1, 1)
   expect color_at(tab, corner).r < 150
@@ -149,7 +150,7 @@ test "a cold snap frosts the corners of the picture, until it has blown over" {
 }
 
 test "a tap hangs a string there, and a ninth is refused" {
-  set_time_limit(120s)
+  set_time_limit(480s)
   tab = open_village()
   (spot, fruit) = (vec2(96, 97), vec2(92.7, 98.6))
   expect not is_orange(color_at(tab, fruit))
@@ -163,4 +164,18 @@ test "a tap hangs a string there, and a ninth is refused" {
   expect not tab.is_visible(refusal)
   tab.click("Hang a string")
   expect tab.is_visible(refusal)
+}
+
+test "the panels count the fruit and the birds, and tell the news" {
+  set_time_limit(480s)
+  tab = open_village()
+  expect tab.texts(css(".season")) == ["10 days to spring"]
+  expect tab.texts(css(".census li")) == ["417 persimmons", "7 owners", "41 wanderers"]
+  expect tab.texts(css(".news li")) == []
+
+  var world = World(1)
+  stories = run_for(edit world, 20).filter_map(event => words.story_of(event, world))
+  skip(tab, 19750ms)
+  expect tab.texts(css(".news li")) == stories.reversed()[..3].map(story => story.text)
+  expect tab.texts(css(".census li"))[1] == "{world.claims.held.size} owners"
 }

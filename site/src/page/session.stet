@@ -5,6 +5,7 @@ import graphics
 import shading { Vec2, vec2 }
 import widgets/toasts
 import ./camera { Camera }
+import ./journal { Journal }
 import ../scene/scene { Scene }
 import ../world/calendar
 import ../world/strings
@@ -19,7 +20,8 @@ pub var has_gpu: Bool? = none
 var screen: HTMLCanvasElement? = none
 
 // The world lives on the CPU, so it goes on from where it was if the GPU is lost.
-var winter = World(1)
+pub var winter = World(1)
+pub var diary = Journal()
 var lens = Camera()
 
 pub live is_cold = @winter.calendar.is_cold()
@@ -70,6 +72,7 @@ task play {
     while unspent_ms >= tick_ms {
       @winter.step()
       picture.follow(@winter)
+      @diary.follow(@winter)
       unspent_ms -= tick_ms
     }
 
