@@ -40,7 +40,8 @@ fn find_intruder(world: World, id: BirdId) -> BirdId? {
   for other in 0..ledger.bird_count {
     body = world.birds[other].body
     if other == id or body.perched_ticks < border.reach * 3 { continue }
-    if not is_after_fruit_in(world, other, border) { continue }
+    is_in_sight = body.distance_to(place_of(border.center)) < F32(border.reach) + 3
+    if not is_in_sight or not is_after_fruit_in(world, other, border) { continue }
     distance = world.birds[id].body.distance_to(body.at)
     if distance < least_distance { (nearest, least_distance) = (other, distance) }
   }

@@ -34,3 +34,11 @@ test "a survey counts the bites inside a claim apart from those beyond it" {
   whole_tree = world.orchard.trees[old_tree].tips.size * ledger.bites_per_fruit
   expect survey(world, border) == Survey { stock: whole_tree, at_edge: 0, beyond: 0 }
 }
+
+test "an owner leaves alone a far-off bird that has only just set its heart on the fruit" {
+  var world = sated_village()
+  world.birds[20].body = flight.Body { at: vec2(190, 75), perched_ticks: 500 }
+  world.birds[20].doing = :feeding(world.orchard.sites[old_tree].first_fruit)
+  world.step()
+  expect world.claims.held[old_tree].quarry is none
+}
