@@ -9,7 +9,7 @@ pub const largest_flock = 40
 // Wanderers reckon that a raid keeps an owner chasing for this long, and that it drives out this
 // many of them meanwhile.
 const raid_seconds = 6
-const driven_out = 3
+const driven_out = 5
 
 // They also reckon that another bird joins a flock this often.
 const seconds_per_recruit = 2

@@ -8,8 +8,8 @@ const peckish = Prospect {
 }
 
 test "a richer claim takes a larger flock, and the cold makes it smaller" {
-  expect [6, 90, 450, 900].map(stock => flock_needed(stock, false)) == [3, 4, 9, 15]
-  expect flock_needed(450, true) == 8
+  expect [2, 90, 450, 900].map(stock => flock_needed(stock, false)) == [3, 6, 11, 17]
+  expect flock_needed(450, true) == 10
 }
 
 test "a wanderer waits for a flock that's well on its way" {

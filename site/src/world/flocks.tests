@@ -13,18 +13,18 @@ fn village_with_flock(birds: Size) -> World {
 }
 
 test "a flock that's one bird short sits on the wire, and doesn't raid" {
-  var world = village_with_flock(12)
+  var world = village_with_flock(14)
   expect run_for(edit world, 7) == []
-  expect world.flocks[0].needed == 13
+  expect world.flocks[0].needed == 15
   for rank, id in world.flocks[0].members {
     expect (world.birds[id].body.at - world.flocks[0].seat(rank)).length() < 3
   }
 }
 
 test "with one more bird it raids, and the owner is overwhelmed" {
-  var world = village_with_flock(13)
+  var world = village_with_flock(15)
   events = run_for(edit world, 20)
-  expect events.first() == :raided(old_tree, old_tree, 13)
+  expect events.first() == :raided(old_tree, old_tree, 15)
   expect events.any(event => event is :gave_up(owner, _, _, _) and owner == old_tree)
 }
 
