@@ -39,7 +39,23 @@ canvas { position: fixed; inset: 0; width: 100%; height: 100%; touch-action: non
 @keyframes news { from { opacity: 0; translate: 0 -6px; } 3%, 85% { opacity: 1; translate: 0; } to { opacity: 0; } }
 .swatch { display: inline-block; width: 0.95em; height: 0.95em; margin-right: 0.45em; vertical-align: -0.13em; fill: none; stroke-width: 2.2; }
 
-@media (max-width: 640px) {
+.card-of-bird { top: 12px; right: 12px; width: 22rem; font-size: 0.8rem; }
+.card-of-bird header { display: flex; align-items: baseline; gap: 0.5rem; }
+.card-of-bird h2 { margin: 0; font-size: 1.1rem; }
+.card-of-bird button { margin: -0.3rem -0.5rem 0 auto; align-self: start; }
+.card-of-bird p { margin: 0; }
+.standing { color: var(--muted-foreground); }
+.card-of-bird dl { display: grid; grid-template-columns: 8rem 1fr 4rem; gap: 0.1rem 0.5rem; align-items: center; margin: 0.4rem 0 0; }
+.card-of-bird :is(dt, dd) { margin: 0; font-weight: normal; }
+.amount { text-align: right; font-variant-numeric: tabular-nums; white-space: nowrap; }
+.bar { height: 7px; border-radius: 4px; overflow: hidden; background: rgb(60 50 40 / 0.1); }
+.bar div { height: 100%; transition: width 0.2s; }
+.bar .reserve { background: #8a7460; }
+.bar .cost { background: #3f69b5; }
+.bar .saving { background: #e5762b; }
+
+@media (max-width: 720px) {
+  .card-of-bird { top: auto; bottom: 4.6rem; left: 12px; width: auto; }
   .almanac { right: 12px; width: auto; }
   .news { top: 7.2rem; left: 12px; max-width: none; justify-items: start; }
   .news li:not(:first-child) { display: none; }

@@ -3,6 +3,7 @@ import browser
 import widgets/toasts
 import widgets/tooltips
 import ./page/almanac { Almanac, News }
+import ./page/card { Card }
 import ./page/pointer
 import ./page/session
 import ./page/toolbar { Toolbar }
@@ -21,7 +22,7 @@ view Page() {
     ></canvas>
     if session.has_gpu == true {
       <Almanac/>
-      <News/>
+      if session.watched is some(id) { <Card id={id}/> } else { <News/> }
       <Toolbar/>
     }
     if session.has_gpu == false {

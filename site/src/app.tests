@@ -179,3 +179,22 @@ test "the panels count the fruit and the birds, and tell the news" {
   expect tab.texts(css(".news li")) == stories.reversed()[..3].map(story => story.text)
   expect tab.texts(css(".census li"))[1] == "{world.claims.held.size} owners"
 }
+
+test "a tap on a claim shows its owner's sums, and marks the owner in the picture" {
+  set_time_limit(480s)
+  tab = open_village()
+  world = World(1)
+  tap(tab, village.plots[old_tree].crown)
+  wait(20ms)
+  expect tab.texts(css("h2")) == ["Nona"]
+  expect tab.texts(css(".standing")) == ["owner of the old tree"]
+
+  // The tree has 720 bites, of which the owner counts on one in 24, and a meal of three besides.
+  expect tab.texts(css(".amount"))[1..] == ["0.0 bites", "33.0 bites"]
+  marker = world.birds[old_tree].body.at - vec2(0, 5.6)
+  expect is_dark(color_at(tab, marker))
+
+  tab.click("Stop watching")
+  wait(20ms)
+  expect tab.count(css("h2")) == 0 and not is_dark(color_at(tab, marker))
+}

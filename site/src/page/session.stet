@@ -6,6 +6,7 @@ import shading { Vec2, vec2 }
 import widgets/toasts
 import ./camera { Camera }
 import ./journal { Journal }
+import ../rules/ledger { BirdId }
 import ../scene/scene { Scene }
 import ../world/calendar
 import ../world/strings
@@ -23,15 +24,38 @@ var screen: HTMLCanvasElement? = none
 pub var winter = World(1)
 pub var diary = Journal()
 var lens = Camera()
+pub var watched: BirdId? = none
+
+// The camera goes along with the watched bird, until the viewer drags it elsewhere.
+var is_following = false
 
 pub live is_cold = @winter.calendar.is_cold()
 
 pub fn bring_cold_snap() { @winter.calendar.bring_cold_snap() }
 
 // Here and below, `uv` runs from (0, 0) to (1, 1) across the window.
-pub fn tap(uv: Vec2) { hang_string(uv) }
+pub fn tap(uv: Vec2) {
+  match @winter.bird_at(@lens.place_at(uv), 2.5 + 1.5 / @lens.zoom) {
+    some(id) => (@watched, @is_following) = (id, true)
+    none => hang_string(uv)
+  }
+}
 
-pub fn drag(uv: Vec2, by: Vec2, magnification: F32) { @lens.drag(uv, by, magnification) }
+pub fn stop_watching() { @watched = none }
+
+fn follow_watched_bird() {
+  id = @watched else return
+  if not @winter.birds[id].is_here() {
+    stop_watching()
+  } else if @is_following {
+    @lens.turn_toward(@winter.birds[id].body.at, 0.04)
+  }
+}
+
+pub fn drag(uv: Vec2, by: Vec2, magnification: F32) {
+  @lens.drag(uv, by, magnification)
+  if magnification == 1 { @is_following = false }
+}
 
 pub fn hang_string_anywhere() {
   hang_string(vec2(F32(10 + Random.below(80)), F32(30 + Random.below(55))) / 100)
@@ -73,11 +97,12 @@ task play {
       @winter.step()
       picture.follow(@winter)
       @diary.follow(@winter)
+      follow_watched_bird()
       unspent_ms -= tick_ms
     }
 
     graphics.resize_to_display(canvas)
     @lens.resize(F32(max(canvas.width, 1)) / F32(max(canvas.height, 1)))
-    picture.draw(canvas, @winter, @lens.view())
+    picture.draw(canvas, @winter, @lens.view(), @watched)
   }
 }

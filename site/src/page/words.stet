@@ -1,6 +1,8 @@
 // How the page speaks of birds, and of what they do.
 import ../rules/ledger { BirdId, bite_energy }
 import ../world/event { Event }
+import ../world/flocks { Flock }
+import ../world/wanderers
 import ../world/world { World }
 
 const beginnings: List<Text> = [
@@ -33,4 +35,44 @@ pub fn story_of(event: Event, world: World) -> Story? {
     }
     :stripped(bird, site) => Story { text: "{name_of(bird)} has nothing left to guard.", site }
   }
+}
+
+pub fn standing_of(id: BirdId, world: World) -> Text {
+  if world.home_of(id) is some(site) { return "owner of {world.orchard.sites[site].name}" }
+  if wanderers.nerve_of(world, id) > 0 { "a bold wanderer" } else { "a wary wanderer" }
+}
+
+pub fn activity_of(id: BirdId, world: World) -> Text {
+  match world.birds[id].doing {
+    :away | :leaving => "Leaving the village."
+    :resting(_) | :watching(_) if world.calendar.is_night() => "Dozing until dawn."
+    :resting(_) => "Resting until it's hungry."
+    :watching(_) => "Keeping watch."
+    :feeding(fruit) => meal_of(id, fruit, world)
+    :flocking(number) => errand_of(world.flocks[number], world)
+    :fleeing(_, site) => "Being driven from {world.orchard.sites[site].name}."
+    :settling(site) => "Off to claim {world.orchard.sites[site].name}."
+    :chasing => match world.claims.held.get(id)?.quarry {
+      some(quarry) => "Chasing {name_of(quarry)}."
+      none => "Keeping watch."
+    }
+  }
+}
+
+fn meal_of(id: BirdId, fruit: Size, world: World) -> Text {
+  match world.claims.owner_of(world.orchard.fruit[fruit].point) {
+    none => "Feasting on unguarded fruit."
+    some(owner) if owner == id => "Eating from its own store."
+    some(owner) if world.birds[id].comebacks > 0 => "Raiding {name_of(owner)}'s claim."
+    some(owner) => "Slipping past {name_of(owner)} for a bite."
+  }
+}
+
+fn errand_of(flock: Flock, world: World) -> Text {
+  target = world.orchard.sites[flock.target].name
+  if flock.plan == :advancing {
+    return "Flying at {target} in a flock of {flock.members.size}."
+  }
+
+  "In a flock of {flock.members.size}, which needs {flock.needed} to take {target}."
 }

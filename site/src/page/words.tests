@@ -6,3 +6,17 @@ test "an owner that gives up is reported with its cost and then its saving" {
   expect story_of(:gave_up(1, 6, 4680, 3000), World(1))?.text
     == "Mita gives up the old tree: chasing cost 4.7 bites, to save 3."
 }
+
+test "a bird in a flock says how many it has and how many it needs" {
+  var world = World(1)
+  flocks.join(edit world, 20, 0)
+  (world.flocks[0].target, world.flocks[0].needed) = (6, 15)
+  expect activity_of(20, world) == "In a flock of 1, which needs 15 to take the old tree."
+}
+
+test "the same fruit is a store to its owner and a theft to anyone else" {
+  var world = World(1)
+  for id in [0, 20] { world.birds[id].doing = :feeding(3) }
+  expect activity_of(0, world) == "Eating from its own store."
+  expect activity_of(20, world) == "Slipping past Karo for a bite."
+}

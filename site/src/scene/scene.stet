@@ -14,6 +14,7 @@ import ./strokes { Stroke }
 import ./territories { Territories }
 import ./thrushes
 import ./weather { Weather }
+import ../rules/ledger { BirdId }
 import ../world/calendar { tick_seconds }
 import ../world/village { House }
 import ../world/world { World }
@@ -44,7 +45,7 @@ pub fn Scene.follow(edit self, world: World) {
   @weather.follow(world.calendar, tick_seconds)
 }
 
-pub fn Scene.draw(self, canvas: HTMLCanvasElement, world: World, camera: Camera2d) {
+pub fn Scene.draw(self, canvas: HTMLCanvasElement, world: World, camera: Camera2d, watched: BirdId?) {
   frame = Frame.new(canvas)
   light = Light.new(world.calendar, @weather.chill, camera.size.y / F32(frame.height))
   frame.render_to_screen(black, (edit pass) => {
@@ -60,6 +61,7 @@ pub fn Scene.draw(self, canvas: HTMLCanvasElement, world: World, camera: Camera2
     persimmons.draw(edit pass, world, light)
     thrushes.draw(edit pass, world, light)
     @weather.draw(edit pass, light)
+    if watched is some(id) { thrushes.draw_marker(edit pass, world.birds[id], light) }
   })
 }
 

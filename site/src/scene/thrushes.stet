@@ -1,7 +1,7 @@
 // Poses each bird for what it's doing, and draws it.
 import gpu
 import graphics { RenderPass }
-import shading { Quad, Rgba, cos, fract, random, sin, smoothstep, srgb, transparent, vec2 }
+import shading { Quad, Rgba, cos, fract, random, sin, smoothstep, srgb, transparent, vec2, white }
 import ./light { Light }
 import ./plumage { Figure }
 import ./territories
@@ -13,6 +13,8 @@ import ../world/world { World }
 
 // The middle of a bird's body is this far above its feet.
 pub const leg_height: F32 = 1.3
+
+const marker_color = srgb(0x16204a)
 
 pub fn draw(edit pass: RenderPass, world: World, light: Light) {
   var figures = List<Figure>()
@@ -32,9 +34,24 @@ pub fn draw(edit pass: RenderPass, world: World, light: Light) {
   )
 }
 
+// A small arrow bobs over the bird that's being watched.
+pub fn draw_marker(edit pass: RenderPass, bird: Bird, light: Light) {
+  tip = bird.body.at - vec2(0, 4.4 + sin(light.time * 5) * 0.3)
+  pass.draw_quads(
+    gpu.Buffer.of([tip]),
+    :alpha,
+    at => Quad.square(at, 3.5),
+    (pixel, at) => {
+      from_tip = pixel.position_2d() - at
+      outside = max(from_tip.x.abs() * 0.85 + from_tip.y * 0.53, -from_tip.y - 2)
+      white.mix(marker_color, light.cover(outside)).with_alpha(light.cover(outside - 0.3))
+    },
+  )
+}
+
 fn scarf_of(world: World, id: BirdId) -> Rgba {
-  held = world.claims.held.get(id) else return transparent
-  srgb(territories.dye_of(world.orchard.site_at(held.circle.center))).opaque()
+  site = world.home_of(id) else return transparent
+  srgb(territories.dye_of(site)).opaque()
 }
 
 fn pose(bird: Bird, scarf: Rgba, variety: F32, light: Light) -> Figure {

@@ -1,5 +1,6 @@
 // One winter in the village. It knows nothing of the page or the GPU. The modules beside this one
 // say how each kind of bird behaves.
+import shading { Vec2, vec2 }
 import ./bird { Bird }
 import ./calendar { Calendar, ticks_per_second }
 import ./dice { Dice }
@@ -54,3 +55,19 @@ pub fn World.bites_at(self, site: Size) -> Int {
 }
 
 pub fn World.owner_at(self, site: Size) -> BirdId? { @claims.owner_of(@orchard.sites[site].center) }
+
+// The site that this bird's claim is centered on, if it has one.
+pub fn World.home_of(self, id: BirdId) -> Size? {
+  @orchard.site_at((try @claims.held.get(id)).circle.center)
+}
+
+// The bird that someone means by pointing here: one that's within `slack`, or else the owner.
+pub fn World.bird_at(self, place: Vec2, slack: F32) -> BirdId? {
+  var nearest = @claims.owner_of(orchard.point_of(place)), least_distance = slack
+  for id in 0..bird_count {
+    distance = @birds[id].body.distance_to(place + vec2(0, 1.3))
+    if @birds[id].is_here() and distance < least_distance { (nearest, least_distance) = (id, distance) }
+  }
+
+  nearest
+}
