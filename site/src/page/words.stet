@@ -34,6 +34,7 @@ pub fn story_of(event: Event, world: World) -> Story? {
       site,
     }
     :stripped(bird, site) => Story { text: "{name_of(bird)} has nothing left to guard.", site }
+    :bit(_) | :frightened(_) => none
   }
 }
 

@@ -10,6 +10,7 @@ import ./light { Light }
 import ./persimmons
 import ./racks
 import ./sky
+import ./specks { Specks }
 import ./strokes { Stroke }
 import ./territories { Territories }
 import ./thrushes
@@ -26,6 +27,7 @@ pub type Scene {
   houses: gpu.Buffer<House>,
   trees: gpu.Buffer<Stroke>,
   territories: Territories = Territories(),
+  specks: Specks = Specks(),
   weather: Weather,
 }
 
@@ -42,10 +44,17 @@ pub fn Scene.new(world: World) -> Scene {
 // Call this after each of the world's ticks.
 pub fn Scene.follow(edit self, world: World) {
   @territories.follow(world, tick_seconds)
+  @specks.follow(world, tick_seconds)
   @weather.follow(world.calendar, tick_seconds)
 }
 
-pub fn Scene.draw(self, canvas: HTMLCanvasElement, world: World, camera: Camera2d, watched: BirdId?) {
+pub fn Scene.draw(
+  self,
+  canvas: HTMLCanvasElement,
+  world: World,
+  camera: Camera2d,
+  watched: BirdId?,
+) {
   frame = Frame.new(canvas)
   light = Light.new(world.calendar, @weather.chill, camera.size.y / F32(frame.height))
   frame.render_to_screen(black, (edit pass) => {
@@ -59,6 +68,7 @@ pub fn Scene.draw(self, canvas: HTMLCanvasElement, world: World, camera: Camera2
     strokes.draw(edit pass, @trees, light)
     racks.draw(edit pass, world, light)
     persimmons.draw(edit pass, world, light)
+    @specks.draw(edit pass, light)
     thrushes.draw(edit pass, world, light)
     @weather.draw(edit pass, light)
     if watched is some(id) { thrushes.draw_marker(edit pass, world.birds[id], light) }

@@ -8,3 +8,5 @@ pub type Event =
   | gave_up(bird: BirdId, site: Size, cost: Int, saving: Int)
   | stripped(bird: BirdId, site: Size)
   | raided(owner: BirdId, site: Size, birds: Size)
+  | bit(fruit: Size)
+  | frightened(bird: BirdId)

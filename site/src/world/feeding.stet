@@ -46,6 +46,7 @@ pub fn feed(edit world: World, id: BirdId, index: Size) -> Bool {
 
 fn take_bite(edit world: World, id: BirdId, index: Size) {
   if not world.ledger.bite(id, index) { return }
+  world.events.push(:bit(index))
   if world.claims.owner_of(world.orchard.fruit[index].point) is some(owner) and owner != id {
     world.claims.note(owner, Tally { stolen: 1 })
   }

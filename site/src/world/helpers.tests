@@ -11,12 +11,12 @@ import ../rules/ledger { BirdId }
 // The first owners have the numbers of their trees.
 pub const old_tree = 6
 
-// Returns all that happened.
+// Returns what happened to claims.
 pub fn run_for(edit world: World, seconds: Int) -> List<Event> {
   var events = List<Event>()
   for _ in 0..seconds * ticks_per_second {
     world.step()
-    events.extend(world.events)
+    events.append(world.events.filter(event => event is not :bit(_) | :frightened(_)))
   }
 
   events

@@ -141,6 +141,7 @@ pub fn feed_at(edit world: World, id: BirdId, site: Size) {
 
 // An intruder bolts for the nearest border, and upward if it can.
 pub fn frighten(edit world: World, id: BirdId, border: Circle) {
+  world.events.push(:frightened(id))
   center = orchard.place_of(border.center)
   outward = world.birds[id].body.at - center + world.dice.within(3) - vec2(0, 4)
   refuge = center + outward.normalize_or_zero() * (F32(border.reach) + 22)

@@ -66,7 +66,9 @@ pub fn World.bird_at(self, place: Vec2, slack: F32) -> BirdId? {
   var nearest = @claims.owner_of(orchard.point_of(place)), least_distance = slack
   for id in 0..bird_count {
     distance = @birds[id].body.distance_to(place + vec2(0, 1.3))
-    if @birds[id].is_here() and distance < least_distance { (nearest, least_distance) = (id, distance) }
+    if @birds[id].is_here() and distance < least_distance {
+      (nearest, least_distance) = (id, distance)
+    }
   }
 
   nearest
