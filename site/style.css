@@ -35,8 +35,9 @@ canvas { position: fixed; inset: 0; width: 100%; height: 100%; touch-action: non
 .census li { margin: 0; }
 
 .news { position: fixed; top: 12px; right: 12px; max-width: calc(100vw - 23.5rem); display: grid; justify-items: end; gap: 4px; margin: 0; padding: 0; list-style: none; pointer-events: none; }
-.news li { margin: 0; padding: 0.2rem 0.7rem; border-radius: var(--radius); font-size: 0.8rem; color: var(--foreground); background: var(--paper); animation: news 14s both; }
-@keyframes news { from { opacity: 0; translate: 0 -6px; } 3%, 85% { opacity: 1; translate: 0; } to { opacity: 0; } }
+.news li { margin: 0; padding: 0.2rem 0.7rem; border-radius: var(--radius); font-size: 0.8rem; color: var(--foreground); background: var(--paper); animation: news 0.4s; }
+.news li:not(:first-child) { opacity: 0.75; }
+@keyframes news { from { opacity: 0; translate: 0 -6px; } }
 .swatch { display: inline-block; width: 0.95em; height: 0.95em; margin-right: 0.45em; vertical-align: -0.13em; fill: none; stroke-width: 2.2; }
 
 .card-of-bird { top: 12px; right: 12px; width: 22rem; font-size: 0.8rem; }

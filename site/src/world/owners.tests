@@ -1,3 +1,4 @@
+import ./event { Event }
 import ./helpers { old_tree, run_for, sated_village, send_intruder }
 
 test "an owner drives out a lone intruder, and remembers just the energy that it burned" {
@@ -13,7 +14,9 @@ test "an owner drives out a lone intruder, and remembers just the energy that it
 test "while an owner chases one of a crowd the rest eat, until it gives up" {
   var world = sated_village()
   for id in 20..36 { send_intruder(edit world, id, old_tree) }
-  [:gave_up(owner, site, cost, saving), ..] = run_for(edit world, 10)[..] else panic("it held on")
+  var events = List<Event>()
+  while events.is_empty() and world.calendar.seconds() < 10 { events = run_for(edit world, 1) }
+  [:gave_up(owner, site, cost, saving)] = events[..] else panic("it held on")
   expect owner == old_tree and site == old_tree and cost > saving
   expect not world.claims.held.has(old_tree)
 }

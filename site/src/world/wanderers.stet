@@ -127,7 +127,11 @@ fn go_for_unguarded(edit world: World, id: BirdId, distance: F32) -> Bool {
 }
 
 fn go_for(edit world: World, id: BirdId, wanted: fn(Fruit) -> Bool) -> Bool {
-  fruit = feeding.pick_fruit(edit world, world.birds[id].body.at, wanted) else return false
+  go_for_near(edit world, id, world.birds[id].body.at, wanted)
+}
+
+fn go_for_near(edit world: World, id: BirdId, place: Vec2, wanted: fn(Fruit) -> Bool) -> Bool {
+  fruit = feeding.pick_fruit(edit world, place, wanted) else return false
   world.birds[id].doing = :feeding(fruit)
   true
 }
@@ -136,7 +140,14 @@ fn go_for(edit world: World, id: BirdId, wanted: fn(Fruit) -> Bool) -> Bool {
 pub fn feed_at(edit world: World, id: BirdId, site: Size) {
   is_fed = not world.ledger.has_room(id)
   if is_fed { world.birds[id].scares = 0 }
-  if is_fed or not go_for(edit world, id, fruit => fruit.site == site) { rest(edit world, id) }
+
+  // One that's perched takes the next fruit along, but those in the air fan out over the tree.
+  body = world.birds[id].body
+  center = orchard.place_of(world.orchard.sites[site].center)
+  place = if body.is_perched() { body.at } else { center + world.dice.within(20) }
+  if is_fed or not go_for_near(edit world, id, place, fruit => fruit.site == site) {
+    rest(edit world, id)
+  }
 }
 
 // An intruder bolts for the nearest border, and upward if it can.
