@@ -25,6 +25,8 @@ canvas { position: fixed; inset: 0; width: 100%; height: 100%; touch-action: non
 .toolbar { bottom: 12px; left: 50%; translate: -50%; display: flex; gap: 4px; padding: 5px; }
 .toolbar button { white-space: nowrap; }
 
+.caption { bottom: 4.6rem; left: 50%; translate: -50%; width: max-content; max-width: calc(100vw - 24px); padding: 0.35rem 0.9rem; font-size: 0.875rem; text-align: center; pointer-events: none; }
+
 .almanac { top: 12px; left: 12px; width: 20.5rem; display: grid; grid-template-columns: 1fr auto; gap: 0.3rem 0.5rem; align-items: baseline; }
 .almanac h1 { margin: 0; font-size: 1.1rem; white-space: nowrap; }
 .season { margin: 0; font-size: 0.8rem; color: var(--primary-text); white-space: nowrap; }

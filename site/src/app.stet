@@ -2,7 +2,7 @@
 import browser
 import widgets/toasts
 import widgets/tooltips
-import ./page/almanac { Almanac, News }
+import ./page/almanac { Almanac, Farewell, News }
 import ./page/card { Card }
 import ./page/pointer
 import ./page/session
@@ -23,6 +23,7 @@ view Page() {
     if session.has_gpu == true {
       <Almanac/>
       if session.watched is some(id) { <Card id={id}/> } else { <News/> }
+      if session.is_spring { <Farewell/> }
       <Toolbar/>
     }
     if session.has_gpu == false {

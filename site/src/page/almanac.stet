@@ -14,7 +14,9 @@ live entries = session.diary.entries
 pub view Almanac() {
   <header class="panel almanac">
     <h1>"The Last Persimmons"</h1>
-    <p class="season">"{@days_left.with_noun("day", "days")} to spring"</p>
+    <p class="season">
+      if session.is_spring { "Spring" } else { "{@days_left.with_noun("day", "days")} to spring" }
+    </p>
     <History/>
     <ul class="census">
       <li>{@fruit_left.with_noun("persimmon", "persimmons")}</li>
@@ -43,6 +45,15 @@ view History() {
     }
     <polygon points={journal.outline(@readings)}/>
   </svg>
+}
+
+pub view Farewell() {
+  live survivors = session.winter.saw_spring.with_noun("thrush", "thrushes")
+  live hungry = session.winter.left_hungry
+
+  <p class="panel caption" role="status">
+    "The village saw {@survivors} through to spring, and {@hungry} had to leave hungry."
+  </p>
 }
 
 pub view News() {

@@ -21,6 +21,7 @@ pub var has_gpu: Bool? = none
 var screen: HTMLCanvasElement? = none
 
 // The world lives on the CPU, so it goes on from where it was if the GPU is lost.
+var winter_number = 1
 pub var winter = World(1)
 pub var diary = Journal()
 var lens = Camera()
@@ -30,6 +31,12 @@ pub var watched: BirdId? = none
 var is_following = false
 
 pub live is_cold = @winter.calendar.is_cold()
+pub live is_spring = @winter.calendar.is_spring()
+
+pub fn start_next_winter() {
+  @winter_number += 1
+  (@winter, @diary, @watched) = (World(@winter_number), Journal(), none)
+}
 
 pub fn bring_cold_snap() { @winter.calendar.bring_cold_snap() }
 
@@ -62,6 +69,7 @@ pub fn hang_string_anywhere() {
 }
 
 fn hang_string(uv: Vec2) {
+  if @is_spring { return }
   if not strings.hang(edit @winter, @lens.place_at(uv)) {
     toasts.show("All {strings.most_strings} strings are up. Wait for one to be eaten.")
   }
@@ -82,6 +90,13 @@ task find_gpu {
   }
 }
 
+fn step() {
+  if @winter.calendar.ticks_to_next_winter() <= 0 { start_next_winter() }
+  @winter.step()
+  @diary.follow(@winter)
+  follow_watched_bird()
+}
+
 task play {
   run while @has_gpu == true and @screen is some(canvas)
 
@@ -94,10 +109,8 @@ task play {
     unspent_ms += min(now - last_frame, longest_frame_ms)
     last_frame = now
     while unspent_ms >= tick_ms {
-      @winter.step()
+      step()
       picture.follow(@winter)
-      @diary.follow(@winter)
-      follow_watched_bird()
       unspent_ms -= tick_ms
     }
 

@@ -4,11 +4,16 @@ import ./session
 
 pub view Toolbar() {
   <div class="panel toolbar" role="group" aria-label="Controls">
-    <button class="primary" on.click={session.hang_string_anywhere()}>
+    <button class="primary" disabled={session.is_spring} on.click={session.hang_string_anywhere()}>
       <Icon name={icons.cherry}/>
       "Hang a string"
     </button>
-    <button class="ghost" aria-pressed={session.is_cold} on.click={session.bring_cold_snap()}>
+    <button
+      class="ghost"
+      disabled={session.is_spring}
+      aria-pressed={session.is_cold}
+      on.click={session.bring_cold_snap()}
+    >
       <Icon name={icons.snowflake}/>
       "Cold snap"
     </button>

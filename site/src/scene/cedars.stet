@@ -54,10 +54,13 @@ fn Cedar.color_at(self, place: Vec2, light: Light) -> Rgba {
     (bottom, half_width) = (0.1 + F32(tier) * 0.135, 0.235 - F32(tier) * 0.033)
     up = at.y - bottom + ragged * 0.05 + at.x * at.x * 0.6
     outside = max(abs(at.x) - half_width * (1 - up / 0.25), -up) * @height
-    snow = light.cover((0.062 - up + ragged * 0.05) * @height)
+    snow = light.cover((0.062 + light.thaw * 0.3 - up + ragged * 0.05) * @height)
     paint(
       edit picture,
-      green.mix(light.snow(0.25 + smoothstep(-0.05, 0.1, at.x) * 0.6), snow),
+      (green * (1 + up * light.thaw * 12)).mix(
+        light.snow(0.25 + smoothstep(-0.05, 0.1, at.x) * 0.6),
+        snow,
+      ),
       light.cover(outside),
     )
   }

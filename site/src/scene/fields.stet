@@ -5,6 +5,9 @@ import ../world/village { skyline }
 
 const water = srgb(0x2d5a86)
 const straw = srgb(0x9a7b4f)
+const grass = srgb(0xa9c775)
+const hedge = srgb(0x5b9160)
+const rape_flowers = srgb(0xf5e060)
 
 // The height at which the fields meet the hills.
 pub fn far_edge(x: F32) -> F32 { skyline + 1 + sin(x * 0.045 + 2) * 1.2 + sin(x * 0.11) * 0.5 }
@@ -25,7 +28,16 @@ fn terraces(at: Vec2, light: Light) -> Rgb {
   snow = light.snow(
     bank * (0.2 + bank_height * 0.65) + drifts * 0.2 + 0.1 + smoothstep(85, 150, at.y) * 0.3
   )
-  snow.mix(light.on(straw), stubble(at, level) * 0.55)
+  wintry = snow.mix(light.on(straw), stubble(at, level) * 0.55)
+  if light.thaw == 0 { return wintry }
+  meadow(at, level, bank, light).mix(wintry, light.snow_left(at))
+}
+
+// Some of the terraces are sown with rape, which flowers yellow.
+fn meadow(at: Vec2, level: F32, bank: F32, light: Light) -> Rgb {
+  crop = noise(vec2(at.x * 0.02, floor(level) * 5))
+  flowers = smoothstep(0.45, 0.75, crop) * smoothstep(0.35, 0.65, noise(at * vec2(1.7, 2.9)))
+  light.on(grass.mix(rape_flowers, flowers * 0.85).mix(hedge, bank * 0.7 + noise(at * 0.1) * 0.15))
 }
 
 // Rows of cut rice stalks show through where the snow lies thin.
@@ -50,7 +62,10 @@ fn with_stream(snow: Rgb, at: Vec2, light: Light) -> Rgb {
 
   // The far bank hangs over the water, and shows its shadowed side.
   overhang = light.cover(-outside_stream(at - vec2(0.15, 0.3) * half_width))
-  snow.mix(surface.mix(light.snow(1), overhang), light.cover(outside))
+  snow.mix(
+    surface.mix(light.snow(1).mix(light.on(hedge), light.thaw), overhang),
+    light.cover(outside),
+  )
 }
 
 fn outside_stream(at: Vec2) -> F32 {

@@ -41,7 +41,7 @@ fn paint_yard(edit picture: Rgba, at: Vec2, light: Light) {
   paint(
     edit picture,
     light.snow(1),
-    smoothstep(0.08, -0.12, ellipse(at + vec2(0, 0.05), vec2(1.25, 0.3))) * 0.8,
+    smoothstep(0.08, -0.12, ellipse(at + vec2(0, 0.05), vec2(1.25, 0.3))) * 0.8 * (1 - light.thaw),
   )
   paint(
     edit picture,
@@ -80,12 +80,12 @@ fn paint_roof(edit picture: Rgba, at: Vec2, light: Light) {
   straws = noise(vec2(at.x * 45, at.y * 3))
   paint(
     edit picture,
-    light.on(thatch * (0.6 + straws * 0.6)),
-    light.cover(roof(at + vec2(0, 0.07)) + 0.025),
+    light.on(thatch * (0.6 + straws * 0.6 + max(at.y - eaves_height, 0))),
+    light.cover(min(roof(at + vec2(0, 0.07)), roof(at)) + 0.025),
   )
 
   // The snow is a little wider than the thatch, and its lower edge is uneven.
-  lip = eaves_height + 0.03 + noise(vec2(at.x * 5, 4)) * 0.08 - at.y
+  lip = eaves_height + 0.03 + light.thaw * 1.1 + noise(vec2(at.x * 5, 4)) * 0.08 - at.y
   hip = smoothstep(-0.03, 0.03, at.x - 0.36 - (ridge_height - at.y) * 0.33)
   shadow = max(hip * 0.75, smoothstep(-0.12, 0, lip) * 0.6) + smoothstep(1.3, 0.5, at.y) * 0.12
   snow = max(roof(at), lip)

@@ -1,6 +1,6 @@
 // The light at one moment. Everything is colored by it, which makes the parts look like one print.
 import math { pi }
-import shading { Rgb, Vec2, mix, sin, smoothstep, srgb, vec2, white }
+import shading { Rgb, Vec2, mix, noise, sin, smoothstep, srgb, vec2, white }
 import ../world/calendar { Calendar, nightfall }
 
 // `sunlit` and `shaded` are the colors of snow, in the open and in shadow.
@@ -32,9 +32,17 @@ fn Palette.mix(self, other: Palette, amount: F32) -> Palette {
   }
 }
 
-// `pixel` is the size of one of the screen's, in the village's units. `night` and `chill` run from
-// 0.0 to 1.0.
-pub data Light { palette: Palette, time: F32, pixel: F32, night: F32, chill: F32, sun: Vec2 }
+// `pixel` is the size of one of the screen's, in the village's units. `night`, `chill` and `thaw`
+// run from 0.0 to 1.0.
+pub data Light {
+  palette: Palette,
+  time: F32,
+  pixel: F32,
+  night: F32,
+  chill: F32,
+  thaw: F32,
+  sun: Vec2,
+}
 
 pub fn Light.new(calendar: Calendar, chill: F32, pixel: F32) -> Light {
   hour = calendar.time_of_day()
@@ -52,6 +60,7 @@ pub fn Light.new(calendar: Calendar, chill: F32, pixel: F32) -> Light {
     pixel,
     night,
     chill,
+    thaw: calendar.thaw(),
     sun,
   }
 }
@@ -65,6 +74,13 @@ pub fn Light.on_bright(self, color: Rgb) -> Rgb { color * @palette.sunlit.mix(wh
 
 // Snow that's this far in shadow, from 0.0 to 1.0.
 pub fn Light.snow(self, shadow: F32) -> Rgb { @palette.sunlit.mix(@palette.shaded, shadow) }
+
+// How much snow is left at a place, from 0.0 to 1.0. It melts in patches.
+pub fn Light.snow_left(self, at: Vec2) -> F32 {
+  if @thaw == 0 { return 1 }
+  depth = noise(at * vec2(0.06, 0.2)) * 0.7 + noise(at * vec2(0.5, 1)) * 0.25 + 0.03
+  smoothstep(-0.015, 0.015, depth - @thaw)
+}
 
 // How much of a pixel a shape covers, given the distance to its edge, which is negative inside.
 pub fn Light.cover(self, distance: F32) -> F32 { smoothstep(@pixel * 0.7, @pixel * -0.7, distance) }

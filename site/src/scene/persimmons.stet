@@ -61,7 +61,7 @@ fn Persimmon.color_at(self, place: Vec2, light: Light) -> Rgba {
   leaves =
     min(ellipse(at + vec2(0, 0.8), vec2(0.5, 0.17)), ellipse(at + vec2(0, 0.85), vec2(0.13, 0.3)))
   paint(edit picture, light.on(calyx), light.cover(leaves * @radius))
-  if @bites_gone == 0 and @variety > 0.55 {
+  if @bites_gone == 0 and @variety > 0.55 + light.thaw {
     cap = max(ellipse(at + vec2(0, 0.9), vec2(0.6, 0.42)), at.y + 0.85)
     paint(edit picture, light.snow(0), light.cover(cap * @radius))
   }

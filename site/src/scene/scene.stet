@@ -6,6 +6,7 @@ import shading { Camera2d, Rgb, Vec2, black }
 import ./cedars { Cedar }
 import ./fields
 import ./houses
+import ./leaves
 import ./light { Light }
 import ./persimmons
 import ./racks
@@ -66,6 +67,7 @@ pub fn Scene.draw(
     strokes.draw_shadows(edit pass, @trees, light)
     @territories.draw(edit pass, light)
     strokes.draw(edit pass, @trees, light)
+    if light.thaw > 0 { leaves.draw(edit pass, @trees, light) }
     racks.draw(edit pass, world, light)
     persimmons.draw(edit pass, world, light)
     @specks.draw(edit pass, light)

@@ -9,6 +9,7 @@ const sun_color = srgb(0xfff3dc)
 const low_sun_color = srgb(0xff9d76)
 const moon_color = srgb(0xfdf6d8)
 const forest = srgb(0x2c4a60)
+const spring_forest = srgb(0x3f7557)
 
 pub fn color_at(at: Vec2, light: Light) -> Rgb {
   var color = open_sky(at, light)
@@ -88,7 +89,9 @@ fn with_wooded_ridge(behind: Rgb, at: Vec2, light: Light, level: F32, clearness:
   peak = fract(rows) - 1 + crests(across)
   frost = smoothstep(0, 0.15, peak) * smoothstep(0.9, 0, peak) * noise(vec2(across, floor(rows)))
   haze = light.palette.shaded.mix(light.palette.zenith, 0.25)
-  woods = haze.mix(light.on(forest), clearness * 1.25).mix(light.snow(0.5), frost * clearness * 0.6)
+  woods = haze
+    .mix(light.on(forest.mix(spring_forest, light.thaw)), clearness * 1.25)
+    .mix(light.snow(0.5), frost * clearness * 0.6 * (1 - light.thaw))
   drift = noise(vec2(at.x * 0.03 + light.time * 0.02, at.y * 0.2 + level))
   mist = smoothstep(0, 13, at.y - level - swell * 0.6 + drift * 4 - 1)
   behind.mix(

@@ -84,6 +84,7 @@ pub fn draw_shadows(edit pass: RenderPass, strokes: gpu.Buffer<Stroke>, light: L
       coverage = light.cover(stroke.shadow(light).distance_to(at))
       light.snow(0.9).with_alpha(
         coverage * smoothstep(16, -6, at.y - stroke.ground) * (0.75 - light.chill * 0.6)
+          * (1 - light.thaw)
       )
     },
   )
@@ -134,6 +135,7 @@ fn Stroke.wood_at(self, at: Vec2, light: Light) -> Rgba {
 fn Stroke.snow_at(self, at: Vec2, light: Light) -> Rgba {
   levelness = smoothstep(0.3, 0.8, (@to - @from).normalize_or_zero().x.abs())
   depth = levelness * smoothstep(0.09, 0.16, @to_radius) * (0.5 + noise(at * 0.7) * 0.7)
+    * (1 - light.thaw)
   heaped = @distance_to(at + vec2(0, depth * (0.3 + @to_radius * 0.5))) - depth * 0.1
   distance = max(heaped, at.y - @ground)
   rim = smoothstep(-0.18, 0, distance)

@@ -2,14 +2,17 @@
 import gpu
 import graphics { RenderPass }
 import shading {
-  Camera2d, Quad, Rgba, Vec2, abs, fract, mix, noise, random, sin, smoothstep, srgb, vec2,
+  Camera2d, Quad, Rgba, Vec2, abs, fract, mix, noise, random, saturate, sin, smoothstep, srgb, vec2,
 }
 import ./light { Light }
 import ./shapes
-import ../world/calendar { Calendar }
+import ../world/calendar { Calendar, ticks_per_second }
 
 const flake_count = 5000
 const frost = srgb(0xeef7ff)
+
+// In spring, the flakes turn into plum petals.
+const petal = srgb(0xffc9d9)
 
 // Flakes fill a rectangle of this size, and one that leaves by an edge comes back at the other.
 const snowfield = Camera2d { top_left: vec2(-60, -40), size: vec2(320, 190) }
@@ -17,11 +20,13 @@ const snowfield = Camera2d { top_left: vec2(-60, -40), size: vec2(320, 190) }
 // `start` and `rank` run from 0.0 to 1.0. A flake only falls if the snow is heavier than its rank.
 data Flake { start: Vec2, nearness: F32, rank: F32 }
 
-// `chill` follows the calendar's cold snap smoothly, and `drift` is how far the wind has blown.
+// `chill` follows the calendar's cold snap smoothly, and `drift` is how far the wind has blown. A
+// `whiteout` hides the change from one year to the next.
 pub type Weather {
   flakes: gpu.Buffer<Flake>,
   pub readonly chill: F32 = 0,
   drift: Vec2 = Vec2.zero(),
+  whiteout: F32 = 0,
 }
 
 pub fn Weather.new() -> Weather {
@@ -39,6 +44,8 @@ fn wind(chill: F32) -> Vec2 { vec2(1.5, 6).mix(vec2(58, 26), chill) }
 pub fn Weather.follow(edit self, calendar: Calendar, seconds: F32) {
   @chill = mix(@chill, if calendar.is_cold() { 1 } else { 0 }, seconds * 0.8)
   @drift += wind(@chill) * seconds
+  is_year_ending = calendar.ticks_to_next_winter() < 2 * ticks_per_second
+  @whiteout = saturate(@whiteout + (if is_year_ending { seconds } else { -seconds }) * 0.55)
 }
 
 pub fn Weather.draw(self, edit pass: RenderPass, light: Light) {
@@ -48,16 +55,17 @@ pub fn Weather.draw(self, edit pass: RenderPass, light: Light) {
     @flakes,
     :alpha,
     flake => flake.quad(drift, heaviness, light),
-    (pixel, _) => (light.snow(0) * 1.1).with_alpha(
-      smoothstep(0.5, 0.25, (pixel.uv - 0.5).length()) * 0.9
-    ),
+    (pixel, _) => (light.snow(0) * 1.1).mix(petal, light.thaw)
+      .with_alpha(smoothstep(0.5, 0.25, (pixel.uv - 0.5).length()) * 0.9),
   )
 
-  if light.chill < 0.01 { return }
+  if light.chill < 0.01 and @whiteout == 0 { return }
+  whiteout = @whiteout
   shape = pass.camera.size / min(pass.camera.size.x, pass.camera.size.y)
   pass.fill_with_alpha(:premultiplied, pixel => {
     var picture = light.snow(0.1).opaque() * gusts(pixel.position_2d() - drift * 1.3, light)
     shapes.paint(edit picture, frost.mix(light.snow(0), 0.5), rime(pixel.uv, shape, light.chill))
+    shapes.paint(edit picture, frost, whiteout)
     picture
   })
 }
@@ -67,7 +75,7 @@ fn Flake.quad(self, drift: Vec2, heaviness: F32, light: Light) -> Quad {
   blown = (@start + drift * @nearness / snowfield.size).map(fract)
   sway = sin(light.time * (0.6 + @start.y) + @start.x * 90) * 1.3 * @nearness
   at = snowfield.top_left + blown * snowfield.size + vec2(sway, 0)
-  radius = @nearness * 0.34 * smoothstep(0, 0.03, heaviness - @rank)
+  radius = @nearness * (0.34 + light.thaw * 0.2) * smoothstep(0, 0.03, heaviness - @rank)
   heading = wind(light.chill).normalize_or_zero() * radius
   Quad {
     center: at,

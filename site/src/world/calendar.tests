@@ -18,3 +18,12 @@ test "a cold snap lasts 25 seconds from the last time that it was brought" {
   calendar.step()
   expect not calendar.is_cold()
 }
+
+test "a cold snap ends when spring comes" {
+  var calendar = after(479)
+  calendar.bring_cold_snap()
+  for _ in 0..60 { calendar.step() }
+  expect calendar.is_spring() and not calendar.is_cold()
+  calendar.bring_cold_snap()
+  expect not calendar.is_cold()
+}

@@ -1,9 +1,12 @@
 // Birds come down from the hills while the village has fruit to spare, and more come in the cold.
+import shading { direction, random, vec2 }
 import ./bird { Bird }
+import ./calendar
 import ./flight { Body }
 import ./village
 import ./wanderers
 import ./world { World }
+import ../rules/claims { Claims }
 import ../rules/ledger { BirdId }
 
 pub const usual_birds = 48
@@ -48,4 +51,22 @@ fn fly_in(edit world: World, id: BirdId) {
   gate = village.nearest_gate(village.resting_place(edit world.dice))
   world.birds[id] = Bird { body: Body { at: gate + world.dice.within(8) } }
   wanderers.rest(edit world, id)
+}
+
+// In spring there's nothing to guard. The thrushes wheel over the village, and then go north.
+pub fn fly_north(edit world: World) {
+  if world.calendar.ticks == calendar.winter_ticks {
+    world.saw_spring = world.birds.count(bird => bird.doing is not :away | :leaving)
+    world.claims = Claims()
+    for edit flock in world.flocks { flock.members.clear() }
+  }
+
+  seconds = F32(world.calendar.ticks - calendar.winter_ticks) * calendar.tick_seconds
+  middle = vec2(village.width / 2, 38 - max(seconds - 13, 0).powi(2) * 2.5)
+  for id, edit bird in world.birds {
+    if not bird.is_here() { continue }
+    orbit = direction(F32(id) * 2.4 + seconds * 0.55) * vec2(52, 19) * (0.55 + random(id) * 0.45)
+    bird.body.steer(middle + orbit, min(bird.body.distance_to(middle + orbit) * 2, 42), 3)
+    bird.doing = if bird.body.at.y < -80 { :away } else { :leaving }
+  }
 }

@@ -23,9 +23,10 @@ pub const pole_spread: F32 = 5.6
 // A string keeps this far from the edge of a tree's crown, and twice as far from another string.
 const clearance: F32 = 6.5
 
-// Hangs a string at the free spot that's nearest to `wanted`, unless too many are up already.
+// Hangs a string at the free spot that's nearest to `wanted`, unless too many are up already or
+// the winter is over.
 pub fn hang(edit world: World, wanted: Vec2) -> Bool {
-  if still_up(world).size >= most_strings { return false }
+  if world.calendar.is_spring() or still_up(world).size >= most_strings { return false }
   center = free_spot_near(world, wanted) else return false
   stalks = List.filled_by(strand_count * fruit_per_strand, k => {
     across = F32(k % strand_count - strand_count / 2) * strand_gap

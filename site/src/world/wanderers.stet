@@ -53,6 +53,7 @@ fn think(edit world: World, id: BirdId, spot: Vec2) {
   if world.calendar.is_night() { return }
   if world.ledger.reserves[id] == 0 {
     world.birds[id].doing = :leaving
+    world.left_hungry += 1
   } else if world.ledger.reserves[id] < hunger_line(world, id) {
     look_for_food(edit world, id)
   } else if world.dice.one_in(25) and settling.look_for_claim(edit world, id) {

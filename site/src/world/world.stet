@@ -15,7 +15,8 @@ import ../rules/claims { Claims }
 import ../rules/ledger { BirdId, Ledger, bird_count }
 import ../rules/tactics
 
-// `birds` is numbered as in the Ledger. `events` has what happened in the latest tick.
+// `birds` is numbered as in the Ledger. `events` has what happened in the latest tick. The last two
+// fields count the birds that ran out of energy, and those that were here at the end of winter.
 pub data World {
   ledger: Ledger,
   orchard: Orchard,
@@ -24,6 +25,8 @@ pub data World {
   claims: Claims = Claims(),
   flocks: List<Flock> = List.filled_by(flocks.flock_count, number => Flock(number)),
   events: List<Event> = [],
+  left_hungry: Size = 0,
+  saw_spring: Size = 0,
   birds: List<Bird> = List.filled(bird_count, Bird {}),
 }
 
@@ -40,6 +43,11 @@ pub fn World.new(seed: Int) -> World {
 pub fn World.step(edit self) {
   @events.clear()
   @calendar.step()
+  if @calendar.is_spring() {
+    migration.fly_north(edit self)
+    return
+  }
+
   migration.step(edit self)
   for number in 0..@flocks.size { flocks.step(edit self, number) }
   for id in 0..bird_count {

@@ -18,6 +18,10 @@ test "left alone, claims fall and form again all winter, and the fruit just last
   }
 
   expect 0 < world.ledger.fruit.sum() < at_first / 4
+  expect world.saw_spring >= 40 and world.left_hungry < 10
+
+  _ = run_for(edit world, 26)
+  expect world.claims.held.is_empty() and migration.birds_here(world) == 0
 }
 
 test "a cold snap brings a crowd that breaks most of the claims, and they form again afterward" {
