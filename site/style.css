@@ -24,6 +24,11 @@ canvas { position: fixed; inset: 0; width: 100%; height: 100%; touch-action: non
 
 .toolbar { bottom: 12px; left: 50%; translate: -50%; display: flex; gap: 4px; padding: 5px; }
 .toolbar button { white-space: nowrap; }
+.toolbar .cold[aria-pressed="true"] { background: #cfe4f7; }
+.toasts { --toasts-inset: auto 12px 4.6rem auto; }
+.help { width: min(36rem, 100vw - 24px); font-size: 0.9rem; }
+.help p { color: var(--foreground); }
+.help .shortcuts { display: grid; grid-template-columns: 1fr 1fr; gap: 0 2rem; }
 
 .caption { bottom: 4.6rem; left: 50%; translate: -50%; width: max-content; max-width: calc(100vw - 24px); padding: 0.35rem 0.9rem; font-size: 0.875rem; text-align: center; pointer-events: none; }
 
@@ -60,6 +65,10 @@ canvas { position: fixed; inset: 0; width: 100%; height: 100%; touch-action: non
 @media (max-width: 720px) {
   .card-of-bird { top: auto; bottom: 4.6rem; left: 12px; width: auto; }
   .almanac { right: 12px; width: auto; }
+  .toolbar { gap: 0; }
+  .toolbar button { font-size: 0.8rem; }
+  .toolbar button:not(.icon) { padding-inline: 0.5rem; }
+  .toolbar .primary svg, .help .shortcuts { display: none; }
   .news { top: 7.2rem; left: 12px; max-width: none; justify-items: start; }
   .news li:not(:first-child) { display: none; }
 }

@@ -4,12 +4,20 @@ import widgets/toasts
 import widgets/tooltips
 import ./page/almanac { Almanac, Farewell, News }
 import ./page/card { Card }
+import ./page/commands
+import ./page/help { Help, Hint }
 import ./page/pointer
 import ./page/session
 import ./page/toolbar { Toolbar }
 
 view Page() {
-  <main class="light">
+  <main
+    class="light"
+    on.keydown={
+      commands.hear(event)
+      pointer.press_key(event)
+    }
+  >
     <canvas
       role="img"
       aria-label="Persimmon trees over a snowy village, with thrushes that guard them and flocks that raid them."
@@ -23,7 +31,11 @@ view Page() {
     if session.has_gpu == true {
       <Almanac/>
       if session.watched is some(id) { <Card id={id}/> } else { <News/> }
-      if session.is_spring { <Farewell/> }
+      if session.is_spring {
+        <Farewell/>
+      } else if not session.has_joined_in  {
+        <Hint/>
+      }
       <Toolbar/>
     }
     if session.has_gpu == false {
@@ -31,6 +43,7 @@ view Page() {
         "This page needs WebGPU, which this browser doesn't offer."
       </p>
     }
+    if commands.shows_help { <Help/> }
     <toasts.ToastList/>
     <tooltips.Tooltips/>
   </main>

@@ -152,7 +152,7 @@ test "a cold snap frosts the corners of the picture, until it has blown over" {
 test "a tap hangs a string there, and a ninth is refused" {
   set_time_limit(480s)
   tab = open_village()
-  (spot, fruit) = (vec2(96, 97), vec2(92.7, 98.6))
+  (spot, fruit) = (vec2(120, 42), vec2(116.7, 43.3))
   expect not is_orange(color_at(tab, fruit))
   tap(tab, spot)
   wait(20ms)
@@ -174,8 +174,8 @@ test "the panels count the fruit and the birds, and tell the news" {
   expect tab.texts(css(".news li")) == []
 
   var world = World(1)
-  stories = run_for(edit world, 20).filter_map(event => words.story_of(event, world))
-  skip(tab, 19750ms)
+  stories = run_for(edit world, 32).filter_map(event => words.story_of(event, world))
+  skip(tab, 31750ms)
   expect tab.texts(css(".news li")) == stories.reversed()[..3].map(story => story.text)
   expect tab.texts(css(".census li"))[1] == "{world.claims.held.size} owners"
 }
@@ -197,4 +197,57 @@ test "a tap on a claim shows its owner's sums, and marks the owner in the pictur
   tab.click("Stop watching")
   wait(20ms)
   expect tab.count(css("h2")) == 0 and not is_dark(color_at(tab, marker))
+}
+
+test "the page pauses, and goes on from where it was if the GPU is lost" {
+  set_time_limit(480s)
+  tab = open_village()
+  tab.click("Pause")
+  skip(tab, 50s)
+  expect tab.texts(css(".season")) == ["10 days to spring"]
+
+  tab.click("Play")
+  tab.press("f")
+  skip(tab, 25s)
+  expect tab.texts(css(".season")) == ["9 days to spring"]
+
+  tab.lose_gpu(missing_for: 1s)
+  wait(2500ms)
+  expect tab.texts(css(".season")) == ["9 days to spring"]
+  expect is_dark(color_at(tab, village.plots[old_tree].foot - vec2(0, 1.5)))
+}
+
+test "the keys go from owner to owner, and open the help" {
+  set_time_limit(480s)
+  tab = open_village()
+  tab.set_gpu_drawing(false)
+  tab.press("o")
+  tab.press("o")
+  expect tab.texts(css(".standing")) == ["owner of the lane tree"]
+
+  tab.press("escape")
+  tab.press("?")
+  expect tab.texts(css("h2")) == ["How it works"]
+  tab.click("Back to the village")
+  expect tab.count(css("h2")) == 0
+}
+
+test "spring turns the fields green and counts the birds, and then another winter begins" {
+  set_time_limit(900s)
+  tab = open_village()
+  tab.click("Speed 1×")
+  tab.click("Speed 2×")
+  skip(tab, 124s)
+
+  var world = World(1)
+  _ = run_for(edit world, 481)
+  expect tab.texts(css(".caption")) == [
+    "The village saw {world.saw_spring} thrushes through to spring, and {world.left_hungry} had to leave hungry.",
+  ]
+  field = color_at(tab, vec2(90, 104))
+  expect Int(field.g) > Int(field.b) + 40
+
+  skip(tab, 3s)
+  expect tab.texts(css(".season")) == ["10 days to spring"]
+  expect is_snow(color_at(tab, vec2(90, 104)))
 }

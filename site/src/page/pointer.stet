@@ -1,4 +1,4 @@
-// Turns what the mouse and fingers do on the canvas into taps, drags and zooms.
+// Turns what the mouse, fingers and arrow keys do into taps, drags and zooms.
 import shading { Vec2, vec2 }
 import extra/gestures { Motion }
 import ./session
@@ -29,4 +29,11 @@ pub fn cancel(event: PointerEvent) { @pointers.cancel(event) }
 pub fn turn_wheel(event: PointerEvent) {
   event.prevent_default()
   apply(gestures.wheel(event, always_zooms: true), event)
+}
+
+// The arrows move the view, and + and - zoom it. They act as if the window were a square this wide.
+pub fn press_key(event: KeyEvent) {
+  side = 600.0
+  motion = gestures.key(event, side, side) else return
+  apply(motion, PointerEvent { width: side, height: side })
 }

@@ -21,6 +21,10 @@ pub var has_gpu: Bool? = none
 var screen: HTMLCanvasElement? = none
 
 // The world lives on the CPU, so it goes on from where it was if the GPU is lost.
+pub var is_paused = false
+pub var speed = 1
+pub var has_joined_in = false
+
 var winter_number = 1
 pub var winter = World(1)
 pub var diary = Journal()
@@ -35,18 +39,26 @@ pub live is_spring = @winter.calendar.is_spring()
 
 pub fn start_next_winter() {
   @winter_number += 1
-  (@winter, @diary, @watched) = (World(@winter_number), Journal(), none)
+  (@winter, @diary, @watched, @is_paused) = (World(@winter_number), Journal(), none, false)
 }
 
 pub fn bring_cold_snap() { @winter.calendar.bring_cold_snap() }
 
 // Here and below, `uv` runs from (0, 0) to (1, 1) across the window.
 pub fn tap(uv: Vec2) {
-  match @winter.bird_at(@lens.place_at(uv), 2.5 + 1.5 / @lens.zoom) {
-    some(id) => (@watched, @is_following) = (id, true)
+  match @winter.bird_at(@lens.place_at(uv)) {
+    some(id) => watch(id)
     none => hang_string(uv)
   }
 }
+
+pub fn watch_next_owner() {
+  owners = @winter.claims.held.keys().sorted()
+  next = owners.first_where(id => id > (@watched else -1)) else owners.first()
+  if next is some(id) { watch(id) }
+}
+
+fn watch(id: BirdId) { (@watched, @is_following, @has_joined_in) = (id, true, true) }
 
 pub fn stop_watching() { @watched = none }
 
@@ -70,9 +82,16 @@ pub fn hang_string_anywhere() {
 
 fn hang_string(uv: Vec2) {
   if @is_spring { return }
+  @has_joined_in = true
   if not strings.hang(edit @winter, @lens.place_at(uv)) {
     toasts.show("All {strings.most_strings} strings are up. Wait for one to be eaten.")
   }
+}
+
+pub fn pause_or_play() { @is_paused = not @is_paused }
+
+pub fn change_speed() {
+  @speed = if @speed == 4 { 1 } else { @speed * 2 }
 }
 
 pub fn show_on(canvas: HTMLCanvasElement) { @screen = canvas }
@@ -106,7 +125,10 @@ task play {
   var last_frame = await Window.next_frame(), unspent_ms = tick_ms / 2.0
   loop {
     now = await Window.next_frame()
-    unspent_ms += min(now - last_frame, longest_frame_ms)
+    if not @is_paused {
+      unspent_ms += min(now - last_frame, longest_frame_ms) * F64(@speed)
+    }
+
     last_frame = now
     while unspent_ms >= tick_ms {
       step()

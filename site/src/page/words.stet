@@ -30,7 +30,7 @@ pub fn story_of(event: Event, world: World) -> Story? {
       site,
     }
     :gave_up(bird, site, cost, saving) => Story {
-      text: "{name_of(bird)} gives up {sites[site].name}: chasing cost {in_bites(cost)} bites, to save {saving / bite_energy}.",
+      text: "{name_of(bird)} gives up {sites[site].name} after spending {in_bites(cost)} bites to save {in_bites(saving)}.",
       site,
     }
     :stripped(bird, site) => Story { text: "{name_of(bird)} has nothing left to guard.", site }

@@ -69,9 +69,10 @@ pub fn World.home_of(self, id: BirdId) -> Size? {
   @orchard.site_at((try @claims.held.get(id)).circle.center)
 }
 
-// The bird that someone means by pointing here: one that's within `slack`, or else the owner.
-pub fn World.bird_at(self, place: Vec2, slack: F32) -> BirdId? {
-  var nearest = @claims.owner_of(orchard.point_of(place)), least_distance = slack
+// The bird that someone means by pointing here: one whose body is there, or else the owner of the
+// place.
+pub fn World.bird_at(self, place: Vec2) -> BirdId? {
+  var nearest = @claims.owner_of(orchard.point_of(place)), least_distance: F32 = 2.6
   for id in 0..bird_count {
     distance = @birds[id].body.distance_to(place + vec2(0, 1.3))
     if @birds[id].is_here() and distance < least_distance {

@@ -1,0 +1,40 @@
+// What the page tells a newcomer.
+import widgets/dialog
+import widgets/shortcuts
+import ./commands { run }
+
+pub view Hint() {
+  <p class="panel caption">
+    "Tap the snow to hang persimmons, or a bird to see what it's thinking."
+  </p>
+}
+
+pub view Help() {
+  <dialog.Dialog class="help" aria-label="How it works" on.close={run(:help)}>
+    <h2>"How it works"</h2>
+    <p>
+      <strong>"Owners"</strong>
+      " wear scarves, and each has a ring of the same color around its claim. An owner can chase only one intruder at a time. The ring frays as its chases come to cost nearly as much as the fruit that it expects to save, and when they cost more, it gives up."
+    </p>
+    <p>
+      <strong>"Wanderers"</strong>
+      " either slip in alone for a bite, or gather on the wire until there are enough of them to overwhelm an owner."
+    </p>
+    <p>
+      <strong>"You"</strong>
+      " can hang strings of fruit, for a new owner or a greedy neighbor to take. A cold snap makes every bird hungrier, and drives more down from the hills. Scroll or pinch to look closer, and drag to look around."
+    </p>
+    <shortcuts.Sheet commands={commands.all}/>
+    <footer class="row">
+      <button
+        on.click={
+          run(:new_winter)
+          run(:help)
+        }
+      >
+        "Start a new winter"
+      </button>
+      <button class="primary end" autofocus on.click={run(:help)}>"Back to the village"</button>
+    </footer>
+  </dialog.Dialog>
+}
