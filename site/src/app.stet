@@ -6,6 +6,7 @@ import ./page/almanac { Almanac, Farewell, News }
 import ./page/card { Card }
 import ./page/commands
 import ./page/help { Help, Hint }
+import ./page/player
 import ./page/pointer
 import ./page/session
 import ./page/toolbar { Toolbar }
@@ -21,24 +22,24 @@ view Page() {
     <canvas
       role="img"
       aria-label="Persimmon trees over a snowy village, with thrushes that guard them and flocks that raid them."
-      on.mount={session.show_on(element)}
+      on.mount={player.show_on(element)}
       on.pointerdown={pointer.press(event)}
       on.pointermove={pointer.move(event)}
       on.pointerup={pointer.lift(event)}
       on.pointercancel={pointer.cancel(event)}
       on.wheel={pointer.turn_wheel(event)}
     ></canvas>
-    if session.has_gpu == true {
+    if player.has_gpu == true {
       <Almanac/>
       if session.watched is some(id) { <Card id={id}/> } else { <News/> }
       if session.is_spring {
         <Farewell/>
-      } else if not session.has_joined_in  {
+      } else if not session.has_joined_in {
         <Hint/>
       }
       <Toolbar/>
     }
-    if session.has_gpu == false {
+    if player.has_gpu == false {
       <p class="panel notice" role="alert">
         "This page needs WebGPU, which this browser doesn't offer."
       </p>
