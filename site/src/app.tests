@@ -32,13 +32,15 @@ fn tap(tab: BrowserTab, at: Vec2) {
   tab.pointer_up()
 }
 
-// Lets time pass without drawing it, since the tests' GPU is slow.
+// Lets time pass without drawing any but its last frame, since the tests' GPU is slow.
 fn skip(tab: BrowserTab, time: Duration) {
   tab.set_gpu_drawing(false)
   tab.set_frame_rate(5)
-  wait(time)
+  wait(time - 500ms)
+  tab.set_frame_rate(60)
+  wait(480ms)
   tab.set_gpu_drawing(true)
-  wait(200ms)
+  wait(20ms)
 }
 
 // The middle of the folded wing of a bird whose feet are here.
@@ -69,6 +71,7 @@ fn is_chestnut(color: TestColor) -> Bool {
   100 < color.r < 175 and Int(color.r) > Int(color.g) + 35 and color.b < 90
 }
 
+fn is_brown(color: TestColor) -> Bool { is_chestnut(color) or is_dark(color) }
 fn is_blue(color: TestColor) -> Bool { Int(color.b) > Int(color.r) + 30 }
 
 test "a browser with no GPU is told so" {
@@ -123,7 +126,7 @@ test "a claim is ringed in its color, and its owner wears a scarf to match" {
   tab = open_village()
   var world = World(1)
   _ = run_for(edit world, 2)
-  skip(tab, 1750ms)
+  skip(tab, 2s)
 
   reach = world.claims.held[old_tree].circle.reach
   expect has_ring(tab, world, old_tree, reach) and not has_ring(tab, world, old_tree, reach + 3)
@@ -175,7 +178,7 @@ test "the panels count the fruit and the birds, and tell the news" {
 
   var world = World(1)
   stories = run_for(edit world, 32).filter_map(event => words.story_of(event, world))
-  skip(tab, 31750ms)
+  skip(tab, 32s)
   expect tab.texts(css(".news li")) == stories.reversed()[..3].map(story => story.text)
   expect tab.texts(css(".census li"))[1] == "{world.claims.held.size} owners"
 }
@@ -212,7 +215,7 @@ test "the page pauses, and goes on from where it was if the GPU is lost" {
   expect tab.texts(css(".season")) == ["9 days to spring"]
 
   tab.lose_gpu(missing_for: 1s)
-  wait(2500ms)
+  skip(tab, 3s)
   expect tab.texts(css(".season")) == ["9 days to spring"]
   expect is_dark(color_at(tab, village.plots[old_tree].foot - vec2(0, 1.5)))
 }
@@ -250,4 +253,43 @@ test "spring turns the fields green and counts the birds, and then another winte
   skip(tab, 3s)
   expect tab.texts(css(".season")) == ["10 days to spring"]
   expect is_snow(color_at(tab, vec2(90, 104)))
+}
+
+test "a flock is drawn on the wing, and the ring that it breaks is gone" {
+  set_time_limit(480s)
+  tab = open_village()
+  var world = World(1)
+  _ = run_for(edit world, 15)
+  skip(tab, 14967ms)
+  flock = world.flocks.first_where(flock => flock.plan == :advancing) else panic("there's no raid")
+  flying = flock.members[..4].map(id => wing_of(world.birds[id].body.at))
+  expect flying.count(at => is_brown(color_at(tab, at))) >= 3
+
+  reach = world.claims.held[old_tree].circle.reach
+  _ = run_for(edit world, 9)
+  skip(tab, 9s)
+  expect world.owner_at(old_tree) is none and not has_ring(tab, world, old_tree, reach)
+}
+
+test "a fruit that's been eaten is no longer drawn" {
+  set_time_limit(480s)
+  tab = open_village()
+  var world = World(1)
+  _ = run_for(edit world, 76)
+  eaten = world.ledger.fruit.find(0) else panic("no fruit is finished")
+  middle = world.orchard.fruit[eaten].stalk + vec2(0, 0.9)
+  expect is_orange(color_at(tab, middle))
+  skip(tab, 76s)
+  expect not is_orange(color_at(tab, middle))
+}
+
+test "the wheel zooms in, up to four times" {
+  set_time_limit(480s)
+  tab = open_village()
+  (middle, trunk) = (vec2(100, 62.5), vec2(97.7, 70))
+  magnified = middle + (trunk - middle) * 4
+  expect is_dark(color_at(tab, trunk)) and not is_dark(color_at(tab, magnified))
+  for _ in 0..9 { tab.scroll_by(css("canvas"), 0.0, -400.0) }
+  wait(20ms)
+  expect is_dark(color_at(tab, magnified))
 }

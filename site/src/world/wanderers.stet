@@ -109,10 +109,11 @@ fn prospect(world: World, id: BirdId, owner: BirdId, flock: Size) -> Prospect {
   }
 }
 
-// A bird that can't wait any longer drops out, and takes its chances alone.
+// A bird that can't wait any longer drops out, and takes its chances alone. So does one that
+// has no owner left to wait for.
 fn think_in_flock(edit world: World, id: BirdId, number: Size) {
   if world.calendar.is_night() or world.flocks[number].plan == :advancing { return }
-  if world.ledger.reserves[id] < starving_line {
+  if world.ledger.reserves[id] < starving_line or world.claims.held.is_empty() {
     flocks.leave(edit world, id, number)
     _ = go_for(edit world, id, _ => true)
   }

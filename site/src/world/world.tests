@@ -1,4 +1,5 @@
 import ./helpers { run_for }
+import ./strings
 
 test "hungry birds find the fruit" {
   var world = World(1)
@@ -32,4 +33,94 @@ test "a cold snap brings a crowd that breaks most of the claims, and they form a
 
   _ = run_for(edit world, 72)
   expect world.claims.held.size >= 4 and migration.birds_here(world) <= 50
+}
+
+test "birds that have eaten everything leave hungry, and a string brings some back" {
+  var world = World(1)
+  for _ in 0..8 {
+    world.calendar.bring_cold_snap()
+    _ = run_for(edit world, 25)
+  }
+
+  _ = run_for(edit world, 100)
+  expect migration.birds_here(world) == 0 and world.left_hungry >= migration.usual_birds
+
+  expect strings.hang(edit world, vec2(120, 42))
+  _ = run_for(edit world, 50)
+  expect world.bites_at(7) < 96
+}
+
+type Meddling = wait | cold_snap | hang(x: u8, y: u8)
+
+test "the rules hold at every tick, whatever the viewer does" (seed: u8, moves: [Meddling; 6]) {
+  set_time_limit(300s)
+  var world = World(seed)
+  for move in moves {
+    match move {
+      :wait => {}
+      :cold_snap => world.calendar.bring_cold_snap()
+      :hang(x, y) => _ = strings.hang(edit world, vec2(F32(x), F32(y) / 2))
+    }
+
+    for _ in 0..6 * ticks_per_second { step_and_check(edit world) }
+  }
+}
+
+test "they hold through a whole winter of meddling too" {
+  set_time_limit(300s)
+  seed = each(1..7)
+  var world = World(seed), viewer = Dice(-seed)
+  for _ in 1..calendar.winter_ticks {
+    if viewer.one_in(6000) { world.calendar.bring_cold_snap() }
+    if viewer.one_in(400) {
+      _ = strings.hang(edit world, vec2(100, 60) + viewer.within(110))
+    }
+
+    step_and_check(edit world)
+  }
+}
+
+fn step_and_check(edit world: World) {
+  (claims, eaten) = (copy world.claims, world.ledger.eaten)
+  world.step()
+  check_chases(world, claims)
+  check_giving_up(world, claims)
+  check_birds(world)
+  expect world.ledger.eaten - eaten == world.events.count(event => event is :bit(_))
+}
+
+// Only a bird that's being chased takes fright, and no owner goes straight from one to another.
+fn check_chases(world: World, before: Claims) {
+  for event in world.events {
+    if event is :frightened(bird) { expect before.held.any((_, held) => held.quarry == bird) }
+  }
+
+  for owner, held in world.claims.held {
+    expect (held.quarry is not none) == (world.birds[owner].doing == :chasing)
+    if before.held.get(owner)?.quarry is some(was) and held.quarry is some(now) {
+      expect was == now
+    }
+  }
+}
+
+// A claim ends only for one of the two reasons.
+fn check_giving_up(world: World, before: Claims) {
+  for owner, _ in before.held {
+    if world.claims.held.has(owner) { continue }
+    expect world.events.any(event => match event {
+      :gave_up(bird, _, cost, saving) => bird == owner and cost > saving
+      :stripped(bird, _) => bird == owner
+      else => false
+    })
+  }
+}
+
+fn check_birds(world: World) {
+  meals = world.birds.filter_map(bird => bird.fruit())
+  expect Set.of(meals).size == meals.size
+  for id, bird in world.birds {
+    expect (bird.body.at - vec2(100, 60)).length() < 260
+    expect world.flocks.count(flock => flock.members.has(id))
+      == (if bird.doing is :flocking(_) { 1 } else { 0 })
+  }
 }
