@@ -1,78 +1,18 @@
-import shading { Vec2, vec2 }
-import test_tabs { BrowserTab, TestColor, css, open_blank_tab, open_tab, role, wait }
+// The first winter is always the same, so a test can run its own World beside the page's, and look
+// in the picture for what that says should be there.
+import shading { vec2 }
+import test_tabs { css, open_tab, role, wait }
+import ./looking {
+  color_at, has_ring, is_blue, is_brown, is_chestnut, is_dark, is_dyed, is_orange, is_snow,
+  open_village, skip, tap, wing_of,
+}
 import ./page/words
-import ./scene/territories
-import ./scene/thrushes
+import ./scene/specks { Specks }
 import ./world/helpers { old_tree, run_for }
-import ./world/orchard
 import ./world/village
 import ./world/world { World }
 
 with test_tabs
-
-// In a window of this size, each of the village's units is four pixels.
-const pixels_per_unit = 4.0
-
-fn open_village() -> BrowserTab {
-  tab = open_blank_tab()
-  tab.add_gpu()
-  tab.resize(800, 500)
-  tab.visit("/")
-  wait(50ms)
-  tab
-}
-
-fn color_at(tab: BrowserTab, at: Vec2) -> TestColor {
-  tab.color_at(css("canvas"), F64(at.x) * pixels_per_unit, F64(at.y) * pixels_per_unit)
-}
-
-fn tap(tab: BrowserTab, at: Vec2) {
-  tab.point_at(css("canvas"), F64(at.x) * pixels_per_unit, F64(at.y) * pixels_per_unit)
-  tab.pointer_down()
-  tab.pointer_up()
-}
-
-// Lets time pass without drawing any but its last frame, since the tests' GPU is slow.
-fn skip(tab: BrowserTab, time: Duration) {
-  tab.set_gpu_drawing(false)
-  tab.set_frame_rate(5)
-  wait(time - 500ms)
-  tab.set_frame_rate(60)
-  wait(480ms)
-  tab.set_gpu_drawing(true)
-  wait(20ms)
-}
-
-// The middle of the folded wing of a bird whose feet are here.
-fn wing_of(feet: Vec2) -> Vec2 {
-  feet - vec2(0, (thrushes.leg_height + 0.1) * village.nearness(feet.y))
-}
-
-fn is_dyed(color: TestColor, site: Size) -> Bool {
-  dye = Int(territories.dye_of(site))
-  [(color.r, dye >> 16), (color.g, (dye >> 8) & 255), (color.b, dye & 255)].all(
-    ((seen, wanted)) => (Int(seen) - wanted).abs() < 60
-  )
-}
-
-// Whether the picture has a ring of this site's color at this distance from its center.
-fn has_ring(tab: BrowserTab, world: World, site: Size, reach: Int) -> Bool {
-  center = orchard.place_of(world.orchard.sites[site].center)
-  [F32(0), -0.3, 0.3].any(slack => {
-    is_dyed(color_at(tab, center + vec2(0.6, -0.8) * (F32(reach) + slack)), site)
-  })
-}
-
-fn is_snow(color: TestColor) -> Bool { color.r > 190 and color.g > 190 and color.b > 190 }
-fn is_orange(color: TestColor) -> Bool { color.r > 190 and color.g < 190 and color.b < 110 }
-fn is_dark(color: TestColor) -> Bool { color.r < 110 and color.g < 110 and color.b < 110 }
-
-fn is_chestnut(color: TestColor) -> Bool {
-  100 < color.r < 175 and Int(color.r) > Int(color.g) + 35 and color.b < 90
-}
-
-fn is_brown(color: TestColor) -> Bool { is_chestnut(color) or is_dark(color) }
-fn is_blue(color: TestColor) -> Bool { Int(color.b) > Int(color.r) + 30 }
 
 test "a browser with no GPU is told so" {
   tab = open_tab("/")
@@ -100,9 +40,10 @@ test "each tree stands on a dark trunk, and its fruit hangs where the world has 
   }
 }
 
-test "the houses have snowy roofs, and windows that glow at night" {
+test "the village has a telegraph line, snowy roofs, and windows that glow at night" {
   set_time_limit(480s)
   tab = open_village()
+  expect is_dark(color_at(tab, village.poles[3] + vec2(0, 6)))
   house = village.houses[6]
   expect is_snow(color_at(tab, house.foot - vec2(0.2, 1.1) * house.size))
   expect is_dark(color_at(tab, house.foot - vec2(0.7, 0.15) * house.size))
@@ -160,6 +101,8 @@ test "a tap hangs a string there, and a ninth is refused" {
   tap(tab, spot)
   wait(20ms)
   expect is_orange(color_at(tab, fruit))
+  bamboo = color_at(tab, spot - vec2(1.6, 5))
+  expect Int(bamboo.g) > Int(bamboo.b) + 30
 
   tab.set_gpu_drawing(false)
   refusal = "All 8 strings are up. Wait for one to be eaten."
@@ -250,6 +193,10 @@ test "spring turns the fields green and counts the birds, and then another winte
   field = color_at(tab, vec2(90, 104))
   expect Int(field.g) > Int(field.b) + 40
 
+  // The top of this tree stands against the blue hills, so only leaves can make it green.
+  treetop = List.filled_by(6, k => color_at(tab, vec2(96 + F32(k) * 1.5, 44)))
+  expect treetop.any(color => Int(color.g) > Int(color.b) + 50)
+
   skip(tab, 3s)
   expect tab.texts(css(".season")) == ["10 days to spring"]
   expect is_snow(color_at(tab, vec2(90, 104)))
@@ -292,4 +239,19 @@ test "the wheel zooms in, up to four times" {
   for _ in 0..9 { tab.scroll_by(css("canvas"), 0.0, -400.0) }
   wait(20ms)
   expect is_dark(color_at(tab, magnified))
+}
+
+test "a feast leaves crumbs in the snow" {
+  set_time_limit(480s)
+  tab = open_village()
+  var world = World(1), litter = Specks()
+  for _ in 0..25 * 60 {
+    world.step()
+    litter.follow(world, 1.0 / 60.0)
+  }
+
+  skip(tab, 25s)
+  crumbs = litter.specks.filter(speck => speck.at.y > 118 and speck.at.x < 45 and speck.age < 6)
+  colors = crumbs[..4].map(crumb => color_at(tab, crumb.at))
+  expect colors.count(color => Int(color.r) > Int(color.b) + 40) >= 3
 }

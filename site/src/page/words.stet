@@ -29,9 +29,10 @@ pub fn story_of(event: Event, world: World) -> Story? {
       text: "A flock of {birds} falls on {name_of(owner)} at {sites[site].name}.",
       site,
     }
-    :gave_up(bird, site, cost, saving) => Story {
-      text: "{name_of(bird)} gives up {sites[site].name} after spending {in_bites(cost)} bites to save {in_bites(saving)}.",
-      site,
+    :gave_up(bird, site, cost, saving) => {
+      saved = if saving == 0 { "none" } else { "{saving / bite_energy}" }
+      sums = "spending {in_bites(cost)} bites to save {saved}"
+      Story { text: "{name_of(bird)} gives up {sites[site].name} after {sums}.", site }
     }
     :stripped(bird, site) => Story { text: "{name_of(bird)} has nothing left to guard.", site }
     :bit(_) | :frightened(_) => none

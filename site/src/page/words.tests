@@ -4,7 +4,7 @@ test "no two birds have the same name" {
 
 test "an owner that gives up is reported with its cost and then its saving" {
   expect story_of(:gave_up(1, 6, 4680, 3000), World(1))?.text
-    == "Mita gives up the old tree after spending 4.7 bites to save 3.0."
+    == "Mita gives up the old tree after spending 4.7 bites to save 3."
 }
 
 test "a bird in a flock says how many it has and how many it needs" {

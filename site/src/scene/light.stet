@@ -47,11 +47,11 @@ pub data Light {
 pub fn Light.new(calendar: Calendar, chill: F32, pixel: F32) -> Light {
   hour = calendar.time_of_day()
   colors = midnight
-    .mix(dawn, smoothstep(-0.01, 0.07, hour))
+    .mix(dawn, smoothstep(0, 0.07, hour))
     .mix(noon, smoothstep(0.1, 0.3, hour))
     .mix(dusk, smoothstep(0.6, 0.77, hour))
     .mix(midnight, smoothstep(0.79, 0.89, hour))
-  night = max(smoothstep(0.07, -0.01, hour), smoothstep(0.77, 0.88, hour))
+  night = max(smoothstep(0.07, 0, hour), smoothstep(0.77, 0.88, hour))
   course = hour / nightfall
   sun = vec2(92 + course * 45, 38 - sin(course * pi).max_ignoring_nan(0).sqrt() * 31)
   Light {

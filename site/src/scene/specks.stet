@@ -17,7 +17,7 @@ const down = srgb(0x7a5a44)
 
 // `weight` is how fast it would fall, and `age` and `lifetime` are in seconds. It stops at
 // `ground`.
-data Speck {
+pub data Speck {
   at: Vec2,
   velocity: Vec2 = Vec2.zero(),
   radii: Vec2,
@@ -29,7 +29,7 @@ data Speck {
 }
 
 // Specks have dice of their own, so that drawing them can't change the winter.
-pub type Specks { specks: List<Speck> = [], dice: Dice, sites_seen: Size = village.plots.size }
+pub type Specks { pub readonly specks: List<Speck> = [], dice: Dice, sites_seen: Size = village.plots.size }
 
 pub fn Specks.new() -> Specks { Specks { dice: Dice(1) } }
 

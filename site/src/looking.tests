@@ -1,0 +1,72 @@
+// Ways for a page test to open the village and look at its picture.
+import shading { Vec2, vec2 }
+import test_tabs { BrowserTab, TestColor, css, open_blank_tab, wait }
+import ./scene/territories
+import ./scene/thrushes
+import ./world/orchard
+import ./world/village
+import ./world/world { World }
+
+// In a window of this size, each of the village's units is four pixels.
+const pixels_per_unit = 4.0
+
+pub fn open_village() -> BrowserTab {
+  tab = open_blank_tab()
+  tab.add_gpu()
+  tab.resize(800, 500)
+  tab.visit("/")
+  wait(50ms)
+  tab
+}
+
+pub fn color_at(tab: BrowserTab, at: Vec2) -> TestColor {
+  tab.color_at(css("canvas"), F64(at.x) * pixels_per_unit, F64(at.y) * pixels_per_unit)
+}
+
+pub fn tap(tab: BrowserTab, at: Vec2) {
+  tab.point_at(css("canvas"), F64(at.x) * pixels_per_unit, F64(at.y) * pixels_per_unit)
+  tab.pointer_down()
+  tab.pointer_up()
+}
+
+// Lets time pass without drawing any but its last frame, since the tests' GPU is slow.
+pub fn skip(tab: BrowserTab, time: Duration) {
+  tab.set_gpu_drawing(false)
+  tab.set_frame_rate(5)
+  wait(time - 500ms)
+  tab.set_frame_rate(60)
+  wait(480ms)
+  tab.set_gpu_drawing(true)
+  wait(20ms)
+}
+
+// The middle of the folded wing of a bird whose feet are here.
+pub fn wing_of(feet: Vec2) -> Vec2 {
+  feet - vec2(0, (thrushes.leg_height + 0.1) * village.nearness(feet.y))
+}
+
+pub fn is_dyed(color: TestColor, site: Size) -> Bool {
+  dye = Int(territories.dye_of(site))
+  [(color.r, dye >> 16), (color.g, (dye >> 8) & 255), (color.b, dye & 255)].all(
+    ((seen, wanted)) => (Int(seen) - wanted).abs() < 60
+  )
+}
+
+// Whether the picture has a ring of this site's color at this distance from its center.
+pub fn has_ring(tab: BrowserTab, world: World, site: Size, reach: Int) -> Bool {
+  center = orchard.place_of(world.orchard.sites[site].center)
+  [F32(0), -0.3, 0.3].any(slack => {
+    is_dyed(color_at(tab, center + vec2(0.6, -0.8) * (F32(reach) + slack)), site)
+  })
+}
+
+pub fn is_snow(color: TestColor) -> Bool { color.r > 190 and color.g > 190 and color.b > 190 }
+pub fn is_orange(color: TestColor) -> Bool { color.r > 190 and color.g < 190 and color.b < 110 }
+pub fn is_dark(color: TestColor) -> Bool { color.r < 110 and color.g < 110 and color.b < 110 }
+
+pub fn is_chestnut(color: TestColor) -> Bool {
+  100 < color.r < 175 and Int(color.r) > Int(color.g) + 35 and color.b < 90
+}
+
+pub fn is_brown(color: TestColor) -> Bool { is_chestnut(color) or is_dark(color) }
+pub fn is_blue(color: TestColor) -> Bool { Int(color.b) > Int(color.r) + 30 }
