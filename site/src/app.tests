@@ -53,12 +53,17 @@ test "the village has a telegraph line, snowy roofs, and windows that glow at ni
   expect window.r > 190 and window.b < 130
 }
 
-test "resting thrushes are drawn where the world has them" {
+test "resting thrushes are drawn where the world has them, and facing the right way" {
   set_time_limit(480s)
   tab = open_village()
   world = World(1)
   for id in 10..14 {
-    expect is_chestnut(color_at(tab, wing_of(world.birds[id].body.at)))
+    body = world.birds[id].body
+    expect is_chestnut(color_at(tab, wing_of(body.at)))
+
+    // A tail is only about two pixels thick, so this looks at a short column of them.
+    tail = wing_of(body.at) + vec2(body.facing * -1.6, 0.7) * village.nearness(body.at.y)
+    expect [F32(0), -0.25, 0.25].any(down => is_brown(color_at(tab, tail + vec2(0, down))))
   }
 }
 

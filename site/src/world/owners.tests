@@ -45,3 +45,13 @@ test "an owner leaves alone a far-off bird that has only just set its heart on t
   world.step()
   expect world.claims.held[old_tree].quarry is none
 }
+
+test "a second of chasing costs 780, or 1,500 in the cold" {
+  (is_cold, cost) = each((false, 780), (true, 1500))
+  var world = sated_village()
+  if is_cold { world.calendar.bring_cold_snap() }
+  send_intruder(edit world, 20, old_tree)
+  while world.claims.held[old_tree].quarry is none { world.step() }
+  world.step()
+  expect world.claims.held[old_tree].recent().cost * ticks_per_second == cost
+}

@@ -1,0 +1,17 @@
+import ./helpers { old_tree, sated_village }
+
+test "a wanderer sees that an owner is busy only while it's chasing" {
+  var world = sated_village()
+  expect not prospect(world, 20, old_tree, 0).is_owner_busy
+  expect world.claims.start_chase(old_tree, 21)
+  expect prospect(world, 20, old_tree, 0).is_owner_busy
+}
+
+test "being chased off costs a bird its nerve, and a full meal restores it" {
+  var world = sated_village()
+  at_first = nerve_of(world, 20)
+  flee(edit world, 20, world.birds[20].body.at, old_tree)
+  expect nerve_of(world, 20) < at_first
+  feed_at(edit world, 20, old_tree)
+  expect nerve_of(world, 20) == at_first
+}
