@@ -2,7 +2,7 @@
 import ../rules/ledger { BirdId, bite_energy }
 import ../world/event { Event }
 import ../world/flocks { Flock }
-import ../world/wanderers
+import ../world/foraging
 import ../world/world { World }
 
 const beginnings: List<Text> = [
@@ -41,7 +41,7 @@ pub fn story_of(event: Event, world: World) -> Story? {
 
 pub fn standing_of(id: BirdId, world: World) -> Text {
   if world.home_of(id) is some(site) { return "owner of {world.orchard.sites[site].name}" }
-  if wanderers.nerve_of(world, id) > 0 { "a bold wanderer" } else { "a wary wanderer" }
+  if foraging.nerve_of(world, id) > 0 { "a bold wanderer" } else { "a wary wanderer" }
 }
 
 pub fn activity_of(id: BirdId, world: World) -> Text {

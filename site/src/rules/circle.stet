@@ -39,6 +39,8 @@ proof fn triangle_inequality(ax: Int, ay: Int, r: Int, bx: Int, by: Int, s: Int)
   claim (ax + bx) * (ax + bx) + (ay + by) * (ay + by) < (r + s) * (r + s)
 
   (a, b, dot, cross) = (ax * ax + ay * ay, bx * bx + by * by, ax * bx + ay * by, ax * by - ay * bx)
+
+  // Lagrange's identity bounds the dot product by the two lengths.
   prove dot * dot + cross * cross == a * b
   smaller_product(a, b, r * r, s * s)
   smaller_root(dot, cross, r * s)

@@ -1,7 +1,7 @@
 // Draws a World, from far to near.
 import browser
 import gpu
-import graphics { Frame, RenderPass }
+import graphics { Frame }
 import shading { Camera2d, Rgb, Vec2, black }
 import ./cedars { Cedar }
 import ./fields

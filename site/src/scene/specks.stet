@@ -29,7 +29,11 @@ pub data Speck {
 }
 
 // Specks have dice of their own, so that drawing them can't change the winter.
-pub type Specks { pub readonly specks: List<Speck> = [], dice: Dice, sites_seen: Size = village.plots.size }
+pub type Specks {
+  pub readonly specks: List<Speck> = [],
+  dice: Dice,
+  sites_seen: Size = village.plots.size,
+}
 
 pub fn Specks.new() -> Specks { Specks { dice: Dice(1) } }
 

@@ -2,7 +2,7 @@
 import gpu
 import graphics { RenderPass }
 import shading {
-  Camera2d, Quad, Rgba, Vec2, abs, fract, mix, noise, random, saturate, sin, smoothstep, srgb, vec2,
+  Camera2d, Quad, Vec2, fract, mix, noise, random, saturate, sin, smoothstep, srgb, vec2,
 }
 import ./light { Light }
 import ./shapes

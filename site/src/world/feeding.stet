@@ -10,7 +10,7 @@ pub const ticks_per_bite = 54
 
 // A fruit that this bird might go for, out of those that are `wanted` and that no other bird has
 // its eye on. It prefers one that's near `from`, out at the end of a branch, or already opened.
-pub fn pick_fruit(edit world: World, from: Vec2, wanted: fn(Fruit) -> Bool) -> Size? {
+fn pick_fruit(edit world: World, from: Vec2, wanted: fn(Fruit) -> Bool) -> Size? {
   taken = Set.of(world.birds.filter_map(bird => bird.fruit()))
   var best: Size? = none, least_effort = F32.infinity()
   for index, fruit in world.orchard.fruit {
@@ -22,6 +22,17 @@ pub fn pick_fruit(edit world: World, from: Vec2, wanted: fn(Fruit) -> Bool) -> S
   }
 
   best
+}
+
+// Sends a bird to a fruit that it wants, and returns false if there is none.
+pub fn go_for(edit world: World, id: BirdId, wanted: fn(Fruit) -> Bool) -> Bool {
+  go_for_near(edit world, id, world.birds[id].body.at, wanted)
+}
+
+pub fn go_for_near(edit world: World, id: BirdId, place: Vec2, wanted: fn(Fruit) -> Bool) -> Bool {
+  fruit = pick_fruit(edit world, place, wanted) else return false
+  world.birds[id].doing = :feeding(fruit)
+  true
 }
 
 // A bird stands beside a fruit on the side toward the trunk, and leans out to it.

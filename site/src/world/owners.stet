@@ -1,5 +1,5 @@
 // The life of a thrush that holds a claim.
-import shading { Vec2, vec2 }
+import shading { vec2 }
 import ./calendar { ticks_per_second }
 import ./feeding
 import ./flight
@@ -103,9 +103,7 @@ fn think(edit world: World, id: BirdId) {
     // It eats from the edge first, where the fruit is hardest to keep.
     border = world.claims.held[id].circle
     edge = place_of(border.center) + world.dice.within(1).normalize_or_zero() * F32(border.reach)
-    if feeding.pick_fruit(edit world, edge, fruit => border.contains(fruit.point)) is some(fruit) {
-      world.birds[id].doing = :feeding(fruit)
-    }
+    _ = feeding.go_for_near(edit world, id, edge, fruit => border.contains(fruit.point))
   } else if world.dice.one_in(7) {
     take_post(edit world, id)
   } else if world.dice.one_in(2) {

@@ -1,7 +1,6 @@
 // The strings of persimmons that the viewer hangs.
 import shading { Vec2, direction, vec2 }
 import ./orchard { place_of }
-import ./settling
 import ./village
 import ./world { World }
 

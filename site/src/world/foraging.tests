@@ -1,4 +1,5 @@
 import ./helpers { old_tree, sated_village }
+import ./wanderers
 
 test "a wanderer sees that an owner is busy only while it's chasing" {
   var world = sated_village()
@@ -10,8 +11,9 @@ test "a wanderer sees that an owner is busy only while it's chasing" {
 test "being chased off costs a bird its nerve, and a full meal restores it" {
   var world = sated_village()
   at_first = nerve_of(world, 20)
-  flee(edit world, 20, world.birds[20].body.at, old_tree)
+  world.birds[20].doing = :fleeing(world.birds[20].body.at, old_tree)
+  wanderers.step(edit world, 20)
   expect nerve_of(world, 20) < at_first
-  feed_at(edit world, 20, old_tree)
+  wanderers.feed_at(edit world, 20, old_tree)
   expect nerve_of(world, 20) == at_first
 }
