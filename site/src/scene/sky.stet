@@ -1,7 +1,5 @@
 // The sky, and the mountains that stand against it.
-import shading {
-  Rgb, Vec2, abs, exp, floor, fract, noise, random, sin, smoothstep, srgb, vec2,
-}
+import shading { Rgb, Vec2, abs, exp, floor, fract, noise, random, sin, smoothstep, srgb, vec2 }
 import ./light { Light, moon }
 import ../world/village { skyline }
 
