@@ -14,10 +14,24 @@ pub type Claim {
 } where seconds.size == memory_seconds
 
 pub fn Claim.recent(self) -> Tally {
+  // All twelve seconds count, and each counts once.
+  claim @seconds.size == 12 and result.cost == @seconds.sum(second => second.cost)
+  claim result.repelled == @seconds.sum(second => second.repelled)
+  claim result.stolen == @seconds.sum(second => second.stolen)
+
   Tally {
     cost: @seconds.sum(second => second.cost),
     repelled: @seconds.sum(second => second.repelled),
     stolen: @seconds.sum(second => second.stolen),
+  }
+}
+
+// Whether an owner still remembers all that it did before, in the same seconds.
+spec fn Claim.remembers(self, before: Claim) -> Bool {
+  every at, was in before.seconds {
+    @seconds[at].cost >= was.cost
+      and @seconds[at].repelled >= was.repelled
+      and @seconds[at].stolen >= was.stolen
   }
 }
 
@@ -26,8 +40,29 @@ pub type Claims { pub readonly held: Map<BirdId, Claim> = Map() }
   claim every a, first in @held {
     every b, second in @held { a == b or first.circle.is_clear_of(second.circle) }
   }
+  // Only by doing its sums does an owner lose its claim, move its border or forget anything.
+  claim every pub method except [review] {
+    every owner, was in old @held {
+      @held.get(owner) is some(now) and now.circle == was.circle and now.remembers(was)
+    }
+  }
+  // No owner goes straight from one intruder to another.
+  claim every pub method {
+    every owner, was in old @held {
+      if was.quarry is some(first) and @held.get(owner)?.quarry is some(second) { first == second }
+    }
+  }
 
-pub fn Claims.new() -> Claims { Claims {} }
+// Whether each bird but this one has just the claim that it had, or still has none.
+pub spec fn Claims.differs_only_for(self, bird: BirdId, before: Claims) -> Bool {
+  every other: BirdId { other == bird or @held.get(other) == before.held.get(other) }
+}
+
+pub fn Claims.new() -> Claims {
+  claim result.held.is_empty()
+
+  Claims {}
+}
 
 pub proof fn no_fruit_has_two_owners(claims: Claims, a: BirdId, b: BirdId, fruit: Point) {
   require claims.held.has(a) and claims.held.has(b)
@@ -39,6 +74,11 @@ pub proof fn no_fruit_has_two_owners(claims: Claims, a: BirdId, b: BirdId, fruit
 }
 
 pub fn Claims.owner_of(self, point: Point) -> BirdId? {
+  claim if result is some(owner) { @held.has(owner) and @held[owner].circle.contains(point) }
+  claim if result is none {
+    every _, held in @held { not held.circle.contains(point) }
+  }
+
   for owner, held in @held {
     if held.circle.contains(point) { return owner }
   }
@@ -48,13 +88,20 @@ pub fn Claims.owner_of(self, point: Point) -> BirdId? {
 
 // Whether this bird could hold this circle without crossing anyone else's.
 pub fn Claims.has_room(self, bird: BirdId, wanted: Circle) -> Bool {
+  claim result == every owner, held in @held { owner == bird or held.circle.is_clear_of(wanted) }
+
   @held.all((owner, held) => owner == bird or held.circle.is_clear_of(wanted))
 }
 
 pub fn Claims.stake(edit self, bird: BirdId, wanted: Circle) -> Bool {
   claim result == (not old @held.has(bird) and old @has_room(bird, wanted))
   claim if result { @held.has(bird) and @held[bird].circle == wanted }
+  claim if result {
+    @held[bird].quarry is none and @held[bird].seconds.all(second => second == Tally {})
+  }
+
   claim if not result { identical(self, old self) }
+  claim @differs_only_for(bird, old self)
   claim every owner, held in old @held { @held.get(owner) == held }
 
   if @held.has(bird) or not @has_room(bird, wanted) { return false }
@@ -66,8 +113,12 @@ pub fn Claims.stake(edit self, bird: BirdId, wanted: Circle) -> Bool {
 pub fn Claims.start_chase(edit self, owner: BirdId, intruder: BirdId) -> Bool {
   require @held.has(owner)
   claim result == (old @held[owner].quarry is none and intruder != owner)
-  claim if result { @held.has(owner) and @held[owner].quarry == intruder }
+  claim if result {
+    @held.get(owner) == Claim { ..old @held[owner], quarry: intruder }
+  }
+
   claim if not result { identical(self, old self) }
+  claim @differs_only_for(owner, old self)
 
   if @held[owner].quarry is not none or intruder == owner { return false }
   @held[owner].quarry = intruder
@@ -76,7 +127,8 @@ pub fn Claims.start_chase(edit self, owner: BirdId, intruder: BirdId) -> Bool {
 
 pub fn Claims.end_chase(edit self, owner: BirdId) {
   require @held.has(owner)
-  claim @held.has(owner) and @held[owner].quarry is none
+  claim @held.get(owner) == Claim { ..old @held[owner], quarry: none }
+  claim @differs_only_for(owner, old self)
 
   @held[owner].quarry = none
 }
@@ -89,6 +141,7 @@ pub fn Claims.note(edit self, owner: BirdId, news: Tally) {
   claim @held.has(owner) and @held[owner].seconds[now] == before[now].plus(news)
   claim @held[owner].seconds[..now] == before[..now]
   claim @held[owner].quarry == old @held[owner].quarry
+  claim @differs_only_for(owner, old self)
 
   edit newest = @held[owner].seconds[memory_seconds - 1]
   newest = newest.plus(news)
@@ -98,12 +151,30 @@ pub fn Claims.note(edit self, owner: BirdId, news: Tally) {
 // second.
 pub fn Claims.review(edit self, owner: BirdId, survey: Survey) -> Verdict {
   require @held.has(owner)
-  spec recent = old @held[owner].recent()
+  spec was = old @held[owner]
+  spec recent = was.recent()
   spec is_losing = recent.cost > guarding.expected_saving(recent, survey.stock)
   claim @held.has(owner) == not (is_losing or survey.stock == 0)
   claim (result == :abandon) == not @held.has(owner)
-  claim if @held.has(owner) { @held[owner].quarry == old @held[owner].quarry }
-  claim every other, held in old @held { other == owner or @held.get(other) == held }
+  claim result == guarding.judge(recent, survey)
+  claim @differs_only_for(owner, old self)
+
+  // An owner that stays goes on with its chase, and forgets just its oldest second.
+  claim if @held.get(owner) is some(now) {
+    now.quarry == was.quarry and now.seconds == was.seconds[1..] + [Tally {}]
+  }
+
+  // Its border moves by one unit, the way that the verdict says, unless something is in the way.
+  spec can_grow = Reach.of(was.circle.reach + 1) is some(reach)
+    and (old self).has_room(owner, Circle { ..was.circle, reach })
+  claim if @held.get(owner) is some(now) {
+    now.circle.center == was.circle.center
+      and now.circle.reach == match result {
+        :expand if can_grow => was.circle.reach + 1
+        :shrink => max(was.circle.reach - 1, circle.least_reach)
+        else => was.circle.reach
+      }
+  }
 
   verdict = guarding.judge(@held[owner].recent(), survey)
   match verdict {
