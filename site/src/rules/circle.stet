@@ -15,6 +15,11 @@ pub fn Point.squared_distance(self, other: Point) -> Int {
 pub data Circle { center: Point, reach: Reach }
 
 pub fn Circle.contains(self, point: Point) -> Bool {
+  // A point that's on the border is outside, since two claims may touch there.
+  spec across = point.x - @center.x
+  spec down = point.y - @center.y
+  claim result == (across * across + down * down < @reach * @reach)
+
   @center.squared_distance(point) < @reach * @reach
 }
 

@@ -31,6 +31,9 @@ pub fn Tally.plus(self, other: Tally) -> Tally {
 // saves a meal for each intruder that it drives out and one for the next, and a share of its
 // `stock` of bites from those that never try. Whatever is stolen behind its back comes off that.
 pub fn expected_saving(recent: Tally, stock: Size) -> Int {
+  spec hoped_for = 3 * recent.repelled + 3 + stock / 24 - recent.stolen
+  claim result == max(0, min(hoped_for, stock)) * bite_energy
+
   // No owner counts on fruit that isn't there, and one that's left alone always has some to save.
   claim 0 <= result <= stock * bite_energy
   claim if stock > 0 and recent.stolen == 0 { result >= bite_energy }
@@ -55,7 +58,14 @@ pub fn judge(recent: Tally, survey: Survey) -> Verdict {
 
   // One that has had no chases never walks away from fruit.
   claim if recent.cost == 0 and survey.stock > 0 { result != :abandon }
-  claim if result == :expand { survey.beyond > 0 }
+
+  // One that stays moves its border by the share of the saving that its chases cost.
+  spec expected = expected_saving(recent, survey.stock)
+  spec is_bare = survey.at_edge == 0 and survey.beyond == 0
+  claim if result != :abandon {
+    (result == :expand) == (survey.beyond > 0 and 4 * recent.cost <= expected)
+      and (result == :shrink) == (2 * recent.cost > expected or is_bare)
+  }
 
   saving = expected_saving(recent, survey.stock)
   if recent.cost > saving or survey.stock == 0 { return :abandon }

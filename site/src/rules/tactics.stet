@@ -33,13 +33,17 @@ fn forecast(birds: Size, is_cold: Bool) -> Tally {
 pub fn would_overwhelm(birds: Size, stock: Size, is_cold: Bool) -> Bool {
   require birds <= largest_flock
 
+  // The owner chases for six seconds and drives out five, while each raider gets three bites.
+  spec saved = min(3 * 6 + stock / 24 - 3 * birds, stock)
+  claim result == (6 * guarding.chase_rate(is_cold) > saved * bite_energy)
+
   raid = forecast(birds, is_cold)
   raid.cost > guarding.expected_saving(raid, stock)
 }
 
 // The fewest birds that can expect to make the owner of this many bites give up.
 pub fn flock_needed(stock: Size, is_cold: Bool) -> Size {
-  claim smallest_flock <= result <= largest_flock
+  claim 3 <= result <= 40
   claim result == largest_flock or would_overwhelm(result, stock, is_cold)
   claim every fewer in smallest_flock..result { not would_overwhelm(fewer, stock, is_cold) }
 
@@ -77,7 +81,14 @@ fn Prospect.cost_of_waiting(self) -> Int {
 // A bird in a flock can hope to eat its fill, but burns its reserve while the flock gathers.
 pub fn choose(prospect: Prospect) -> Approach {
   // No bird chooses a wait that it expects to starve in.
-  claim if result == :wait_for_flock { prospect.cost_of_waiting() < prospect.reserve }
+  spec burned_waiting = Int(prospect.missing) * 2 * resting_rate(prospect.is_cold)
+  claim if result == :wait_for_flock { burned_waiting < prospect.reserve }
+
+  // One that can last waits, unless it hopes for more by going alone.
+  spec gain_by_waiting = ledger.full_reserve - prospect.reserve - burned_waiting
+  claim if burned_waiting < prospect.reserve {
+    (result == :slip_in) == (prospect.gain_alone() > gain_by_waiting)
+  }
 
   if prospect.cost_of_waiting() >= prospect.reserve { return :slip_in }
   gain_in_flock = ledger.full_reserve - prospect.reserve - prospect.cost_of_waiting()
