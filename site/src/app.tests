@@ -228,8 +228,9 @@ test "a fruit that's been eaten is no longer drawn" {
   tab = open_village()
   var world = World(1)
   _ = run_for(edit world, 76)
-  eaten = world.ledger.fruit.find(0) else panic("no fruit is finished")
-  middle = world.orchard.fruit[eaten].stalk + vec2(0, 0.9)
+  eaten =
+    world.ledger.fruit.first_where(fruit => fruit.bites == 0) else panic("no fruit is finished")
+  middle = eaten.stalk + vec2(0, 0.9)
   expect is_orange(color_at(tab, middle))
   skip(tab, 76s)
   expect not is_orange(color_at(tab, middle))

@@ -5,7 +5,7 @@ import ../scene/territories
 import ../world/migration
 
 live days_left = session.winter.calendar.days_left()
-live fruit_left = session.winter.ledger.fruit.count(bites => bites > 0)
+live fruit_left = session.winter.ledger.fruit.count(fruit => fruit.bites > 0)
 live owners = session.winter.claims.held.size
 live wanderers = migration.birds_here(session.winter) - @owners
 live readings = session.diary.readings

@@ -1,5 +1,5 @@
 // How the page speaks of birds, and of what they do.
-import ../rules/ledger { BirdId, bite_energy }
+import ../rules/ledger { BirdId, FruitId, bite_energy }
 import ../world/event { Event }
 import ../world/flocks { Flock }
 import ../world/foraging
@@ -61,8 +61,8 @@ pub fn activity_of(id: BirdId, world: World) -> Text {
   }
 }
 
-fn meal_of(id: BirdId, fruit: Size, world: World) -> Text {
-  match world.claims.owner_of(world.orchard.fruit[fruit].point) {
+fn meal_of(id: BirdId, fruit: FruitId, world: World) -> Text {
+  match world.claims.owner_of(world.ledger.fruit[fruit].point) {
     none => "Feasting on unguarded fruit."
     some(owner) if owner == id => "Eating from its own store."
     some(owner) if world.birds[id].comebacks > 0 => "Raiding {name_of(owner)}'s claim."

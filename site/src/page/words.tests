@@ -16,7 +16,7 @@ test "a bird in a flock says how many it has and how many it needs" {
 
 test "the same fruit is a store to its owner and a theft to anyone else" {
   var world = World(1)
-  for id in [0, 20] { world.birds[id].doing = :feeding(3) }
+  for id in [0, 20] { world.birds[id].doing = :feeding(FruitId(3)) }
   expect activity_of(0, world) == "Eating from its own store."
   expect activity_of(20, world) == "Slipping past Karo for a bite."
 }

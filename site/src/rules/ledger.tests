@@ -1,21 +1,23 @@
+fn hang_one(edit ledger: Ledger) -> FruitId { ledger.hang(Vec2.zero(), Point { x: 0, y: 0 }, 0) }
+
 test "two birds that share a fruit get eight bites between them" {
   var ledger = Ledger()
-  fruit = ledger.hang()
+  fruit = hang_one(edit ledger)
   for _ in 0..5 {
     _ = ledger.bite(0, fruit)
     _ = ledger.bite(1, fruit)
   }
 
-  expect ledger.fruit == [0] and ledger.eaten == 8
+  expect ledger.fruit.map(hung => hung.bites) == [0] and ledger.eaten == 8
   expect ledger.reserves[0] == 4000 and ledger.reserves[1] == 4000
 }
 
 test "a full bird leaves the fruit whole" {
   var ledger = Ledger()
-  fruit = ledger.hang()
+  fruit = hang_one(edit ledger)
   ledger.arrive(0, 9001)
   expect not ledger.bite(0, fruit)
-  expect ledger.fruit == [8]
+  expect ledger.fruit.map(hung => hung.bites) == [8]
 }
 
 test "a bird can't burn more than it has" {

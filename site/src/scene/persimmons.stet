@@ -24,12 +24,12 @@ data Persimmon { stalk: Vec2, radius: F32, bites_gone: F32, variety: F32 }
 pub fn draw(edit pass: RenderPass, world: World, light: Light) {
   var persimmons = List<Persimmon>()
   strings_up = strings.still_up(world)
-  for index, fruit in world.orchard.fruit {
+  for index, fruit in world.ledger.fruit {
     if fruit.site >= village.plots.size and not strings_up.has(fruit.site) { continue }
     persimmons.push(Persimmon {
       stalk: fruit.stalk,
       radius: village.nearness(fruit.stalk.y) * (0.8 + random(index) * 0.16),
-      bites_gone: F32(bites_per_fruit - world.ledger.fruit[index]),
+      bites_gone: F32(bites_per_fruit - fruit.bites),
       variety: random(index + 5000),
     })
   }

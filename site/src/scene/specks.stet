@@ -6,6 +6,7 @@ import shading { Quad, Rgb, Vec2, direction, sin, smoothstep, srgb, vec2, white 
 import ./light { Light }
 import ./shapes
 import ./territories
+import ../rules/ledger { FruitId }
 import ../world/dice { Dice }
 import ../world/orchard { place_of }
 import ../world/strings
@@ -56,8 +57,8 @@ pub fn Specks.follow(edit self, world: World, seconds: F32) {
   @specks.retain(speck => speck.age < speck.lifetime)
 }
 
-fn Specks.drop_crumbs(edit self, world: World, index: Size) {
-  fruit = world.orchard.fruit[index]
+fn Specks.drop_crumbs(edit self, world: World, index: FruitId) {
+  fruit = world.ledger.fruit[index]
   below = village.plots.get(fruit.site)?.foot.y else max(
     F32(world.orchard.sites[fruit.site].center.y) + strings.pole_height,
     village.skyline + 6,

@@ -1,12 +1,13 @@
 // One thrush, and what it's doing.
 import shading { Vec2, vec2 }
 import ./flight { Body }
+import ../rules/ledger { FruitId }
 
 // Each of these includes the flight to the place where it's done.
 pub type Doing =
   | away
   | resting(spot: Vec2)
-  | feeding(fruit: Size)
+  | feeding(fruit: FruitId)
   | flocking(flock: Size)
   | fleeing(refuge: Vec2, site: Size)
   | settling(site: Size)
@@ -25,7 +26,7 @@ pub data Bird {
 
 pub fn Bird.is_here(self) -> Bool { @doing is not :away }
 
-pub fn Bird.fruit(self) -> Size? {
+pub fn Bird.fruit(self) -> FruitId? {
   if @doing is :feeding(fruit) { fruit } else { none }
 }
 

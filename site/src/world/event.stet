@@ -1,5 +1,5 @@
 // What happened in a tick that a viewer might want to be shown or told.
-import ../rules/ledger { BirdId }
+import ../rules/ledger { BirdId, FruitId }
 
 // An owner either `gave_up`, with the cost and the saving that it compared, or found its claim
 // `stripped` of fruit.
@@ -8,5 +8,5 @@ pub type Event =
   | gave_up(bird: BirdId, site: Size, cost: Int, saving: Int)
   | stripped(bird: BirdId, site: Size)
   | raided(owner: BirdId, site: Size, birds: Size)
-  | bit(fruit: Size)
+  | bit(fruit: FruitId)
   | frightened(bird: BirdId)

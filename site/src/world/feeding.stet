@@ -1,20 +1,20 @@
 // Finding a fruit, and eating it a bite at a time.
 import shading { Vec2, vec2 }
-import ./orchard { Fruit }
+import ./orchard
 import ./village
 import ./world { World }
 import ../rules/guarding { Tally }
-import ../rules/ledger { BirdId }
+import ../rules/ledger { BirdId, Fruit, FruitId }
 
 pub const ticks_per_bite = 54
 
 // A fruit that this bird might go for, out of those that are `wanted` and that no other bird has
 // its eye on. It prefers one that's near `from`, out at the end of a branch, or already opened.
-fn pick_fruit(edit world: World, from: Vec2, wanted: fn(Fruit) -> Bool) -> Size? {
+fn pick_fruit(edit world: World, from: Vec2, wanted: fn(Fruit) -> Bool) -> FruitId? {
   taken = Set.of(world.birds.filter_map(bird => bird.fruit()))
-  var best: Size? = none, least_effort = F32.infinity()
-  for index, fruit in world.orchard.fruit {
-    bites = world.ledger.fruit[index]
+  var best: FruitId? = none, least_effort = F32.infinity()
+  for index: FruitId, fruit in world.ledger.fruit {
+    bites = fruit.bites
     if bites == 0 or taken.has(index) or not wanted(fruit) { continue }
     outward = (fruit.stalk - orchard.place_of(world.orchard.sites[fruit.site].center)).length()
     effort = (fruit.stalk - from).length() - outward + F32(bites) * 2 + world.dice.between(0, 20)
@@ -42,8 +42,8 @@ fn facing_at(world: World, fruit: Fruit) -> F32 {
 
 // Does one tick of flying to a fruit or pecking at it. Returns true once there's no more to be had
 // from it, because it's finished or the bird is full.
-pub fn feed(edit world: World, id: BirdId, index: Size) -> Bool {
-  fruit = world.orchard.fruit[index]
+pub fn feed(edit world: World, id: BirdId, index: FruitId) -> Bool {
+  fruit = world.ledger.fruit[index]
   facing = facing_at(world, fruit)
   edit body = world.birds[id].body
   body.settle_on(fruit.stalk + vec2(facing * -2.1, 1.1) * village.nearness(fruit.stalk.y))
@@ -52,13 +52,13 @@ pub fn feed(edit world: World, id: BirdId, index: Size) -> Bool {
     if body.perched_ticks % ticks_per_bite == 0 { take_bite(edit world, id, index) }
   }
 
-  world.ledger.fruit[index] == 0 or not world.ledger.has_room(id)
+  world.ledger.fruit[index].bites == 0 or not world.ledger.has_room(id)
 }
 
-fn take_bite(edit world: World, id: BirdId, index: Size) {
+fn take_bite(edit world: World, id: BirdId, index: FruitId) {
   if not world.ledger.bite(id, index) { return }
   world.events.push(:bit(index))
-  if world.claims.owner_of(world.orchard.fruit[index].point) is some(owner) and owner != id {
+  if world.claims.owner_of(world.ledger.fruit[index].point) is some(owner) and owner != id {
     world.claims.note(owner, Tally { stolen: 1 })
   }
 }

@@ -19,7 +19,7 @@ pub fn birds_here(world: World) -> Int { world.birds.count(bird => bird.is_here(
 
 pub fn birds_drawn(world: World) -> Int {
   most = if world.calendar.is_cold() { birds_in_the_cold } else { usual_birds }
-  min(most, world.ledger.fruit.sum() / bites_per_bird)
+  min(most, world.ledger.bites_left() / bites_per_bird)
 }
 
 // A winter opens with the birds already in the village, and some hungrier than others.

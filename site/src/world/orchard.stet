@@ -1,26 +1,18 @@
-// Where the fruit hangs. How much of each is left is the Ledger's business.
+// The trees and strings. The fruit that hangs on them is the Ledger's business.
 import shading { Vec2, vec2 }
 import ./dice { Dice }
 import ./tree { Tree }
 import ./village
 import ../rules/circle { Point }
-import ../rules/ledger { Ledger }
+import ../rules/ledger { FruitId, Ledger }
 
 // The trees are the same in every winter.
 const tree_seed = 11
 
 // A place with fruit, around whose `center` a bird may stake a claim.
-pub data Site { name: Text, center: Point, first_fruit: Size, fruit_count: Size }
+pub data Site { name: Text, center: Point, fruit: List<FruitId> }
 
-// A fruit hangs just below `stalk`. `point` is the place by which it counts as in a claim or not.
-pub data Fruit { stalk: Vec2, point: Point, site: Size }
-
-// `fruit` is numbered as in the Ledger.
-pub type Orchard {
-  pub readonly trees: List<Tree> = [],
-  pub readonly sites: List<Site> = [],
-  pub readonly fruit: List<Fruit> = [],
-}
+pub type Orchard { pub readonly trees: List<Tree> = [], pub readonly sites: List<Site> = [] }
 
 pub fn Orchard.new(edit ledger: Ledger) -> Orchard {
   var orchard = Orchard {}, dice = Dice(tree_seed)
@@ -34,13 +26,17 @@ pub fn Orchard.new(edit ledger: Ledger) -> Orchard {
 }
 
 pub fn Orchard.add_site(edit self, edit ledger: Ledger, name: Str, center: Vec2, stalks: [Vec2]) {
-  site = Site { name, center: point_of(center), first_fruit: @fruit.size, fruit_count: stalks.size }
-  for stalk in stalks {
-    _ = ledger.hang()
-    @fruit.push(Fruit { stalk, point: point_of(stalk), site: @sites.size })
+  // The new site lists just the fruit that it added to the ledger, and each of those names it.
+  spec number = old @sites.size
+  spec first = old ledger.fruit.size
+  claim @sites.size == number + 1 and ledger.fruit.size == first + stalks.size
+  claim @sites[number].fruit.size == stalks.size
+  claim every k, id in @sites[number].fruit {
+    Int(id) == first + k and ledger.fruit[id].site == number
   }
 
-  @sites.push(site)
+  fruit = stalks.map(stalk => ledger.hang(stalk, point_of(stalk), @sites.size))
+  @sites.push(Site { name, center: point_of(center), fruit })
 }
 
 // The site that a claim with this center was staked on.

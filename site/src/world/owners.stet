@@ -50,7 +50,7 @@ fn find_intruder(world: World, id: BirdId) -> BirdId? {
 }
 
 fn is_after_fruit_in(world: World, id: BirdId, border: Circle) -> Bool {
-  world.birds[id].fruit() is some(fruit) and border.contains(world.orchard.fruit[fruit].point)
+  world.birds[id].fruit() is some(fruit) and border.contains(world.ledger.fruit[fruit].point)
 }
 
 // A chase lasts until the intruder is over the border, so it costs more in a wide claim.
@@ -81,7 +81,7 @@ fn end_chase(edit world: World, id: BirdId) {
 pub fn take_post(edit world: World, id: BirdId) {
   border = world.claims.held[id].circle
   ideal = place_of(border.center) - vec2(0, F32(border.reach) * 1.3) + world.dice.within(9)
-  twigs = world.orchard.fruit.filter(fruit => border.contains(fruit.point))
+  twigs = world.ledger.fruit.filter(fruit => border.contains(fruit.point))
   post = twigs.min_by(fruit => (fruit.stalk - ideal).length())?.stalk else ideal
   world.birds[id].doing = :watching(post)
 }
@@ -115,8 +115,8 @@ fn think(edit world: World, id: BirdId) {
 pub fn survey(world: World, border: Circle) -> Survey {
   var found = Survey { stock: 0, at_edge: 0, beyond: 0 }
   (inner, outer) = (border.reach - 1, border.reach + outlook)
-  for index, fruit in world.orchard.fruit {
-    (bites, distance) = (world.ledger.fruit[index], border.center.squared_distance(fruit.point))
+  for fruit in world.ledger.fruit {
+    (bites, distance) = (fruit.bites, border.center.squared_distance(fruit.point))
     if border.contains(fruit.point) {
       found.stock += bites
       if distance >= inner * inner { found.at_edge += bites }

@@ -41,7 +41,7 @@ test "a survey counts the bites inside a claim apart from those beyond it" {
 test "an owner leaves alone a far-off bird that has only just set its heart on the fruit" {
   var world = sated_village()
   world.birds[20].body = flight.Body { at: vec2(190, 75), perched_ticks: 500 }
-  world.birds[20].doing = :feeding(world.orchard.sites[old_tree].first_fruit)
+  world.birds[20].doing = :feeding(world.orchard.sites[old_tree].fruit[0])
   world.step()
   expect world.claims.held[old_tree].quarry is none
 }

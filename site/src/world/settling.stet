@@ -21,7 +21,7 @@ fn first_claim(world: World, site: Size) -> Circle {
 
 // How many other birds are feeding at a site, or on their way to.
 pub fn crowd_at(world: World, site: Size) -> Size {
-  world.birds.count(bird => bird.fruit() is some(fruit) and world.orchard.fruit[fruit].site == site)
+  world.birds.count(bird => bird.fruit() is some(fruit) and world.ledger.fruit[fruit].site == site)
 }
 
 fn looks_worth_guarding(world: World, id: BirdId, site: Size) -> Bool {

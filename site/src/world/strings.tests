@@ -6,9 +6,9 @@ fn last_center(world: World) -> Vec2 {
 
 test "a string adds twelve whole fruit where it's asked for, and a bird claims it" {
   var world = sated_village()
-  before = world.ledger.fruit.sum()
+  before = world.ledger.bites_left()
   expect hang(edit world, vec2(96, 97)) and last_center(world) == vec2(96, 97)
-  expect world.ledger.fruit.sum() == before + 96
+  expect world.ledger.bites_left() == before + 96
   expect run_for(edit world, 4).any(event => event is :staked(_, 7))
 }
 
@@ -40,7 +40,7 @@ test "a string is taken down once it's eaten" {
   for bite in 0..96 {
     expect still_up(world) == [7]
     _ = world.ledger.burn(20, 1000)
-    expect world.ledger.bite(20, world.orchard.sites[7].first_fruit + bite / 8)
+    expect world.ledger.bite(20, world.orchard.sites[7].fruit[bite / 8])
   }
 
   expect still_up(world) == []

@@ -22,7 +22,7 @@ pub fn step(edit world: World, id: BirdId) {
       if is_time_to_think(world, id) { think(edit world, id, spot) }
     }
     :feeding(fruit) => if feeding.feed(edit world, id, fruit) {
-      feed_at(edit world, id, world.orchard.fruit[fruit].site)
+      feed_at(edit world, id, world.ledger.fruit[fruit].site)
     }
     :flocking(number) => {
       flocks.keep_up(edit world, id, number)

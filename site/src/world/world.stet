@@ -58,8 +58,7 @@ pub fn World.step(edit self) {
 }
 
 pub fn World.bites_at(self, site: Size) -> Int {
-  place = @orchard.sites[site]
-  @ledger.fruit[place.first_fruit..place.first_fruit + place.fruit_count].sum()
+  @orchard.sites[site].fruit.sum(id => @ledger.fruit[id].bites)
 }
 
 pub fn World.owner_at(self, site: Size) -> BirdId? { @claims.owner_of(@orchard.sites[site].center) }

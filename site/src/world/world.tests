@@ -11,14 +11,14 @@ test "hungry birds find the fruit" {
 test "left alone, claims fall and form again all winter, and the fruit just lasts" {
   set_time_limit(120s)
   var world = World(each(1, 2, 3))
-  at_first = world.ledger.fruit.sum()
+  at_first = world.ledger.bites_left()
   for _ in 0..4 {
     events = run_for(edit world, 120)
     expect events.count(event => event is :gave_up(_, _, _, _)) >= 3
     expect events.count(event => event is :staked(_, _)) >= 3
   }
 
-  expect 0 < world.ledger.fruit.sum() < at_first / 4
+  expect 0 < world.ledger.bites_left() < at_first / 4
   expect world.saw_spring >= 40 and world.left_hungry < 10
 
   _ = run_for(edit world, 26)
