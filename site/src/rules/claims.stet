@@ -35,6 +35,16 @@ spec fn Claim.remembers(self, before: Claim) -> Bool {
   }
 }
 
+// Whether an owner remembers just what it did before, with this news added to the latest second.
+pub spec fn Claim.has_noted(self, news: Tally, before: Claim) -> Bool {
+  now = memory_seconds - 1
+  (latest, was) = (@seconds[now], before.seconds[now])
+  @seconds[..now] == before.seconds[..now]
+    and latest.cost == was.cost + news.cost
+    and latest.repelled == was.repelled + news.repelled
+    and latest.stolen == was.stolen + news.stolen
+}
+
 pub type Claims { pub readonly held: Map<BirdId, Claim> = Map() }
   // No two claims overlap.
   claim every a, first in @held {
@@ -75,12 +85,15 @@ pub proof fn no_fruit_has_two_owners(claims: Claims, a: BirdId, b: BirdId, fruit
 
 pub fn Claims.owner_of(self, point: Point) -> BirdId? {
   claim if result is some(owner) { @held.has(owner) and @held[owner].circle.contains(point) }
-  claim if result is none {
-    every _, held in @held { not held.circle.contains(point) }
-  }
+  claim every owner, held in @held { held.circle.contains(point) == (result == owner) }
 
   for owner, held in @held {
-    if held.circle.contains(point) { return owner }
+    if not held.circle.contains(point) { continue }
+    prove every other, theirs in @held { other == owner or not theirs.circle.contains(point) } by {
+      no_fruit_has_two_owners(self, owner, other, point)
+    }
+
+    return owner
   }
 
   none
@@ -136,10 +149,7 @@ pub fn Claims.end_chase(edit self, owner: BirdId) {
 // Adds to what the owner remembers of this second.
 pub fn Claims.note(edit self, owner: BirdId, news: Tally) {
   require @held.has(owner)
-  spec before = old @held[owner].seconds
-  spec now = memory_seconds - 1
-  claim @held.has(owner) and @held[owner].seconds[now] == before[now].plus(news)
-  claim @held[owner].seconds[..now] == before[..now]
+  claim @held.has(owner) and @held[owner].has_noted(news, old @held[owner])
   claim @held[owner].quarry == old @held[owner].quarry
   claim @differs_only_for(owner, old self)
 

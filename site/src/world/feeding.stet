@@ -56,6 +56,17 @@ pub fn feed(edit world: World, id: BirdId, index: FruitId) -> Bool {
 }
 
 fn take_bite(edit world: World, id: BirdId, index: FruitId) {
+  spec fruit = old world.ledger.fruit[index]
+  spec is_eaten = fruit.bites > 0 and old world.ledger.has_room(id)
+  claim world.ledger.fruit[index].bites == fruit.bites - (if is_eaten { 1 } else { 0 })
+
+  // A bite is a theft from the bird whose claim holds the fruit, unless it's that bird's own.
+  claim every owner, was in old world.claims.held {
+    is_theft = is_eaten and owner != id and was.circle.contains(fruit.point)
+    world.claims.held.get(owner) is some(now)
+      and now.has_noted(Tally { stolen: if is_theft { 1 } else { 0 } }, was)
+  }
+
   if not world.ledger.bite(id, index) { return }
   world.events.push(:bit(index))
   if world.claims.owner_of(world.ledger.fruit[index].point) is some(owner) and owner != id {

@@ -20,6 +20,9 @@ const striking_distance: F32 = 3.5
 const outlook = 7
 
 pub fn step(edit world: World, id: BirdId) {
+  // Whatever else an owner is doing, it does its sums when its time comes, and at no other.
+  claim review.calls.size == if wanderers.is_time_to_think(old world, id) { 1 } else { 0 }
+
   if world.claims.held[id].quarry is some(quarry) {
     chase(edit world, id, quarry)
   } else if find_intruder(world, id) is some(intruder) and world.claims.start_chase(id, intruder) {
@@ -55,6 +58,15 @@ fn is_after_fruit_in(world: World, id: BirdId, border: Circle) -> Bool {
 
 // A chase lasts until the intruder is over the border, so it costs more in a wide claim.
 fn chase(edit world: World, id: BirdId, quarry: BirdId) {
+  // The owner remembers just the energy that it burns, and at most one intruder driven out.
+  claim any repelled in 0..=1 {
+    burned = old world.ledger.reserves[id] - world.ledger.reserves[id]
+    world.claims.held[id].has_noted(Tally { cost: burned, repelled }, old world.claims.held[id])
+  }
+
+  claim world.claims.differs_only_for(id, old world.claims)
+  claim before wanderers.frighten(_, bird, _) { bird == quarry }
+
   border = world.claims.held[id].circle
   cost = world.ledger.burn(id, guarding.chase_rate(world.calendar.is_cold()) / ticks_per_second)
   world.claims.note(id, Tally { cost })
@@ -111,8 +123,14 @@ fn think(edit world: World, id: BirdId) {
   }
 }
 
+spec fn bites_within(world: World, border: Circle) -> Int {
+  world.ledger.fruit.sum(fruit => if border.contains(fruit.point) { fruit.bites } else { 0 })
+}
+
 // Counts the bites in and around a claim. Those that a neighbor holds aren't there for the taking.
 pub fn survey(world: World, border: Circle) -> Survey {
+  claim result.stock == bites_within(world, border)
+
   var found = Survey { stock: 0, at_edge: 0, beyond: 0 }
   (inner, outer) = (border.reach - 1, border.reach + outlook)
   for fruit in world.ledger.fruit {
@@ -135,6 +153,13 @@ pub fn balance(world: World, id: BirdId) -> (Int, Int) {
 }
 
 fn review(edit world: World, id: BirdId) {
+  // It's judged on what it remembers, and on the fruit that really is in its claim.
+  spec was = old world.claims.held[id]
+  spec stock = bites_within(old world, was.circle)
+  spec is_losing = was.recent().cost > guarding.expected_saving(was.recent(), stock)
+  claim world.claims.held.has(id) == not (is_losing or stock == 0)
+  claim world.claims.differs_only_for(id, old world.claims)
+
   border = world.claims.held[id].circle
   (cost, saving) = balance(world, id)
   found = survey(world, border)
