@@ -1,5 +1,6 @@
 import ./helpers { run_for }
 import ./strings
+import ./witness { Sight, Snapshot, Witness }
 
 test "hungry birds find the fruit" {
   var world = World(1)
@@ -54,7 +55,7 @@ type Meddling = wait | cold_snap | hang(x: u8, y: u8)
 
 test "the rules hold at every tick, whatever the viewer does" (seed: u8, moves: [Meddling; 6]) {
   set_time_limit(300s)
-  var world = World(seed)
+  var world = World(seed), onlooker = Witness(world)
   for move in moves {
     match move {
       :wait => {}
@@ -62,31 +63,34 @@ test "the rules hold at every tick, whatever the viewer does" (seed: u8, moves: 
       :hang(x, y) => _ = strings.hang(edit world, vec2(F32(x), F32(y) / 2))
     }
 
-    for _ in 0..6 * ticks_per_second { step_and_check(edit world) }
+    for _ in 0..6 * ticks_per_second { step_and_check(edit world, edit onlooker) }
   }
 }
 
 test "they hold through a whole winter of meddling too" {
   set_time_limit(300s)
   seed = each(1..7)
-  var world = World(seed), viewer = Dice(-seed)
+  var world = World(seed), viewer = Dice(-seed), onlooker = Witness(world)
   for _ in 1..calendar.winter_ticks {
     if viewer.one_in(6000) { world.calendar.bring_cold_snap() }
     if viewer.one_in(400) {
       _ = strings.hang(edit world, vec2(100, 60) + viewer.within(110))
     }
 
-    step_and_check(edit world)
+    step_and_check(edit world, edit onlooker)
   }
+
+  expect Sight.all.filter(sight => not onlooker.sights.has(sight)) == []
 }
 
-fn step_and_check(edit world: World) {
-  (claims, eaten) = (copy world.claims, world.ledger.eaten)
+fn step_and_check(edit world: World, edit onlooker: Witness) {
+  before = Snapshot(world)
   world.step()
-  check_chases(world, claims)
-  check_giving_up(world, claims)
+  onlooker.follow(before, world)
+  check_chases(world, before.claims)
+  check_giving_up(world, before.claims)
   check_birds(world)
-  expect world.ledger.eaten - eaten == world.events.count(event => event is :bit(_))
+  expect world.ledger.eaten - before.ledger.eaten == world.events.count(event => event is :bit(_))
 }
 
 // Only a bird that's being chased takes fright, and no owner goes straight from one to another.
