@@ -55,3 +55,29 @@ test "a second of chasing costs 780, or 1,500 in the cold" {
   world.step()
   expect world.claims.held[old_tree].recent().cost * ticks_per_second == cost
 }
+
+test "an owner with less than a bite in reserve eats before it fights" {
+  var world = sated_village()
+  _ = world.ledger.burn(old_tree, 10_000)
+  send_intruder(edit world, 20, old_tree)
+  while world.claims.held[old_tree].quarry is none and world.calendar.seconds() < 6 { world.step() }
+  expect world.claims.held[old_tree].quarry == 20 and world.ledger.reserves[old_tree] >= bite_energy
+}
+
+test "a cold snap at the very start empties the old tree's owner, and she stays to eat" {
+  var world = World(1), empty_ticks = 0, empty_as_owner = 0, meals_when_empty = 0
+  world.calendar.bring_cold_snap()
+  for _ in 0..24 * ticks_per_second {
+    was_empty = world.ledger.reserves[old_tree] == 0
+    world.step()
+    expect world.birds[old_tree].doing is not :leaving | :away
+    if world.ledger.reserves[old_tree] == 0 {
+      empty_ticks += 1
+      if world.claims.held.has(old_tree) { empty_as_owner += 1 }
+    } else if was_empty {
+      meals_when_empty += 1
+    }
+  }
+
+  expect empty_ticks / ticks_per_second == 8 and empty_as_owner > 0 and meals_when_empty > 0
+}

@@ -12,10 +12,10 @@ import ../rules/guarding { Tally }
 import ../rules/ledger { BirdId, FruitId, Ledger, bird_count }
 
 // The parts of a World that have to be kept, to see what a tick did to them.
-pub data Snapshot { ledger: Ledger, claims: Claims, birds: List<Bird> }
+pub data Snapshot { ledger: Ledger, claims: Claims, birds: List<Bird>, left_hungry: Size }
 
 pub fn Snapshot.new(world: World) -> Snapshot {
-  Snapshot { ledger: world.ledger, claims: world.claims, birds: world.birds }
+  Snapshot { ledger: world.ledger, claims: world.claims, birds: world.birds, left_hungry: world.left_hungry }
 }
 
 // Birds act in the order of their numbers, so time is counted in turns, one for each bird in a tick.
@@ -40,6 +40,17 @@ fn Page.total(self) -> Tally {
     repelled: @notes.sum(note => note.news.repelled),
     stolen: @notes.sum(note => note.news.stolen),
   }
+}
+
+fn Page.is_threatened_by(self, bird: Bird, world: World) -> Bool {
+  bird.fruit() is some(fruit) and is_within(world.ledger.fruit[fruit].point, @border.center, @border.reach)
+}
+
+// How another bird stands when this one takes its turn. A flock breaks up before anyone's turn, so
+// its members have already chosen their fruit.
+fn as_seen_by(id: BirdId, other: BirdId, before: Snapshot, world: World) -> Bird {
+  was = before.birds[other]
+  if other < id or was.doing is :flocking(_) { world.birds[other] } else { was }
 }
 
 pub type Sight = drove_out | stole | grew | shrank | gave_up | stripped
@@ -92,6 +103,9 @@ fn Witness.follow_turn(edit self, id: BirdId, before: Snapshot, world: World) {
       and world.ledger.fruit[fruit].bites < @bites[Int(fruit)] {
     reserve += 1000
     @follow_bite(id, fruit, world)
+  } else if world.claims.held.get(id)?.quarry is some(quarry) {
+    expect reserve >= 1000
+    expect @pages[id].is_threatened_by(as_seen_by(id, quarry, before, world), world)
   }
 
   expect world.ledger.reserves[id] == reserve
@@ -106,7 +120,7 @@ fn Witness.follow_turn(edit self, id: BirdId, before: Snapshot, world: World) {
 // An intruder has been driven out once its owner has put it to flight, and it's well over the border.
 fn Witness.follow_chase(edit self, id: BirdId, quarry: BirdId, before: Snapshot, world: World) {
   edit page = @pages[id]
-  prey = if quarry < id { world.birds[quarry] } else { before.birds[quarry] }
+  prey = as_seen_by(id, quarry, before, world)
   if world.events.has(:frightened(quarry)) {
     page.has_scared_quarry = true
   } else if page.has_scared_quarry
@@ -115,6 +129,8 @@ fn Witness.follow_chase(edit self, id: BirdId, quarry: BirdId, before: Snapshot,
     page.notes.push(Note { turn: turn_of(id, world), news: Tally { repelled: 1 } })
     @sights.add(:drove_out)
     expect world.claims.held.get(id)?.quarry is none
+  } else if world.claims.held.has(id) and page.is_threatened_by(prey, world) {
+    expect world.claims.held[id].quarry == quarry
   }
 
   if world.claims.held.get(id)?.quarry is none { page.has_scared_quarry = false }

@@ -1,4 +1,5 @@
 import ./helpers { run_for }
+import ./roll_call { RollCall }
 import ./strings
 import ./witness { Sight, Snapshot, Witness }
 
@@ -55,7 +56,7 @@ type Meddling = wait | cold_snap | hang(x: u8, y: u8)
 
 test "the rules hold at every tick, whatever the viewer does" (seed: u8, moves: [Meddling; 6]) {
   set_time_limit(300s)
-  var world = World(seed), onlooker = Witness(world)
+  var world = World(seed), onlooker = Witness(world), roll = RollCall()
   for move in moves {
     match move {
       :wait => {}
@@ -63,30 +64,31 @@ test "the rules hold at every tick, whatever the viewer does" (seed: u8, moves: 
       :hang(x, y) => _ = strings.hang(edit world, vec2(F32(x), F32(y) / 2))
     }
 
-    for _ in 0..6 * ticks_per_second { step_and_check(edit world, edit onlooker) }
+    for _ in 0..6 * ticks_per_second { step_and_check(edit world, edit onlooker, edit roll) }
   }
 }
 
 test "they hold through a whole winter of meddling too" {
   set_time_limit(300s)
   seed = each(1..7)
-  var world = World(seed), viewer = Dice(-seed), onlooker = Witness(world)
+  var world = World(seed), viewer = Dice(-seed), onlooker = Witness(world), roll = RollCall()
   for _ in 1..calendar.winter_ticks {
     if viewer.one_in(6000) { world.calendar.bring_cold_snap() }
     if viewer.one_in(400) {
       _ = strings.hang(edit world, vec2(100, 60) + viewer.within(110))
     }
 
-    step_and_check(edit world, edit onlooker)
+    step_and_check(edit world, edit onlooker, edit roll)
   }
 
   expect Sight.all.filter(sight => not onlooker.sights.has(sight)) == []
 }
 
-fn step_and_check(edit world: World, edit onlooker: Witness) {
+fn step_and_check(edit world: World, edit onlooker: Witness, edit roll: RollCall) {
   before = Snapshot(world)
   world.step()
   onlooker.follow(before, world)
+  roll.follow(before, world)
   check_chases(world, before.claims)
   check_giving_up(world, before.claims)
   check_birds(world)
