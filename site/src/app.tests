@@ -1,14 +1,15 @@
 // The first winter is always the same, so a test can run its own World beside the page's, and look
 // in the picture for what that says should be there.
-import shading { vec2 }
+import shading { Vec2, vec2 }
 import test_tabs { css, open_tab, role, wait }
 import ./looking {
-  color_at, has_ring, is_blue, is_brown, is_chestnut, is_dark, is_dyed, is_orange, is_snow,
-  open_village, skip, tap, wing_of,
+  color_at, gaps_in_ring, has_ring, is_blue, is_brown, is_chestnut, is_dark, is_dyed, is_orange,
+  is_snow, open_village, skip, tap, wing_of,
 }
 import ./page/words
 import ./scene/specks { Specks }
 import ./world/helpers { old_tree, run_for }
+import ./world/owners
 import ./world/village
 import ./world/world { World }
 
@@ -221,6 +222,44 @@ test "a flock is drawn on the wing, and the ring that it breaks is gone" {
   _ = run_for(edit world, 9)
   skip(tab, 9s)
   expect world.owner_at(old_tree) is none and not has_ring(tab, world, old_tree, reach)
+}
+
+test "a ring is whole while guarding pays, and frayed just before its owner gives up" {
+  set_time_limit(480s)
+  tab = open_village()
+  var world = World(1)
+  _ = run_for(edit world, 14)
+  skip(tab, 13967ms)
+  (cost, saving) = owners.balance(world, old_tree)
+  expect cost * 4 < saving
+  expect gaps_in_ring(tab, world.claims.held[old_tree].circle) <= 5
+
+  _ = run_for(edit world, 6)
+  skip(tab, 6s)
+  (late_cost, late_saving) = owners.balance(world, old_tree)
+  expect late_cost * 4 > late_saving * 3
+  expect 10 <= gaps_in_ring(tab, world.claims.held[old_tree].circle) <= 25
+}
+
+test "a chase leaves a streak in its owner's color, which then fades" {
+  set_time_limit(480s)
+  tab = open_village()
+  var world = World(1), path = List<Vec2>()
+  owner = 3
+  for _ in 0..3 * 60 {
+    world.step()
+    if world.birds[owner].doing == :chasing { path.push(world.birds[owner].body.at - vec2(0, 1.5)) }
+  }
+
+  // These are far enough behind the owner to be clear of its scarf.
+  behind = [10, 12, 14, 16].map(ticks => path[path.size - ticks])
+  expect world.birds[owner].doing == :chasing
+  expect behind.all(at => world.birds[owner].body.distance_to(at) > 4)
+  skip(tab, 2967ms)
+  expect behind.count(at => is_dyed(color_at(tab, at), owner)) >= 3
+
+  skip(tab, 5s)
+  expect not behind.any(at => is_dyed(color_at(tab, at), owner))
 }
 
 test "a fruit that's been eaten is no longer drawn" {

@@ -1,6 +1,7 @@
 // Ways for a page test to open the village and look at its picture.
 import shading { Vec2, vec2 }
 import test_tabs { BrowserTab, TestColor, css, open_blank_tab, wait }
+import ./rules/circle { Circle }
 import ./scene/territories
 import ./scene/thrushes
 import ./world/orchard
@@ -50,6 +51,14 @@ pub fn is_dyed(color: TestColor, site: Size) -> Bool {
   [(color.r, dye >> 16), (color.g, (dye >> 8) & 255), (color.b, dye & 255)].all(
     ((seen, wanted)) => (Int(seen) - wanted).abs() < 60
   )
+}
+
+// At how many of 40 places on a ring the snow shows through. They're on its upper right, where the
+// brush is heavy.
+pub fn gaps_in_ring(tab: BrowserTab, border: Circle) -> Int {
+  List.filled_by(40, k => shading.direction(F32(k) * 0.06 - 1.5)).count(heading => {
+    color_at(tab, orchard.place_of(border.center) + heading * F32(border.reach)).b > 190
+  })
 }
 
 // Whether the picture has a ring of this site's color at this distance from its center.

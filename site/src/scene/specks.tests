@@ -11,3 +11,25 @@ test "each bite leaves one crumb in the snow under its tree" {
   fallen = specks.specks.filter(speck => speck.color == pulp and speck.at.y > 115)
   expect fallen.size == world.ledger.eaten > 0
 }
+
+test "an owner leaves a streak of its color behind it while it chases, and at no other time" {
+  var world = sated_village(), specks = Specks(), path = List<Vec2>(), quiet_ticks = 60
+  send_intruder(edit world, 20, old_tree)
+  for _ in 0..6 * 60 {
+    world.step()
+    specks.follow(world, 1.0 / 60.0)
+    streak = specks.specks.filter(speck => speck.color == srgb(territories.dye_of(old_tree)))
+    if world.birds[old_tree].doing == :chasing {
+      path.push(world.birds[old_tree].body.at - vec2(0, 1.5))
+      quiet_ticks = 0
+      expect every at in path[max(path.size - 30, 0)..] { streak.any(speck => speck.at == at) }
+    } else {
+      quiet_ticks += 1
+    }
+
+    expect streak.all(speck => path.has(speck.at))
+    expect quiet_ticks < 40 or streak.is_empty()
+  }
+
+  expect path.size > 30 and quiet_ticks > 40
+}

@@ -1,0 +1,69 @@
+import ../rules/guarding { Survey, Tally }
+import ../world/helpers { old_tree }
+
+// Gives the rings time to catch up with a world that stands still.
+fn settle(edit rings: Territories, world: World, seconds: Int = 3) {
+  for _ in 0..seconds * 60 { rings.follow(world, 1.0 / 60.0) }
+}
+
+// Of 100 places around this owner's border, how many have been inked.
+fn inked(rings: Territories, world: World, owner: BirdId) -> Int {
+  ring = rings.rings.first_where(ring => ring.owner == owner) else panic("it has no ring")
+  (light, reach) = (Light.new(world.calendar, 0, 0.25), F32(world.claims.held[owner].circle.reach))
+  List.filled_by(100, step => direction(F32(step) * tau / 100)).count(heading => {
+    List
+      .filled_by(13, k => reach + F32(k - 6) * 0.1)
+      .any(radius => ring.color_at(heading * radius, light).a > 0.6)
+  })
+}
+
+// The old tree's owner expects to save 33 bites.
+fn inked_after_spending(cost: Size) -> Int {
+  var world = World(1), rings = Territories()
+  world.claims.note(old_tree, Tally { cost })
+  settle(edit rings, world)
+  inked(rings, world, old_tree)
+}
+
+test "a ring frays further as its owner's cost nears its saving, but is still there to see" {
+  [calm, pressed, at_limit] =
+    [0, 16_500, 33_000].map(cost => inked_after_spending(cost))[..] else panic("there are three")
+  expect calm >= 90 and pressed <= calm - 10 and 25 <= at_limit <= pressed - 10
+}
+
+test "theft frays a ring too, its neighbors stay whole, and it mends once that's forgotten" {
+  var world = World(1), rings = Territories()
+  world.claims.note(old_tree, Tally { cost: 3000 })
+  settle(edit rings, world)
+  expect inked(rings, world, old_tree) >= 85
+
+  var robbed = copy world
+  robbed.claims.note(old_tree, Tally { stolen: 30 })
+  settle(edit rings, robbed)
+  expect inked(rings, robbed, old_tree) < 60
+  expect every owner in 0..old_tree { inked(rings, robbed, owner) >= 90 }
+
+  for _ in 0..12 {
+    _ = robbed.claims.review(old_tree, Survey { stock: 2400, at_edge: 8, beyond: 0 })
+  }
+
+  settle(edit rings, robbed)
+  expect inked(rings, robbed, old_tree) >= 90
+}
+
+test "a ring follows its border in, and blows outward and away when the claim ends" {
+  var world = World(1), rings = Territories()
+  settle(edit rings, world)
+  for _ in 0..4 {
+    _ = world.claims.review(old_tree, Survey { stock: 8, at_edge: 0, beyond: 0 })
+  }
+
+  settle(edit rings, world)
+  expect world.claims.held[old_tree].circle.reach == 16 and inked(rings, world, old_tree) >= 90
+
+  _ = world.claims.review(old_tree, Survey { stock: 0, at_edge: 0, beyond: 0 })
+  settle(edit rings, world, seconds: 1)
+  expect rings.rings.any(ring => ring.owner == old_tree and ring.radius > 19)
+  settle(edit rings, world, seconds: 1)
+  expect rings.rings.map(ring => ring.owner) == [0, 1, 2, 3, 4, 5]
+}
