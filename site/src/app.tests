@@ -4,9 +4,10 @@ import shading { Vec2, vec2 }
 import test_tabs { css, open_tab, role, wait }
 import ./looking {
   color_at, gaps_in_ring, has_ring, is_blue, is_brown, is_chestnut, is_dark, is_dyed, is_orange,
-  is_snow, open_village, skip, tap, wing_of,
+  is_snow, is_tawny, open_village, skip, tap, wing_of,
 }
 import ./page/words
+import ./scene/cedars
 import ./scene/specks { Specks }
 import ./world/helpers { old_tree, run_for }
 import ./world/owners
@@ -54,6 +55,23 @@ test "the village has a telegraph line, snowy roofs, and windows that glow at ni
   expect window.r > 190 and window.b < 130
 }
 
+test "cedars stand beside the houses, and smoke rises from the roofs" {
+  set_time_limit(480s)
+  tab = open_village()
+
+  // These two stand clear of the walls, with their lower boughs against the snow.
+  clear = cedars.plant().filter(cedar => 30 < cedar.foot.x < 70)
+  expect clear.size == 2
+  for cedar in clear {
+    expect is_dark(color_at(tab, cedar.foot - vec2(0, 0.255 * cedar.height)))
+  }
+
+  for house in village.houses[3..5] {
+    plume = house.foot - vec2(0.22, village.ridge_height + 0.3) * house.size
+    expect color_at(tab, plume).r > color_at(tab, plume - vec2(0.4 * house.size, 0)).r + 50
+  }
+}
+
 test "resting thrushes are drawn where the world has them, and facing the right way" {
   set_time_limit(480s)
   tab = open_village()
@@ -97,6 +115,17 @@ test "a cold snap frosts the corners of the picture, until it has blown over" {
 
   skip(tab, 26s)
   expect color_at(tab, corner).r < 150
+}
+
+test "a cold snap fills the sky with snowflakes" {
+  set_time_limit(480s)
+  tab = open_village()
+  patch = List.filled_by(300, k => vec2(125 + F32(k % 30), 8 + F32(k / 30)))
+  calm = patch.count(at => color_at(tab, at).r > 180)
+  tab.click("Cold snap")
+  skip(tab, 5s)
+  blown = patch.count(at => color_at(tab, at).r > 180)
+  expect calm + 3 <= blown < 60
 }
 
 test "a tap hangs a string there, and a ninth is refused" {
@@ -299,4 +328,22 @@ test "a feast leaves crumbs in the snow" {
   crumbs = litter.specks.filter(speck => speck.at.y > 118 and speck.at.x < 45 and speck.age < 6)
   colors = crumbs[..4].map(crumb => color_at(tab, crumb.at))
   expect colors.count(color => Int(color.r) > Int(color.b) + 40) >= 3
+}
+
+test "a bird that takes fright sheds feathers" {
+  set_time_limit(480s)
+  tab = open_village()
+  var world = World(1), litter = Specks()
+  for _ in 0..4 * 60 {
+    world.step()
+    litter.follow(world, 1.0 / 60.0)
+  }
+
+  // Nothing else is as long and thin. Those that are about a second old have left the bird behind.
+  feathers =
+    litter.specks.filter(speck => speck.radii.x > 3 * speck.radii.y and 0.4 < speck.age < 1.2)
+  skip(tab, 3967ms)
+
+  // Some are behind a bird, or too thin to fill a pixel.
+  expect feathers.count(feather => is_tawny(color_at(tab, feather.at))) * 3 > feathers.size
 }

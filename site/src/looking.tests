@@ -77,5 +77,9 @@ pub fn is_chestnut(color: TestColor) -> Bool {
   100 < color.r < 175 and Int(color.r) > Int(color.g) + 35 and color.b < 90
 }
 
+pub fn is_tawny(color: TestColor) -> Bool {
+  110 < color.r < 190 and color.r > color.g > color.b and color.r < color.b + 70
+}
+
 pub fn is_brown(color: TestColor) -> Bool { is_chestnut(color) or is_dark(color) }
 pub fn is_blue(color: TestColor) -> Bool { Int(color.b) > Int(color.r) + 30 }
