@@ -29,7 +29,9 @@ pub fn RollCall.follow(edit self, before: Snapshot, world: World) {
   }
 }
 
-fn staying(before: Snapshot) -> Int { before.birds.count(bird => bird.doing is not :away | :leaving) }
+fn staying(before: Snapshot) -> Int {
+  before.birds.count(bird => bird.doing is not :away | :leaving)
+}
 
 // Energy comes into the village only with a new bird, and those come only for fruit to spare.
 fn check_arrivals(before: Snapshot, world: World) {
@@ -50,7 +52,8 @@ fn check_departures(before: Snapshot, world: World) {
   }
 
   // A flock can break up and leave a bird at rest, earlier in the tick in which that bird sets off.
-  leavers = birds_where(id => world.birds[id].doing == :leaving and before.birds[id].doing != :leaving)
+  leavers =
+    birds_where(id => world.birds[id].doing == :leaving and before.birds[id].doing != :leaving)
   for id in leavers {
     expect before.birds[id].doing is :resting(_) | :flocking(_)
     expect not before.claims.held.has(id) and not world.calendar.is_night()

@@ -15,10 +15,16 @@ import ../rules/ledger { BirdId, FruitId, Ledger, bird_count }
 pub data Snapshot { ledger: Ledger, claims: Claims, birds: List<Bird>, left_hungry: Size }
 
 pub fn Snapshot.new(world: World) -> Snapshot {
-  Snapshot { ledger: world.ledger, claims: world.claims, birds: world.birds, left_hungry: world.left_hungry }
+  Snapshot {
+    ledger: world.ledger,
+    claims: world.claims,
+    birds: world.birds,
+    left_hungry: world.left_hungry,
+  }
 }
 
-// Birds act in the order of their numbers, so time is counted in turns, one for each bird in a tick.
+// Birds act in the order of their numbers, so time is counted in turns, one for each bird in a
+// tick.
 const turns_per_second = 60 * bird_count
 
 fn turn_of(id: BirdId, world: World) -> Int { world.calendar.ticks * bird_count + id }
@@ -43,7 +49,8 @@ fn Page.total(self) -> Tally {
 }
 
 fn Page.is_threatened_by(self, bird: Bird, world: World) -> Bool {
-  bird.fruit() is some(fruit) and is_within(world.ledger.fruit[fruit].point, @border.center, @border.reach)
+  bird.fruit() is some(fruit)
+    and is_within(world.ledger.fruit[fruit].point, @border.center, @border.reach)
 }
 
 // How another bird stands when this one takes its turn. A flock breaks up before anyone's turn, so
@@ -117,7 +124,8 @@ fn Witness.follow_turn(edit self, id: BirdId, before: Snapshot, world: World) {
   }
 }
 
-// An intruder has been driven out once its owner has put it to flight, and it's well over the border.
+// An intruder has been driven out once its owner has put it to flight, and it's well over the
+// border.
 fn Witness.follow_chase(edit self, id: BirdId, quarry: BirdId, before: Snapshot, world: World) {
   edit page = @pages[id]
   prey = as_seen_by(id, quarry, before, world)
@@ -159,7 +167,9 @@ fn Witness.follow_review(edit self, id: BirdId, world: World) {
   saving = 1000 * max(0, min(3 * recent.repelled + 3 + stock / 24 - recent.stolen, stock))
   if stock == 0 or recent.cost > saving {
     site = world.orchard.site_at(center)
-    @endings.push(if stock == 0 { :stripped(id, site) } else { :gave_up(id, site, recent.cost, saving) })
+    @endings.push(
+      if stock == 0 { :stripped(id, site) } else { :gave_up(id, site, recent.cost, saving) }
+    )
     @sights.add(if stock == 0 { :stripped } else { :gave_up })
     @pages.swap_remove(id)
     return
@@ -168,7 +178,9 @@ fn Witness.follow_review(edit self, id: BirdId, world: World) {
   at_edge = stock - @bites_where(world, point => is_within(point, center, reach - 1))
   beyond = @bites_where(world, point => {
     is_within(point, center, reach + 7)
-      and not @pages.any((_, any_page) => is_within(point, any_page.border.center, any_page.border.reach))
+      and not @pages.any(
+        (_, any_page) => is_within(point, any_page.border.center, any_page.border.reach)
+      )
   })
 
   if 2 * recent.cost > saving or at_edge + beyond == 0 {
@@ -186,7 +198,8 @@ fn Witness.follow_review(edit self, id: BirdId, world: World) {
 fn Witness.move_border(edit self, id: BirdId, reach: Int, sight: Sight) {
   center = @pages[id].border.center
   is_blocked = @pages.any(
-    (other, page) => other != id and is_within(page.border.center, center, reach + page.border.reach)
+    (other, page) => other != id
+      and is_within(page.border.center, center, reach + page.border.reach)
   )
 
   if is_blocked or not 6 <= reach <= 24 { return }
