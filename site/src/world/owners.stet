@@ -64,6 +64,16 @@ fn chase(edit world: World, id: BirdId, quarry: BirdId) {
     world.claims.held[id].has_noted(Tally { cost: burned, repelled }, old world.claims.held[id])
   }
 
+  // Nothing comes of a chase for free. An owner pays in full if it can, and otherwise stops.
+  spec price = (if old world.calendar.is_cold() { 1500 } else { 780 }) / 60
+  spec reserve = old world.ledger.reserves[id]
+  claim if reserve >= price { world.ledger.reserves[id] == reserve - price }
+  claim if reserve < price {
+    world.claims.held[id].quarry is none
+      and world.claims.held[id].has_noted(Tally {}, old world.claims.held[id])
+      and wanderers.frighten never called
+  }
+
   claim world.claims.differs_only_for(id, old world.claims)
   claim before wanderers.frighten(_, bird, _) { bird == quarry }
 

@@ -60,7 +60,7 @@ fn as_seen_by(id: BirdId, other: BirdId, before: Snapshot, world: World) -> Bird
   if other < id or was.doing is :flocking(_) { world.birds[other] } else { was }
 }
 
-pub type Sight = drove_out | stole | grew | shrank | gave_up | stripped
+pub type Sight = drove_out | broke_off | stole | grew | shrank | gave_up | stripped
 
 // `sights` lets a test make sure that there was something to see. `bites` and `endings` are about
 // the tick that's being followed, and are brought up to date turn by turn.
@@ -102,10 +102,16 @@ fn Witness.follow_turn(edit self, id: BirdId, before: Snapshot, world: World) {
   }
 
   if before.claims.held.get(id)?.quarry is some(quarry) {
-    cost = min(reserve, (if is_cold { 1500 } else { 780 }) / 60)
-    reserve -= cost
-    @pages[id].notes.push(Note { turn: turn_of(id, world), news: Tally { cost } })
-    @follow_chase(id, quarry, before, world)
+    cost = (if is_cold { 1500 } else { 780 }) / 60
+    if reserve >= cost {
+      reserve -= cost
+      @pages[id].notes.push(Note { turn: turn_of(id, world), news: Tally { cost } })
+      @follow_chase(id, quarry, before, world)
+    } else {
+      expect world.claims.held.get(id)?.quarry is none
+      @pages[id].has_scared_quarry = false
+      @sights.add(:broke_off)
+    }
   } else if before.birds[id].fruit() is some(fruit)
       and world.ledger.fruit[fruit].bites < @bites[Int(fruit)] {
     reserve += 1000
