@@ -77,10 +77,14 @@ fn chase(edit world: World, id: BirdId, quarry: BirdId) {
   claim world.claims.differs_only_for(id, old world.claims)
   claim before wanderers.frighten(_, bird, _) { bird == quarry }
 
-  border = world.claims.held[id].circle
-  cost = world.ledger.burn(id, guarding.chase_rate(world.calendar.is_cold()) / ticks_per_second)
-  world.claims.note(id, Tally { cost })
+  cost = guarding.chase_rate(world.calendar.is_cold()) / ticks_per_second
+  if world.ledger.reserves[id] < cost {
+    end_chase(edit world, id)
+    return
+  }
 
+  world.claims.note(id, Tally { cost: world.ledger.burn(id, cost) })
+  border = world.claims.held[id].circle
   prey = world.birds[quarry].body
   world.birds[id].body.steer(prey.at, flight.darting_speed, 7)
   is_close = world.birds[id].body.distance_to(prey.at) < striking_distance

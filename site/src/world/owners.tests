@@ -79,7 +79,7 @@ test "a cold snap at the very start empties the old tree's owner, and she stays 
     }
   }
 
-  expect empty_ticks / ticks_per_second == 8 and empty_as_owner > 0 and meals_when_empty > 0
+  expect empty_ticks / ticks_per_second == 10 and empty_as_owner > 0 and meals_when_empty > 0
 }
 
 test "an owner that runs out partway breaks off its chase, and gets no credit for it" {
@@ -91,6 +91,6 @@ test "an owner that runs out partway breaks off its chase, and gets no credit fo
   // That's enough for two ticks, each of 13 for the chase and 2 for staying warm.
   for _ in 0..3 { world.step() }
   expect world.claims.held[old_tree].quarry is none
-  expect world.claims.held[old_tree].recent() == Tally { cost: 26 }
+  expect world.claims.held[old_tree].recent() == Tally { cost: 26, stolen: world.ledger.eaten }
   expect world.birds[20].doing is :feeding(_)
 }
