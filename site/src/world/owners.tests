@@ -1,5 +1,8 @@
 import ./event { Event }
 import ./helpers { old_tree, run_for, sated_village, send_intruder }
+import ./strings
+import ../rules/claims { Claims }
+import ../rules/ledger { FruitId }
 
 test "an owner drives out a lone intruder, and remembers just the energy that it burned" {
   var world = sated_village()
@@ -93,4 +96,22 @@ test "an owner that runs out partway breaks off its chase, and gets no credit fo
   expect world.claims.held[old_tree].quarry is none
   expect world.claims.held[old_tree].recent() == Tally { cost: 26, stolen: world.ledger.eaten }
   expect world.birds[20].doing is :feeding(_)
+}
+
+// Has a bird sit at a fruit for as long as any owner could take to notice it.
+fn sit_at(edit world: World, id: BirdId, fruit: FruitId) {
+  world.birds[id].doing = :feeding(fruit)
+  world.birds[id].body = flight.Body { at: world.ledger.fruit[fruit].stalk }
+  while not world.birds[id].body.is_perched() { _ = feeding.feed(edit world, id, fruit) }
+  world.birds[id].body.perched_ticks = 2 * ticks_per_second
+}
+
+test "a string's owner notices a thief on the far side of a tree's fruit that it has taken in" {
+  var world = sated_village()
+  expect strings.hang(edit world, vec2(149, 89))
+  (border, fruit) = (Circle { center: world.orchard.sites[7].center, reach: 22 }, FruitId(288))
+  world.claims = Claims()
+  expect world.claims.stake(21, border) and border.contains(world.ledger.fruit[fruit].point)
+  sit_at(edit world, 20, fruit)
+  expect find_intruder(world, 21) == 20
 }
