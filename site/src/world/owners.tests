@@ -115,3 +115,19 @@ test "a string's owner notices a thief on the far side of a tree's fruit that it
   sit_at(edit world, 20, fruit)
   expect find_intruder(world, 21) == 20
 }
+
+test "an owner notices a thief at any fruit that's just inside its border, on any side" {
+  var world = sated_village()
+  expect strings.hang(edit world, vec2(96, 105))
+  reach = each(6, 15, 24)
+  for number, fruit in copy world.ledger.fruit {
+    sit_at(edit world, 20, FruitId(number))
+    for turn in 0..48 {
+      center = place_of(fruit.point) + shading.direction(F32(turn) * 0.131) * (F32(reach) - 0.3)
+      border = Circle { center: orchard.point_of(center), reach }
+      world.claims = Claims()
+      expect world.claims.stake(21, border)
+      expect (find_intruder(world, 21) == 20) == border.contains(fruit.point)
+    }
+  }
+}
