@@ -16,6 +16,9 @@ const appetite_line = 8000
 // An intruder takes fright when the owner is this close.
 const striking_distance: F32 = 3.5
 
+// A bird stands beside its fruit, so one that's robbing a claim can be nearly this far outside it.
+const fringe: F32 = 4
+
 // An owner can see this many units beyond its border.
 const outlook = 7
 
@@ -43,7 +46,7 @@ fn find_intruder(world: World, id: BirdId) -> BirdId? {
   for other in 0..ledger.bird_count {
     body = world.birds[other].body
     if other == id or body.perched_ticks < border.reach * 3 { continue }
-    is_in_sight = body.distance_to(place_of(border.center)) < F32(border.reach) + 3
+    is_in_sight = body.distance_to(place_of(border.center)) < F32(border.reach) + fringe
     if not is_in_sight or not is_after_fruit_in(world, other, border) { continue }
     distance = world.birds[id].body.distance_to(body.at)
     if distance < least_distance { (nearest, least_distance) = (other, distance) }
@@ -92,7 +95,7 @@ fn chase(edit world: World, id: BirdId, quarry: BirdId) {
     if is_close { wanderers.frighten(edit world, quarry, border) }
   } else if world.birds[quarry].doing is not :fleeing(_, _) {
     end_chase(edit world, id)
-  } else if prey.distance_to(place_of(border.center)) > F32(border.reach) + 4 {
+  } else if prey.distance_to(place_of(border.center)) > F32(border.reach) + fringe {
     world.claims.note(id, Tally { repelled: 1 })
     end_chase(edit world, id)
   }
