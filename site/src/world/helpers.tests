@@ -36,3 +36,13 @@ pub fn send_intruder(edit world: World, id: BirdId, site: Size) {
   world.birds[id] = Bird { body: Body { at: center + world.dice.within(8) } }
   wanderers.feed_at(edit world, id, site)
 }
+
+// Has one bird eat all that's left at a site, while no time passes.
+pub fn strip(edit world: World, site: Size) {
+  for fruit in copy world.orchard.sites[site].fruit {
+    while world.ledger.fruit[fruit].bites > 0 {
+      _ = world.ledger.burn(95, 1000)
+      expect world.ledger.bite(95, fruit)
+    }
+  }
+}

@@ -1,4 +1,4 @@
-import ./helpers { run_for, sated_village }
+import ./helpers { run_for, sated_village, strip }
 
 fn last_center(world: World) -> Vec2 {
   place_of(world.orchard.sites[world.orchard.sites.size - 1].center)
@@ -44,4 +44,14 @@ test "a string is taken down once it's eaten" {
   }
 
   expect still_up(world) == []
+}
+
+test "an owner keeps its home when a new string is hung just where its own used to be" {
+  var world = sated_village()
+  expect hang(edit world, vec2(96, 97))
+  _ = run_for(edit world, 4)
+  owner = world.owner_at(7) else panic("nobody claimed it")
+  strip(edit world, 7)
+  expect hang(edit world, vec2(96, 97)) and last_center(world) == vec2(96, 97)
+  expect world.home_of(owner) == 7
 }
