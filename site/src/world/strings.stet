@@ -3,6 +3,7 @@ import shading { Vec2, direction, vec2 }
 import ./orchard { place_of }
 import ./village
 import ./world { World }
+import ../rules/ledger
 
 pub const most_strings = 8
 
@@ -25,6 +26,9 @@ const clearance: F32 = 6.5
 // Hangs a string at the free spot that's nearest to `wanted`, unless too many are up already or
 // the winter is over.
 pub fn hang(edit world: World, wanted: Vec2) -> Bool {
+  // Every bird is still the owner of what it was.
+  claim every id in 0..ledger.bird_count { world.home_of(id) == old world.home_of(id) }
+
   if world.calendar.is_spring() or still_up(world).size >= most_strings { return false }
   center = free_spot_near(world, wanted) else return false
   stalks = List.filled_by(strand_count * fruit_per_strand, k => {
