@@ -4,20 +4,20 @@ fn circle_at(x: circle.Coordinate) -> Circle { Circle { center: Point { x, y: 0 
 
 fn one_owner() -> Claims {
   var claims = Claims()
-  expect claims.stake(0, circle_at(0))
+  expect claims.stake(0, 0, circle_at(0))
   claims
 }
 
 test "a claim may touch its neighbor, but not cross it" {
   var claims = one_owner()
-  expect not claims.stake(1, circle_at(11))
-  expect claims.stake(1, circle_at(12))
+  expect not claims.stake(1, 1, circle_at(11))
+  expect claims.stake(1, 1, circle_at(12))
   expect [5, 6, 7].map(x => claims.owner_of(circle_at(x).center)) == [some(0), none, some(1)]
 }
 
 test "a claim grows until it meets a neighbor, and shrinks no further than its least reach" {
   var claims = one_owner()
-  expect claims.stake(1, circle_at(15))
+  expect claims.stake(1, 1, circle_at(15))
   for _ in 0..9 { _ = claims.review(0, plenty) }
   expect claims.held[0].circle.reach == 9
 

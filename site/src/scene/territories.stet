@@ -38,7 +38,7 @@ pub fn Territories.new() -> Territories { Territories {} }
 pub fn Territories.follow(edit self, world: World, seconds: F32) {
   for owner, held in world.claims.held {
     if @rings.any(ring => ring.owner == owner and ring.gone == 0) { continue }
-    color = srgb(dye_of(world.orchard.site_at(held.circle.center)))
+    color = srgb(dye_of(held.site))
     @rings.push(Ring {
       owner,
       center: place_of(held.circle.center),

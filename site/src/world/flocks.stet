@@ -173,10 +173,7 @@ fn size_up_target(edit world: World, number: Size) {
 fn choose_target(edit world: World, number: Size, looks: Size = 1) {
   held = world.claims.held
   if held.is_empty() { return }
-  seen = List.filled_by(
-    looks,
-    _ => world.orchard.site_at(held.value_at(world.dice.below(held.size)).circle.center),
-  )
+  seen = List.filled_by(looks, _ => held.value_at(world.dice.below(held.size)).site)
   world.flocks[number].target = seen.max_by(site => {
     is_taken = world.flocks.any(flock => flock.target == site and not flock.members.is_empty())
     (not is_taken, world.bites_at(site))

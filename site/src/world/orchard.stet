@@ -39,11 +39,6 @@ pub fn Orchard.add_site(edit self, edit ledger: Ledger, name: Str, center: Vec2,
   @sites.push(Site { name, center: point_of(center), fruit })
 }
 
-// The site that a claim with this center was staked on.
-pub fn Orchard.site_at(self, center: Point) -> Size {
-  @sites.find_last_where(site => site.center == center) else panic("claims are centered on sites")
-}
-
 pub fn point_of(at: Vec2) -> Point {
   Point { x: at.x.round().to_int_clamped(-1000, 1000), y: at.y.round().to_int_clamped(-1000, 1000) }
 }

@@ -78,7 +78,7 @@ fn chase(edit world: World, id: BirdId, quarry: BirdId) {
   }
 
   claim world.claims.differs_only_for(id, old world.claims)
-  claim before wanderers.frighten(_, bird, _) { bird == quarry }
+  claim before wanderers.frighten(_, bird, _, _) { bird == quarry }
 
   cost = guarding.chase_rate(world.calendar.is_cold()) / ticks_per_second
   if world.ledger.reserves[id] < cost {
@@ -87,12 +87,12 @@ fn chase(edit world: World, id: BirdId, quarry: BirdId) {
   }
 
   world.claims.note(id, Tally { cost: world.ledger.burn(id, cost) })
-  border = world.claims.held[id].circle
+  (site, border) = (world.claims.held[id].site, world.claims.held[id].circle)
   prey = world.birds[quarry].body
   world.birds[id].body.steer(prey.at, flight.darting_speed, 7)
   is_close = world.birds[id].body.distance_to(prey.at) < striking_distance
   if is_after_fruit_in(world, quarry, border) {
-    if is_close { wanderers.frighten(edit world, quarry, border) }
+    if is_close { wanderers.frighten(edit world, quarry, site, border) }
   } else if world.birds[quarry].doing is not :fleeing(_, _) {
     end_chase(edit world, id)
   } else if prey.distance_to(place_of(border.center)) > F32(border.reach) + fringe {
@@ -177,12 +177,11 @@ fn review(edit world: World, id: BirdId) {
   claim world.claims.held.has(id) == not (is_losing or stock == 0)
   claim world.claims.differs_only_for(id, old world.claims)
 
-  border = world.claims.held[id].circle
+  (site, border) = (world.claims.held[id].site, world.claims.held[id].circle)
   (cost, saving) = balance(world, id)
   found = survey(world, border)
   if world.claims.review(id, found) != :abandon { return }
 
-  site = world.orchard.site_at(border.center)
   world.events.push(
     if found.stock == 0 { :stripped(id, site) } else { :gave_up(id, site, cost, saving) }
   )

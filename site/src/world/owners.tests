@@ -111,7 +111,7 @@ test "a string's owner notices a thief on the far side of a tree's fruit that it
   expect strings.hang(edit world, vec2(149, 89))
   (border, fruit) = (Circle { center: world.orchard.sites[7].center, reach: 22 }, FruitId(288))
   world.claims = Claims()
-  expect world.claims.stake(21, border) and border.contains(world.ledger.fruit[fruit].point)
+  expect world.claims.stake(21, 7, border) and border.contains(world.ledger.fruit[fruit].point)
   sit_at(edit world, 20, fruit)
   expect find_intruder(world, 21) == 20
 }
@@ -126,7 +126,7 @@ test "an owner notices a thief at any fruit that's just inside its border, on an
       center = place_of(fruit.point) + shading.direction(F32(turn) * 0.131) * (F32(reach) - 0.3)
       border = Circle { center: orchard.point_of(center), reach }
       world.claims = Claims()
-      expect world.claims.stake(21, border)
+      expect world.claims.stake(21, 7, border)
       expect (find_intruder(world, 21) == 20) == border.contains(fruit.point)
     }
   }

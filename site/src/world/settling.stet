@@ -52,7 +52,8 @@ pub fn step(edit world: World, id: BirdId, site: Size) {
   world.birds[id].body.settle_on(center)
   if world.birds[id].body.distance_to(center) > 4 { return }
 
-  if looks_worth_guarding(world, id, site) and world.claims.stake(id, first_claim(world, site)) {
+  if looks_worth_guarding(world, id, site)
+      and world.claims.stake(id, site, first_claim(world, site)) {
     world.events.push(:staked(id, site))
     owners.take_post(edit world, id)
   } else {
@@ -64,7 +65,7 @@ pub fn step(edit world: World, id: BirdId, site: Size) {
 pub fn seat_first_owners(edit world: World) {
   for id, plot in village.plots {
     whole_tree = Circle { ..first_claim(world, id), reach: plot.radius.to_int_clamped(6, 24) }
-    if not world.claims.stake(id, whole_tree) { panic("the trees' crowns overlap") }
+    if not world.claims.stake(id, id, whole_tree) { panic("the trees' crowns overlap") }
     owners.take_post(edit world, id)
     world.birds[id].start_in_place()
   }

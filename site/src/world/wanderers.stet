@@ -88,12 +88,12 @@ pub fn feed_at(edit world: World, id: BirdId, site: Size) {
 }
 
 // An intruder bolts for the nearest border, and upward if it can.
-pub fn frighten(edit world: World, id: BirdId, border: Circle) {
+pub fn frighten(edit world: World, id: BirdId, site: Size, border: Circle) {
   world.events.push(:frightened(id))
   center = orchard.place_of(border.center)
   outward = world.birds[id].body.at - center + world.dice.within(3) - vec2(0, 4)
   refuge = center + outward.normalize_or_zero() * (F32(border.reach) + 22)
-  world.birds[id].doing = :fleeing(refuge, world.orchard.site_at(border.center))
+  world.birds[id].doing = :fleeing(refuge, site)
 }
 
 fn flee(edit world: World, id: BirdId, refuge: Vec2, site: Size) {

@@ -33,6 +33,7 @@ data Note { turn: Int, news: Tally }
 
 // The notebook's page on one owner. `since` is the turn of its last review, or else of its staking.
 data Page {
+  site: Size,
   border: Circle,
   since: Int,
   notes: List<Note> = [],
@@ -74,7 +75,10 @@ pub type Witness {
 // The winter mustn't have begun.
 pub fn Witness.new(world: World) -> Witness {
   var pages = Map<BirdId, Page>()
-  for id, held in world.claims.held { pages[id] = Page { border: held.circle, since: id } }
+  for id, held in world.claims.held {
+    pages[id] = Page { site: id, border: held.circle, since: id }
+  }
+
   Witness { pages }
 }
 
@@ -87,7 +91,7 @@ pub fn Witness.follow(edit self, before: Snapshot, world: World) {
   expect world.events.filter(event => event is :gave_up(_, _, _, _) | :stripped(_, _)) == @endings
   expect world.claims.held.keys().sorted() == @pages.keys().sorted()
   for id, page in @pages {
-    expect world.claims.held[id].circle == page.border
+    expect world.claims.held[id].circle == page.border and world.home_of(id) == page.site
     expect world.claims.held[id].recent() == page.total()
     expect turn_of(id, world) - page.since < turns_per_second
   }
@@ -125,8 +129,9 @@ fn Witness.follow_turn(edit self, id: BirdId, before: Snapshot, world: World) {
   if @pages.has(id) {
     if wanderers.is_time_to_think(world, id) { @follow_review(id, world) }
   } else if world.claims.held.get(id) is some(held) {
-    expect world.events.any(event => event is :staked(bird, _) and bird == id)
-    @pages[id] = Page { border: held.circle, since: turn_of(id, world) }
+    expect world.events.has(:staked(id, held.site))
+    expect world.orchard.sites[held.site].center == held.circle.center
+    @pages[id] = Page { site: held.site, border: held.circle, since: turn_of(id, world) }
   }
 }
 
@@ -172,7 +177,7 @@ fn Witness.follow_review(edit self, id: BirdId, world: World) {
   stock = @bites_where(world, point => is_within(point, center, reach))
   saving = 1000 * max(0, min(3 * recent.repelled + 3 + stock / 24 - recent.stolen, stock))
   if stock == 0 or recent.cost > saving {
-    site = world.orchard.site_at(center)
+    site = page.site
     @endings.push(
       if stock == 0 { :stripped(id, site) } else { :gave_up(id, site, recent.cost, saving) }
     )

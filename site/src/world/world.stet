@@ -64,9 +64,7 @@ pub fn World.bites_at(self, site: Size) -> Int {
 pub fn World.owner_at(self, site: Size) -> BirdId? { @claims.owner_of(@orchard.sites[site].center) }
 
 // The site that this bird's claim is centered on, if it has one.
-pub fn World.home_of(self, id: BirdId) -> Size? {
-  @orchard.site_at((try @claims.held.get(id)).circle.center)
-}
+pub fn World.home_of(self, id: BirdId) -> Size? { @claims.held.get(id)?.site }
 
 // The bird that someone means by pointing here: one whose body is there, or else the owner of the
 // place.
