@@ -1,4 +1,7 @@
-import ./helpers { old_tree, run_for, sated_village }
+import ./helpers { eat_up, old_tree, run_for, sated_village, strip }
+import ./strings
+import ../rules/circle { Circle }
+import ../rules/claims { Claims }
 
 // A flock of this many hungry birds, which has its eye on the old tree.
 fn village_with_flock(birds: Size) -> World {
@@ -33,4 +36,38 @@ test "a flock that has waited a while takes off and roams" {
   _ = run_for(edit world, 11)
   expect world.flocks[0].plan is :roaming(_)
   expect every id in 20..24 { not world.birds[id].body.is_perched() }
+}
+
+// The lane tree's owner is the only one, and has stretched its border to take in a string.
+fn stretch_lane_tree(edit world: World, reach: circle.Reach) {
+  world.claims = Claims()
+  for id in 0..7 { wanderers.rest(edit world, id) }
+  expect strings.hang(edit world, vec2(69, 55))
+  expect world.claims.stake(1, 1, Circle { center: world.orchard.sites[1].center, reach })
+  owners.take_post(edit world, 1)
+}
+
+test "a flock breaks an owner whose tree is bare, and whose fruit is all on a string" {
+  var world = village_with_flock(10)
+  stretch_lane_tree(edit world, 24)
+  strip(edit world, 1)
+  world.flocks[0].target = 1
+  (world.flocks[0].plan, world.flocks[0].lead.at) = (:advancing, vec2(49, 30))
+  events = run_for(edit world, 8)
+  expect events.has(:raided(1, 1, 10))
+  expect events.any(event => event is :gave_up(1, _, _, _))
+}
+
+test "a flock doesn't count a neighbor's share of a string as unguarded" {
+  var world = village_with_flock(3)
+  stretch_lane_tree(edit world, 20)
+  for site in [0, 2, 3, 4, 5, 6] { strip(edit world, site) }
+  flock = Flock { ..world.flocks[0], lead: Body { at: vec2(69, 40) } }
+  expect world.owner_at(7) is none and unguarded_site_near(world, flock) == 7
+
+  for fruit in copy world.orchard.sites[7].fruit {
+    if world.claims.owner_of(world.ledger.fruit[fruit].point) is none { eat_up(edit world, fruit) }
+  }
+
+  expect world.bites_at(7) == 32 and unguarded_site_near(world, flock) is none
 }

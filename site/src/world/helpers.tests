@@ -6,7 +6,7 @@ import ./flight { Body }
 import ./orchard
 import ./wanderers
 import ./world { World }
-import ../rules/ledger { BirdId }
+import ../rules/ledger { BirdId, FruitId }
 
 // The first owners have the numbers of their trees.
 pub const old_tree = 6
@@ -37,12 +37,14 @@ pub fn send_intruder(edit world: World, id: BirdId, site: Size) {
   wanderers.feed_at(edit world, id, site)
 }
 
-// Has one bird eat all that's left at a site, while no time passes.
-pub fn strip(edit world: World, site: Size) {
-  for fruit in copy world.orchard.sites[site].fruit {
-    while world.ledger.fruit[fruit].bites > 0 {
-      _ = world.ledger.burn(95, 1000)
-      expect world.ledger.bite(95, fruit)
-    }
+// Has one bird eat all that's left of a fruit, while no time passes.
+pub fn eat_up(edit world: World, fruit: FruitId) {
+  while world.ledger.fruit[fruit].bites > 0 {
+    _ = world.ledger.burn(95, 1000)
+    expect world.ledger.bite(95, fruit)
   }
+}
+
+pub fn strip(edit world: World, site: Size) {
+  for fruit in copy world.orchard.sites[site].fruit { eat_up(edit world, fruit) }
 }
