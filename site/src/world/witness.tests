@@ -3,6 +3,7 @@
 // decide. It shares no sums with the code that it checks, and has to stay that way.
 import ./bird { Bird }
 import ./event { Event }
+import ./flocks { Flock }
 import ./orchard { place_of }
 import ./wanderers
 import ./world { World }
@@ -12,13 +13,14 @@ import ../rules/guarding { Tally }
 import ../rules/ledger { BirdId, FruitId, Ledger, bird_count }
 
 // The parts of a World that have to be kept, to see what a tick did to them.
-pub data Snapshot { ledger: Ledger, claims: Claims, birds: List<Bird>, left_hungry: Size }
+pub data Snapshot { ledger: Ledger, claims: Claims, birds: List<Bird>, flocks: List<Flock>, left_hungry: Size }
 
 pub fn Snapshot.new(world: World) -> Snapshot {
   Snapshot {
     ledger: world.ledger,
     claims: world.claims,
     birds: world.birds,
+    flocks: world.flocks,
     left_hungry: world.left_hungry,
   }
 }

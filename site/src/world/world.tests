@@ -1,4 +1,5 @@
 import ./helpers { run_for }
+import ./raids { check_raids }
 import ./roll_call { RollCall }
 import ./strings
 import ./witness { Sight, Snapshot, Witness }
@@ -89,6 +90,7 @@ fn step_and_check(edit world: World, edit onlooker: Witness, edit roll: RollCall
   world.step()
   onlooker.follow(before, world)
   roll.follow(before, world)
+  check_raids(before, world)
   check_chases(world, before.claims)
   check_giving_up(world, before.claims)
   check_birds(world)

@@ -1,0 +1,81 @@
+// Checks in each tick that flocks set off only when they should, and go for the owner's fruit.
+import ./witness { Snapshot }
+import ./world { World }
+import ../rules/circle { Circle }
+import ../rules/ledger { BirdId, Fruit, FruitId }
+import ../rules/tactics
+
+pub fn check_raids(before: Snapshot, world: World) {
+  for number in 0..world.flocks.size {
+    check_setting_off(number, before, world)
+    check_descent(number, before, world)
+  }
+
+  check_returns(before, world)
+}
+
+// Flocks act before any bird has its turn, so they see the village as it was in the snapshot.
+fn bites_where(before: Snapshot, is_counted: fn(Fruit) -> Bool) -> Int {
+  before.ledger.fruit.sum(fruit => if is_counted(fruit) { fruit.bites } else { 0 })
+}
+
+fn border_at(site: Size, before: Snapshot, world: World) -> Circle? {
+  before.claims.held[try before.claims.owner_of(world.orchard.sites[site].center)].circle
+}
+
+// A flock sets off with enough birds to break the owner, or for two unguarded bites apiece.
+fn check_setting_off(number: Size, before: Snapshot, world: World) {
+  (birds, flock) = (before.flocks[number].members.size, world.flocks[number])
+  if before.flocks[number].plan == :advancing or flock.plan != :advancing { return }
+  if border_at(flock.target, before, world) is some(border) {
+    stock = bites_where(before, fruit => border.contains(fruit.point))
+    expect birds >= tactics.flock_needed(stock, world.calendar.is_cold())
+  } else {
+    unguarded = bites_where(
+      before,
+      fruit => fruit.site == flock.target and before.claims.owner_of(fruit.point) is none,
+    )
+    expect birds >= 40 or unguarded >= birds * 2
+  }
+}
+
+fn check_descent(number: Size, before: Snapshot, world: World) {
+  (members, flock) = (before.flocks[number].members, world.flocks[number])
+  owner = before.claims.owner_of(world.orchard.sites[flock.target].center) else return
+  if not world.events.has(:raided(owner, flock.target, members.size)) { return }
+  if members.any(id => flock.members.has(id)) { return }
+  for id in members { check_goes_into(before.claims.held[owner].circle, id, before, world) }
+}
+
+// A raider that was chased off comes back to the claim, and a beaten owner joins the feast in it.
+fn check_returns(before: Snapshot, world: World) {
+  for id, was in before.birds {
+    if was.doing is :fleeing(_, site)
+        and was.comebacks > 0
+        and not before.claims.held.has(id)
+        and world.birds[id].doing is not :fleeing(_, _)
+        and border_at(site, before, world) is some(border)
+        and world.claims.held.any((_, held) => held.circle == border) {
+      check_goes_into(border, id, before, world)
+    }
+  }
+
+  for event in world.events {
+    if event is :gave_up(id, _, _, _) {
+      check_goes_into(before.claims.held[id].circle, id, before, world)
+    }
+  }
+}
+
+// A bird with room for a bite goes for one inside the border, unless each fruit there is taken.
+fn check_goes_into(border: Circle, id: BirdId, before: Snapshot, world: World) {
+  if not before.ledger.has_room(id) or not world.ledger.has_room(id) { return }
+  if world.birds[id].fruit() is some(fruit) and border.contains(world.ledger.fruit[fruit].point) {
+    return
+  }
+
+  taken = Set.of((before.birds + world.birds).filter_map(bird => bird.fruit()))
+  for number: FruitId, fruit in world.ledger.fruit {
+    expect fruit.bites == 0 or taken.has(number) or not border.contains(fruit.point)
+  }
+}
