@@ -184,10 +184,18 @@ fn unguarded_site_near(world: World, flock: Flock) -> Size? {
   for site, place in world.orchard.sites {
     if flock.lead.distance_to(place_of(place.center)) > sight { continue }
     if world.owner_at(site) is not none { continue }
-    if world.bites_at(site) >= flock.members.size * 2 { return site }
+    if unguarded_bites(world, site) >= flock.members.size * 2 { return site }
   }
 
   none
+}
+
+// A neighbor may hold some of a site's fruit without reaching its center.
+fn unguarded_bites(world: World, site: Size) -> Int {
+  world.orchard.sites[site].fruit.sum(id => {
+    fruit = world.ledger.fruit[id]
+    if world.claims.owner_of(fruit.point) is none { fruit.bites } else { 0 }
+  })
 }
 
 // The flock breaks up over its target, and each bird goes for a fruit.
@@ -199,7 +207,7 @@ fn descend(edit world: World, number: Size) {
 
   for id in members {
     world.birds[id].comebacks = 2
-    wanderers.feed_at(edit world, id, site)
+    wanderers.raid(edit world, id, site)
   }
 
   adopt(edit world, number, :perching)

@@ -187,5 +187,5 @@ fn review(edit world: World, id: BirdId) {
   )
 
   // If it can't keep the fruit, it may as well join the feast.
-  wanderers.feed_at(edit world, id, site)
+  wanderers.feed_in(edit world, id, site, border)
 }

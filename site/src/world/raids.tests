@@ -44,7 +44,9 @@ fn check_descent(number: Size, before: Snapshot, world: World) {
   owner = before.claims.owner_of(world.orchard.sites[flock.target].center) else return
   if not world.events.has(:raided(owner, flock.target, members.size)) { return }
   if members.any(id => flock.members.has(id)) { return }
-  for id in members { check_goes_into(before.claims.held[owner].circle, id, before, world) }
+  for id in members {
+    check_goes_into(before.claims.held[owner].circle, id, before, world)
+  }
 }
 
 // A raider that was chased off comes back to the claim, and a beaten owner joins the feast in it.

@@ -10,7 +10,7 @@ import ./settling
 import ./village
 import ./world { World }
 import ../rules/circle { Circle }
-import ../rules/ledger { BirdId }
+import ../rules/ledger { BirdId, Fruit }
 
 const starving_line = 1200
 
@@ -75,16 +75,33 @@ fn think_in_flock(edit world: World, id: BirdId, number: Size) {
 
 // Sends a bird to a fruit at this site, or to rest if it's full or there's none to be had.
 pub fn feed_at(edit world: World, id: BirdId, site: Size) {
-  is_fed = not world.ledger.has_room(id)
-  if is_fed { world.birds[id].scares = 0 }
+  if not world.ledger.has_room(id) { world.birds[id].scares = 0 }
+  if not go_for_more(edit world, id, site, fruit => fruit.site == site) { rest(edit world, id) }
+}
 
+// The same, but it tries inside this border first. A claim may hold only part of its site's fruit,
+// and may have taken in another's.
+pub fn feed_in(edit world: World, id: BirdId, site: Size, border: Circle) {
+  if not go_for_more(edit world, id, site, fruit => border.contains(fruit.point)) {
+    feed_at(edit world, id, site)
+  }
+}
+
+// Sends a raider against whoever owns this site, or just to feed there if nobody does.
+pub fn raid(edit world: World, id: BirdId, site: Size) {
+  match world.owner_at(site) {
+    some(owner) => feed_in(edit world, id, site, world.claims.held[owner].circle)
+    none => feed_at(edit world, id, site)
+  }
+}
+
+// Returns false if the bird is full, or none of the fruit that it wants is to be had.
+fn go_for_more(edit world: World, id: BirdId, site: Size, wanted: fn(Fruit) -> Bool) -> Bool {
   // One that's perched takes the next fruit along, but those in the air fan out over the tree.
   body = world.birds[id].body
   center = orchard.place_of(world.orchard.sites[site].center)
   place = if body.is_perched() { body.at } else { center + world.dice.within(20) }
-  if is_fed or not feeding.go_for_near(edit world, id, place, fruit => fruit.site == site) {
-    rest(edit world, id)
-  }
+  world.ledger.has_room(id) and feeding.go_for_near(edit world, id, place, wanted)
 }
 
 // An intruder bolts for the nearest border, and upward if it can.
@@ -101,7 +118,7 @@ fn flee(edit world: World, id: BirdId, refuge: Vec2, site: Size) {
   if world.birds[id].body.distance_to(refuge) > 6 { return }
   if world.birds[id].comebacks > 0 {
     world.birds[id].comebacks -= 1
-    feed_at(edit world, id, site)
+    raid(edit world, id, site)
   } else {
     world.birds[id].scares += 1
     rest(edit world, id)

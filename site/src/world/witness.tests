@@ -13,7 +13,13 @@ import ../rules/guarding { Tally }
 import ../rules/ledger { BirdId, FruitId, Ledger, bird_count }
 
 // The parts of a World that have to be kept, to see what a tick did to them.
-pub data Snapshot { ledger: Ledger, claims: Claims, birds: List<Bird>, flocks: List<Flock>, left_hungry: Size }
+pub data Snapshot {
+  ledger: Ledger,
+  claims: Claims,
+  birds: List<Bird>,
+  flocks: List<Flock>,
+  left_hungry: Size,
+}
 
 pub fn Snapshot.new(world: World) -> Snapshot {
   Snapshot {
