@@ -1,5 +1,5 @@
 import ./event { Event }
-import ./helpers { old_tree, run_for, sated_village, send_intruder }
+import ./helpers { eat_up, old_tree, run_for, sated_village, send_intruder }
 import ./strings
 import ../rules/claims { Claims }
 import ../rules/ledger { FruitId }
@@ -130,4 +130,15 @@ test "an owner notices a thief at any fruit that's just inside its border, on an
       expect (find_intruder(world, 21) == 20) == border.contains(fruit.point)
     }
   }
+}
+
+test "an owner that gives up while it's eating the last fruit goes on eating it" {
+  var world = sated_village()
+  fruit = copy world.orchard.sites[old_tree].fruit
+  for other in fruit[1..] { eat_up(edit world, other) }
+  _ = world.ledger.burn(old_tree, 5000)
+  sit_at(edit world, old_tree, fruit[0])
+  world.claims.note(old_tree, Tally { cost: 9000 })
+  review(edit world, old_tree)
+  expect not world.claims.held.has(old_tree) and world.birds[old_tree].fruit() == fruit[0]
 }
