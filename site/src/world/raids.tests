@@ -76,7 +76,8 @@ fn check_goes_into(border: Circle, id: BirdId, before: Snapshot, world: World) {
     return
   }
 
-  taken = Set.of((before.birds + world.birds).filter_map(bird => bird.fruit()))
+  others = before.birds[..id] + before.birds[id + 1..] + world.birds
+  taken = Set.of(others.filter_map(bird => bird.fruit()))
   for number: FruitId, fruit in world.ledger.fruit {
     expect fruit.bites == 0 or taken.has(number) or not border.contains(fruit.point)
   }
