@@ -10,8 +10,9 @@ pub const ticks_per_bite = 54
 
 // A fruit that this bird might go for, out of those that are `wanted` and that no other bird has
 // its eye on. It prefers one that's near `from`, out at the end of a branch, or already opened.
-fn pick_fruit(edit world: World, from: Vec2, wanted: fn(Fruit) -> Bool) -> FruitId? {
-  taken = Set.of(world.birds.filter_map(bird => bird.fruit()))
+fn pick_fruit(edit world: World, id: BirdId, from: Vec2, wanted: fn(Fruit) -> Bool) -> FruitId? {
+  own = world.birds[id].fruit()
+  taken = Set.of(world.birds.filter_map(bird => bird.fruit()).filter(fruit => own != fruit))
   var best: FruitId? = none, least_effort = F32.infinity()
   for index: FruitId, fruit in world.ledger.fruit {
     bites = fruit.bites
@@ -30,7 +31,7 @@ pub fn go_for(edit world: World, id: BirdId, wanted: fn(Fruit) -> Bool) -> Bool 
 }
 
 pub fn go_for_near(edit world: World, id: BirdId, place: Vec2, wanted: fn(Fruit) -> Bool) -> Bool {
-  fruit = pick_fruit(edit world, place, wanted) else return false
+  fruit = pick_fruit(edit world, id, place, wanted) else return false
   world.birds[id].doing = :feeding(fruit)
   true
 }
