@@ -71,3 +71,13 @@ test "a flock doesn't count a neighbor's share of a string as unguarded" {
 
   expect world.bites_at(7) == 32 and unguarded_site_near(world, flock) is none
 }
+
+test "a flock that turns to a weaker owner needs fewer birds at once" {
+  var world = village_with_flock(4)
+  for _ in 0..11 * ticks_per_second {
+    if world.flocks[0].target != old_tree { break }
+    world.step()
+  }
+
+  expect world.flocks[0].target != old_tree and world.flocks[0].needed < 15
+}
