@@ -7,6 +7,7 @@ import ../rules/tactics
 
 pub fn check_raids(before: Snapshot, world: World) {
   for number in 0..world.flocks.size {
+    check_number_needed(number, before, world)
     check_setting_off(number, before, world)
     check_descent(number, before, world)
   }
@@ -23,13 +24,25 @@ fn border_at(site: Size, before: Snapshot, world: World) -> Circle? {
   before.claims.held[try before.claims.owner_of(world.orchard.sites[site].center)].circle
 }
 
+fn needed_against(border: Circle, before: Snapshot, world: World) -> Int {
+  stock = bites_where(before, fruit => border.contains(fruit.point))
+  tactics.flock_needed(stock, world.calendar.is_cold())
+}
+
+// If a flock has a new target or a new number, the two go together.
+fn check_number_needed(number: Size, before: Snapshot, world: World) {
+  (was, flock) = (before.flocks[number], world.flocks[number])
+  if flock.target == was.target and flock.needed == was.needed { return }
+  border = border_at(flock.target, before, world) else return
+  expect flock.needed == needed_against(border, before, world)
+}
+
 // A flock sets off with enough birds to break the owner, or for two unguarded bites apiece.
 fn check_setting_off(number: Size, before: Snapshot, world: World) {
   (birds, flock) = (before.flocks[number].members.size, world.flocks[number])
   if before.flocks[number].plan == :advancing or flock.plan != :advancing { return }
   if border_at(flock.target, before, world) is some(border) {
-    stock = bites_where(before, fruit => border.contains(fruit.point))
-    expect birds >= tactics.flock_needed(stock, world.calendar.is_cold())
+    expect birds >= needed_against(border, before, world)
   } else {
     unguarded = bites_where(
       before,
