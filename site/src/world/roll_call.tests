@@ -48,12 +48,16 @@ fn check_departures(before: Snapshot, world: World) {
   // No bird dies. One that's gone has flown out past the edge of the village.
   for id in birds_where(id => before.birds[id].is_here() and not world.birds[id].is_here()) {
     expect before.birds[id].doing == :leaving
+      or not 0 <= before.birds[id].body.at.x <= village.width
     expect not 0 <= world.birds[id].body.at.x <= village.width
   }
 
   // A flock can break up and leave a bird at rest, earlier in the tick in which that bird sets off.
-  leavers =
-    birds_where(id => world.birds[id].doing == :leaving and before.birds[id].doing != :leaving)
+  // One that's sent home just as it arrives is gone in the same tick.
+  leavers = birds_where(id => {
+    world.birds[id].doing is :leaving | :away and before.birds[id].doing is not :leaving | :away
+  })
+
   for id in leavers {
     expect before.birds[id].doing is :resting(_) | :flocking(_)
     expect not before.claims.held.has(id) and not world.calendar.is_night()
