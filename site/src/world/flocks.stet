@@ -145,7 +145,8 @@ fn perch(edit world: World, number: Size) {
 
 // A flock that has waited in vain turns to another owner, who may be weaker.
 fn roam(edit world: World, number: Size) {
-  choose_target(edit world, number, looks: 2)
+  site = choose_target(edit world, number, looks: 2)
+  aim_at(edit world, number, site)
   adopt(edit world, number, :roaming(somewhere_in_the_sky(edit world)))
 }
 
@@ -155,12 +156,17 @@ fn somewhere_in_the_sky(edit world: World) -> Vec2 {
 
 // A flock keeps its target for as long as it has members and the target has an owner.
 fn size_up_target(edit world: World, number: Size) {
-  flock = world.flocks[number]
-  if flock.members.is_empty() or world.owner_at(flock.target) is none {
-    choose_target(edit world, number, looks: 4)
+  var site = world.flocks[number].target
+  if world.flocks[number].members.is_empty() or world.owner_at(site) is none {
+    site = choose_target(edit world, number, looks: 4)
   }
 
-  world.flocks[number].needed = match world.owner_at(world.flocks[number].target) {
+  aim_at(edit world, number, site)
+}
+
+fn aim_at(edit world: World, number: Size, site: Size) {
+  world.flocks[number].target = site
+  world.flocks[number].needed = match world.owner_at(site) {
     some(owner) => {
       stock = owners.survey(world, world.claims.held[owner].circle).stock
       tactics.flock_needed(stock, world.calendar.is_cold())
@@ -170,14 +176,14 @@ fn size_up_target(edit world: World, number: Size) {
 }
 
 // It looks over a few claims at random, and picks the richest that no other flock is after.
-fn choose_target(edit world: World, number: Size, looks: Size = 1) {
+fn choose_target(edit world: World, number: Size, looks: Size = 1) -> Size {
   held = world.claims.held
-  if held.is_empty() { return }
+  if held.is_empty() { return world.flocks[number].target }
   seen = List.filled_by(looks, _ => held.value_at(world.dice.below(held.size)).site)
-  world.flocks[number].target = seen.max_by(site => {
+  seen.max_by(site => {
     is_taken = world.flocks.any(flock => flock.target == site and not flock.members.is_empty())
     (not is_taken, world.bites_at(site))
-  }) else world.flocks[number].target
+  }) else panic("it looks at least once")
 }
 
 fn unguarded_site_near(world: World, flock: Flock) -> Size? {
