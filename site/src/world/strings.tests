@@ -55,3 +55,20 @@ test "an owner keeps its home when a new string is hung just where its own used 
   expect hang(edit world, vec2(96, 97)) and last_center(world) == vec2(96, 97)
   expect world.home_of(owner) == 7
 }
+
+test "an owner doesn't go on sitting on a string that's been taken down" {
+  var world = sated_village()
+  for id in 7..world.birds.size { world.birds[id].doing = :away }
+  expect hang(edit world, vec2(49, 30))
+  for _ in 0..60 {
+    _ = run_for(edit world, 1)
+    body = world.birds[1].body
+    if body.is_perched() and body.distance_to(last_center(world)) < 6 { break }
+  }
+
+  expect world.birds[1].doing is :watching(_)
+  expect world.birds[1].body.distance_to(last_center(world)) < 6
+  strip(edit world, 7)
+  _ = run_for(edit world, 1)
+  expect world.birds[1].body.distance_to(last_center(world)) > 6
+}
