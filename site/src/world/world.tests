@@ -2,6 +2,7 @@ import ./helpers { run_for }
 import ./raids { check_raids }
 import ./roll_call { RollCall }
 import ./strings
+import ./village
 import ./witness { Sight, Snapshot, Witness }
 
 test "hungry birds find the fruit" {
@@ -94,6 +95,7 @@ fn step_and_check(edit world: World, edit onlooker: Witness, edit roll: RollCall
   check_chases(world, before.claims)
   check_giving_up(world, before.claims)
   check_birds(world)
+  if world.calendar.ticks % 20 == 0 { check_perches(before, world) }
   expect world.ledger.eaten - before.ledger.eaten == world.events.count(event => event is :bit(_))
 }
 
@@ -131,4 +133,24 @@ fn check_birds(world: World) {
     expect world.flocks.count(flock => flock.members.has(id))
       == (if bird.doing is :flocking(_) { 1 } else { 0 })
   }
+}
+
+// A bird that's sitting still is on the snow, a roof, the wire, a tree or a string that's still up.
+fn check_perches(before: Snapshot, world: World) {
+  sites_up = Set.of(before.ledger.fruit.filter(fruit => fruit.bites > 0).map(fruit => fruit.site))
+  twigs =
+    before.ledger.fruit.filter(fruit => fruit.site < village.plots.size or sites_up.has(fruit.site))
+  for id, bird in world.birds {
+    if not bird.body.is_perched() or bird.doing != before.birds[id].doing { continue }
+    at = bird.body.at
+    expect village.is_open_snow(at)
+      or village.houses.any(house => is_on_roof(at, house))
+      or (at.y - village.wire_y(at.x)).abs() < 0.1
+      or twigs.any(fruit => (fruit.stalk - at).length() < 2.8)
+  }
+}
+
+fn is_on_roof(at: Vec2, house: village.House) -> Bool {
+  scaled = (at - house.foot) / house.size
+  scaled.x.abs() < village.ridge_half_width and (scaled.y + village.ridge_height).abs() < 0.01
 }
