@@ -96,8 +96,9 @@ test "a claim is ringed in its color, and its owner wears a scarf to match" {
   reach = world.claims.held[old_tree].circle.reach
   expect has_ring(tab, world, old_tree, reach) and not has_ring(tab, world, old_tree, reach + 3)
 
-  id = world.birds.find_where(bird => bird.doing is :watching(_) and bird.body.perched_ticks > 60)
-    else panic("no owner has kept still")
+  id = world.birds.find_where(
+    bird => bird.doing is :watching(_, _) and bird.body.perched_ticks > 60
+  ) else panic("no owner has kept still")
   body = world.birds[id].body
   neck = body.at + vec2(body.facing * 0.75, -2.3) * village.nearness(body.at.y)
   expect is_dyed(color_at(tab, neck), id)

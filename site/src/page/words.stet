@@ -47,9 +47,9 @@ pub fn standing_of(id: BirdId, world: World) -> Text {
 pub fn activity_of(id: BirdId, world: World) -> Text {
   match world.birds[id].doing {
     :away | :leaving => "Leaving the village."
-    :resting(_) | :watching(_) if world.calendar.is_night() => "Dozing until dawn."
+    :resting(_) | :watching(_, _) if world.calendar.is_night() => "Dozing until dawn."
     :resting(_) => "Resting until it's hungry."
-    :watching(_) => "Keeping watch."
+    :watching(_, _) => "Keeping watch."
     :feeding(fruit) => meal_of(id, fruit, world)
     :flocking(number) => errand_of(world.flocks[number], world)
     :fleeing(_, site) => "Being driven from {world.orchard.sites[site].name}."

@@ -5,7 +5,6 @@ import shading { Quad, Rgba, Vec2, direction, random, sin, smoothstep, srgb, tra
 import ./light { Light }
 import ./shapes { ellipse, paint }
 import ../rules/ledger { bites_per_fruit }
-import ../world/strings
 import ../world/village
 import ../world/world { World }
 
@@ -23,9 +22,8 @@ data Persimmon { stalk: Vec2, radius: F32, bites_gone: F32, variety: F32 }
 
 pub fn draw(edit pass: RenderPass, world: World, light: Light) {
   var persimmons = List<Persimmon>()
-  strings_up = strings.still_up(world)
   for index, fruit in world.ledger.fruit {
-    if fruit.site >= village.plots.size and not strings_up.has(fruit.site) { continue }
+    if not world.is_standing(fruit.site) { continue }
     persimmons.push(Persimmon {
       stalk: fruit.stalk,
       radius: village.nearness(fruit.stalk.y) * (0.8 + random(index) * 0.16),

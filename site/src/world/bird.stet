@@ -11,7 +11,7 @@ pub type Doing =
   | flocking(flock: Size)
   | fleeing(refuge: Vec2, site: Size)
   | settling(site: Size)
-  | watching(post: Vec2)
+  | watching(post: Vec2, site: Size)
   | chasing
   | leaving
 
@@ -32,7 +32,7 @@ pub fn Bird.fruit(self) -> FruitId? {
 
 // Puts it straight on the perch that it was making for.
 pub fn Bird.start_in_place(edit self) {
-  if @doing is :resting(perch) | :watching(perch) {
+  if @doing is :resting(perch) | :watching(perch, _) {
     @body = Body { at: perch, facing: shading.sin(perch.x * 9).sign(), perched_ticks: 1 }
   }
 }

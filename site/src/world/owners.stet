@@ -106,19 +106,21 @@ fn end_chase(edit world: World, id: BirdId) {
   take_post(edit world, id)
 }
 
-// Sends an owner to a twig high in its claim, from which it can see the rest.
+// Sends an owner to a twig high in its claim, from which it can see the rest. If its claim has just
+// lost its only string, a twig outside will do until it gives up.
 pub fn take_post(edit world: World, id: BirdId) {
   border = world.claims.held[id].circle
   ideal = place_of(border.center) - vec2(0, F32(border.reach) * 1.3) + world.dice.within(9)
-  twigs = world.ledger.fruit.filter(fruit => border.contains(fruit.point))
-  post = twigs.min_by(fruit => (fruit.stalk - ideal).length())?.stalk else ideal
-  world.birds[id].doing = :watching(post)
+  twigs = world.ledger.fruit.filter(fruit => world.is_standing(fruit.site))
+  twig = twigs.min_by(fruit => (not border.contains(fruit.point), (fruit.stalk - ideal).length()))
+    else panic("the trees are always standing")
+  world.birds[id].doing = :watching(twig.stalk, twig.site)
 }
 
 fn keep_watch(edit world: World, id: BirdId) {
   match world.birds[id].doing {
     :feeding(fruit) => if feeding.feed(edit world, id, fruit) { take_post(edit world, id) }
-    :watching(post) => {
+    :watching(post, site) if world.is_standing(site) => {
       world.birds[id].body.settle_on(post)
       if wanderers.is_time_to_think(world, id) { think(edit world, id) }
     }

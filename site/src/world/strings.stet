@@ -41,11 +41,11 @@ pub fn hang(edit world: World, wanted: Vec2) -> Bool {
   true
 }
 
-// The sites of the strings that still have fruit. An empty one is taken down.
+// The sites of the strings that still have fruit.
 pub fn still_up(world: World) -> List<Size> {
   var sites = List<Size>()
   for site in village.plots.size..world.orchard.sites.size {
-    if world.bites_at(site) > 0 { sites.push(site) }
+    if world.is_standing(site) { sites.push(site) }
   }
 
   sites

@@ -66,7 +66,7 @@ test "an owner doesn't go on sitting on a string that's been taken down" {
     if body.is_perched() and body.distance_to(last_center(world)) < 6 { break }
   }
 
-  expect world.birds[1].doing is :watching(_)
+  expect world.birds[1].doing is :watching(_, _)
   expect world.birds[1].body.distance_to(last_center(world)) < 6
   strip(edit world, 7)
   _ = run_for(edit world, 1)

@@ -31,7 +31,7 @@ pub fn step(edit world: World, id: BirdId) {
     :fleeing(refuge, site) => flee(edit world, id, refuge, site)
     :settling(site) => settling.step(edit world, id, site)
     :leaving => fly_away(edit world, id)
-    :watching(_) | :chasing => panic("only an owner watches or chases")
+    :watching(_, _) | :chasing => panic("only an owner watches or chases")
   }
 }
 

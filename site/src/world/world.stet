@@ -10,6 +10,7 @@ import ./migration
 import ./owners
 import ./settling
 import ./orchard { Orchard }
+import ./village
 import ./wanderers
 import ../rules/claims { Claims }
 import ../rules/ledger { BirdId, Ledger, bird_count }
@@ -59,6 +60,11 @@ pub fn World.step(edit self) {
 
 pub fn World.bites_at(self, site: Size) -> Int {
   @orchard.sites[site].fruit.sum(id => @ledger.fruit[id].bites)
+}
+
+// A tree stays when it's bare, but a string is taken down.
+pub fn World.is_standing(self, site: Size) -> Bool {
+  site < village.plots.size or @bites_at(site) > 0
 }
 
 pub fn World.owner_at(self, site: Size) -> BirdId? { @claims.owner_of(@orchard.sites[site].center) }
