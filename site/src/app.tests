@@ -16,6 +16,9 @@ import ./world/world { World }
 
 with test_tabs
 
+// A flock falls on this tree at about noon of the second day, a minute into the first winter.
+const crooked_tree = 4
+
 test "a browser with no GPU is told so" {
   tab = open_tab("/")
   expect tab.texts(role(:alert)) == ["This page needs WebGPU, which this browser doesn't offer."]
@@ -242,33 +245,33 @@ test "a flock is drawn on the wing, and the ring that it breaks is gone" {
   set_time_limit(480s)
   tab = open_village()
   var world = World(1)
-  _ = run_for(edit world, 15)
-  skip(tab, 14967ms)
+  _ = run_for(edit world, 59)
+  skip(tab, 58967ms)
   flock = world.flocks.first_where(flock => flock.plan == :advancing) else panic("there's no raid")
   flying = flock.members[..4].map(id => wing_of(world.birds[id].body.at))
   expect flying.count(at => is_brown(color_at(tab, at))) >= 3
 
-  reach = world.claims.held[old_tree].circle.reach
+  reach = world.claims.held[crooked_tree].circle.reach
   _ = run_for(edit world, 9)
   skip(tab, 9s)
-  expect world.owner_at(old_tree) is none and not has_ring(tab, world, old_tree, reach)
+  expect world.owner_at(crooked_tree) is none and not has_ring(tab, world, crooked_tree, reach)
 }
 
 test "a ring is whole while guarding pays, and frayed just before its owner gives up" {
   set_time_limit(480s)
   tab = open_village()
   var world = World(1)
-  _ = run_for(edit world, 14)
-  skip(tab, 13967ms)
-  (cost, saving) = owners.balance(world, old_tree)
+  _ = run_for(edit world, 59)
+  skip(tab, 58967ms)
+  (cost, saving) = owners.balance(world, crooked_tree)
   expect cost * 4 < saving
-  expect gaps_in_ring(tab, world.claims.held[old_tree].circle) <= 5
+  expect gaps_in_ring(tab, world.claims.held[crooked_tree].circle) <= 5
 
-  _ = run_for(edit world, 6)
-  skip(tab, 6s)
-  (late_cost, late_saving) = owners.balance(world, old_tree)
+  _ = run_for(edit world, 5)
+  skip(tab, 5s)
+  (late_cost, late_saving) = owners.balance(world, crooked_tree)
   expect late_cost * 4 > late_saving * 3
-  expect 10 <= gaps_in_ring(tab, world.claims.held[old_tree].circle) <= 25
+  expect 10 <= gaps_in_ring(tab, world.claims.held[crooked_tree].circle) <= 25
 }
 
 test "a chase leaves a streak in its owner's color, which then fades" {
@@ -320,13 +323,14 @@ test "a feast leaves crumbs in the snow" {
   set_time_limit(480s)
   tab = open_village()
   var world = World(1), litter = Specks()
-  for _ in 0..25 * 60 {
+  for _ in 0..69 * 60 {
     world.step()
     litter.follow(world, 1.0 / 60.0)
   }
 
-  skip(tab, 25s)
-  crumbs = litter.specks.filter(speck => speck.at.y > 118 and speck.at.x < 45 and speck.age < 6)
+  skip(tab, 69s)
+  crumbs =
+    litter.specks.filter(speck => speck.at.y > 113 and 55 < speck.at.x < 90 and speck.age < 6)
   colors = crumbs[..4].map(crumb => color_at(tab, crumb.at))
   expect colors.count(color => Int(color.r) > Int(color.b) + 40) >= 3
 }
