@@ -20,3 +20,10 @@ test "the same fruit is a store to its owner and a theft to anyone else" {
   expect activity_of(0, world) == "Eating from its own store."
   expect activity_of(20, world) == "Slipping past Karo for a bite."
 }
+
+test "an owner that only just gives up isn't said to have broken even" {
+  expect story_of(:gave_up(1, 6, 3003, 3000), World(1))?.text
+    == "Mita gives up the old tree after spending 3.1 bites to save 3."
+  expect story_of(:gave_up(1, 6, 13, 0), World(1))?.text
+    == "Mita gives up the old tree after spending 0.1 bites to save none."
+}
