@@ -27,3 +27,14 @@ test "an owner that only just gives up isn't said to have broken even" {
   expect story_of(:gave_up(1, 6, 13, 0), World(1))?.text
     == "Mita gives up the old tree after spending 0.1 bites to save none."
 }
+
+test "a cost looks greater than a saving just when it is, and is right to a tenth of a bite" {
+  for cost in 0..=20_000 {
+    shown = in_bites(cost).to_float() else panic("it's a number")
+    expect (shown - F64(cost) / 1000.0).abs() < 0.1
+    for bites in [cost / 1000, cost / 1000 + 1] {
+      expect in_bites(bites * 1000) == "{bites}.0"
+      expect (shown > F64(bites)) == (cost > bites * 1000)
+    }
+  }
+}
