@@ -15,8 +15,12 @@ pub fn name_of(id: BirdId) -> Text {
   "{beginnings[id % 12]}{endings[(id / 12 + id % 12 * 3) % 8]}"
 }
 
-// Energy is shown as the bites that would supply it.
-pub fn in_bites(energy: Int) -> Text { (F64(energy) / F64(bite_energy)).to_fixed(1) }
+// Energy is shown as the bites that would supply it. It's rounded up, so that a cost that's only
+// just over a saving doesn't look like a tie.
+pub fn in_bites(energy: Int) -> Text {
+  tenths = energy.ceil_div(bite_energy / 10)
+  "{tenths / 10}.{tenths % 10}"
+}
 
 // A piece of news, and the site that it's about.
 pub data Story { text: Text, site: Size }
