@@ -202,6 +202,18 @@ test "the page pauses, and goes on from where it was if the GPU is lost" {
   expect is_dark(color_at(tab, village.plots[old_tree].foot - vec2(0, 1.5)))
 }
 
+test "a paused village still has its rings after the GPU is lost" {
+  set_time_limit(480s)
+  tab = open_village()
+  var world = World(1)
+  _ = run_for(edit world, 2)
+  skip(tab, 2s)
+  tab.click("Pause")
+  tab.lose_gpu(missing_for: 1s)
+  skip(tab, 3s)
+  expect has_ring(tab, world, old_tree, world.claims.held[old_tree].circle.reach)
+}
+
 test "the keys go from owner to owner, and open the help" {
   set_time_limit(480s)
   tab = open_village()
