@@ -214,6 +214,21 @@ test "a paused village still has its rings after the GPU is lost" {
   expect has_ring(tab, world, old_tree, world.claims.held[old_tree].circle.reach)
 }
 
+test "losing the GPU changes nothing in the picture, whatever is going on" {
+  set_time_limit(480s)
+  tab = open_village()
+  tap(tab, vec2(120, 42))
+  if each(false, true) { tab.click("Cold snap") }
+  skip(tab, 16s)
+  tab.click("Pause")
+  wait(20ms)
+  grid = List.filled_by(300, k => vec2(1 + F32(k % 20) * 10.3, 1 + F32(k / 20) * 8.7))
+  before = grid.map(at => color_at(tab, at))
+  tab.lose_gpu(missing_for: 1s)
+  skip(tab, 3s)
+  expect grid.map(at => color_at(tab, at)) == before
+}
+
 test "the keys go from owner to owner, and open the help" {
   set_time_limit(480s)
   tab = open_village()
