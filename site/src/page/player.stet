@@ -3,7 +3,7 @@ import browser
 import gpu
 import graphics
 import ./session
-import ../scene/scene { Scene }
+import ../scene/scene { Scene, Scenery }
 import ../world/calendar
 
 const tick_ms = 1000.0 / F64(calendar.ticks_per_second)
@@ -13,11 +13,12 @@ const longest_frame_ms = 250.0
 
 pub var has_gpu: Bool? = none
 var screen: HTMLCanvasElement? = none
+var picture = Scene()
 
 pub fn show_on(canvas: HTMLCanvasElement) { @screen = canvas }
 
 // A browser may take its GPU away, as after a long sleep, and then have none for a while. The world
-// lives on the CPU, so it then goes on from where it was.
+// and the picture's state live on the CPU, so they then go on from where they were.
 task find_gpu {
   loop {
     @has_gpu = await gpu.start()
@@ -33,7 +34,7 @@ task find_gpu {
 task play {
   run while @has_gpu == true and @screen is some(canvas)
 
-  var picture = Scene(session.winter)
+  scenery = Scenery(session.winter)
 
   // Starting partway into a tick keeps a 60 Hz screen from getting no tick and then two.
   var last_frame = await Window.next_frame(), unspent_ms = tick_ms / 2.0
@@ -44,12 +45,12 @@ task play {
     last_frame = now
     while unspent_ms >= tick_ms {
       session.step()
-      picture.follow(session.winter)
+      @picture.follow(session.winter)
       unspent_ms -= tick_ms
     }
 
     graphics.resize_to_display(canvas)
     session.resize(F32(max(canvas.width, 1)) / F32(max(canvas.height, 1)))
-    picture.draw(canvas, session.winter, session.lens.view(), session.watched)
+    @picture.draw(canvas, scenery, session.winter, session.lens.view(), session.watched)
   }
 }

@@ -15,31 +15,36 @@ import ./specks { Specks }
 import ./strokes { Stroke }
 import ./territories { Territories }
 import ./thrushes
-import ./weather { Weather }
+import ./weather { Flake, Weather }
 import ../rules/ledger { BirdId }
 import ../world/calendar { tick_seconds }
 import ../world/village { House }
 import ../world/world { World }
 
-// What never moves is sent to the GPU once.
-pub type Scene {
+// What never changes is sent to the GPU once, and has to be sent again if the GPU is lost.
+pub type Scenery {
   telegraph: gpu.Buffer<Stroke>,
   cedars: gpu.Buffer<Cedar>,
   houses: gpu.Buffer<House>,
   trees: gpu.Buffer<Stroke>,
-  territories: Territories = Territories(),
-  specks: Specks = Specks(),
-  weather: Weather,
+  flakes: gpu.Buffer<Flake>,
 }
 
-pub fn Scene.new(world: World) -> Scene {
-  Scene {
-    weather: Weather(),
+pub fn Scenery.new(world: World) -> Scenery {
+  Scenery {
     telegraph: gpu.Buffer.of(strokes.of_telegraph()),
     cedars: gpu.Buffer.of(cedars.plant()),
     houses: gpu.Buffer.of(village.houses),
     trees: gpu.Buffer.of(world.orchard.trees.flat_map(strokes.of_tree)),
+    flakes: weather.scatter_flakes(),
   }
+}
+
+// What the picture remembers from one tick to the next. None of it is on the GPU.
+pub type Scene { territories: Territories, specks: Specks, weather: Weather }
+
+pub fn Scene.new() -> Scene {
+  Scene { territories: Territories(), specks: Specks(), weather: Weather() }
 }
 
 // Call this after each of the world's ticks.
@@ -52,6 +57,7 @@ pub fn Scene.follow(edit self, world: World) {
 pub fn Scene.draw(
   self,
   canvas: HTMLCanvasElement,
+  scenery: Scenery,
   world: World,
   camera: Camera2d,
   watched: BirdId?,
@@ -61,18 +67,18 @@ pub fn Scene.draw(
   frame.render_to_screen(black, (edit pass) => {
     pass.camera = camera
     pass.fill(pixel => landscape(pixel.position_2d(), light))
-    strokes.draw(edit pass, @telegraph, light)
-    cedars.draw(edit pass, @cedars, light)
-    houses.draw(edit pass, @houses, light)
-    strokes.draw_shadows(edit pass, @trees, light)
+    strokes.draw(edit pass, scenery.telegraph, light)
+    cedars.draw(edit pass, scenery.cedars, light)
+    houses.draw(edit pass, scenery.houses, light)
+    strokes.draw_shadows(edit pass, scenery.trees, light)
     @territories.draw(edit pass, light)
-    strokes.draw(edit pass, @trees, light)
-    if light.thaw > 0 { leaves.draw(edit pass, @trees, light) }
+    strokes.draw(edit pass, scenery.trees, light)
+    if light.thaw > 0 { leaves.draw(edit pass, scenery.trees, light) }
     racks.draw(edit pass, world, light)
     persimmons.draw(edit pass, world, light)
     @specks.draw(edit pass, light)
     thrushes.draw(edit pass, world, light)
-    @weather.draw(edit pass, light)
+    @weather.draw(edit pass, scenery.flakes, light)
     if watched is some(id) { thrushes.draw_marker(edit pass, world.birds[id], light) }
   })
 }

@@ -18,25 +18,20 @@ const petal = srgb(0xffc9d9)
 const snowfield = Camera2d { top_left: vec2(-60, -40), size: vec2(320, 190) }
 
 // `start` and `rank` run from 0.0 to 1.0. A flake only falls if the snow is heavier than its rank.
-data Flake { start: Vec2, nearness: F32, rank: F32 }
+pub type Flake { start: Vec2, nearness: F32, rank: F32 }
 
 // `chill` follows the calendar's cold snap smoothly, and `drift` is how far the wind has blown. A
 // `whiteout` hides the change from one year to the next.
-pub type Weather {
-  flakes: gpu.Buffer<Flake>,
-  pub readonly chill: F32 = 0,
-  drift: Vec2 = Vec2.zero(),
-  whiteout: F32 = 0,
-}
+pub type Weather { pub readonly chill: F32 = 0, drift: Vec2 = Vec2.zero(), whiteout: F32 = 0 }
 
-pub fn Weather.new() -> Weather {
-  flakes = gpu.Buffer.filled_by(flake_count, k => Flake {
+pub fn Weather.new() -> Weather { Weather {} }
+
+pub fn scatter_flakes() -> gpu.Buffer<Flake> {
+  gpu.Buffer.filled_by(flake_count, k => Flake {
     start: vec2(random(k * 3), random(k * 3 + 1)),
     nearness: 0.5 + random(k * 3 + 2).powi(5) * 1.3,
     rank: F32(k) / flake_count,
   })
-
-  Weather { flakes }
 }
 
 fn wind(chill: F32) -> Vec2 { vec2(1.5, 6).mix(vec2(58, 26), chill) }
@@ -48,11 +43,11 @@ pub fn Weather.follow(edit self, calendar: Calendar, seconds: F32) {
   @whiteout = saturate(@whiteout + (if is_year_ending { seconds } else { -seconds }) * 0.55)
 }
 
-pub fn Weather.draw(self, edit pass: RenderPass, light: Light) {
+pub fn Weather.draw(self, edit pass: RenderPass, flakes: gpu.Buffer<Flake>, light: Light) {
   drift = @drift
   heaviness = mix(0.13 + sin(light.time * 0.05) * 0.08, 1, light.chill)
   pass.draw_quads(
-    @flakes,
+    flakes,
     :alpha,
     flake => flake.quad(drift, heaviness, light),
     (pixel, _) => (light.snow(0) * 1.1).mix(petal, light.thaw)
