@@ -4,7 +4,7 @@ import shading { Vec2, vec2 }
 import test_tabs { css, open_tab, role, wait }
 import ./looking {
   color_at, gaps_in_ring, has_ring, is_blue, is_brown, is_chestnut, is_dark, is_dyed, is_orange,
-  is_snow, is_tawny, open_village, skip, tap, wing_of,
+  is_snow, is_tawny, open_village, skip, tap, tap_by_keys, wing_of,
 }
 import ./page/words
 import ./scene/cedars
@@ -242,6 +242,23 @@ test "the keys go from owner to owner, and open the help" {
   expect tab.texts(css("h2")) == ["How it works"]
   tab.click("Back to the village")
   expect tab.count(css("h2")) == 0
+}
+
+test "the keys alone can hang a string at a chosen place, and watch a wanderer" {
+  set_time_limit(480s)
+  tab = open_village()
+  tab.press("p")
+  tab.set_gpu_drawing(false)
+  tap_by_keys(tab, vec2(120, 42))
+  skip(tab, 1s)
+  expect is_orange(color_at(tab, vec2(116.7, 43.3)))
+  expect tab.count(css(".crosshair")) == 1
+  tab.press("escape")
+  expect tab.count(css(".crosshair")) == 0
+
+  tab.set_gpu_drawing(false)
+  tap_by_keys(tab, wing_of(World(1).birds[10].body.at))
+  expect tab.texts(css("h2")) == [words.name_of(10)]
 }
 
 test "spring turns the fields green and counts the birds, and then another winter begins" {

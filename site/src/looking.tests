@@ -30,6 +30,21 @@ pub fn tap(tab: BrowserTab, at: Vec2) {
   tab.pointer_up()
 }
 
+// Does the same with the keys, to within half a step. The crosshair starts in the middle of the
+// window, and takes fifty steps to cross it.
+pub fn tap_by_keys(tab: BrowserTab, at: Vec2) {
+  steps = (at / vec2(village.width, village.height) - 0.5) * 50
+  for _ in 0..steps.x.abs().round().to_int_clamped() {
+    tab.press(if steps.x < 0 { "shift+left" } else { "shift+right" })
+  }
+
+  for _ in 0..steps.y.abs().round().to_int_clamped() {
+    tab.press(if steps.y < 0 { "shift+up" } else { "shift+down" })
+  }
+
+  tab.press("t")
+}
+
 // Lets time pass without drawing any but its last frame, since the tests' GPU is slow.
 pub fn skip(tab: BrowserTab, time: Duration) {
   tab.set_gpu_drawing(false)
