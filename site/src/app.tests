@@ -261,6 +261,31 @@ test "the keys alone can hang a string at a chosen place, and watch a wanderer" 
   expect tab.texts(css("h2")) == [words.name_of(10)]
 }
 
+test "wherever it is, a tap by the keys does what one by the mouse does" {
+  set_time_limit(480s)
+  places = [vec2(4, 50), vec2(196, 75), vec2(100, 5), vec2(28, 95), vec2(152, 55), vec2(96, 100)]
+  [by_mouse, by_keys] = [false, true].map(uses_keys => {
+    tab = open_village()
+    tab.press("p")
+    tab.set_gpu_drawing(false)
+    places.map(at => {
+      if uses_keys { tap_by_keys(tab, at) } else { tap(tab, at) }
+      seen = tab.texts(css(".census li, .card-of-bird h2"))
+      tab.press("escape")
+      seen
+    })
+  })[..] else panic("there are two")
+
+  expect by_keys == by_mouse
+}
+
+test "everything that has a tip can take the focus" {
+  set_time_limit(480s)
+  tab = open_village()
+  expect tab.count(css("[data-tip]"))
+    == tab.count(css(`button[data-tip], [data-tip][tabindex="0"]`))
+}
+
 test "spring turns the fields green and counts the birds, and then another winter begins" {
   set_time_limit(900s)
   tab = open_village()
