@@ -20,6 +20,8 @@ canvas { position: fixed; inset: 0; width: 100%; height: 100%; touch-action: non
   box-shadow: 0 2px 14px rgb(20 30 60 / 0.18);
 }
 
+.crosshair { position: fixed; translate: -50% -50%; display: flex; font-size: 1.5rem; color: #16204a; filter: drop-shadow(0 0 1px white) drop-shadow(0 0 1px white); pointer-events: none; }
+
 .notice { top: 45%; left: 50%; translate: -50% -50%; }
 
 .toolbar { bottom: 12px; left: 50%; translate: -50%; display: flex; gap: 4px; padding: 5px; }
@@ -68,7 +70,7 @@ canvas { position: fixed; inset: 0; width: 100%; height: 100%; touch-action: non
   .toolbar { gap: 0; }
   .toolbar button { font-size: 0.8rem; }
   .toolbar button:not(.icon) { padding-inline: 0.5rem; }
-  .toolbar .primary svg, .help .shortcuts { display: none; }
+  .toolbar .primary svg, .help :is(.keys, .shortcuts) { display: none; }
   .news { top: 7.2rem; left: 12px; max-width: none; justify-items: start; }
   .news li:not(:first-child) { display: none; }
 }

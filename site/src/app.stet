@@ -5,6 +5,7 @@ import widgets/tooltips
 import ./page/almanac { Almanac, Farewell, News }
 import ./page/card { Card }
 import ./page/commands
+import ./page/crosshair { Crosshair }
 import ./page/help { Help, Hint }
 import ./page/player
 import ./page/pointer
@@ -38,6 +39,7 @@ view Page() {
         <Hint/>
       }
       <Toolbar/>
+      <Crosshair/>
     }
     if player.has_gpu == false {
       <p class="panel notice" role="alert">

@@ -35,6 +35,7 @@ view History() {
     viewBox="0 {-@tallest} {readings_per_winter} {@tallest}"
     preserveAspectRatio="none"
     role="img"
+    tabindex="0"
     aria-label="The number of owners through this winter"
     data-tip="Owners through the winter. Cold snaps are in blue."
   >

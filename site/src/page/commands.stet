@@ -1,11 +1,13 @@
 // All that the viewer can ask for by a button or a key.
 import widgets/shortcuts { Command }
+import ./crosshair
 import ./session
 
-pub type Order = hang | cold_snap | pause | speed | next_owner | stop_watching | new_winter | help
+pub type Order = hang | tap | cold_snap | pause | speed | next_owner | stop_watching | new_winter | help
 
 pub const all: List<Command<Order>> = [
   Command { id: :hang, label: "Hang a string", keys: "h" },
+  Command { id: :tap, label: "Tap at the crosshair", keys: "t" },
   Command { id: :cold_snap, label: "Bring a cold snap", keys: "c" },
   Command { id: :pause, label: "Pause or play", keys: "p" },
   Command { id: :speed, label: "Change the speed", keys: "f" },
@@ -25,11 +27,15 @@ pub fn hear(event: KeyEvent) {
 pub fn run(order: Order) {
   match order {
     :hang => session.hang_string_anywhere()
+    :tap => crosshair.tap()
     :cold_snap => session.bring_cold_snap()
     :pause => session.pause_or_play()
     :speed => session.change_speed()
     :next_owner => session.watch_next_owner()
-    :stop_watching => session.stop_watching()
+    :stop_watching => {
+      session.stop_watching()
+      crosshair.put_away()
+    }
     :new_winter => session.start_next_winter()
     :help => @shows_help = not @shows_help
   }

@@ -24,6 +24,9 @@ pub view Help() {
       <strong>"You"</strong>
       " can hang strings of fruit, for a new owner or a greedy neighbor to take. A cold snap makes every bird hungrier, and drives more down from the hills. Scroll or pinch to look closer, and drag to look around."
     </p>
+    <p class="keys">
+      "The arrow keys look around too, and + and − zoom. With Shift, the arrows move a crosshair."
+    </p>
     <shortcuts.Sheet commands={commands.all}/>
     <footer class="row">
       <button

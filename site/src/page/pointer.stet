@@ -1,6 +1,7 @@
 // Turns what the mouse, fingers and arrow keys do into taps, drags and zooms.
 import shading { Vec2, vec2 }
 import extra/gestures { Motion }
+import ./crosshair
 import ./session
 
 var pointers = gestures.Pointers.new()
@@ -14,7 +15,10 @@ fn apply(motion: Motion, event: PointerEvent) {
   session.drag(at, by, F32(motion.scale))
 }
 
-pub fn press(event: PointerEvent) { @pointers.press(event) }
+pub fn press(event: PointerEvent) {
+  crosshair.put_away()
+  @pointers.press(event)
+}
 
 pub fn move(event: PointerEvent) {
   if @pointers.move(event) is some(motion) { apply(motion, event) }
@@ -33,6 +37,7 @@ pub fn turn_wheel(event: PointerEvent) {
 
 // The arrows move the view, and + and - zoom it. They act as if the window were a square this wide.
 pub fn press_key(event: KeyEvent) {
+  if crosshair.move(event) { return }
   side = 600.0
   motion = gestures.key(event, side, side) else return
   apply(motion, PointerEvent { width: side, height: side })
