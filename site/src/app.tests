@@ -388,6 +388,24 @@ test "the wheel zooms in, up to four times" {
   expect is_dark(color_at(tab, magnified))
 }
 
+test "the keys zoom and look around, wherever the focus is" {
+  set_time_limit(480s)
+  tab = open_village()
+  tab.press("p")
+  if each(none, some("Hang a string")) is some(button) { tab.focus(button) }
+  (middle, trunk) = (vec2(100, 62.5), vec2(97.7, 70))
+  magnified = middle + (trunk - middle) * 4
+  tab.set_gpu_drawing(false)
+  for _ in 0..9 { tab.press("+") }
+  skip(tab, 1s)
+  expect is_dark(color_at(tab, magnified))
+
+  // An arrow moves the view by a tenth of the window.
+  tab.press("left")
+  wait(20ms)
+  expect is_dark(color_at(tab, magnified + vec2(20, 0))) and not is_dark(color_at(tab, magnified))
+}
+
 test "a feast leaves crumbs in the snow" {
   set_time_limit(480s)
   tab = open_village()
