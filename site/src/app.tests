@@ -406,6 +406,29 @@ test "the keys zoom and look around, wherever the focus is" {
   expect is_dark(color_at(tab, magnified + vec2(20, 0))) and not is_dark(color_at(tab, magnified))
 }
 
+test "the view and the shortcuts answer the keys at each stop of Tab" {
+  set_time_limit(480s)
+  tab = open_village()
+  tab.press("p")
+  tab.press("o")
+  trunk = vec2(97.7, 70)
+  for _ in 0..tab.count(css(`button, [tabindex="0"]`)) {
+    tab.set_gpu_drawing(false)
+    tab.press("tab")
+    watched = tab.texts(css("h2"))
+    tab.press("o")
+    expect tab.texts(css("h2")) != watched
+
+    for (key, is_in_place) in [("+", false), ("0", true)] {
+      tab.set_gpu_drawing(false)
+      for _ in 0..4 { tab.press(key) }
+      tab.set_gpu_drawing(true)
+      wait(20ms)
+      expect is_dark(color_at(tab, trunk)) == is_in_place
+    }
+  }
+}
+
 test "a feast leaves crumbs in the snow" {
   set_time_limit(480s)
   tab = open_village()
