@@ -411,7 +411,7 @@ test "the view and the shortcuts answer the keys at each stop of Tab" {
   tab = open_village()
   tab.press("p")
   tab.press("o")
-  trunk = vec2(97.7, 70)
+  trunk = village.plots[old_tree].foot - vec2(0, 1.5)
   for _ in 0..tab.count(css(`button, [tabindex="0"]`)) {
     tab.set_gpu_drawing(false)
     tab.press("tab")

@@ -38,7 +38,9 @@ pub fn turn_wheel(event: PointerEvent) {
 // The arrows move the view, and + and - zoom it. They act as if the window were a square this wide.
 pub fn press_key(event: KeyEvent) {
   if crosshair.move(event) { return }
+
+  // No control on the page has a use for these keys, so they count wherever the focus is.
   side = 600.0
-  motion = gestures.key(event, side, side) else return
+  motion = gestures.key(KeyEvent { ..event, target_is_self: true }, side, side) else return
   apply(motion, PointerEvent { width: side, height: side })
 }
