@@ -244,6 +244,15 @@ test "the keys go from owner to owner, and open the help" {
   expect tab.count(css("h2")) == 0
 }
 
+test "the help opens at its beginning, however short the window is" {
+  tab = open_tab("/")
+  (width, height) = each((740, 360), (360, 400), (1280, 560))
+  tab.resize(width, height)
+  tab.press("?")
+  wait(1s)
+  expect tab.bounding_box(css("dialog h2")).y > tab.bounding_box(css("dialog")).y
+}
+
 test "the keys alone can hang a string at a chosen place, and watch a wanderer" {
   set_time_limit(480s)
   tab = open_village()
