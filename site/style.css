@@ -29,6 +29,7 @@ canvas { position: fixed; inset: 0; width: 100%; height: 100%; touch-action: non
 .toolbar .cold[aria-pressed="true"] { background: #cfe4f7; }
 .toasts { --toasts-inset: auto 12px 4.6rem auto; }
 .help { width: min(36rem, 100vw - 24px); font-size: 0.9rem; }
+.help h2 { outline: none; }
 .help p { color: var(--foreground); }
 .help .shortcuts { display: grid; grid-template-columns: 1fr 1fr; gap: 0 2rem; }
 

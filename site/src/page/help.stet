@@ -11,7 +11,7 @@ pub view Hint() {
 
 pub view Help() {
   <dialog.Dialog class="help" aria-label="How it works" on.close={run(:help)}>
-    <h2>"How it works"</h2>
+    <h2 tabindex="-1" autofocus>"How it works"</h2>
     <p>
       <strong>"Owners"</strong>
       " wear scarves, and each has a ring of the same color around its claim. An owner can chase only one intruder at a time. The ring frays as its chases come to cost nearly as much as the fruit that it expects to save, and when they cost more, it gives up."
@@ -37,7 +37,7 @@ pub view Help() {
       >
         "Start a new winter"
       </button>
-      <button class="primary end" autofocus on.click={run(:help)}>"Back to the village"</button>
+      <button class="primary end" on.click={run(:help)}>"Back to the village"</button>
     </footer>
   </dialog.Dialog>
 }
