@@ -3,7 +3,16 @@ import widgets/shortcuts { Command }
 import ./crosshair
 import ./session
 
-pub type Order = hang | tap | cold_snap | pause | speed | next_owner | stop_watching | new_winter | help
+pub type Order =
+  | hang
+  | tap
+  | cold_snap
+  | pause
+  | speed
+  | next_owner
+  | stop_watching
+  | new_winter
+  | help
 
 pub const all: List<Command<Order>> = [
   Command { id: :hang, label: "Hang a string", keys: "h" },

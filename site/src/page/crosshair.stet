@@ -1,6 +1,6 @@
 // A pointer that the keys move, so that they can tap wherever a mouse can.
-import shading { Vec2, vec2 }
 import icons { Icon }
+import shading { Vec2, vec2 }
 import ./session
 
 // It takes this many steps to cross the window.
