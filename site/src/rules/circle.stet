@@ -6,6 +6,9 @@ pub const most_reach = 24
 pub type Coordinate = Int where -1000 <= it <= 1000
 pub type Reach = Int where least_reach <= it <= most_reach
 
+// A claim can have any reach from 6 to 24, and no other.
+claim every reach in 0..100 { (Reach.of(reach) is not none) == (6 <= reach <= 24) }
+
 pub data Point { x: Coordinate, y: Coordinate }
 
 pub fn Point.squared_distance(self, other: Point) -> Int {
@@ -24,6 +27,12 @@ pub fn Circle.contains(self, point: Point) -> Bool {
 }
 
 pub fn Circle.is_clear_of(self, other: Circle) -> Bool {
+  // Two claims may touch, and needn't leave any gap.
+  spec across = other.center.x - @center.x
+  spec down = other.center.y - @center.y
+  spec span = @reach + other.reach
+  claim result == (across * across + down * down >= span * span)
+
   @center.squared_distance(other.center) >= (@reach + other.reach) * (@reach + other.reach)
 }
 

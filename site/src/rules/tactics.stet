@@ -44,8 +44,8 @@ pub fn would_overwhelm(birds: Size, stock: Size, is_cold: Bool) -> Bool {
 // The fewest birds that can expect to make the owner of this many bites give up.
 pub fn flock_needed(stock: Size, is_cold: Bool) -> Size {
   claim 3 <= result <= 40
-  claim result == largest_flock or would_overwhelm(result, stock, is_cold)
-  claim every fewer in smallest_flock..result { not would_overwhelm(fewer, stock, is_cold) }
+  claim result == 40 or would_overwhelm(result, stock, is_cold)
+  claim every fewer in 3..result { not would_overwhelm(fewer, stock, is_cold) }
 
   for birds in smallest_flock..largest_flock {
     if would_overwhelm(birds, stock, is_cold) { return birds }
