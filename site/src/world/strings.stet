@@ -30,7 +30,7 @@ pub fn hang(edit world: World, wanted: Vec2) -> Bool {
   claim every id in 0..ledger.bird_count { world.home_of(id) == old world.home_of(id) }
 
   if world.calendar.is_spring() or still_up(world).size >= most_strings { return false }
-  center = free_spot_near(world, wanted) else return false
+  center = free_spot_near(world, wanted)
   stalks = List.filled_by(strand_count * fruit_per_strand, k => {
     across = F32(k % strand_count - strand_count / 2) * strand_gap
     center + vec2(across, (F32(k / strand_count) + 0.55) * fruit_gap - bar_height)
@@ -52,7 +52,7 @@ pub fn still_up(world: World) -> List<Size> {
 }
 
 // The search spirals outward, by the golden angle.
-fn free_spot_near(world: World, wanted: Vec2) -> Vec2? {
+fn free_spot_near(world: World, wanted: Vec2) -> Vec2 {
   others = still_up(world).map(site => place_of(world.orchard.sites[site].center))
   start = within_reach(wanted)
   for turn in 0..8000 {
@@ -63,7 +63,7 @@ fn free_spot_near(world: World, wanted: Vec2) -> Vec2? {
     if is_clear { return spot }
   }
 
-  none
+  panic("the spiral passes more free spots than seven strings can block")
 }
 
 // A rack may straddle the stream, or stand to one side of it.
