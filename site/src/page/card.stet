@@ -36,7 +36,7 @@ pub view Card(id: BirdId) {
   </section>
 }
 
-// The owner gives up when the first of these bars passes the second.
+// The owner gives up if the first of these bars is past the second when it next does its sums.
 view Balance(id: BirdId) {
   live sums = if session.winter.claims.held.has(id) {
     owners.balance(session.winter, id)
