@@ -7,6 +7,7 @@ import ./orchard { place_of }
 import ./wanderers
 import ./world { World }
 import ../rules/circle { Circle }
+import ../rules/claims { Claim }
 import ../rules/guarding { Survey, Tally }
 import ../rules/ledger { BirdId, bite_energy }
 
@@ -146,6 +147,12 @@ spec fn bites_within(world: World, border: Circle) -> Int {
   world.ledger.fruit.sum(fruit => if border.contains(fruit.point) { fruit.bites } else { 0 })
 }
 
+// Whether a claim has fruit, and its owner's cost is no more than its expected saving.
+pub spec fn is_paying(world: World, held: Claim) -> Bool {
+  stock = bites_within(world, held.circle)
+  stock > 0 and held.recent().cost <= guarding.expected_saving(held.recent(), stock)
+}
+
 // Counts the bites in and around a claim. Those that a neighbor holds aren't there for the taking.
 pub fn survey(world: World, border: Circle) -> Survey {
   claim result.stock == bites_within(world, border)
@@ -167,6 +174,10 @@ pub fn survey(world: World, border: Circle) -> Survey {
 
 // An owner's recent costs, and the saving that it will weigh them against.
 pub fn balance(world: World, id: BirdId) -> (Int, Int) {
+  spec recent = world.claims.held[id].recent()
+  spec stock = bites_within(world, world.claims.held[id].circle)
+  claim result == (recent.cost, guarding.expected_saving(recent, stock))
+
   held = world.claims.held[id]
   (held.recent().cost, guarding.expected_saving(held.recent(), survey(world, held.circle).stock))
 }

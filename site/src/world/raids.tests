@@ -1,11 +1,11 @@
 // Checks in each tick that flocks set off only when they should, and go for the owner's fruit.
-import ./witness { Snapshot }
+import ./witness { Snapshot, Witness }
 import ./world { World }
 import ../rules/circle { Circle }
 import ../rules/ledger { BirdId, Fruit, FruitId }
 import ../rules/tactics
 
-pub fn check_raids(before: Snapshot, world: World) {
+pub fn check_raids(before: Snapshot, world: World, onlooker: Witness) {
   for number in 0..world.flocks.size {
     check_number_needed(number, before, world)
     check_setting_off(number, before, world)
@@ -13,6 +13,9 @@ pub fn check_raids(before: Snapshot, world: World) {
   }
 
   check_returns(before, world)
+
+  // A beaten owner joins the feast in what was its claim.
+  for id, border in onlooker.given_up { check_goes_into(border, id, before, world) }
 }
 
 // Flocks act before any bird has its turn, so they see the village as it was in the snapshot.
@@ -62,7 +65,7 @@ fn check_descent(number: Size, before: Snapshot, world: World) {
   }
 }
 
-// A raider that was chased off comes back to the claim, and a beaten owner joins the feast in it.
+// A raider that was chased off comes back to the claim.
 fn check_returns(before: Snapshot, world: World) {
   for id, was in before.birds {
     if was.doing is :fleeing(_, site)
@@ -72,12 +75,6 @@ fn check_returns(before: Snapshot, world: World) {
         and border_at(site, before, world) is some(border)
         and world.claims.held.any((_, held) => held.circle == border) {
       check_goes_into(border, id, before, world)
-    }
-  }
-
-  for event in world.events {
-    if event is :gave_up(id, _, _, _) {
-      check_goes_into(before.claims.held[id].circle, id, before, world)
     }
   }
 }

@@ -31,15 +31,11 @@ pub fn Snapshot.new(world: World) -> Snapshot {
   }
 }
 
-// Birds act in the order of their numbers, so time is counted in turns, one for each bird in a
-// tick.
-const turns_per_second = 60 * bird_count
+const ticks_per_second = 60
 
-fn turn_of(id: BirdId, world: World) -> Int { world.calendar.ticks * bird_count + id }
+data Note { tick: Int, news: Tally }
 
-data Note { turn: Int, news: Tally }
-
-// The notebook's page on one owner. `since` is the turn of its last review, or else of its staking.
+// The notebook's page on one owner. `since` is the tick of its last review, or else of its staking.
 data Page {
   site: Size,
   border: Circle,
@@ -47,6 +43,10 @@ data Page {
   notes: List<Note> = [],
   has_reviewed: Bool = false,
   has_scared_quarry: Bool = false,
+}
+
+fn Page.note(edit self, news: Tally, world: World) {
+  @notes.push(Note { tick: world.calendar.ticks, news })
 }
 
 fn Page.total(self) -> Tally {
@@ -71,20 +71,22 @@ fn as_seen_by(id: BirdId, other: BirdId, before: Snapshot, world: World) -> Bird
 
 pub type Sight = drove_out | broke_off | stole | grew | shrank | gave_up | stripped
 
-// `sights` lets a test make sure that there was something to see. `bites` and `endings` are about
-// the tick that's being followed, and are brought up to date turn by turn.
+// `sights` lets a test make sure that there was something to see. The other fields after `pages`
+// are about the tick that's being followed, and are brought up to date bird by bird. `given_up` has
+// the last border of each claim that ended with fruit in it.
 pub type Witness {
   pages: Map<BirdId, Page>,
   pub readonly sights: Set<Sight> = Set(),
   bites: List<Int> = [],
   endings: List<Event> = [],
+  pub readonly given_up: Map<BirdId, Circle> = Map(),
 }
 
 // The winter mustn't have begun.
 pub fn Witness.new(world: World) -> Witness {
   var pages = Map<BirdId, Page>()
   for id, held in world.claims.held {
-    pages[id] = Page { site: id, border: held.circle, since: id }
+    pages[id] = Page { site: id, border: held.circle, since: 0 }
   }
 
   Witness { pages }
@@ -93,7 +95,16 @@ pub fn Witness.new(world: World) -> Witness {
 // Goes over one tick of winter, and expects the world to agree with the notebook at the end of it.
 pub fn Witness.follow(edit self, before: Snapshot, world: World) {
   (@bites, @endings) = (before.ledger.fruit.map(fruit => Int(fruit.bites)), [])
+  @given_up.clear()
   for id in 0..bird_count { @follow_turn(id, before, world) }
+
+  // Owners are judged once every bird has moved, and again if they've just forgotten a second.
+  for id in @pages.keys().sorted() {
+    if @keeps_claim(id, world) and wanderers.is_time_to_think(world, id) {
+      @follow_review(id, world)
+      _ = @keeps_claim(id, world)
+    }
+  }
 
   expect every number, fruit in world.ledger.fruit { fruit.bites == @bites[number] }
   expect world.events.filter(event => event is :gave_up(_, _, _, _) | :stripped(_, _)) == @endings
@@ -101,7 +112,7 @@ pub fn Witness.follow(edit self, before: Snapshot, world: World) {
   for id, page in @pages {
     expect world.claims.held[id].circle == page.border and world.home_of(id) == page.site
     expect world.claims.held[id].recent() == page.total()
-    expect turn_of(id, world) - page.since < turns_per_second
+    expect world.calendar.ticks - page.since < ticks_per_second
   }
 }
 
@@ -117,7 +128,7 @@ fn Witness.follow_turn(edit self, id: BirdId, before: Snapshot, world: World) {
     cost = (if is_cold { 1500 } else { 780 }) / 60
     if reserve >= cost {
       reserve -= cost
-      @pages[id].notes.push(Note { turn: turn_of(id, world), news: Tally { cost } })
+      @pages[id].note(Tally { cost }, world)
       @follow_chase(id, quarry, before, world)
     } else {
       expect world.claims.held.get(id)?.quarry is none
@@ -134,13 +145,22 @@ fn Witness.follow_turn(edit self, id: BirdId, before: Snapshot, world: World) {
   }
 
   expect world.ledger.reserves[id] == reserve
-  if @pages.has(id) {
-    if wanderers.is_time_to_think(world, id) { @follow_review(id, world) }
-  } else if world.claims.held.get(id) is some(held) {
-    expect world.events.has(:staked(id, held.site))
-    expect world.orchard.sites[held.site].center == held.circle.center
-    @pages[id] = Page { site: held.site, border: held.circle, since: turn_of(id, world) }
+  for event in world.events {
+    if event is :staked(bird, site) and bird == id { @follow_staking(id, site, world) }
   }
+}
+
+// A new claim has the least even reach that holds half as many bites as its site has.
+fn Witness.follow_staking(edit self, id: BirdId, site: Size, world: World) {
+  expect not @pages.has(id)
+  center = world.orchard.sites[site].center
+  half = world.orchard.sites[site].fruit.sum(fruit => @bites[Int(fruit)]) / 2
+  var reach = 6
+  while reach < 24 and @bites_where(world, point => is_within(point, center, reach)) < half {
+    reach += 2
+  }
+
+  @pages[id] = Page { site, border: Circle { center, reach }, since: world.calendar.ticks }
 }
 
 // An intruder has been driven out once its owner has put it to flight, and it's well over the
@@ -153,7 +173,7 @@ fn Witness.follow_chase(edit self, id: BirdId, quarry: BirdId, before: Snapshot,
   } else if page.has_scared_quarry
       and prey.doing is :fleeing(_, _)
       and prey.body.distance_to(place_of(page.border.center)) > F32(page.border.reach) + 4 {
-    page.notes.push(Note { turn: turn_of(id, world), news: Tally { repelled: 1 } })
+    page.note(Tally { repelled: 1 }, world)
     @sights.add(:drove_out)
     expect world.claims.held.get(id)?.quarry is none
   } else if world.claims.held.has(id) and page.is_threatened_by(prey, world) {
@@ -171,29 +191,44 @@ fn Witness.follow_bite(edit self, id: BirdId, eaten: FruitId, world: World) {
   @bites[Int(eaten)] -= 1
   for owner, edit page in @pages {
     if owner == id or not is_within(fruit.point, page.border.center, page.border.reach) { continue }
-    page.notes.push(Note { turn: turn_of(id, world), news: Tally { stolen: 1 } })
+    page.note(Tally { stolen: 1 }, world)
     @sights.add(:stole)
   }
 }
 
-fn Witness.follow_review(edit self, id: BirdId, world: World) {
-  (page, now) = (copy @pages[id], turn_of(id, world))
-  expect not page.has_reviewed or now - page.since == turns_per_second
-  expect page.notes.all(note => now - note.turn < 12 * turns_per_second)
-
-  (center, reach, recent) = (page.border.center, page.border.reach, page.total())
-  stock = @bites_where(world, point => is_within(point, center, reach))
+// An owner's stock of bites, its cost and its expected saving.
+fn Witness.sums(self, id: BirdId, world: World) -> (Int, Int, Int) {
+  (border, recent) = (@pages[id].border, @pages[id].total())
+  stock = @bites_where(world, point => is_within(point, border.center, border.reach))
   saving = 1000 * max(0, min(3 * recent.repelled + 3 + stock / 24 - recent.stolen, stock))
-  if stock == 0 or recent.cost > saving {
-    site = page.site
-    @endings.push(
-      if stock == 0 { :stripped(id, site) } else { :gave_up(id, site, recent.cost, saving) }
-    )
-    @sights.add(if stock == 0 { :stripped } else { :gave_up })
-    @pages.swap_remove(id)
-    return
+  (stock, recent.cost, saving)
+}
+
+// Tears out the owner's page if its claim should end.
+fn Witness.keeps_claim(edit self, id: BirdId, world: World) -> Bool {
+  (stock, cost, saving) = @sums(id, world)
+  if stock > 0 and cost <= saving { return true }
+
+  page = @pages.swap_remove(id) else panic("an owner has a page")
+  if stock == 0 {
+    @endings.push(:stripped(id, page.site))
+    @sights.add(:stripped)
+  } else {
+    @endings.push(:gave_up(id, page.site, cost, saving))
+    @sights.add(:gave_up)
+    @given_up[id] = page.border
   }
 
+  false
+}
+
+fn Witness.follow_review(edit self, id: BirdId, world: World) {
+  (page, now) = (copy @pages[id], world.calendar.ticks)
+  expect not page.has_reviewed or now - page.since == ticks_per_second
+  expect page.notes.all(note => now - note.tick < 12 * ticks_per_second)
+
+  (center, reach) = (page.border.center, page.border.reach)
+  (stock, cost, saving) = @sums(id, world)
   at_edge = stock - @bites_where(world, point => is_within(point, center, reach - 1))
   beyond = @bites_where(world, point => {
     is_within(point, center, reach + 7)
@@ -202,14 +237,14 @@ fn Witness.follow_review(edit self, id: BirdId, world: World) {
       )
   })
 
-  if 2 * recent.cost > saving or at_edge + beyond == 0 {
+  if 2 * cost > saving or at_edge + beyond == 0 {
     @move_border(id, reach - 1, :shrank)
-  } else if 4 * recent.cost <= saving and beyond > 0 {
+  } else if 4 * cost <= saving and beyond > 0 {
     @move_border(id, reach + 1, :grew)
   }
 
   // What's left will be at most twelve seconds old at the next review.
-  @pages[id].notes.retain(note => now - note.turn < 11 * turns_per_second)
+  @pages[id].notes.retain(note => now - note.tick < 11 * ticks_per_second)
   @pages[id].since = now
   @pages[id].has_reviewed = true
 }

@@ -42,6 +42,11 @@ pub fn World.new(seed: Int) -> World {
 
 // Moves everything on by one tick.
 pub fn World.step(edit self) {
+  // Whatever happened in a tick of winter, no owner is left with a claim that doesn't pay.
+  claim if not @calendar.is_spring() {
+    every _, held in @claims.held { owners.is_paying(self, held) }
+  }
+
   @events.clear()
   @calendar.step()
   if @calendar.is_spring() {

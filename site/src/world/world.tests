@@ -91,7 +91,7 @@ fn step_and_check(edit world: World, edit onlooker: Witness, edit roll: RollCall
   world.step()
   onlooker.follow(before, world)
   roll.follow(before, world)
-  check_raids(before, world)
+  check_raids(before, world, onlooker)
   check_chases(world, before.claims)
   check_giving_up(world, before.claims)
   check_birds(world)
