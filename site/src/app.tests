@@ -16,8 +16,11 @@ import ./world/world { World }
 
 with test_tabs
 
-// A flock falls on this tree at about noon of the second day, a minute into the first winter.
+// A flock falls on this tree on the second day, 69 seconds into the first winter.
 const crooked_tree = 4
+
+// This one's owner is worn down slowly enough for its ring to fray, and gives up at 211.7 seconds.
+const lane_tree = 1
 
 test "a browser with no GPU is told so" {
   tab = open_tab("/")
@@ -323,8 +326,8 @@ test "a flock is drawn on the wing, and the ring that it breaks is gone" {
   set_time_limit(480s)
   tab = open_village()
   var world = World(1)
-  _ = run_for(edit world, 59)
-  skip(tab, 58967ms)
+  _ = run_for(edit world, 68)
+  skip(tab, 67967ms)
   flock = world.flocks.first_where(flock => flock.plan == :advancing) else panic("there's no raid")
   flying = flock.members[..4].map(id => wing_of(world.birds[id].body.at))
   expect flying.count(at => is_brown(color_at(tab, at))) >= 3
@@ -339,17 +342,18 @@ test "a ring is whole while guarding pays, and frayed just before its owner give
   set_time_limit(480s)
   tab = open_village()
   var world = World(1)
-  _ = run_for(edit world, 59)
-  skip(tab, 58967ms)
-  (cost, saving) = owners.balance(world, crooked_tree)
+  _ = run_for(edit world, 206)
+  for _ in 0..40 { world.step() }
+  skip(tab, 206633ms)
+  (cost, saving) = owners.balance(world, lane_tree)
   expect cost * 4 < saving
-  expect gaps_in_ring(tab, world.claims.held[crooked_tree].circle) <= 5
+  expect gaps_in_ring(tab, world.claims.held[lane_tree].circle) <= 5
 
   _ = run_for(edit world, 5)
   skip(tab, 5s)
-  (late_cost, late_saving) = owners.balance(world, crooked_tree)
+  (late_cost, late_saving) = owners.balance(world, lane_tree)
   expect late_cost * 4 > late_saving * 3
-  expect 10 <= gaps_in_ring(tab, world.claims.held[crooked_tree].circle) <= 25
+  expect 10 <= gaps_in_ring(tab, world.claims.held[lane_tree].circle) <= 25
 }
 
 test "a chase leaves a streak in its owner's color, which then fades" {
@@ -442,12 +446,12 @@ test "a feast leaves crumbs in the snow" {
   set_time_limit(480s)
   tab = open_village()
   var world = World(1), litter = Specks()
-  for _ in 0..69 * 60 {
+  for _ in 0..78 * 60 {
     world.step()
     litter.follow(world, 1.0 / 60.0)
   }
 
-  skip(tab, 69s)
+  skip(tab, 78s)
   crumbs =
     litter.specks.filter(speck => speck.at.y > 113 and 55 < speck.at.x < 90 and speck.age < 6)
   colors = crumbs[..4].map(crumb => color_at(tab, crumb.at))

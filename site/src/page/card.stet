@@ -36,7 +36,7 @@ pub view Card(id: BirdId) {
   </section>
 }
 
-// The owner gives up if the first of these bars is past the second when it next does its sums.
+// The owner gives up as soon as the first of these bars would pass the second.
 view Balance(id: BirdId) {
   live sums = if session.winter.claims.held.has(id) {
     owners.balance(session.winter, id)

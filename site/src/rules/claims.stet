@@ -53,7 +53,7 @@ pub type Claims { pub readonly held: Map<BirdId, Claim> = Map() }
     every b, second in @held { a == b or first.circle.is_clear_of(second.circle) }
   }
   // Only by doing its sums does an owner lose its claim, move its border or forget anything.
-  claim every pub method except [review] {
+  claim every pub method except [review, weigh] {
     every owner, was in old @held {
       @held.get(owner) is some(now) and now.circle == was.circle and now.remembers(was)
     }
@@ -168,8 +168,21 @@ pub fn Claims.note(edit self, owner: BirdId, news: Tally) {
   newest = newest.plus(news)
 }
 
-// The owner does its sums and acts on them. It then forgets its oldest second, so call this once a
-// second.
+// The owner does its sums, and gives up if they say so. Returns whether it stays.
+pub fn Claims.weigh(edit self, owner: BirdId, stock: Size) -> Bool {
+  require @held.has(owner)
+  spec recent = old @held[owner].recent()
+  claim result == not (recent.cost > guarding.expected_saving(recent, stock) or stock == 0)
+  claim if result { identical(self, old self) } else { not @held.has(owner) }
+  claim @differs_only_for(owner, old self)
+
+  if guarding.is_worth_keeping(@held[owner].recent(), stock) { return true }
+  @held.swap_remove(owner)
+  false
+}
+
+// The same, but an owner that stays also moves its border and forgets its oldest second, so call
+// this once a second.
 pub fn Claims.review(edit self, owner: BirdId, survey: Survey) -> Verdict {
   require @held.has(owner)
   spec was = old @held[owner]

@@ -42,6 +42,11 @@ pub fn expected_saving(recent: Tally, stock: Size) -> Int {
   bites.clamp(0, stock) * bite_energy
 }
 
+// A tie keeps a claim, so long as it has fruit.
+pub fn is_worth_keeping(recent: Tally, stock: Size) -> Bool {
+  stock > 0 and recent.cost <= expected_saving(recent, stock)
+}
+
 // The bites that are inside a claim, those in its outermost ring, and those just beyond it.
 pub data Survey { stock: Size, at_edge: Size, beyond: Size }
 
@@ -67,8 +72,8 @@ pub fn judge(recent: Tally, survey: Survey) -> Verdict {
       and (result == :shrink) == (2 * recent.cost > expected or is_bare)
   }
 
+  if not is_worth_keeping(recent, survey.stock) { return :abandon }
   saving = expected_saving(recent, survey.stock)
-  if recent.cost > saving or survey.stock == 0 { return :abandon }
   if recent.cost * 2 > saving { return :shrink }
   if survey.beyond > 0 and recent.cost * 4 <= saving { return :expand }
   if survey.beyond == 0 and survey.at_edge == 0 { return :shrink }

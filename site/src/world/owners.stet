@@ -24,9 +24,6 @@ const fringe: F32 = 4
 const outlook = 7
 
 pub fn step(edit world: World, id: BirdId) {
-  // Whatever else an owner is doing, it does its sums when its time comes, and at no other.
-  claim review.calls.size == if wanderers.is_time_to_think(old world, id) { 1 } else { 0 }
-
   if world.claims.held[id].quarry is some(quarry) {
     chase(edit world, id, quarry)
   } else if find_intruder(world, id) is some(intruder) and world.claims.start_chase(id, intruder) {
@@ -34,8 +31,6 @@ pub fn step(edit world: World, id: BirdId) {
   } else {
     keep_watch(edit world, id)
   }
-
-  if wanderers.is_time_to_think(world, id) { review(edit world, id) }
 }
 
 // The nearest bird that has been at the owner's fruit for long enough to be noticed, which takes
@@ -172,33 +167,72 @@ pub fn survey(world: World, border: Circle) -> Survey {
   found
 }
 
-// An owner's recent costs, and the saving that it will weigh them against.
+// The same as a survey's stock, but cheap enough to count in every tick.
+fn stock_in(world: World, border: Circle) -> Size {
+  claim result == bites_within(world, border)
+
+  var stock: Size = 0
+  for fruit in world.ledger.fruit {
+    if fruit.bites > 0 and border.contains(fruit.point) { stock += fruit.bites }
+  }
+
+  stock
+}
+
+// An owner's recent costs, and the saving that it weighs them against.
 pub fn balance(world: World, id: BirdId) -> (Int, Int) {
   spec recent = world.claims.held[id].recent()
   spec stock = bites_within(world, world.claims.held[id].circle)
   claim result == (recent.cost, guarding.expected_saving(recent, stock))
 
   held = world.claims.held[id]
-  (held.recent().cost, guarding.expected_saving(held.recent(), survey(world, held.circle).stock))
+  (held.recent().cost, guarding.expected_saving(held.recent(), stock_in(world, held.circle)))
+}
+
+// Call this in each tick, once every bird has moved.
+pub fn do_sums(edit world: World, id: BirdId) {
+  require world.claims.held.has(id)
+
+  // An owner moves its border and forgets when its time comes, and at no other.
+  spec is_due = wanderers.is_time_to_think(old world, id)
+  claim review.calls.size == if is_due { 1 } else { 0 }
+
+  // It goes if its claim doesn't pay, either as the birds left it or after those changes.
+  spec was_paying = is_paying(old world, old world.claims.held[id])
+  claim if world.claims.held.get(id) is some(now) { was_paying and is_paying(world, now) }
+  claim if was_paying and not is_due { identical(world, old world) }
+  claim world.claims.differs_only_for(id, old world.claims)
+  claim identical(world.ledger, old world.ledger)
+
+  if wanderers.is_time_to_think(world, id) { review(edit world, id) }
+  if world.claims.held.has(id) { weigh(edit world, id) }
 }
 
 fn review(edit world: World, id: BirdId) {
   // It's judged on what it remembers, and on the fruit that really is in its claim.
-  spec was = old world.claims.held[id]
-  spec stock = bites_within(old world, was.circle)
-  spec is_losing = was.recent().cost > guarding.expected_saving(was.recent(), stock)
-  claim world.claims.held.has(id) == not (is_losing or stock == 0)
+  claim world.claims.held.has(id) == is_paying(old world, old world.claims.held[id])
   claim world.claims.differs_only_for(id, old world.claims)
 
-  (site, border) = (world.claims.held[id].site, world.claims.held[id].circle)
-  (cost, saving) = balance(world, id)
-  found = survey(world, border)
-  if world.claims.review(id, found) != :abandon { return }
+  held = copy world.claims.held[id]
+  found = survey(world, held.circle)
+  if world.claims.review(id, found) == :abandon { leave(edit world, id, held, found.stock) }
+}
 
+fn weigh(edit world: World, id: BirdId) {
+  claim world.claims.held.has(id) == is_paying(old world, old world.claims.held[id])
+  claim world.claims.differs_only_for(id, old world.claims)
+
+  held = copy world.claims.held[id]
+  stock = stock_in(world, held.circle)
+  if not world.claims.weigh(id, stock) { leave(edit world, id, held, stock) }
+}
+
+fn leave(edit world: World, id: BirdId, lost: Claim, stock: Size) {
+  (cost, saving) = (lost.recent().cost, guarding.expected_saving(lost.recent(), stock))
   world.events.push(
-    if found.stock == 0 { :stripped(id, site) } else { :gave_up(id, site, cost, saving) }
+    if stock == 0 { :stripped(id, lost.site) } else { :gave_up(id, lost.site, cost, saving) }
   )
 
   // If it can't keep the fruit, it may as well join the feast.
-  wanderers.feed_in(edit world, id, site, border)
+  wanderers.feed_in(edit world, id, lost.site, lost.circle)
 }

@@ -83,7 +83,7 @@ test "a cold snap at the very start empties the old tree's owner, and she stays 
     }
   }
 
-  expect empty_ticks / ticks_per_second == 5 and empty_as_owner > 0 and meals_when_empty > 0
+  expect empty_ticks / ticks_per_second == 6 and empty_as_owner > 0 and meals_when_empty > 0
 }
 
 test "an owner that runs out partway breaks off its chase, and gets no credit for it" {

@@ -85,9 +85,7 @@ pub type Witness {
 // The winter mustn't have begun.
 pub fn Witness.new(world: World) -> Witness {
   var pages = Map<BirdId, Page>()
-  for id, held in world.claims.held {
-    pages[id] = Page { site: id, border: held.circle, since: 0 }
-  }
+  for id, held in world.claims.held { pages[id] = Page { site: id, border: held.circle, since: 0 } }
 
   Witness { pages }
 }

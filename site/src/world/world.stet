@@ -61,6 +61,12 @@ pub fn World.step(edit self) {
     _ = @ledger.burn(id, tactics.resting_rate(@calendar.is_cold()) / ticks_per_second)
     if @claims.held.has(id) { owners.step(edit self, id) } else { wanderers.step(edit self, id) }
   }
+
+  for id in 0..bird_count {
+    invariant every owner, held in @claims.held { owner >= id or owners.is_paying(self, held) }
+
+    if @claims.held.has(id) { owners.do_sums(edit self, id) }
+  }
 }
 
 pub fn World.bites_at(self, site: Size) -> Int {
