@@ -1,5 +1,6 @@
 import ./helpers { eat_up, old_tree, run_for, sated_village, strip }
 import ./strings
+import ../page/words
 import ../rules/circle { Circle }
 import ../rules/claims { Claims }
 
@@ -80,4 +81,39 @@ test "a flock that turns to a weaker owner needs fewer birds at once" {
   }
 
   expect world.flocks[0].target != old_tree and world.flocks[0].needed < 15
+}
+
+// Five birds come down on Rita at the mill tree. Her claim has this many fruit, and another bird is
+// at the first. The rest of the tree's fruit is outside it, and is either left there or eaten.
+fn news_of_raid_on_rita(fruit_in_claim: Size, is_rest_eaten: Bool) -> List<Text> {
+  var world = village_with_flock(5)
+  (rita, border) = (44, Circle { center: world.orchard.sites[0].center, reach: 9 })
+  world.claims = Claims()
+  for id in 0..7 { wanderers.rest(edit world, id) }
+  expect world.claims.stake(rita, 0, border)
+  owners.take_post(edit world, rita)
+
+  on_tree = copy world.orchard.sites[0].fruit
+  inside = on_tree.filter(fruit => border.contains(world.ledger.fruit[fruit].point))
+  for fruit in on_tree {
+    if inside[fruit_in_claim..].has(fruit) or (is_rest_eaten and not inside.has(fruit)) {
+      eat_up(edit world, fruit)
+    }
+  }
+
+  world.birds[30].doing = :feeding(inside[0])
+  world.flocks[0].target = 0
+  (world.flocks[0].plan, world.flocks[0].lead.at) = (:advancing, vec2(153, 40))
+  world.step()
+  world.events.filter_map(event => words.story_of(event, world)?.text)
+}
+
+test "a flock that finds no free fruit in a claim isn't said to fall on its owner" {
+  expect news_of_raid_on_rita(1, is_rest_eaten: each(true, false))
+    == ["A flock of 5 finds no room at the mill tree."]
+}
+
+test "one free fruit is enough for a raid" {
+  expect news_of_raid_on_rita(2, is_rest_eaten: each(true, false))
+    == ["A flock of 5 falls on Rita at the mill tree."]
 }
