@@ -1,17 +1,23 @@
-// Checks in each tick that flocks set off only when they should, and go for the owner's fruit.
+// Checks in each tick that flocks set off only when they should and go for the owner's fruit, and
+// that the news says just what came of it.
+import shading { Vec2 }
 import ./witness { Snapshot, Witness }
 import ./world { World }
+import ../page/words
 import ../rules/circle { Circle }
 import ../rules/ledger { BirdId, Fruit, FruitId }
 import ../rules/tactics
 
 pub fn check_raids(before: Snapshot, world: World, onlooker: Witness) {
+  var descents = List<Text>()
   for number in 0..world.flocks.size {
     check_number_needed(number, before, world)
     check_setting_off(number, before, world)
-    check_descent(number, before, world)
+    if check_descent(number, before, world) is some(story) { descents.push(story) }
   }
 
+  news = world.events.filter_map(event => words.story_of(event, world)?.text)
+  expect news.filter(story => story.starts_with("A flock")) == descents
   check_returns(before, world)
 
   // A beaten owner joins the feast in what was its claim.
@@ -55,14 +61,25 @@ fn check_setting_off(number: Size, before: Snapshot, world: World) {
   }
 }
 
-fn check_descent(number: Size, before: Snapshot, world: World) {
+// Returns what the news should say, if this flock has just come down on an owner. That's the only
+// time at which a flock is perching while its lead is still on the move.
+fn check_descent(number: Size, before: Snapshot, world: World) -> Text? {
   (members, flock) = (before.flocks[number].members, world.flocks[number])
-  owner = before.claims.owner_of(world.orchard.sites[flock.target].center) else return
-  if not world.events.has(:raided(owner, flock.target, members.size)) { return }
-  if members.any(id => flock.members.has(id)) { return }
-  for id in members {
-    check_goes_into(before.claims.held[owner].circle, id, before, world)
+  if members.is_empty() or flock.plan != :perching or flock.lead.velocity == Vec2.zero() {
+    return none
   }
+
+  site = world.orchard.sites[flock.target]
+  owner = try before.claims.owner_of(site.center)
+  border = before.claims.held[owner].circle
+  for id in members { check_goes_into(border, id, before, world) }
+
+  // A bird that found nothing may go for a fruit later in the tick, but not as a raider.
+  has_landed = members.any(
+    id => world.birds[id].comebacks > 0 and is_going_into(border, id, world)
+  )
+  deed = if has_landed { "falls on {words.name_of(owner)}" } else { "finds no room" }
+  "A flock of {members.size} {deed} at {site.name}."
 }
 
 // A raider that was chased off comes back to the claim.
@@ -79,12 +96,14 @@ fn check_returns(before: Snapshot, world: World) {
   }
 }
 
+fn is_going_into(border: Circle, id: BirdId, world: World) -> Bool {
+  world.birds[id].fruit() is some(fruit) and border.contains(world.ledger.fruit[fruit].point)
+}
+
 // A bird with room for a bite goes for one inside the border, unless each fruit there is taken.
 fn check_goes_into(border: Circle, id: BirdId, before: Snapshot, world: World) {
   if not before.ledger.has_room(id) or not world.ledger.has_room(id) { return }
-  if world.birds[id].fruit() is some(fruit) and border.contains(world.ledger.fruit[fruit].point) {
-    return
-  }
+  if is_going_into(border, id, world) { return }
 
   others = before.birds[..id] + before.birds[id + 1..] + world.birds
   taken = Set.of(others.filter_map(bird => bird.fruit()))
