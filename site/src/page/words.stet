@@ -33,6 +33,10 @@ pub fn story_of(event: Event, world: World) -> Story? {
       text: "A flock of {birds} falls on {name_of(owner)} at {sites[site].name}.",
       site,
     }
+    :crowded_out(site, birds) => Story {
+      text: "A flock of {birds} finds no room at {sites[site].name}.",
+      site,
+    }
     :gave_up(bird, site, cost, saving) => {
       saved = if saving == 0 { "none" } else { "{saving / bite_energy}" }
       sums = "spending {in_bites(cost)} bites to save {saved}"

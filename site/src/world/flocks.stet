@@ -207,13 +207,17 @@ fn unguarded_bites(world: World, site: Size) -> Int {
 // The flock breaks up over its target, and each bird goes for a fruit.
 fn descend(edit world: World, number: Size) {
   (members, site) = (replace(edit world.flocks[number].members, []), world.flocks[number].target)
-  if world.owner_at(site) is some(owner) and members.size > 0 {
-    world.events.push(:raided(owner, site, members.size))
-  }
-
   for id in members {
     world.birds[id].comebacks = 2
     wanderers.raid(edit world, id, site)
+  }
+
+  if world.owner_at(site) is some(owner) and members.size > 0 {
+    border = world.claims.held[owner].circle
+    has_landed = members.any(id => owners.is_after_fruit_in(world, id, border))
+    world.events.push(
+      if has_landed { :raided(owner, site, members.size) } else { :crowded_out(site, members.size) }
+    )
   }
 
   adopt(edit world, number, :perching)

@@ -51,7 +51,7 @@ fn find_intruder(world: World, id: BirdId) -> BirdId? {
   nearest
 }
 
-fn is_after_fruit_in(world: World, id: BirdId, border: Circle) -> Bool {
+pub fn is_after_fruit_in(world: World, id: BirdId, border: Circle) -> Bool {
   world.birds[id].fruit() is some(fruit) and border.contains(world.ledger.fruit[fruit].point)
 }
 
