@@ -1,6 +1,7 @@
 // The panels that say how the winter is going.
 import ./journal { readings_per_winter }
 import ./session
+import ./words
 import ../scene/territories
 import ../world/migration
 
@@ -49,12 +50,9 @@ view History() {
 }
 
 pub view Farewell() {
-  live survivors = session.winter.saw_spring.with_noun("thrush", "thrushes")
-  live hungry = session.winter.left_hungry
+  live farewell = words.farewell_of(session.winter)
 
-  <p class="panel caption" role="status">
-    "The village saw {@survivors} through to spring, and {@hungry} had to leave hungry."
-  </p>
+  <p class="panel caption" role="status">{@farewell}</p>
 }
 
 pub view News() {

@@ -47,6 +47,11 @@ pub fn story_of(event: Event, world: World) -> Story? {
   }
 }
 
+pub fn farewell_of(world: World) -> Text {
+  survivors = world.saw_spring.with_noun("thrush", "thrushes")
+  "The village saw {survivors} through to spring, and {world.left_hungry} had to leave hungry."
+}
+
 pub fn standing_of(id: BirdId, world: World) -> Text {
   if world.home_of(id) is some(site) { return "owner of {world.orchard.sites[site].name}" }
   if foraging.nerve_of(world, id) > 0 { "a bold wanderer" } else { "a wary wanderer" }

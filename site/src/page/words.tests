@@ -1,3 +1,7 @@
+import ../world/calendar
+import ../world/helpers { sated_village }
+import ../world/wanderers
+
 test "no two birds have the same name" {
   expect Set.of(List.filled_by(ledger.bird_count, id => name_of(id))).size == ledger.bird_count
 }
@@ -37,4 +41,38 @@ test "a cost looks greater than a saving just when it is, and is right to a tent
       expect (shown > F64(bites)) == (cost > bites * 1000)
     }
   }
+}
+
+const kata = 36
+const riki = 20
+
+// Each pair is a bird that runs out and sets off for the hills, and the one that then takes its
+// place, which may be itself. So there are always 48 to see the spring.
+fn farewell_after(departures: [(BirdId, BirdId)]) -> Text {
+  var world = sated_village()
+  for (leaver, newcomer) in departures {
+    _ = world.ledger.burn(leaver, ledger.full_reserve)
+    while world.birds[leaver].doing != :leaving { world.step() }
+    world.ledger.arrive(newcomer, ledger.full_reserve)
+    wanderers.rest(edit world, newcomer)
+  }
+
+  while world.calendar.ticks < calendar.winter_ticks - 1 { world.calendar.step() }
+  world.step()
+  farewell_of(world)
+}
+
+test "the farewell counts a bird once, however often it left, and says if it came back" {
+  expect name_of(kata) == "Kata" and name_of(riki) == "Riki"
+  both_left = "The village saw 48 thrushes through to spring, and 2 had to leave hungry."
+  expect farewell_after([(kata, kata), (kata, kata), (riki, 60)])
+    == "{both_left} Of those, 1 was back by spring."
+  expect farewell_after([(kata, kata), (kata, 61), (riki, 60)]) == both_left
+  expect farewell_after([(kata, kata), (riki, riki)])
+    == "{both_left} Of those, 2 were back by spring."
+}
+
+test "the farewell has no more to say if nobody left" {
+  expect farewell_after([])
+    == "The village saw 48 thrushes through to spring, and 0 had to leave hungry."
 }
