@@ -1,15 +1,20 @@
-// Checks who comes and goes in each tick, and that no bird goes hungry for long.
+// Checks who comes and goes in each tick, that no bird goes hungry for long, and that the farewell
+// tells it as it was.
 import ./calendar { ticks_per_second }
 import ./village
+import ./wanderers
 import ./witness { Snapshot }
 import ./world { World }
+import ../page/words
 import ../rules/ledger { BirdId, bird_count }
 
-// These count, for each bird, the ticks on end for which it has had nothing in reserve, and those
-// for which it has also been at rest by day.
+// The lists count, for each bird, the ticks on end for which it has had nothing in reserve, and
+// those for which it has also been at rest by day. `gone_hungry` has the name of each bird that has
+// made up its mind to leave with nothing.
 pub type RollCall {
   empty_ticks: List<Int> = List.filled(bird_count, 0),
   idle_ticks: List<Int> = List.filled(bird_count, 0),
+  gone_hungry: Set<Text> = Set(),
 }
 
 pub fn RollCall.new() -> RollCall { RollCall {} }
@@ -17,6 +22,12 @@ pub fn RollCall.new() -> RollCall { RollCall {} }
 pub fn RollCall.follow(edit self, before: Snapshot, world: World) {
   check_arrivals(before, world)
   check_departures(before, world)
+  for id in leavers_in(before, world) {
+    if world.ledger.reserves[id] == 0 and wanderers.is_time_to_think(world, id) {
+      @gone_hungry.add(words.name_of(id))
+    }
+  }
+
   for id, bird in world.birds {
     is_empty = world.ledger.reserves[id] == 0 and bird.doing is not :away | :leaving
     is_idle = is_empty and bird.doing is :resting(_) and not world.calendar.is_night()
@@ -27,6 +38,29 @@ pub fn RollCall.follow(edit self, before: Snapshot, world: World) {
     // That's time for a night's sleep, a flight across the village and a scare or two.
     expect @empty_ticks[id] < 20 * ticks_per_second
   }
+}
+
+// Call this after the last tick of winter, which it follows with the first of spring.
+pub fn RollCall.check_farewell(self, edit world: World) {
+  present = birds_where(id => world.birds[id].doing is not :away | :leaving).map(words.name_of)
+  world.step()
+  thrushes = if present.size == 1 { "1 thrush" } else { "{present.size} thrushes" }
+  hungry = "{@gone_hungry.size} had to leave hungry"
+  returns = match present.count(name => @gone_hungry.has(name)) {
+    0 => ""
+    1 => " Of those, 1 was back by spring."
+    back => " Of those, {back} were back by spring."
+  }
+
+  expect words.farewell_of(world)
+    == "The village saw {thrushes} through to spring, and {hungry}.{returns}"
+}
+
+// A bird that's sent home just as it arrives is gone in the same tick.
+fn leavers_in(before: Snapshot, world: World) -> List<BirdId> {
+  birds_where(id => {
+    world.birds[id].doing is :leaving | :away and before.birds[id].doing is not :leaving | :away
+  })
 }
 
 fn staying(before: Snapshot) -> Int {
@@ -53,11 +87,7 @@ fn check_departures(before: Snapshot, world: World) {
   }
 
   // A flock can break up and leave a bird at rest, earlier in the tick in which that bird sets off.
-  // One that's sent home just as it arrives is gone in the same tick.
-  leavers = birds_where(id => {
-    world.birds[id].doing is :leaving | :away and before.birds[id].doing is not :leaving | :away
-  })
-
+  leavers = leavers_in(before, world)
   for id in leavers {
     expect before.birds[id].doing is :resting(_) | :flocking(_)
     expect not before.claims.held.has(id) and not world.calendar.is_night()

@@ -83,6 +83,7 @@ test "they hold through a whole winter of meddling too" {
     step_and_check(edit world, edit onlooker, edit roll)
   }
 
+  roll.check_farewell(edit world)
   expect Sight.all.filter(sight => not onlooker.sights.has(sight)) == []
 }
 
