@@ -307,9 +307,7 @@ test "spring turns the fields green and counts the birds, and then another winte
 
   var world = World(1)
   _ = run_for(edit world, 481)
-  expect tab.texts(css(".caption")) == [
-    "The village saw {world.saw_spring} thrushes through to spring, and {world.left_hungry} had to leave hungry.",
-  ]
+  expect tab.texts(css(".caption")) == [words.farewell_of(world)]
   field = color_at(tab, vec2(90, 104))
   expect Int(field.g) > Int(field.b) + 40
 

@@ -48,8 +48,13 @@ pub fn story_of(event: Event, world: World) -> Story? {
 }
 
 pub fn farewell_of(world: World) -> Text {
-  survivors = world.saw_spring.with_noun("thrush", "thrushes")
-  "The village saw {survivors} through to spring, and {world.left_hungry} had to leave hungry."
+  (survivors, hungry) = (world.saw_spring.size.with_noun("thrush", "thrushes"), world.left_hungry)
+  counts = "The village saw {survivors} through to spring, and {hungry.size} had to leave hungry."
+  match hungry.count(id => world.saw_spring.has(id)) {
+    0 => counts
+    1 => "{counts} Of those, 1 was back by spring."
+    back => "{counts} Of those, {back} were back by spring."
+  }
 }
 
 pub fn standing_of(id: BirdId, world: World) -> Text {

@@ -56,7 +56,10 @@ fn fly_in(edit world: World, id: BirdId) {
 // In spring there's nothing to guard. The thrushes wheel over the village, and then go north.
 pub fn fly_north(edit world: World) {
   if world.calendar.ticks == calendar.winter_ticks {
-    world.saw_spring = world.birds.count(bird => bird.doing is not :away | :leaving)
+    for id in 0..ledger.bird_count {
+      if world.birds[id].doing is not :away | :leaving { world.saw_spring.add(id) }
+    }
+
     world.claims = Claims()
     for edit flock in world.flocks { flock.members.clear() }
   }

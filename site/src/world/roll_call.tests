@@ -93,9 +93,13 @@ fn check_departures(before: Snapshot, world: World) {
     expect not before.claims.held.has(id) and not world.calendar.is_night()
   }
 
+  expect world.left_hungry.has_all(before.left_hungry)
+  for id in world.left_hungry.difference(before.left_hungry) {
+    expect leavers.has(id) and world.ledger.reserves[id] == 0
+  }
+
   // The only bird that leaves without being empty is one too many, after a cold snap.
-  hungry = world.left_hungry - before.left_hungry
-  expect hungry <= leavers.count(id => world.ledger.reserves[id] == 0)
+  hungry = leavers.count(id => world.ledger.reserves[id] == 0 and world.left_hungry.has(id))
   if leavers.size > hungry {
     expect leavers.size == hungry + 1 and staying(before) > 48 and not world.calendar.is_cold()
   }

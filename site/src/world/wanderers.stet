@@ -44,7 +44,7 @@ fn think(edit world: World, id: BirdId, spot: Vec2) {
   if world.calendar.is_night() { return }
   if world.ledger.reserves[id] == 0 {
     world.birds[id].doing = :leaving
-    world.left_hungry += 1
+    world.left_hungry.add(id)
   } else if world.ledger.reserves[id] < foraging.hunger_line(world, id) {
     foraging.look_for_food(edit world, id)
   } else {

@@ -6,7 +6,7 @@ test "a wanderer at rest with nothing in reserve sets off within a second, and f
   var world = sated_village()
   drain(edit world, 20)
   _ = run_for(edit world, 1)
-  expect world.birds[20].doing == :leaving and world.left_hungry == 1
+  expect world.birds[20].doing == :leaving and world.left_hungry.keys() == [20]
 
   while world.birds[20].is_here() and world.calendar.seconds() < 8 { world.step() }
   expect not world.birds[20].is_here()
@@ -30,7 +30,7 @@ test "one that runs out on its way to fruit stays to eat" {
   drain(edit world, 20)
   expect feeding.go_for(edit world, 20, fruit => fruit.site == old_tree)
   while world.ledger.reserves[20] == 0 and world.birds[20].doing is :feeding(_) { world.step() }
-  expect world.ledger.reserves[20] == 1000 and world.left_hungry == 0
+  expect world.ledger.reserves[20] == 1000 and world.left_hungry.is_empty()
 }
 
 test "one that runs out in a flock drops out of it, and goes for fruit alone" {

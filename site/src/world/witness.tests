@@ -18,7 +18,7 @@ pub data Snapshot {
   claims: Claims,
   birds: List<Bird>,
   flocks: List<Flock>,
-  left_hungry: Size,
+  left_hungry: Set<BirdId>,
 }
 
 pub fn Snapshot.new(world: World) -> Snapshot {

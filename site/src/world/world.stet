@@ -16,8 +16,8 @@ import ../rules/claims { Claims }
 import ../rules/ledger { BirdId, Ledger, bird_count }
 import ../rules/tactics
 
-// `birds` is numbered as in the Ledger. `events` has what happened in the latest tick. The last two
-// fields count the birds that ran out of energy, and those that were here at the end of winter.
+// `birds` is numbered as in the Ledger. `events` has what happened in the latest tick. The two
+// sets have the birds that ever left with no energy, and those that were here at the end of winter.
 pub data World {
   ledger: Ledger,
   orchard: Orchard,
@@ -26,8 +26,8 @@ pub data World {
   claims: Claims = Claims(),
   flocks: List<Flock> = List.filled_by(flocks.flock_count, number => Flock(number)),
   events: List<Event> = [],
-  left_hungry: Size = 0,
-  saw_spring: Size = 0,
+  left_hungry: Set<BirdId> = Set(),
+  saw_spring: Set<BirdId> = Set(),
   birds: List<Bird> = List.filled(bird_count, Bird {}),
 }
 

@@ -23,7 +23,7 @@ test "left alone, claims fall and form again all winter, and the fruit just last
   }
 
   expect 0 < world.ledger.bites_left() < at_first / 4
-  expect world.saw_spring >= 40 and world.left_hungry < 10
+  expect world.saw_spring.size >= 40 and world.left_hungry.size < 10
 
   _ = run_for(edit world, 26)
   expect world.claims.held.is_empty() and migration.birds_here(world) == 0
@@ -47,7 +47,7 @@ test "birds that have eaten everything leave hungry, and a string brings some ba
   }
 
   _ = run_for(edit world, 100)
-  expect migration.birds_here(world) == 0 and world.left_hungry >= migration.usual_birds
+  expect migration.birds_here(world) == 0 and world.left_hungry.size >= migration.usual_birds
 
   expect strings.hang(edit world, vec2(120, 42))
   _ = run_for(edit world, 50)
