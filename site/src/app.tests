@@ -1,14 +1,14 @@
 // The first winter is always the same, so a test can run its own World beside the page's, and look
 // in the picture for what that says should be there.
 import shading { Vec2, vec2 }
-import test_tabs { css, open_tab, role, wait }
+import test_tabs { BrowserTab, css, open_tab, role, wait }
 import ./looking {
   color_at, gaps_in_ring, has_ring, is_blue, is_brown, is_chestnut, is_dark, is_dyed, is_orange,
   is_snow, is_tawny, open_village, skip, tap, tap_by_keys, wing_of,
 }
 import ./page/words
 import ./scene/cedars
-import ./scene/specks { Specks }
+import ./scene/specks { Speck, Specks }
 import ./world/helpers { old_tree, run_for }
 import ./world/owners
 import ./world/village
@@ -472,4 +472,51 @@ test "a bird that takes fright sheds feathers" {
 
   // Some are behind a bird, or too thin to fill a pixel.
   expect feathers.count(feather => is_tawny(color_at(tab, feather.at))) * 3 > feathers.size
+}
+
+// Lets the first winter run for 45 seconds, and then for 15 more in a cold snap. Returns the same
+// World as the page has by then, and its specks.
+fn make_a_mess(tab: BrowserTab) -> (World, List<Speck>) {
+  skip(tab, 44967ms)
+  tab.click("Cold snap")
+  skip(tab, 15s)
+  var world = World(1), litter = Specks()
+  for tick in 0..=60 * 60 {
+    if tick == 45 * 60 + 1 { world.calendar.bring_cold_snap() }
+    world.step()
+    litter.follow(world, 1.0 / 60.0)
+  }
+
+  (world, litter.specks)
+}
+
+// Starts a new winter, and pauses it so that it's drawn before its first tick.
+fn draw_new_winter(tab: BrowserTab) {
+  tab.set_gpu_drawing(false)
+  tab.press("shift+n")
+  tab.press("p")
+  tab.set_gpu_drawing(true)
+  wait(20ms)
+}
+
+// How many of the first twenty crumbs that have lately fallen are in the picture.
+fn crumbs_seen(tab: BrowserTab, specks: [Speck]) -> Int {
+  fallen = specks.filter(speck => speck.age < 6 and speck.at.y >= speck.ground)
+  fallen[..20].map(speck => color_at(tab, speck.at)).count(color => color.r > color.b + 40)
+}
+
+test "a new winter has none of the last one's frost, crumbs or rings" {
+  set_time_limit(900s)
+  tab = open_village()
+  (world, specks) = make_a_mess(tab)
+  (corner, east_tree) = (vec2(1, 1), 5)
+  reach = world.claims.held[east_tree].circle.reach
+  expect color_at(tab, corner).r > 170 and crumbs_seen(tab, specks) >= 15
+  expect has_ring(tab, world, east_tree, reach)
+
+  // The new owners' rings are yet to be brushed in.
+  draw_new_winter(tab)
+  expect color_at(tab, corner).r < 150
+  expect crumbs_seen(tab, specks) == 0
+  expect not has_ring(tab, world, east_tree, reach)
 }
