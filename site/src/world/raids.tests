@@ -75,9 +75,7 @@ fn check_descent(number: Size, before: Snapshot, world: World) -> Text? {
   for id in members { check_goes_into(border, id, before, world) }
 
   // A bird that found nothing may go for a fruit later in the tick, but not as a raider.
-  has_landed = members.any(
-    id => world.birds[id].comebacks > 0 and is_going_into(border, id, world)
-  )
+  has_landed = members.any(id => world.birds[id].comebacks > 0 and is_going_into(border, id, world))
   deed = if has_landed { "falls on {words.name_of(owner)}" } else { "finds no room" }
   "A flock of {members.size} {deed} at {site.name}."
 }
