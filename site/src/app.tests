@@ -315,9 +315,12 @@ test "spring turns the fields green and counts the birds, and then another winte
   treetop = List.filled_by(6, k => color_at(tab, vec2(96 + F32(k) * 1.5, 44)))
   expect treetop.any(color => Int(color.g) > Int(color.b) + 50)
 
-  skip(tab, 3s)
-  expect tab.texts(css(".season")) == ["10 days to spring"]
-  expect is_snow(color_at(tab, vec2(90, 104)))
+  // The next winter fades in from white, which at first hides even the trunks.
+  trunk = village.plots[old_tree].foot - vec2(0, 1.5)
+  skip(tab, 2550ms)
+  expect tab.texts(css(".season")) == ["10 days to spring"] and is_snow(color_at(tab, trunk))
+  skip(tab, 1s)
+  expect is_snow(color_at(tab, vec2(90, 104))) and is_dark(color_at(tab, trunk))
 }
 
 test "a flock is drawn on the wing, and the ring that it breaks is gone" {
@@ -519,4 +522,28 @@ test "a new winter has none of the last one's frost, crumbs or rings" {
   expect color_at(tab, corner).r < 150
   expect crumbs_seen(tab, specks) == 0
   expect not has_ring(tab, world, east_tree, reach)
+}
+
+test "whatever the last winter held, a new one looks the same, at the viewer's zoom and speed" {
+  set_time_limit(900s)
+  used = open_village()
+  (_, specks) = make_a_mess(used)
+  used.set_gpu_drawing(false)
+  for key in ["h", "h", "h", "h", "h", "h", "h", "h", "h", "o", "+", "f"] { used.press(key) }
+  expect used.is_visible("All 8 strings are up. Wait for one to be eaten.")
+  draw_new_winter(used)
+
+  fresh = open_village()
+  draw_new_winter(fresh)
+  for key in ["o", "escape", "+", "f"] { fresh.press(key) }
+  wait(20ms)
+  grid = List.filled_by(150, k => vec2(1 + F32(k % 15) * 14, 1 + F32(k / 15) * 13.5))
+  expect grid.count(at => color_at(used, at) != color_at(fresh, at)) == 0
+  expect used.screen() == fresh.screen()
+
+  // Specks are too small for a grid to find, so this zooms out and looks where the newest were.
+  for tab in [used, fresh] { tab.press("0") }
+  wait(20ms)
+  places = specks.map(speck => speck.at).filter(at => 0 < at.x < 200 and 0 < at.y < 125).reversed()
+  expect places[..100].count(at => color_at(used, at) != color_at(fresh, at)) == 0
 }
