@@ -3,7 +3,7 @@ import browser
 import gpu
 import graphics
 import ./session
-import ../scene/scene { Scene, Scenery }
+import ../scene/scene { Scenery }
 import ../world/calendar
 
 const tick_ms = 1000.0 / F64(calendar.ticks_per_second)
@@ -13,7 +13,6 @@ const longest_frame_ms = 250.0
 
 pub var has_gpu: Bool? = none
 var screen: HTMLCanvasElement? = none
-var picture = Scene()
 
 pub fn show_on(canvas: HTMLCanvasElement) { @screen = canvas }
 
@@ -45,12 +44,11 @@ task play {
     last_frame = now
     while unspent_ms >= tick_ms {
       session.step()
-      @picture.follow(session.winter)
       unspent_ms -= tick_ms
     }
 
     graphics.resize_to_display(canvas)
     session.resize(F32(max(canvas.width, 1)) / F32(max(canvas.height, 1)))
-    @picture.draw(canvas, scenery, session.winter, session.lens.view(), session.watched)
+    session.picture.draw(canvas, scenery, session.winter, session.lens.view(), session.watched)
   }
 }

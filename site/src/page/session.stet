@@ -5,6 +5,7 @@ import widgets/toasts
 import ./camera { Camera }
 import ./journal { Journal }
 import ../rules/ledger { BirdId }
+import ../scene/scene { Scene }
 import ../world/strings
 import ../world/world { World }
 
@@ -12,6 +13,7 @@ import ../world/world { World }
 var winter_number = 1
 pub var winter = World(1)
 pub var diary = Journal()
+pub var picture = Scene()
 pub var is_paused = false
 pub var speed = 1
 
@@ -33,12 +35,15 @@ pub fn step() {
   if @winter.calendar.ticks_to_next_winter() <= 0 { start_next_winter() }
   @winter.step()
   @diary.follow(@winter)
+  @picture.follow(@winter)
   follow_watched_bird()
 }
 
 pub fn start_next_winter() {
   @winter_number += 1
   (@winter, @diary, @watched, @is_paused) = (World(@winter_number), Journal(), none, false)
+  @picture = @picture.for_next_winter()
+  refuse_string.stop()
 }
 
 pub fn pause_or_play() { @is_paused = not @is_paused }
@@ -65,9 +70,15 @@ pub fn hang_string_anywhere() {
 fn hang_string(uv: Vec2) {
   if @is_spring { return }
   @has_joined_in = true
-  if not strings.hang(edit @winter, @lens.place_at(uv)) {
-    toasts.show("All {strings.most_strings} strings are up. Wait for one to be eaten.")
-  }
+  if not strings.hang(edit @winter, @lens.place_at(uv)) { refuse_string() }
+}
+
+// Only a toast with a button can be taken down early, which stopping this action does.
+action refuse_string() {
+  restart if running
+
+  refusal = "All {strings.most_strings} strings are up. Wait for one to be eaten."
+  _ = await toasts.show_with_button(refusal, "OK", duration: 5s)
 }
 
 // ## Looking

@@ -47,6 +47,11 @@ pub fn Scene.new() -> Scene {
   Scene { territories: Territories(), specks: Specks(), weather: Weather() }
 }
 
+// Nothing is carried from one winter to the next but the white fade between them.
+pub fn Scene.for_next_winter(self) -> Scene {
+  Scene { ..Scene(), weather: @weather.only_whiteout() }
+}
+
 // Call this after each of the world's ticks.
 pub fn Scene.follow(edit self, world: World) {
   @territories.follow(world, tick_seconds)

@@ -26,6 +26,8 @@ pub type Weather { pub readonly chill: F32 = 0, drift: Vec2 = Vec2.zero(), white
 
 pub fn Weather.new() -> Weather { Weather {} }
 
+pub fn Weather.only_whiteout(self) -> Weather { Weather { whiteout: @whiteout } }
+
 pub fn scatter_flakes() -> gpu.Buffer<Flake> {
   gpu.Buffer.filled_by(flake_count, k => Flake {
     start: vec2(random(k * 3), random(k * 3 + 1)),
