@@ -4,7 +4,7 @@ import shading { Vec2, vec2 }
 import test_tabs { BrowserTab, css, open_tab, role, wait }
 import ./looking {
   color_at, gaps_in_ring, has_ring, is_blue, is_brown, is_chestnut, is_dark, is_dyed, is_orange,
-  is_snow, is_tawny, open_village, skip, tap, tap_by_keys, wing_of,
+  is_snow, is_tawny, open_village, open_village_in, skip, tap, tap_by_keys, wing_of,
 }
 import ./page/words
 import ./scene/cedars
@@ -133,6 +133,23 @@ test "a cold snap fills the sky with snowflakes" {
   skip(tab, 5s)
   blown = patch.count(at => color_at(tab, at).r > 180)
   expect calm + 3 <= blown < 60
+}
+
+test "in a wide window, snow falls at each edge about as thickly as in the middle" {
+  set_time_limit(900s)
+  tab = open_village_in(1280, 360)
+  tab.click("Cold snap")
+  skip(tab, 6s)
+
+  // These patches of sky are in the first, middle and last tenths, and clear of the frost.
+  [left, middle, right] = [52, 604, 1156].map(x => {
+    List
+      .filled_by(1200, k => (x + k % 25 * 3, 50 + k / 25))
+      .count(((across, down)) => tab.color_at(css("canvas"), F64(across), F64(down)).r > 200)
+  })[..] else panic("there are three")
+
+  expect 10 <= middle < 120
+  for edge in [left, right] { expect middle <= edge * 2 and edge <= middle * 2 }
 }
 
 test "a tap hangs a string there, and a ninth is refused" {

@@ -11,10 +11,12 @@ import ./world/world { World }
 // In a window of this size, each of the village's units is four pixels.
 const pixels_per_unit = 4.0
 
-pub fn open_village() -> BrowserTab {
+pub fn open_village() -> BrowserTab { open_village_in(800, 500) }
+
+pub fn open_village_in(width: Int, height: Int) -> BrowserTab {
   tab = open_blank_tab()
   tab.add_gpu()
-  tab.resize(800, 500)
+  tab.resize(width, height)
   tab.visit("/")
   wait(50ms)
   tab
