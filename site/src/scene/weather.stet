@@ -8,14 +8,15 @@ import ./light { Light }
 import ./shapes
 import ../world/calendar { Calendar, ticks_per_second }
 
-const flake_count = 5000
+const flake_count = 10_000
 const frost = srgb(0xeef7ff)
 
 // In spring, the flakes turn into plum petals.
 const petal = srgb(0xffc9d9)
 
 // Flakes fill a rectangle of this size, and one that leaves by an edge comes back at the other.
-const snowfield = Camera2d { top_left: vec2(-60, -40), size: vec2(320, 190) }
+// It covers the view from any window that's up to five times as wide as it's tall.
+const snowfield = Camera2d { top_left: vec2(-220, -40), size: vec2(640, 190) }
 
 // `start` and `rank` run from 0.0 to 1.0. A flake only falls if the snow is heavier than its rank.
 pub type Flake { start: Vec2, nearness: F32, rank: F32 }
