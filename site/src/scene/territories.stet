@@ -56,11 +56,12 @@ fn Ring.follow(edit self, world: World, seconds: F32) {
       and world.claims.held.get(@owner) is some(held)
       and place_of(held.circle.center) == @center {
     (cost, saving) = owners.balance(world, @owner)
-    ease = min(seconds * 3, 1)
-    @strain = mix(@strain, min(F32(cost) / F32(max(saving, 1)), 1), ease)
-    @radius = mix(@radius, F32(held.circle.reach), ease)
+    @strain = min(F32(cost) / F32(max(saving, 1)), 1)
+    @radius = mix(@radius, F32(held.circle.reach), min(seconds * 3, 1))
     @drawn = min(@drawn + seconds * 0.9, 1)
   } else {
+    // In winter a claim only ends when its owner gives up. Spring ends sound ones too.
+    if not world.calendar.is_spring() { @strain = 1 }
     @gone += seconds * 0.6
     @radius += seconds * 4
   }

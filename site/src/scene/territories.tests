@@ -67,3 +67,35 @@ test "a ring follows its border in, and blows outward and away when the claim en
   settle(edit rings, world, seconds: 1)
   expect rings.rings.map(ring => ring.owner) == [0, 1, 2, 3, 4, 5]
 }
+
+test "all winter, a ring is as frayed as the card says, and fully so when its owner gives up" {
+  set_time_limit(120s)
+  var world = World(1), rings = Territories(), losses = 0
+  while world.calendar.days_left() > 0 {
+    world.step()
+    rings.follow(world, 1.0 / 60.0)
+    for ring in rings.rings.filter(ring => ring.gone == 0) {
+      (cost, saving) = owners.balance(world, ring.owner)
+      expect (ring.strain * F32(saving) - F32(cost)).abs() < 1
+    }
+
+    for event in world.events {
+      if event is :gave_up(owner, _, _, _) | :stripped(owner, _) {
+        expect rings.rings.last_where(ring => ring.owner == owner)?.strain == 1
+        losses += 1
+      }
+    }
+  }
+
+  // Those that last until spring blow away as they were.
+  expect losses > 20 and rings.rings.any(ring => ring.gone > 0 and ring.strain < 0.5)
+}
+
+test "the ring of an owner that's left with no fruit is fully frayed too" {
+  var world = World(1), rings = Territories()
+  settle(edit rings, world)
+  helpers.strip(edit world, old_tree)
+  world.step()
+  rings.follow(world, 1.0 / 60.0)
+  expect rings.rings.filter(ring => ring.strain == 1).map(ring => ring.owner) == [old_tree]
+}
