@@ -87,11 +87,17 @@ fn Ring.color_at(self, at: Vec2, light: Light) -> Rgba {
   bristles = noise(vec2(outside * 5, around * 26) + @center)
   dryness = around * 0.3 + @gone
   gaps = noise(heading * (@radius * 0.55) + vec2(light.time * 0.5, outside * @gone * 2))
+  brushed =
+    smoothstep(-0.04, 0.04, gaps - @strain * 0.55) * smoothstep(0, 0.02, @drawn * 1.02 - around)
   ink = light.cover(abs(outside) - half_width) * smoothstep(dryness - 0.12, dryness, bristles)
-    * smoothstep(-0.04, 0.04, gaps - @strain * 0.55) * smoothstep(0, 0.02, @drawn * 1.02 - around)
 
   wash = light.cover(outside) * (0.07 + smoothstep(-7, 0, outside) * 0.17)
   held = @drawn * (1 - @strain * 0.6) * smoothstep(0.4, 0, @gone)
-  color = @color.mix(shading.white, light.night * 0.12)
-  color.with_alpha(max(ink * 0.92, wash * held * (1 + light.night * 0.3)))
+  dyed = max(ink * brushed * 0.92, wash * held * (1 + light.night * 0.3))
+
+  // At night the snow is about as dark as the dyes, so the stroke has a rim of moonlight.
+  rim = light.cover(abs(outside - half_width - 0.2) - 0.2) * smoothstep(0.4, 0, @gone)
+  shine = rim * brushed * smoothstep(0, 0.9, light.night)
+  alpha = mix(dyed, 1, shine)
+  @color.mix(shading.white, shine / max(alpha, 0.001)).with_alpha(alpha)
 }

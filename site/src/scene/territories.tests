@@ -1,4 +1,7 @@
+import ./fields
+import ./sky
 import ../rules/guarding { Survey, Tally }
+import ../world/calendar { Calendar }
 import ../world/helpers { old_tree }
 
 // Gives the rings time to catch up with a world that stands still.
@@ -98,4 +101,39 @@ test "the ring of an owner that's left with no fruit is fully frayed too" {
   world.step()
   rings.follow(world, 1.0 / 60.0)
   expect rings.rings.filter(ring => ring.strain == 1).map(ring => ring.owner) == [old_tree]
+}
+
+fn brightness(color: Rgb) -> F32 {
+  color.r * 0.2126 + color.g * 0.7152 + color.b * 0.0722 + 0.05
+}
+
+// Of 100 places around a ring, at how many it's twice or half as bright as the land or sky behind.
+fn stands_out(ring: Ring, light: Light) -> Int {
+  List.filled_by(100, step => direction(F32(step) * tau / 100)).count(heading => {
+    List.filled_by(29, k => heading * (ring.radius + F32(k - 14) * 0.1)).any(offset => {
+      (at, ink) = (ring.center + offset, ring.color_at(offset, light))
+      behind = if at.y > fields.far_edge(at.x) {
+        fields.color_at(at, light)
+      } else {
+        sky.color_at(at, light)
+      }
+
+      not (0.5 < brightness(behind.mix(ink.rgb(), ink.a)) / brightness(behind) < 2)
+    })
+  })
+}
+
+test "a ring of any color stands out all night, around any tree or in the sky, in any weather" {
+  set_time_limit(120s)
+  var world = World(1), rings = Territories(), calendar = Calendar()
+  settle(edit rings, world)
+  in_the_sky = Ring { ..rings.rings[0], center: vec2(120, 42), radius: 6 }
+  for _ in 0..each(2190, 2400, 2590) { calendar.step() }
+  light = Light.new(calendar, each(F32(0), 1), 0.25)
+  expect calendar.is_night()
+  for ring in rings.rings + [in_the_sky] {
+    for dye in dyes + string_dyes {
+      expect stands_out(Ring { ..ring, color: srgb(dye) }, light) >= 85
+    }
+  }
 }
