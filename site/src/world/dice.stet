@@ -5,6 +5,11 @@ import shading { Vec2, direction }
 
 pub type Dice { generator: random.Rng }
 
+// Two dice are equal if they'll give the same numbers, which lets a test compare whole worlds.
+pub Dice is Equal {
+  fn equals(self, other: Dice) -> Bool { @generator.stand_in() == other.generator.stand_in() }
+}
+
 pub fn Dice.new(seed: Int) -> Dice { Dice { generator: random.new(seed) } }
 
 pub fn Dice.below(edit self, limit: Int) -> Int {
