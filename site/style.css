@@ -43,6 +43,9 @@ canvas { position: fixed; inset: 0; width: 100%; height: 100%; touch-action: non
 .history rect { fill: #a9cdf0; }
 .census { grid-column: 1 / -1; display: flex; justify-content: space-between; margin: 0; padding: 0; list-style: none; font-size: 0.8rem; font-variant-numeric: tabular-nums; }
 .census li { margin: 0; }
+.behind { grid-column: 1 / -1; display: flex; align-items: center; gap: 4px; height: 1.75rem; font-size: 0.8rem; white-space: nowrap; }
+.behind p { margin: 0 auto 0 0; color: var(--primary-text); font-variant-numeric: tabular-nums; }
+.behind button { height: 100%; min-height: 0; padding: 0 0.4rem; font-size: 0.75rem; }
 
 .news { position: fixed; top: 12px; right: 12px; max-width: calc(100vw - 23.5rem); display: grid; justify-items: end; gap: 4px; margin: 0; padding: 0; list-style: none; pointer-events: none; }
 .news li { margin: 0; padding: 0.2rem 0.7rem; border-radius: var(--radius); font-size: 0.8rem; color: var(--foreground); background: var(--paper); animation: news 0.4s; }
@@ -73,5 +76,6 @@ canvas { position: fixed; inset: 0; width: 100%; height: 100%; touch-action: non
   .toolbar button:not(.icon) { padding-inline: 0.5rem; }
   .toolbar .primary svg, .help :is(.keys, .shortcuts) { display: none; }
   .news { top: 7.2rem; left: 12px; max-width: none; justify-items: start; }
+  .almanac:has(.behind) ~ .news { top: 9.25rem; }
   .news li:not(:first-child) { display: none; }
 }

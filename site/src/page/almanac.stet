@@ -9,8 +9,9 @@ live days_left = session.winter.calendar.days_left()
 live fruit_left = session.winter.ledger.fruit.count(fruit => fruit.bites > 0)
 live owners = session.winter.claims.held.size
 live wanderers = migration.birds_here(session.winter) - @owners
-live readings = session.diary.readings
-live entries = session.diary.entries
+live readings = session.history.readings()
+live entries = session.history.shown.journal.entries
+live behind = words.behind_by(session.history.furthest - session.history.tick)
 
 pub view Almanac() {
   <header class="panel almanac">
@@ -24,7 +25,16 @@ pub view Almanac() {
       <li>{@owners.with_noun("owner", "owners")}</li>
       <li>{@wanderers.with_noun("wanderer", "wanderers")}</li>
     </ul>
+    if session.history.is_behind() { <Behind/> }
   </header>
+}
+
+view Behind() {
+  <div class="behind">
+    <p>{@behind}</p>
+    <button class="small" on.click={session.return_to_now()}>"Back to now"</button>
+    <button class="small" on.click={session.start_afresh()}>"Start afresh from here"</button>
+  </div>
 }
 
 // The strip fills from left to right as the winter goes by.

@@ -9,6 +9,8 @@ pub type Order =
   | cold_snap
   | pause
   | speed
+  | back
+  | forward
   | next_owner
   | stop_watching
   | new_winter
@@ -20,6 +22,8 @@ pub const all: List<Command<Order>> = [
   Command { id: :cold_snap, label: "Bring a cold snap", keys: "c" },
   Command { id: :pause, label: "Pause or play", keys: "p" },
   Command { id: :speed, label: "Change the speed", keys: "f" },
+  Command { id: :back, label: "Go back ten seconds", keys: "[" },
+  Command { id: :forward, label: "Go on ten seconds", keys: "]" },
   Command { id: :next_owner, label: "Watch the next owner", keys: "o" },
   Command { id: :stop_watching, label: "Stop watching", keys: "escape" },
   Command { id: :new_winter, label: "Start a new winter", keys: "shift+n" },
@@ -40,6 +44,8 @@ pub fn run(order: Order) {
     :cold_snap => session.bring_cold_snap()
     :pause => session.pause_or_play()
     :speed => session.change_speed()
+    :back => session.jump_by(-10)
+    :forward => session.jump_by(10)
     :next_owner => session.watch_next_owner()
     :stop_watching => {
       session.stop_watching()

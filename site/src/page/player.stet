@@ -49,6 +49,7 @@ task play {
 
     graphics.resize_to_display(canvas)
     session.resize(F32(max(canvas.width, 1)) / F32(max(canvas.height, 1)))
-    session.picture.draw(canvas, scenery, session.winter, session.lens.view(), session.watched)
+    stage = session.history.shown
+    stage.scene.draw(canvas, scenery, stage.world, session.lens.view(), session.watched)
   }
 }

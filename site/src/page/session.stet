@@ -3,17 +3,14 @@
 import shading { Vec2, vec2 }
 import widgets/toasts
 import ./camera { Camera }
-import ./journal { Journal }
+import ./timeline { Timeline }
 import ../rules/ledger { BirdId }
-import ../scene/scene { Scene }
+import ../world/calendar { ticks_per_second }
 import ../world/strings
-import ../world/world { World }
 
 // Each winter is seeded by its number.
 var winter_number = 1
-pub var winter = World(1)
-pub var diary = Journal()
-pub var picture = Scene()
+pub var history = Timeline(1)
 pub var is_paused = false
 pub var speed = 1
 
@@ -26,23 +23,23 @@ var is_following = false
 // The hint goes once the viewer has hung a string or watched a bird.
 pub var has_joined_in = false
 
+pub live winter = @history.shown.world
 pub live is_cold = @winter.calendar.is_cold()
 pub live is_spring = @winter.calendar.is_spring()
 
 // ## Time
 
+// This reads `history` itself, since asking for `winter` between ticks would copy it each time.
 pub fn step() {
-  if @winter.calendar.ticks_to_next_winter() <= 0 { start_next_winter() }
-  @winter.step()
-  @diary.follow(@winter)
-  @picture.follow(@winter)
+  if @history.shown.world.calendar.ticks_to_next_winter() <= 0 { start_next_winter() }
+  @history.step()
   follow_watched_bird()
 }
 
 pub fn start_next_winter() {
   @winter_number += 1
-  (@winter, @diary, @watched, @is_paused) = (World(@winter_number), Journal(), none, false)
-  @picture = @picture.for_next_winter()
+  @history = Timeline(@winter_number, scene: @history.shown.scene.for_next_winter())
+  (@watched, @is_paused) = (none, false)
   refuse_string.stop()
 }
 
@@ -52,9 +49,24 @@ pub fn change_speed() {
   @speed = if @speed == 4 { 1 } else { @speed * 2 }
 }
 
+// ## Going back
+
+// Afterward the viewer is watching this bird, if it's in the village then.
+pub fn go_to(tick: Int, bird: BirdId?) {
+  @history.go_to(tick)
+  @watched = if bird is some(id) and @winter.birds[id].is_here() { id } else { none }
+  refuse_string.stop()
+}
+
+pub fn jump_by(seconds: Int) { go_to(@history.tick + seconds * ticks_per_second, @watched) }
+
+pub fn return_to_now() { go_to(@history.furthest, @watched) }
+
+pub fn start_afresh() { @history.start_afresh() }
+
 // ## Meddling
 
-pub fn bring_cold_snap() { @winter.calendar.bring_cold_snap() }
+pub fn bring_cold_snap() { _ = @history.meddle(:cold_snap) }
 
 pub fn tap(uv: Vec2) {
   match @winter.bird_at(@lens.place_at(uv)) {
@@ -70,7 +82,7 @@ pub fn hang_string_anywhere() {
 fn hang_string(uv: Vec2) {
   if @is_spring { return }
   @has_joined_in = true
-  if not strings.hang(edit @winter, @lens.place_at(uv)) { refuse_string() }
+  if not @history.meddle(:hang(@lens.place_at(uv))) { refuse_string() }
 }
 
 // Only a toast with a button can be taken down early, which stopping this action does.
@@ -102,9 +114,10 @@ pub fn stop_watching() { @watched = none }
 
 fn follow_watched_bird() {
   id = @watched else return
-  if not @winter.birds[id].is_here() {
+  bird = @history.shown.world.birds[id]
+  if not bird.is_here() {
     stop_watching()
   } else if @is_following {
-    @lens.turn_toward(@winter.birds[id].body.at, 0.04)
+    @lens.turn_toward(bird.body.at, 0.04)
   }
 }

@@ -1,5 +1,6 @@
 // How the page speaks of birds, and of what they do.
 import ../rules/ledger { BirdId, FruitId, bite_energy }
+import ../world/calendar { ticks_per_second }
 import ../world/event { Event }
 import ../world/flocks { Flock }
 import ../world/foraging
@@ -20,6 +21,11 @@ pub fn name_of(id: BirdId) -> Text {
 pub fn in_bites(energy: Int) -> Text {
   tenths = energy.ceil_div(bite_energy / 10)
   "{tenths / 10}.{tenths % 10}"
+}
+
+pub fn behind_by(ticks: Int) -> Text {
+  seconds = ticks.ceil_div(ticks_per_second)
+  "{seconds / 60}:{(seconds % 60).zero_pad(2)} behind"
 }
 
 // A piece of news, and the site that it's about.

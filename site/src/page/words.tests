@@ -1,4 +1,3 @@
-import ../world/calendar
 import ../world/helpers { sated_village }
 import ../world/wanderers
 
@@ -41,6 +40,14 @@ test "a cost looks greater than a saving just when it is, and is right to a tent
       expect (shown > F64(bites)) == (cost > bites * 1000)
     }
   }
+}
+
+test behind_by {
+  1      => "0:01 behind"
+  310    => "0:06 behind"
+  900    => "0:15 behind"
+  3541   => "1:00 behind"
+  30_360 => "8:26 behind"
 }
 
 const kata = 36
