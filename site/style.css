@@ -38,14 +38,24 @@ canvas { position: fixed; inset: 0; width: 100%; height: 100%; touch-action: non
 .almanac { top: 12px; left: 12px; width: 20.5rem; display: grid; grid-template-columns: 1fr auto; gap: 0.3rem 0.5rem; align-items: baseline; }
 .almanac h1 { margin: 0; font-size: 1.1rem; white-space: nowrap; }
 .season { margin: 0; font-size: 0.8rem; color: var(--primary-text); white-space: nowrap; }
-.history { grid-column: 1 / -1; width: 100%; height: 24px; border-radius: 3px; background: rgb(60 50 40 / 0.08); }
+.timeline { grid-column: 1 / -1; position: relative; cursor: pointer; touch-action: none; user-select: none; }
+/* A tap just outside the strip counts, so that a finger can find it and reach both of its ends. */
+.timeline::before { content: ""; position: absolute; inset: -0.6rem -0.9rem; }
+.history { position: relative; display: block; width: 100%; height: 24px; border-radius: 3px; background: rgb(60 50 40 / 0.08); }
 .history polygon { fill: #e5762b; }
-.history rect { fill: #a9cdf0; }
+.history .cold { fill: #a9cdf0; }
+.history .ahead { fill: rgb(236 232 224 / 0.6); }
+.history :is(path, polyline) { fill: none; vector-effect: non-scaling-stroke; }
+.history path { stroke-width: 5; stroke-linecap: round; }
+.history .strings { stroke: #4a2511; }
+.history .snaps { stroke: #1f4fa8; }
+.history polyline { stroke: #3c3228; stroke-width: 1; }
+.marker { position: absolute; inset-block: -3px; width: 2px; margin-left: -1px; border-radius: 1px; background: var(--foreground); pointer-events: none; }
 .census { grid-column: 1 / -1; display: flex; justify-content: space-between; margin: 0; padding: 0; list-style: none; font-size: 0.8rem; font-variant-numeric: tabular-nums; }
 .census li { margin: 0; }
-.behind { grid-column: 1 / -1; display: flex; align-items: center; gap: 4px; height: 1.75rem; font-size: 0.8rem; white-space: nowrap; }
+.behind { grid-column: 1 / -1; display: flex; align-items: center; gap: 4px; height: 1.75rem; font-size: 0.8rem; line-height: 1.1; }
 .behind p { margin: 0 auto 0 0; color: var(--primary-text); font-variant-numeric: tabular-nums; }
-.behind button { height: 100%; min-height: 0; padding: 0 0.4rem; font-size: 0.75rem; }
+.behind button { height: 100%; min-height: 0; padding: 0 0.4rem; font-size: 0.75rem; box-shadow: inset 0 0 0 1px rgb(60 50 40 / 0.3); }
 
 .news { position: fixed; top: 12px; right: 12px; max-width: calc(100vw - 23.5rem); display: grid; justify-items: end; gap: 4px; margin: 0; padding: 0; list-style: none; pointer-events: none; }
 .news li { margin: 0; padding: 0.2rem 0.7rem; border-radius: var(--radius); font-size: 0.8rem; color: var(--foreground); background: var(--paper); animation: news 0.4s; }

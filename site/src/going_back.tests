@@ -1,15 +1,67 @@
 // Going back in the winter, by the page's own controls. page/timeline.tests has the rules.
 import shading { vec2 }
-import test_tabs { BrowserTab, TestColor, css, wait }
-import ./looking { color_at, is_dark, open_village, skip }
-import ./world/helpers { old_tree }
+import test_tabs { BrowserTab, TestColor, css, open_blank_tab, role, wait }
+import ./looking { color_at, is_dark, open_village, tap, wing_of }
+import ./page/words { name_of }
+import ./world/helpers { old_tree, run_for }
 import ./world/village
+import ./world/world { World }
 
 with test_tabs
 
 fn behind(tab: BrowserTab) -> List<Text> { tab.texts(css(".behind > *")) }
 
 fn census(tab: BrowserTab) -> Text { tab.texts(css(".census li")).join(", ") }
+
+// Reads the tick that's shown from the place of the strip's marker.
+fn tick_of(tab: BrowserTab) -> Int {
+  style = tab.attribute(css(".marker"), "style") else panic("the marker has a place")
+  percent = style.replace("left:", "").cut('%').0.trim().to_float() else panic("it's a number")
+  (percent * 288.0).round().to_int_clamped()
+}
+
+// Opens the page at this speed, and draws nothing until it's asked for a picture.
+fn open_at(speed: Int) -> BrowserTab {
+  tab = open_village()
+  tab.set_gpu_drawing(false)
+  while not tab.is_visible("Speed {speed}×") { tab.press("f") }
+  tab
+}
+
+// Plays up to just this tick, in frames that get shorter as it nears, and pauses.
+fn play_to(tab: BrowserTab, tick: Int, speed: Int = 4) {
+  if tab.is_visible("Play") { tab.press("p") }
+  for rate in [4, 20, 60 * speed] {
+    tab.set_frame_rate(rate)
+    loop {
+      frames = (tick - tick_of(tab)) * rate / (60 * speed)
+      if frames <= (if rate < 60 { 1 } else { 0 }) { break }
+      wait(1s * max(frames - 2, 1) / rate)
+    }
+  }
+
+  tab.press("p")
+  tab.set_frame_rate(60)
+  expect tick_of(tab) == tick
+}
+
+// The strip is 240 units wide.
+fn point_at_tick(tab: BrowserTab, tick: Int) {
+  tab.point_at(css(".history"), F64(tick) / 120.0, -4.0)
+}
+
+fn tap_tick(tab: BrowserTab, tick: Int) {
+  point_at_tick(tab, tick)
+  tab.pointer_down()
+  tab.pointer_up()
+}
+
+// The strip's dots of one kind, by their ticks.
+fn marks(tab: BrowserTab, kind: Str) -> List<Int> {
+  path = tab.attribute(css(".history .{kind}"), "d") else ""
+  places = path.split('M').list().filter_map(dot => dot.cut(',').0.to_float())
+  places.map(x => (x * 120.0).round().to_int_clamped())
+}
 
 // Draws a frame, and reads a grid of its pixels.
 fn picture(tab: BrowserTab) -> List<TestColor> {
@@ -23,19 +75,189 @@ fn picture(tab: BrowserTab) -> List<TestColor> {
 
 test "the brackets jump ten seconds back and on, as far as the furthest moment" {
   set_time_limit(480s)
-  tab = open_village()
-  skip(tab, 59950ms)
-  tab.press("p")
+  tab = open_at(4)
+  play_to(tab, 3600)
   (colors, screen) = (picture(tab), tab.screen())
   expect census(tab) == "396 persimmons, 7 owners, 41 wanderers" and behind(tab) == []
 
   for _ in 0..2 { tab.press("[") }
-  expect picture(tab)[4].b < 130 and tab.is_visible("Play")
+  expect picture(tab)[4].b < 130 and tab.is_visible("Play") and tick_of(tab) == 2400
   expect census(tab) == "407 persimmons, 6 owners, 42 wanderers"
   expect behind(tab) == ["0:20 behind", "Back to now", "Start afresh from here"]
   expect tab.texts(css(".news li"))[0]
     == "Suki gives up the stream tree after spending 3.0 bites to save 1."
 
   for _ in 0..3 { tab.press("]") }
+  expect picture(tab) == colors and tab.screen() == screen and tick_of(tab) == 3600
+}
+
+test "a snap comes again by itself, and leaves a thin line once it's dropped from the spring" {
+  set_time_limit(900s)
+  tab = open_at(4)
+  play_to(tab, 2700)
+  tab.click("Cold snap")
+  play_to(tab, 3600)
+  (colors, screen) = (picture(tab), tab.screen())
+  expect census(tab) == "385 persimmons, 3 owners, 81 wanderers" and colors[0].r > 170
+
+  tap_tick(tab, 2400)
+  expect tick_of(tab) == 2400 and picture(tab)[0].r < 100
+  expect marks(tab, "snaps") == [2700] and marks(tab, "strings") == []
+  expect tab.attribute(css(".ahead"), "x") == "20" and tab.count(css(".history .cold")) == 7
+  play_to(tab, 3600)
+  expect picture(tab) == colors and tab.screen() == screen and tab.count(css(".ahead")) == 0
+
+  // The strip's right end is the first tick of spring, and a snap is refused there.
+  play_to(tab, 28_700)
+  tab.press("p")
+  wait(500ms)
+  tab.press("p")
+  tab.point_at(css(".timeline"), tab.bounding_box(css(".timeline")).width + 5.0, 12.0)
+  tab.pointer_down()
+  tab.pointer_up()
+  tab.press("c")
+  tab.press("h")
+  expect behind(tab)[0] == "0:01 behind" and tab.count(css("polyline")) == 0
+  expect tab.texts(css(".caption"))
+    == ["The village saw 47 thrushes through to spring, and 2 had to leave hungry."]
+
+  tap_tick(tab, 2700)
+  expect tick_of(tab) == 2700 and tab.attribute("Cold snap", "aria-pressed") == "false"
+  tab.click("Start afresh from here")
+  expect behind(tab) == [] and marks(tab, "snaps") == []
+  play_to(tab, 3600)
+  expect census(tab) == "396 persimmons, 7 owners, 41 wanderers"
+  expect (tab.attribute(css("polyline"), "points") else "").contains(" 30,-3 31,-3 ")
+  expect tab.count(css(".history .cold")) == 0
+
+  tab.press("shift+n")
+  expect tab.count(css("polyline")) == 0 and behind(tab) == []
+}
+
+test "a string comes again at its own tick and place, and a new one takes over from it" {
+  set_time_limit(480s)
+  tab = open_at(4)
+  play_to(tab, 600)
+  tab.click("Hang a string")
+  play_to(tab, 1200)
+  (colors, screen) = (picture(tab), tab.screen())
+
+  // The string stays where it was in the village, wherever the viewer is looking.
+  for _ in 0..2 {
+    for key in ["[", "+", "left"] { tab.press(key) }
+    expect census(tab).starts_with("417 persimmons") and marks(tab, "strings") == [600]
+    play_to(tab, 601)
+    expect census(tab).starts_with("429 persimmons")
+    play_to(tab, 1200)
+    tab.press("0")
+    expect picture(tab) == colors and tab.screen() == screen
+  }
+
+  tap_tick(tab, 300)
+  tab.click("Hang a string")
+  expect behind(tab) == [] and marks(tab, "strings") == [300] and tab.count(css("polyline")) == 1
+}
+
+test "a ninth string is refused while behind, and drops nothing" {
+  set_time_limit(480s)
+  tab = open_at(4)
+  play_to(tab, 60)
+  for _ in 0..8 { tab.click("Hang a string") }
+  play_to(tab, 600)
+  (colors, screen) = (picture(tab), tab.screen())
+
+  tap_tick(tab, 290)
+  tab.click("Hang a string")
+  expect tab.is_visible("All 8 strings are up. Wait for one to be eaten.")
+  expect tick_of(tab) == 290 and behind(tab)[0] == "0:06 behind"
+  tab.click("Back to now")
   expect picture(tab) == colors and tab.screen() == screen
+}
+
+test "the second winter goes back only to its own start, where there's no white fade" {
+  set_time_limit(900s)
+  tab = open_at(4)
+  play_to(tab, 120)
+  tab.press("[")
+  tab.click("Start afresh from here")
+  tab.press("p")
+  tab.set_frame_rate(4)
+  wait(126750ms)
+  play_to(tab, 240)
+
+  for _ in 0..2 { tab.press("[") }
+  expect tick_of(tab) == 0 and behind(tab)[0] == "0:04 behind"
+  expect census(tab) == "417 persimmons, 7 owners, 41 wanderers"
+  expect tab.count(css(".news li, polyline")) == 0
+  _ = picture(tab)
+  expect is_dark(color_at(tab, village.plots[old_tree].foot - vec2(0, 1.5)))
+}
+
+test "a drag stops at the furthest moment, and keeps the zoom and a bird that's there at its end" {
+  set_time_limit(480s)
+  tab = open_at(4)
+  play_to(tab, 60)
+  tab.press("c")
+  play_to(tab, 1200)
+
+  // This bird came down from the hills with the cold.
+  var world = World(1)
+  _ = run_for(edit world, 1)
+  world.calendar.bring_cold_snap()
+  _ = run_for(edit world, 19)
+  id = 48 + (world.birds[48..].find_where(bird => bird.body.is_perched()) else panic("one landed"))
+  tap(tab, wing_of(world.birds[id].body.at))
+  tab.press("+")
+  colors = picture(tab)
+  point_at_tick(tab, 1100)
+  tab.pointer_down()
+  for tick in [1140, 30, 9000] {
+    point_at_tick(tab, tick)
+    expect tick_of(tab) == min(tick, 1200)
+    expect tab.texts(css("h2")).first() == (if tick > 60 { name_of(id) } else { none })
+  }
+
+  tab.pointer_up()
+  point_at_tick(tab, 600)
+  expect picture(tab) == colors and tab.is_visible("Speed 4×")
+
+  for key in ["[", "[", "]", "]"] { tab.press(key) }
+  expect tab.texts(css("h2")) == []
+  tab.press("o")
+  for key in ["[", "o", "-", "p"] { tab.press(key) }
+  watched = tab.texts(css("h2"))
+  tab.press("[")
+  expect tab.texts(css("h2")) == watched and watched.size == 1
+  expect behind(tab)[0] == "0:20 behind" and tab.is_visible("Pause")
+}
+
+test "on a phone a finger drags along the strip, and the offers fit and cover nothing" {
+  set_time_limit(480s)
+  tab = open_blank_tab()
+  tab.add_touch_screen()
+  tab.add_gpu()
+  tab.resize(320, 640)
+  tab.visit("/")
+  tab.set_gpu_drawing(false)
+  wait(50ms)
+  play_to(tab, 1200, speed: 1)
+  strip = tab.bounding_box(css(".history"))
+  tab.finger_down(css(".history"), 2.0, -4.0)
+  tab.finger_move(css(".history"), 8.0, 9.0)
+  tab.finger_up()
+  expect tick_of(tab) == 960 and tab.bounding_box(css(".history")) == strip
+  expect not tab.overflows_horizontally(css(".almanac"))
+  expect not tab.bounding_box(css(".almanac")).overlaps(tab.bounding_box(css(".news")))
+  tab.tap("Back to now")
+  expect tick_of(tab) == 1200
+}
+
+test "the strip's tip doesn't cover how far behind the viewer is, or the offers" {
+  set_time_limit(480s)
+  tab = open_at(4)
+  play_to(tab, 60)
+  tab.press("[")
+  tab.hover(css(".history"))
+  wait(400ms)
+  expect not tab.bounding_box(role(:tooltip)).overlaps(tab.bounding_box(css(".behind p")))
 }

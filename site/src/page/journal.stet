@@ -4,7 +4,7 @@ import ../world/calendar { ticks_per_second, winter_ticks }
 import ../world/world { World }
 
 const stories_kept = 3
-const ticks_per_reading = 2 * ticks_per_second
+pub const ticks_per_reading = 2 * ticks_per_second
 pub const readings_per_winter = winter_ticks / ticks_per_reading
 
 pub data Entry { key number: Int, story: Story }
@@ -31,12 +31,15 @@ pub fn Journal.follow(edit self, world: World) {
   }
 }
 
-// How many claims there were over time, as the corners of a shape that stands on y = 0.
-pub fn outline(readings: [Reading]) -> Text {
-  var corners = "0,0"
+// How many claims there were over time, as the corners of a line.
+pub fn skyline(readings: [Reading]) -> Text {
+  var steps = List<Text>()
   for x, reading in readings {
-    corners.add(" {x},{-reading.claims} {x + 1},{-reading.claims}")
+    steps.push("{x},{-reading.claims} {x + 1},{-reading.claims}")
   }
 
-  "{corners} {readings.size},0"
+  steps.join(" ")
 }
+
+// The same, as a shape that stands on y = 0.
+pub fn outline(readings: [Reading]) -> Text { "0,0 {skyline(readings)} {readings.size},0" }
