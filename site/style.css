@@ -58,8 +58,10 @@ canvas { position: fixed; inset: 0; width: 100%; height: 100%; touch-action: non
 .behind button { height: 100%; min-height: 0; padding: 0 0.4rem; font-size: 0.75rem; box-shadow: inset 0 0 0 1px rgb(60 50 40 / 0.3); }
 
 .news { position: fixed; top: 12px; right: 12px; max-width: calc(100vw - 23.5rem); display: grid; justify-items: end; gap: 4px; margin: 0; padding: 0; list-style: none; pointer-events: none; }
-.news li { margin: 0; padding: 0.2rem 0.7rem; border-radius: var(--radius); font-size: 0.8rem; color: var(--foreground); background: var(--paper); animation: news 0.4s; }
-.news li:not(:first-child) { opacity: 0.75; }
+.news li { margin: 0; font-size: 0.8rem; animation: news 0.4s; }
+.news li:not(:first-child, :hover, :focus-within) { opacity: 0.75; }
+.news button { display: block; padding: 0.2rem 0.7rem; border-radius: var(--radius); color: var(--foreground); background: var(--paper); pointer-events: auto; }
+.news button:hover { text-decoration: underline; }
 @keyframes news { from { opacity: 0; translate: 0 -6px; } }
 .swatch { display: inline-block; width: 0.95em; height: 0.95em; margin-right: 0.45em; vertical-align: -0.13em; fill: none; stroke-width: 2.2; }
 

@@ -1,7 +1,7 @@
 // Going back in the winter, by the page's own controls. page/timeline.tests has the rules.
 import shading { vec2 }
 import test_tabs { BrowserTab, TestColor, css, open_blank_tab, role, wait }
-import ./looking { color_at, is_dark, open_village, tap, wing_of }
+import ./looking { color_at, gaps_in_ring, is_dark, open_village, tap, wing_of }
 import ./page/words { name_of }
 import ./world/helpers { old_tree, run_for }
 import ./world/village
@@ -89,6 +89,47 @@ test "the brackets jump ten seconds back and on, as far as the furthest moment" 
 
   for _ in 0..3 { tab.press("]") }
   expect picture(tab) == colors and tab.screen() == screen and tick_of(tab) == 3600
+}
+
+test "a line of news plays from five seconds before its story, watching its bird" {
+  set_time_limit(480s)
+  tab = open_at(4)
+  play_to(tab, 1200)
+  story = "Karo gives up the mill tree after spending 2.8 bites to save 2."
+  if each(false, true) {
+    tab.press_in(story, "enter")
+  } else {
+    tab.press("p")
+    tab.click(story)
+  }
+
+  expect tick_of(tab) == 595 and tab.is_visible("Speed 1×") and tab.is_visible("Pause")
+  expect tab.texts(css("h2, .standing")) == ["Karo", "owner of the mill tree"]
+
+  tab.press("escape")
+  for (tick, news) in [(701, "A flock of 11 falls on Karo at the mill tree."), (895, story)] {
+    play_to(tab, tick - 1, speed: 1)
+    expect tab.texts(css(".news li")).first() != news
+    play_to(tab, tick, speed: 1)
+    expect tab.texts(css(".news li")).first() == news
+  }
+
+  // The ring is still at the border that Karo had a tick ago, and is in shreds.
+  var world = World(1)
+  for _ in 0..894 { world.step() }
+  _ = picture(tab)
+  expect 15 <= gaps_in_ring(tab, world.claims.held[0].circle) <= 25
+  expect behind(tab)[0] == "0:06 behind"
+}
+
+test "a story from the first five seconds plays from the start" {
+  set_time_limit(480s)
+  tab = open_at(4)
+  play_to(tab, 30)
+  tap(tab, vec2(120, 42))
+  play_to(tab, 290)
+  tab.click(css(".news button", showing: "claims a string"))
+  expect tick_of(tab) == 0 and tab.count(css("h2")) == 1
 }
 
 test "a snap comes again by itself, and leaves a thin line once it's dropped from the spring" {

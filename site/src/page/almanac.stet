@@ -45,7 +45,12 @@ pub view Farewell() {
 pub view News() {
   <ol class="news" aria-label="News">
     for entry in @entries {
-      <li><Swatch site={entry.story.site}/>{entry.story.text}</li>
+      <li>
+        <button class="plain" on.click={session.replay_story(entry)}>
+          <Swatch site={entry.story.site}/>
+          {entry.story.text}
+        </button>
+      </li>
     }
   </ol>
 }

@@ -7,7 +7,7 @@ const stories_kept = 3
 pub const ticks_per_reading = 2 * ticks_per_second
 pub const readings_per_winter = winter_ticks / ticks_per_reading
 
-pub data Entry { key number: Int, story: Story }
+pub data Entry { key number: Int, tick: Size, story: Story }
 pub data Reading { claims: Size, is_cold: Bool }
 
 // `entries` has the newest first.
@@ -22,7 +22,8 @@ pub fn Journal.new() -> Journal { Journal {} }
 pub fn Journal.follow(edit self, world: World) {
   for event in world.events {
     story = words.story_of(event, world) else continue
-    @entries.insert(0, Entry { number: (@entries.first()?.number else 0) + 1, story })
+    number = (@entries.first()?.number else 0) + 1
+    @entries.insert(0, Entry { number, tick: world.calendar.ticks, story })
     @entries.truncate(stories_kept)
   }
 

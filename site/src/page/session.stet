@@ -3,6 +3,7 @@
 import shading { Vec2, vec2 }
 import widgets/toasts
 import ./camera { Camera }
+import ./journal { Entry }
 import ./timeline { Timeline }
 import ../rules/ledger { BirdId }
 import ../world/calendar { ticks_per_second }
@@ -61,6 +62,12 @@ pub fn go_to(tick: Int, bird: BirdId?) {
 pub fn jump_by(seconds: Int) { go_to(@history.tick + seconds * ticks_per_second, @watched) }
 
 pub fn return_to_now() { go_to(@history.furthest, @watched) }
+
+pub fn replay_story(entry: Entry) {
+  go_to(entry.tick - 5 * ticks_per_second, entry.story.bird)
+  (@speed, @is_paused) = (1, false)
+  if @watched is some(id) { watch(id) }
+}
 
 pub fn start_afresh() { @history.start_afresh() }
 

@@ -28,27 +28,30 @@ pub fn behind_by(ticks: Int) -> Text {
   "{seconds / 60}:{(seconds % 60).zero_pad(2)} behind"
 }
 
-// A piece of news, and the site that it's about.
-pub data Story { text: Text, site: Size }
+// A piece of news, and the site and the bird that it's about. A flock's is about the owner that it
+// came for.
+pub data Story { text: Text, site: Size, bird: BirdId }
 
 pub fn story_of(event: Event, world: World) -> Story? {
   sites = world.orchard.sites
   match event {
-    :staked(bird, site) => Story { text: "{name_of(bird)} claims {sites[site].name}.", site }
+    :staked(bird, site) => Story { text: "{name_of(bird)} claims {sites[site].name}.", site, bird }
     :raided(owner, site, birds) => Story {
       text: "A flock of {birds} falls on {name_of(owner)} at {sites[site].name}.",
       site,
+      bird: owner,
     }
-    :crowded_out(site, birds) => Story {
+    :crowded_out(owner, site, birds) => Story {
       text: "A flock of {birds} finds no room at {sites[site].name}.",
       site,
+      bird: owner,
     }
     :gave_up(bird, site, cost, saving) => {
       saved = if saving == 0 { "none" } else { "{saving / bite_energy}" }
       sums = "spending {in_bites(cost)} bites to save {saved}"
-      Story { text: "{name_of(bird)} gives up {sites[site].name} after {sums}.", site }
+      Story { text: "{name_of(bird)} gives up {sites[site].name} after {sums}.", site, bird }
     }
-    :stripped(bird, site) => Story { text: "{name_of(bird)} has nothing left to guard.", site }
+    :stripped(bird, site) => Story { text: "{name_of(bird)} has nothing left to guard.", site, bird }
     :bit(_) | :frightened(_) => none
   }
 }

@@ -10,6 +10,14 @@ test "an owner that gives up is reported with its cost and then its saving" {
     == "Mita gives up the old tree after spending 4.7 bites to save 3."
 }
 
+test "each kind of story is about its own bird, and a flock's is about the owner" {
+  events: List<Event> = [
+    :staked(21, 6), :gave_up(21, 6, 4680, 3000), :stripped(21, 6), :raided(21, 6, 9),
+    :crowded_out(21, 6, 9),
+  ]
+  for event in events { expect story_of(event, World(1))?.bird == 21 }
+}
+
 test "a bird in a flock says how many it has and how many it needs" {
   var world = World(1)
   flocks.join(edit world, 20, 0)

@@ -9,6 +9,6 @@ pub type Event =
   | gave_up(bird: BirdId, site: Size, cost: Int, saving: Int)
   | stripped(bird: BirdId, site: Size)
   | raided(owner: BirdId, site: Size, birds: Size)
-  | crowded_out(site: Size, birds: Size)
+  | crowded_out(owner: BirdId, site: Size, birds: Size)
   | bit(fruit: FruitId)
   | frightened(bird: BirdId)

@@ -215,8 +215,9 @@ fn descend(edit world: World, number: Size) {
   if world.owner_at(site) is some(owner) and members.size > 0 {
     border = world.claims.held[owner].circle
     has_landed = members.any(id => owners.is_after_fruit_in(world, id, border))
+    birds = members.size
     world.events.push(
-      if has_landed { :raided(owner, site, members.size) } else { :crowded_out(site, members.size) }
+      if has_landed { :raided(owner, site, birds) } else { :crowded_out(owner, site, birds) }
     )
   }
 

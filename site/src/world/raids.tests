@@ -3,21 +3,21 @@
 import shading { Vec2 }
 import ./witness { Snapshot, Witness }
 import ./world { World }
-import ../page/words
+import ../page/words { Story }
 import ../rules/circle { Circle }
 import ../rules/ledger { BirdId, Fruit, FruitId }
 import ../rules/tactics
 
 pub fn check_raids(before: Snapshot, world: World, onlooker: Witness) {
-  var descents = List<Text>()
+  var descents = List<Story>()
   for number in 0..world.flocks.size {
     check_number_needed(number, before, world)
     check_setting_off(number, before, world)
     if check_descent(number, before, world) is some(story) { descents.push(story) }
   }
 
-  news = world.events.filter_map(event => words.story_of(event, world)?.text)
-  expect news.filter(story => story.starts_with("A flock")) == descents
+  news = world.events.filter_map(event => words.story_of(event, world))
+  expect news.filter(story => story.text.starts_with("A flock")) == descents
   check_returns(before, world)
 
   // A beaten owner joins the feast in what was its claim.
@@ -63,7 +63,7 @@ fn check_setting_off(number: Size, before: Snapshot, world: World) {
 
 // Returns what the news should say, if this flock has just come down on an owner. That's the only
 // time at which a flock is perching while its lead is still on the move.
-fn check_descent(number: Size, before: Snapshot, world: World) -> Text? {
+fn check_descent(number: Size, before: Snapshot, world: World) -> Story? {
   (members, flock) = (before.flocks[number].members, world.flocks[number])
   if members.is_empty() or flock.plan != :perching or flock.lead.velocity == Vec2.zero() {
     return none
@@ -77,7 +77,7 @@ fn check_descent(number: Size, before: Snapshot, world: World) -> Text? {
   // A bird that found nothing may go for a fruit later in the tick, but not as a raider.
   has_landed = members.any(id => world.birds[id].comebacks > 0 and is_going_into(border, id, world))
   deed = if has_landed { "falls on {words.name_of(owner)}" } else { "finds no room" }
-  "A flock of {members.size} {deed} at {site.name}."
+  Story { text: "A flock of {members.size} {deed} at {site.name}.", site: flock.target, bird: owner }
 }
 
 // A raider that was chased off comes back to the claim.
