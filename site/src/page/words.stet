@@ -51,7 +51,11 @@ pub fn story_of(event: Event, world: World) -> Story? {
       sums = "spending {in_bites(cost)} bites to save {saved}"
       Story { text: "{name_of(bird)} gives up {sites[site].name} after {sums}.", site, bird }
     }
-    :stripped(bird, site) => Story { text: "{name_of(bird)} has nothing left to guard.", site, bird }
+    :stripped(bird, site) => Story {
+      text: "{name_of(bird)} has nothing left to guard.",
+      site,
+      bird,
+    }
     :bit(_) | :frightened(_) => none
   }
 }

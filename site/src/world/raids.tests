@@ -77,7 +77,11 @@ fn check_descent(number: Size, before: Snapshot, world: World) -> Story? {
   // A bird that found nothing may go for a fruit later in the tick, but not as a raider.
   has_landed = members.any(id => world.birds[id].comebacks > 0 and is_going_into(border, id, world))
   deed = if has_landed { "falls on {words.name_of(owner)}" } else { "finds no room" }
-  Story { text: "A flock of {members.size} {deed} at {site.name}.", site: flock.target, bird: owner }
+  Story {
+    text: "A flock of {members.size} {deed} at {site.name}.",
+    site: flock.target,
+    bird: owner,
+  }
 }
 
 // A raider that was chased off comes back to the claim.
