@@ -144,7 +144,8 @@ test "a snap comes again by itself, and leaves a thin line once it's dropped fro
   tap_tick(tab, 2400)
   expect tick_of(tab) == 2400 and picture(tab)[0].r < 100
   expect marks(tab, "snaps") == [2700] and marks(tab, "strings") == []
-  expect tab.attribute(css(".ahead"), "x") == "20" and tab.count(css(".history .cold")) == 7
+  expect tab.attribute(css(".ahead"), "x") == "20" and tab.attribute(css(".ahead"), "width") == "10"
+  expect tab.count(css(".history .cold")) == 7
   play_to(tab, 3600)
   expect picture(tab) == colors and tab.screen() == screen and tab.count(css(".ahead")) == 0
 
@@ -301,4 +302,10 @@ test "the strip's tip doesn't cover how far behind the viewer is, or the offers"
   tab.hover(css(".history"))
   wait(400ms)
   expect not tab.bounding_box(role(:tooltip)).overlaps(tab.bounding_box(css(".behind p")))
+
+  // It does cover the counts, so it goes while the viewer drags.
+  tab.pointer_down()
+  point_at_tick(tab, 30)
+  wait(400ms)
+  expect not tab.is_visible(role(:tooltip))
 }

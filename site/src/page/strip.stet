@@ -82,7 +82,7 @@ pub view Strip() {
           class="ahead"
           x={@marker}
           y={-@tallest}
-          width={readings_per_winter}
+          width={F64(@readings.size) - @marker}
           height={@tallest}
         />
       }
