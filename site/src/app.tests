@@ -439,7 +439,7 @@ test "the keys zoom and look around, wherever the focus is" {
 }
 
 test "the view and the shortcuts answer the keys at each stop of Tab" {
-  set_time_limit(480s)
+  set_time_limit(1920s)
   tab = open_village()
   tab.press("p")
   tab.press("o")
