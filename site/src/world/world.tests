@@ -155,3 +155,26 @@ fn is_on_roof(at: Vec2, house: village.House) -> Bool {
   scaled = (at - house.foot) / house.size
   scaled.x.abs() < village.ridge_half_width and (scaled.y + village.ridge_height).abs() < 0.01
 }
+
+// The bites eaten, the energy burned, the strings hung and the next throw of the dice. A change to
+// any tick would move these.
+fn fingerprint_of_winter(seed: Int) -> (Int, Int, Int, Int) {
+  var world = World(seed), viewer = Dice(-seed)
+  for _ in 0..calendar.winter_ticks {
+    if viewer.one_in(6000) { world.calendar.bring_cold_snap() }
+    if viewer.one_in(400) {
+      _ = strings.hang(edit world, vec2(100, 60) + viewer.within(110))
+    }
+
+    world.step()
+  }
+
+  hung = world.orchard.sites.size - village.plots.size
+  (world.ledger.eaten, world.ledger.burned, hung, world.dice.below(1_000_000))
+}
+
+test "a winter of strings and snaps runs as it did before a string could be taken down" {
+  set_time_limit(120s)
+  expect fingerprint_of_winter(1) == (5106, 5_100_485, 24, 304_947)
+  expect fingerprint_of_winter(2) == (4875, 4_942_284, 24, 853_717)
+}
