@@ -23,16 +23,19 @@ pub data Fruit { stalk: Vec2, point: Point, site: Size, bites: Bites }
 
 pub type FruitId = index of Ledger.fruit
 
-// `brought` is the energy that birds have carried in from outside the village.
+// `taken` counts the bites that were left on strings when they were taken down. `brought` is the
+// energy that birds have carried in from outside the village.
 pub type Ledger {
   pub readonly fruit: List<Fruit>,
   pub readonly reserves: List<Energy>,
   pub readonly eaten: Int,
+  pub readonly taken: Int = 0,
   pub readonly brought: Int,
   pub readonly burned: Int,
 } where reserves.size == bird_count
-  // Every bite that was ever hung is either still there or has been eaten once.
-  claim @fruit.sum(fruit => fruit.bites) + @eaten == @fruit.size * bites_per_fruit
+  // Every bite that was ever hung is still there, or has been eaten or taken away once.
+  claim @fruit.sum(fruit => fruit.bites) + @eaten + @taken == @fruit.size * bites_per_fruit
+  claim every method except [take_away] { @taken == old @taken }
   // No bite feeds two birds, and no energy comes from nowhere.
   claim @reserves.sum() + @burned == @brought + @eaten * bite_energy
   // A fruit keeps its number and its place, and a bite that's gone never comes back.
@@ -58,6 +61,20 @@ pub fn Ledger.hang(edit self, stalk: Vec2, point: Point, site: Size) -> FruitId 
 
   @fruit.push(Fruit { stalk, point, site, bites: bites_per_fruit })
   FruitId(@fruit.size - 1)
+}
+
+// Removes all that's left of the fruit at a site. No bird gets any of it.
+pub fn Ledger.take_away(edit self, site: Size) {
+  claim @fruit.size == old @fruit.size
+  claim every number, was in old @fruit {
+    @fruit[number].bites == (if was.site == site { 0 } else { was.bites })
+  }
+
+  claim @reserves == old @reserves and @eaten == old @eaten
+
+  for edit fruit in @fruit {
+    if fruit.site == site { (@taken, fruit.bites) = (@taken + fruit.bites, 0) }
+  }
 }
 
 pub fn Ledger.has_room(self, bird: BirdId) -> Bool { @reserves[bird] + bite_energy <= full_reserve }

@@ -20,6 +20,18 @@ test "a full bird leaves the fruit whole" {
   expect ledger.fruit.map(hung => hung.bites) == [8]
 }
 
+test "fruit that's taken away feeds no bird, and other sites keep theirs" {
+  var ledger = Ledger()
+  _ = hang_one(edit ledger)
+  opened = ledger.hang(Vec2.zero(), Point { x: 0, y: 0 }, 7)
+  _ = ledger.hang(Vec2.zero(), Point { x: 0, y: 0 }, 7)
+  expect ledger.bite(0, opened)
+  ledger.take_away(7)
+  expect not ledger.bite(0, opened)
+  expect ledger.fruit.map(hung => hung.bites) == [8, 0, 0]
+  expect (ledger.eaten, ledger.taken, ledger.reserves[0]) == (1, 15, 1000)
+}
+
 test "a bird can't burn more than it has" {
   var ledger = Ledger()
   ledger.arrive(3, 500)

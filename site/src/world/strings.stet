@@ -1,9 +1,9 @@
-// The strings of persimmons that the viewer hangs.
+// The strings of persimmons that the viewer hangs and takes down.
 import shading { Vec2, direction, vec2 }
 import ./orchard { place_of }
 import ./village
 import ./world { World }
-import ../rules/ledger
+import ../rules/ledger { BirdId }
 
 pub const most_strings = 8
 
@@ -41,7 +41,52 @@ pub fn hang(edit world: World, wanted: Vec2) -> Bool {
   true
 }
 
-// The sites of the strings that still have fruit.
+// The string that a viewer who's watching this bird would take down, if any can be.
+pub fn next_to_take_down(world: World, watched: BirdId?) -> Size? {
+  spec own = if watched is some(id) { world.home_of(id) } else { none }
+  claim (result is none) == (world.calendar.is_spring() or still_up(world).is_empty())
+  claim if result is some(site) {
+    is_up(world, site)
+      and if own is some(home) and is_up(world, home) {
+        site == home
+      } else {
+        every later in site + 1..world.orchard.sites.size { not is_up(world, later) }
+      }
+  }
+
+  if world.calendar.is_spring() { return none }
+  up = still_up(world)
+  if watched is some(id) and world.home_of(id) is some(home) and up.has(home) { return home }
+  up.last()
+}
+
+// Takes away the string at this site with its fruit, unless there's none or the winter is over. To
+// the birds, it's as if it had been eaten bare.
+pub fn take_down(edit world: World, site: Size) -> Bool {
+  claim result == (is_up(old world, site) and not old world.calendar.is_spring())
+  claim if not result { identical(world, old world) }
+  claim identical(world, World { ..old world, ledger: world.ledger })
+  claim world.ledger.reserves == old world.ledger.reserves
+  claim every number, was in old world.ledger.fruit {
+    world.ledger.fruit[number].bites == (if result and was.site == site { 0 } else { was.bites })
+  }
+
+  // A tree's fruit is never taken.
+  claim every number, was in old world.ledger.fruit {
+    if was.site < 7 { identical(world.ledger.fruit[number], was) }
+  }
+
+  if world.calendar.is_spring() or not still_up(world).has(site) { return false }
+  world.ledger.take_away(site)
+  true
+}
+
+// The first seven sites are the trees.
+pub spec fn is_up(world: World, site: Int) -> Bool {
+  7 <= site < world.orchard.sites.size and world.bites_at(site) > 0
+}
+
+// The sites of the strings that still have fruit, with the newest last.
 pub fn still_up(world: World) -> List<Size> {
   var sites = List<Size>()
   for site in village.plots.size..world.orchard.sites.size {

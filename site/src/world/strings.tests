@@ -1,4 +1,5 @@
-import ./helpers { run_for, sated_village, strip }
+import ./flocks
+import ./helpers { eat_up, run_for, sated_village, send_intruder, strip }
 
 fn last_center(world: World) -> Vec2 {
   place_of(world.orchard.sites[world.orchard.sites.size - 1].center)
@@ -68,7 +69,90 @@ test "an owner doesn't go on sitting on a string that's been taken down" {
 
   expect world.birds[1].doing is :watching(_, _)
   expect world.birds[1].body.distance_to(last_center(world)) < 6
-  strip(edit world, 7)
+  if each(false, true) { expect take_down(edit world, 7) } else { strip(edit world, 7) }
   _ = run_for(edit world, 1)
   expect world.birds[1].body.distance_to(last_center(world)) > 6
+}
+
+test "taking a string down removes what's left on it, and makes room for a whole one" {
+  var world = World(1)
+  on_trees = world.ledger.bites_left()
+  for _ in 0..most_strings { expect hang(edit world, vec2(96, 97)) }
+  eat_up(edit world, world.orchard.sites[9].fruit[0])
+  expect take_down(edit world, 9) and still_up(world) == [7, 8, 10, 11, 12, 13, 14]
+  expect world.ledger.bites_left() == on_trees + 7 * 96 and world.ledger.taken == 88
+
+  expect hang(edit world, vec2(96, 97)) and not hang(edit world, vec2(96, 97))
+  expect world.bites_at(15) == 96 and world.bites_at(9) == 0
+}
+
+test "a tree can't be taken down, nor a string that isn't up, nor any in spring" {
+  var world = World(1)
+  for _ in 0..3 { expect hang(edit world, vec2(96, 97)) }
+  strip(edit world, 7)
+  expect take_down(edit world, 8)
+  site = each(0..11)
+  while site == 9 and not world.calendar.is_spring() { world.calendar.step() }
+  before = copy world
+  expect not take_down(edit world, site) and world == before
+}
+
+test "the one to go is the watched owner's string while that's up, and otherwise the newest" {
+  var world = sated_village()
+  expect next_to_take_down(world, none) is none and next_to_take_down(world, 0) is none
+  expect hang(edit world, vec2(96, 97))
+  _ = run_for(edit world, 4)
+  owner = world.owner_at(7) else panic("nobody claimed it")
+  for x in [F32(30), 120, 170] { expect hang(edit world, vec2(x, 42)) }
+  strip(edit world, 10)
+  expect next_to_take_down(world, owner) == 7
+  expect next_to_take_down(world, none) == 9
+  expect next_to_take_down(world, 0) == 9 and next_to_take_down(world, 20) == 9
+
+  expect take_down(edit world, 7) and world.home_of(owner) == 7
+  expect next_to_take_down(world, owner) == 9
+  while not world.calendar.is_spring() { world.calendar.step() }
+  expect next_to_take_down(world, owner) is none
+}
+
+test "a tree's owner that has taken in a string keeps its tree when the string goes" {
+  var world = sated_village()
+  for id in 7..world.birds.size { world.birds[id].doing = :away }
+  expect hang(edit world, vec2(69, 55))
+  _ = run_for(edit world, 15)
+  expect hang(edit world, vec2(96, 97))
+  expect world.owner_at(7) == 1 and next_to_take_down(world, 1) == 8
+
+  expect take_down(edit world, 7)
+  expect run_for(edit world, 10).all(event => event is :staked(_, 8)) and world.home_of(1) == 1
+}
+
+test "when a string goes, its owner gives up in the next tick, and no bird gets another bite" {
+  var world = sated_village()
+  expect hang(edit world, vec2(96, 97))
+  _ = run_for(edit world, 4)
+  owner = world.owner_at(7) else panic("nobody claimed it")
+  thieves = [BirdId(60), 61, 62]
+  for id in thieves { send_intruder(edit world, id, 7) }
+  while not thieves.any(id => world.birds[id].body.perched_ticks == 53) { world.step() }
+
+  expect take_down(edit world, 7)
+  world.step()
+  expect world.events == [:stripped(owner, 7)]
+  expect (thieves[..] + [owner]).all(id => world.birds[id].doing is :resting(_) | :fleeing(_, _))
+}
+
+test "birds that were on their way to claim or raid a string find nothing there" {
+  var world = sated_village()
+  expect hang(edit world, vec2(96, 97))
+  for id in 20..26 {
+    _ = world.ledger.burn(id, 2000)
+    flocks.join(edit world, id, 0)
+  }
+
+  world.flocks[0].target = 7
+  (world.flocks[0].plan, world.flocks[0].lead.at) = (:advancing, vec2(96, 40))
+  expect world.birds.any(bird => bird.doing == :settling(7)) and take_down(edit world, 7)
+  expect run_for(edit world, 5) == []
+  expect not world.birds.any(bird => bird.doing is :settling(_) | :flocking(_))
 }

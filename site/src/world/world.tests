@@ -54,7 +54,7 @@ test "birds that have eaten everything leave hungry, and a string brings some ba
   expect world.bites_at(7) < 96
 }
 
-type Meddling = wait | cold_snap | hang(x: u8, y: u8)
+type Meddling = wait | cold_snap | hang(x: u8, y: u8) | take_down(choice: u8)
 
 test "the rules hold at every tick, whatever the viewer does" (seed: u8, moves: [Meddling; 6]) {
   set_time_limit(300s)
@@ -64,6 +64,7 @@ test "the rules hold at every tick, whatever the viewer does" (seed: u8, moves: 
       :wait => {}
       :cold_snap => world.calendar.bring_cold_snap()
       :hang(x, y) => _ = strings.hang(edit world, vec2(F32(x), F32(y) / 2))
+      :take_down(choice) => take_one_down(edit world, choice)
     }
 
     for _ in 0..6 * ticks_per_second { step_and_check(edit world, edit onlooker, edit roll) }
@@ -72,7 +73,20 @@ test "the rules hold at every tick, whatever the viewer does" (seed: u8, moves: 
 
 test "they hold through a whole winter of meddling too" {
   set_time_limit(300s)
-  seed = each(1..7)
+  check_winter(each(1..7))
+}
+
+test "they hold through a whole winter in which strings are taken down" {
+  set_time_limit(300s)
+  check_winter(each(1..4), takes_down: true)
+}
+
+fn take_one_down(edit world: World, choice: Int) {
+  up = strings.still_up(world)
+  if not up.is_empty() { expect strings.take_down(edit world, up[choice % up.size]) }
+}
+
+fn check_winter(seed: Int, takes_down: Bool = false) {
   var world = World(seed), viewer = Dice(-seed), onlooker = Witness(world), roll = RollCall()
   for _ in 1..calendar.winter_ticks {
     if viewer.one_in(6000) { world.calendar.bring_cold_snap() }
@@ -80,6 +94,7 @@ test "they hold through a whole winter of meddling too" {
       _ = strings.hang(edit world, vec2(100, 60) + viewer.within(110))
     }
 
+    if takes_down and viewer.one_in(600) { take_one_down(edit world, viewer.below(1000)) }
     step_and_check(edit world, edit onlooker, edit roll)
   }
 
