@@ -11,8 +11,9 @@ import ../world/world { World }
 // checkpoint has any of it.
 const ticks_per_checkpoint = 5 * ticks_per_second
 
-// Something that the viewer does to the village.
-pub type Deed = hang(wanted: Vec2) | cold_snap
+// Something that the viewer does to the village. A string is chosen before it becomes a deed, so
+// that a replay takes the same one down whichever bird is being watched.
+pub type Deed = hang(wanted: Vec2) | take_down(site: Size) | cold_snap
 
 // The village at one tick, with what the panels and the picture remember by then.
 pub data Stage { world: World, journal: Journal = Journal(), scene: Scene = Scene() }
@@ -28,6 +29,7 @@ fn attempt(edit world: World, deed: Deed) -> Bool {
   if world.calendar.is_spring() { return false }
   match deed {
     :hang(wanted) => return strings.hang(edit world, wanted)
+    :take_down(site) => return strings.take_down(edit world, site)
     :cold_snap => world.calendar.bring_cold_snap()
   }
 
@@ -175,8 +177,13 @@ pub fn Timeline.go_to(edit self, wanted: Int) {
 
 // Returns false, and drops nothing, if it's refused.
 pub fn Timeline.meddle(edit self, deed: Deed) -> Bool {
-  spec has_room = deed is :cold_snap or strings.still_up(old @shown.world).size < 8
-  claim result == (has_room and not old @shown.world.calendar.is_spring())
+  spec is_possible = match deed {
+    :hang(_) => strings.still_up(old @shown.world).size < 8
+    :take_down(site) => strings.is_up(old @shown.world, site)
+    :cold_snap => true
+  }
+
+  claim result == (is_possible and not old @shown.world.calendar.is_spring())
   claim if not result { identical(self, old self) }
 
   // It's added to the deeds that the viewer has seen, and no other is kept.

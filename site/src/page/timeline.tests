@@ -77,16 +77,43 @@ test "a string is hung again in the same place, and only once, however often it'
   }
 }
 
-test "a ninth string drops nothing, and nor does a string or a snap in spring" {
+test "a string is taken down again at its own tick, however often it's replayed" {
+  var timeline = Timeline(1)
+  play_to(edit timeline, 600)
+  expect timeline.meddle(:hang(vec2(120, 42)))
+  play_to(edit timeline, 605)
+  expect timeline.meddle(:take_down(7)) and census(timeline) == (417, 7, 41)
+  play_to(edit timeline, 1200)
+  first_time = copy timeline.shown
+  for _ in 0..3 {
+    timeline.go_to(600)
+    for tick in 600..=606 {
+      expect census(timeline).0 == (if 601 <= tick <= 605 { 429 } else { 417 })
+      timeline.step()
+    }
+
+    play_to(edit timeline, 1200)
+    expect timeline.shown == first_time
+  }
+}
+
+test "a ninth string drops nothing, and nor does taking down what isn't up, or anything in spring" {
   set_time_limit(120s)
   var timeline = Timeline(1)
   play_to(edit timeline, 60)
   for _ in 0..8 { expect timeline.meddle(:hang(vec2(120, 42))) }
+  play_to(edit timeline, winter_ticks - 10)
+  expect timeline.meddle(:hang(vec2(120, 42)))
+  expect strings.still_up(timeline.shown.world) == [8, 15]
   play_to(edit timeline, winter_ticks + 600)
   for (tick, deed) in [
     (290, Deed.hang(vec2(30, 42))),
     (winter_ticks, :hang(vec2(30, 42))),
     (winter_ticks, :cold_snap),
+    (60, :take_down(7)),
+    (290, :take_down(6)),
+    (winter_ticks - 1, :take_down(7)),
+    (winter_ticks, :take_down(15)),
   ] {
     timeline.go_to(tick)
     before = copy timeline
@@ -111,6 +138,7 @@ fn straight_through(kept: [(Int, Deed)], last: Int, furthest: Int) -> Stage {
       if at != tick or tick == last < furthest { continue }
       match deed {
         :hang(wanted) => expect strings.hang(edit world, wanted)
+        :take_down(site) => expect strings.take_down(edit world, site)
         :cold_snap => world.calendar.bring_cold_snap()
       }
     }
@@ -127,7 +155,15 @@ table Span | ticks: Int {
   whole    | 300
 }
 
-type Move = play(Span) | back(Span) | on(Span) | to_deed(u8) | hang(u8) | snap | afresh
+type Move =
+  | play(Span)
+  | back(Span)
+  | on(Span)
+  | to_deed(u8)
+  | hang(u8)
+  | take_down(u8)
+  | snap
+  | afresh
 
 fn check_moves(moves: [Move]) {
   var timeline = Timeline(1), kept = List<(Int, Deed)>(), dropped = List<Reading>()
@@ -155,6 +191,12 @@ fn check_moves(moves: [Move]) {
         has_room = strings.still_up(timeline.shown.world).size < 8
         expect timeline.meddle(:hang(vec2(F32(x), 42))) == has_room
         if has_room { deed = :hang(vec2(F32(x), 42)) }
+      }
+      :take_down(number) => {
+        up = strings.still_up(timeline.shown.world)
+        site = if up.is_empty() { Int(number) } else { up[Int(number) % up.size] }
+        expect timeline.meddle(:take_down(site)) == up.has(site)
+        if up.has(site) { deed = :take_down(site) }
       }
       :snap => {
         expect timeline.meddle(:cold_snap)
@@ -188,6 +230,15 @@ test "they are too when deeds fall on a checkpoint, at the furthest moment, or a
     :hang(20), :back(:one), :play(:whole), :snap, :hang(90), :hang(90), :back(:one), :play(:one),
     :back(:short), :on(:whole), :play(:whole), :to_deed(1), :hang(150), :play(:whole), :play(:one),
     :to_deed(0), :afresh, :play(:whole), :play(:whole), :play(:short), :back(:one), :snap,
+  ])
+}
+
+test "they are too when strings are hung and taken down in one tick, or taken down while behind" {
+  set_time_limit(120s)
+  check_moves([
+    :hang(20), :take_down(0), :hang(20), :play(:whole), :hang(90), :take_down(0), :snap,
+    :play(:whole), :take_down(0), :to_deed(0), :take_down(7), :on(:whole), :play(:one),
+    :on(:whole), :to_deed(4), :take_down(0), :play(:short), :back(:whole), :take_down(0),
   ])
 }
 

@@ -48,7 +48,8 @@ pub fn Specks.follow(edit self, world: World, seconds: F32) {
   }
 
   for site in @sites_seen..world.orchard.sites.size {
-    @puff(place_of(world.orchard.sites[site].center), 50, 22)
+    // A string can be taken down in the tick in which it was hung.
+    if world.is_standing(site) { @puff(place_of(world.orchard.sites[site].center), 50, 22) }
   }
 
   @sites_seen = world.orchard.sites.size

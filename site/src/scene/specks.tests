@@ -33,3 +33,13 @@ test "an owner leaves a streak of its color behind it while it chases, and at no
 
   expect path.size > 30 and quiet_ticks > 40
 }
+
+test "a new string makes a puff of snow, unless it was taken down in the same tick" {
+  var world = sated_village(), specks = Specks()
+  for x in [F32(70), 120] { expect strings.hang(edit world, vec2(x, 42)) }
+  expect strings.take_down(edit world, 7)
+  world.step()
+  specks.follow(world, 1.0 / 60.0)
+  expect specks.specks.size == 50
+  expect specks.specks.all(speck => (speck.at - vec2(120, 42)).length() < 1)
+}
