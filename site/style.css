@@ -86,8 +86,16 @@ canvas { position: fixed; inset: 0; width: 100%; height: 100%; touch-action: non
   .toolbar { gap: 0; }
   .toolbar button { font-size: 0.8rem; }
   .toolbar button:not(.icon) { padding-inline: 0.5rem; }
-  .toolbar .primary svg, .help :is(.keys, .shortcuts) { display: none; }
+  .toolbar .take-down { width: 44px; }
+  .toolbar .primary svg, .toolbar .take-down span, .help :is(.keys, .shortcuts) { display: none; }
   .news { top: 7.2rem; left: 12px; max-width: none; justify-items: start; }
   .almanac:has(.behind) ~ .news { top: 9.25rem; }
   .news li:not(:first-child) { display: none; }
+}
+
+/* Six buttons of a finger's width are a little too many for the narrowest phones. */
+@media (max-width: 389px) {
+  .toolbar { width: max-content; max-width: calc(100vw - 8px); }
+  .toolbar .cold span { display: none; }
+  .toolbar button:not(.primary) { flex-shrink: 1; width: 44px; min-width: 0; }
 }

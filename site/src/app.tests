@@ -164,7 +164,7 @@ test "a tap hangs a string there, and a ninth is refused" {
   expect Int(bamboo.g) > Int(bamboo.b) + 30
 
   tab.set_gpu_drawing(false)
-  refusal = "All 8 strings are up. Wait for one to be eaten."
+  refusal = "All 8 strings are up. Take one down, or wait for one to be eaten."
   for _ in 0..7 { tab.click("Hang a string") }
   expect not tab.is_visible(refusal)
   tab.click("Hang a string")
@@ -548,7 +548,7 @@ test "whatever the last winter held, a new one looks the same, at the viewer's z
   (_, specks) = make_a_mess(used)
   used.set_gpu_drawing(false)
   for key in ["h", "h", "h", "h", "h", "h", "h", "h", "h", "o", "+", "f"] { used.press(key) }
-  expect used.is_visible("All 8 strings are up. Wait for one to be eaten.")
+  expect used.is_visible("All 8 strings are up. Take one down, or wait for one to be eaten.")
   draw_new_winter(used)
 
   fresh = open_village()

@@ -9,19 +9,19 @@ import ./world/world { World }
 
 with test_tabs
 
-fn behind(tab: BrowserTab) -> List<Text> { tab.texts(css(".behind > *")) }
+pub fn behind(tab: BrowserTab) -> List<Text> { tab.texts(css(".behind > *")) }
 
-fn census(tab: BrowserTab) -> Text { tab.texts(css(".census li")).join(", ") }
+pub fn census(tab: BrowserTab) -> Text { tab.texts(css(".census li")).join(", ") }
 
 // Reads the tick that's shown from the place of the strip's marker.
-fn tick_of(tab: BrowserTab) -> Int {
+pub fn tick_of(tab: BrowserTab) -> Int {
   style = tab.attribute(css(".marker"), "style") else panic("the marker has a place")
   percent = style.replace("left:", "").cut('%').0.trim().to_float() else panic("it's a number")
   (percent * 288.0).round().to_int_clamped()
 }
 
 // Opens the page at this speed, and draws nothing until it's asked for a picture.
-fn open_at(speed: Int) -> BrowserTab {
+pub fn open_at(speed: Int) -> BrowserTab {
   tab = open_village()
   tab.set_gpu_drawing(false)
   while not tab.is_visible("Speed {speed}×") { tab.press("f") }
@@ -29,7 +29,7 @@ fn open_at(speed: Int) -> BrowserTab {
 }
 
 // Plays up to just this tick, in frames that get shorter as it nears, and pauses.
-fn play_to(tab: BrowserTab, tick: Int, speed: Int = 4) {
+pub fn play_to(tab: BrowserTab, tick: Int, speed: Int = 4) {
   if tab.is_visible("Play") { tab.press("p") }
   for rate in [4, 20, 60 * speed] {
     tab.set_frame_rate(rate)
@@ -50,21 +50,21 @@ fn point_at_tick(tab: BrowserTab, tick: Int) {
   tab.point_at(css(".history"), F64(tick) / 120.0, -4.0)
 }
 
-fn tap_tick(tab: BrowserTab, tick: Int) {
+pub fn tap_tick(tab: BrowserTab, tick: Int) {
   point_at_tick(tab, tick)
   tab.pointer_down()
   tab.pointer_up()
 }
 
 // The strip's dots of one kind, by their ticks.
-fn marks(tab: BrowserTab, kind: Str) -> List<Int> {
+pub fn marks(tab: BrowserTab, kind: Str) -> List<Int> {
   path = tab.attribute(css(".history .{kind}"), "d") else ""
   places = path.split('M').list().filter_map(dot => dot.cut(',').0.to_float())
   places.map(x => (x * 120.0).round().to_int_clamped())
 }
 
 // Draws a frame, and reads a grid of its pixels.
-fn picture(tab: BrowserTab) -> List<TestColor> {
+pub fn picture(tab: BrowserTab) -> List<TestColor> {
   tab.set_gpu_drawing(true)
   wait(20ms)
   grid = List.filled_by(96, k => vec2(1 + F32(k % 12) * 17.3, 1 + F32(k / 12) * 16.1))
@@ -210,7 +210,7 @@ test "a ninth string is refused while behind, and drops nothing" {
 
   tap_tick(tab, 290)
   tab.click("Hang a string")
-  expect tab.is_visible("All 8 strings are up. Wait for one to be eaten.")
+  expect tab.is_visible("All 8 strings are up. Take one down, or wait for one to be eaten.")
   expect tick_of(tab) == 290 and behind(tab)[0] == "0:06 behind"
   tab.click("Back to now")
   expect picture(tab) == colors and tab.screen() == screen

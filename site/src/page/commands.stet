@@ -5,6 +5,7 @@ import ./session
 
 pub type Order =
   | hang
+  | take_down
   | tap
   | cold_snap
   | pause
@@ -18,6 +19,7 @@ pub type Order =
 
 pub const all: List<Command<Order>> = [
   Command { id: :hang, label: "Hang a string", keys: "h" },
+  Command { id: :take_down, label: "Take a string down", keys: "x" },
   Command { id: :tap, label: "Tap at the crosshair", keys: "t" },
   Command { id: :cold_snap, label: "Bring a cold snap", keys: "c" },
   Command { id: :pause, label: "Pause or play", keys: "p" },
@@ -40,6 +42,7 @@ pub fn hear(event: KeyEvent) {
 pub fn run(order: Order) {
   match order {
     :hang => session.hang_string_anywhere()
+    :take_down => session.take_string_down()
     :tap => crosshair.tap()
     :cold_snap => session.bring_cold_snap()
     :pause => session.pause_or_play()

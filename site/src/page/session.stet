@@ -27,13 +27,18 @@ pub var has_joined_in = false
 pub live winter = @history.shown.world
 pub live is_cold = @winter.calendar.is_cold()
 pub live is_spring = @winter.calendar.is_spring()
+pub live string_to_take = strings.next_to_take_down(@winter, @watched)
 
 // ## Time
 
 // This reads `history` itself, since asking for `winter` between ticks would copy it each time.
 pub fn step() {
   if @history.shown.world.calendar.ticks_to_next_winter() <= 0 { start_next_winter() }
+  taken = @history.shown.world.ledger.taken
   @history.step()
+
+  // A replay may have taken a string down.
+  if @history.shown.world.ledger.taken > taken { refuse_string.stop() }
   follow_watched_bird()
 }
 
@@ -92,11 +97,16 @@ fn hang_string(uv: Vec2) {
   if not @history.meddle(:hang(@lens.place_at(uv))) { refuse_string() }
 }
 
+pub fn take_string_down() {
+  site = @string_to_take else return
+  if @history.meddle(:take_down(site)) { refuse_string.stop() }
+}
+
 // Only a toast with a button can be taken down early, which stopping this action does.
 action refuse_string() {
   restart if running
 
-  refusal = "All {strings.most_strings} strings are up. Wait for one to be eaten."
+  refusal = "All {strings.most_strings} strings are up. Take one down, or wait for one to be eaten."
   _ = await toasts.show_with_button(refusal, "OK", duration: 5s)
 }
 

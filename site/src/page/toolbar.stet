@@ -12,13 +12,23 @@ pub view Toolbar() {
       "Hang a string"
     </button>
     <button
+      class="ghost take-down"
+      aria-label="Take a string down"
+      disabled={session.string_to_take is none}
+      on.click={run(:take_down)}
+    >
+      <Icon name={icons.scissors}/>
+      <span>"Take a string down"</span>
+    </button>
+    <button
       class="ghost cold"
+      aria-label="Cold snap"
       disabled={session.is_spring}
       aria-pressed={session.is_cold}
       on.click={run(:cold_snap)}
     >
       <Icon name={icons.snowflake}/>
-      "Cold snap"
+      <span>"Cold snap"</span>
     </button>
     <button
       class="ghost icon"

@@ -1,0 +1,163 @@
+// Taking a string down, by the page's own controls. world/strings.tests has the rules.
+import shading { Vec2, vec2 }
+import test_tabs { BrowserTab, css, open_blank_tab, wait }
+import ./going_back { behind, census, open_at, picture, play_to, tap_tick }
+import ./looking { color_at, is_orange, tap }
+
+with test_tabs
+
+const button = "Take a string down"
+const refusal = "All 8 strings are up. Take one down, or wait for one to be eaten."
+
+// These are pixels (480, 168) and (280, 168).
+const right_place = vec2(120, 42)
+const left_place = vec2(70, 42)
+
+fn persimmons(tab: BrowserTab) -> Text { tab.texts(css(".census li"))[0] }
+
+// Draws a frame, and says whether it has the fruit of a string at this place, and its rack's bar.
+fn string_seen(tab: BrowserTab, place: Vec2) -> (Bool, Bool) {
+  tab.set_gpu_drawing(true)
+  wait(20ms)
+  (fruit, bar) = (color_at(tab, place + vec2(-3.3, 1.3)), color_at(tab, place - vec2(1.6, 5)))
+  tab.set_gpu_drawing(false)
+  (is_orange(fruit), Int(bar.g) > Int(bar.b) + 30)
+}
+
+test "the button takes a string down at once with its rack, and is grayed out with none up" {
+  set_time_limit(480s)
+  tab = open_at(4)
+  play_to(tab, 600)
+  screen = tab.screen()
+  expect persimmons(tab) == "417 persimmons" and tab.is_disabled(button)
+  tab.press("x")
+  expect tab.screen() == screen
+
+  tap(tab, right_place)
+  expect persimmons(tab) == "429 persimmons"
+  play_to(tab, 605)
+  expect string_seen(tab, right_place) == (true, true)
+  tab.click(button)
+  expect census(tab) == "417 persimmons, 7 owners, 41 wanderers" and tab.is_disabled(button)
+  expect string_seen(tab, right_place) == (false, false)
+
+  // The button had the focus when it was grayed out, and the keys still work.
+  tab.press("h")
+  expect persimmons(tab) == "429 persimmons"
+}
+
+test "while a tree's owner is watched, the newest string goes, and then the one before" {
+  set_time_limit(480s)
+  tab = open_at(4)
+  play_to(tab, 600)
+  for place in [right_place, left_place] { tap(tab, place) }
+  expect persimmons(tab) == "441 persimmons"
+  for key in ["o", "x"] { tab.press(key) }
+  expect persimmons(tab) == "429 persimmons"
+  expect tab.texts(css("h2, .standing")) == ["Karo", "owner of the mill tree"]
+  expect string_seen(tab, left_place) == (false, false)
+  expect string_seen(tab, right_place) == (true, true)
+
+  for _ in 0..2 {
+    tab.press("x")
+    expect persimmons(tab) == "417 persimmons"
+  }
+
+  expect string_seen(tab, right_place) == (false, false)
+}
+
+test "the watched owner's string goes, and goes again in a replay whoever is watched" {
+  set_time_limit(480s)
+  tab = open_at(4)
+  play_to(tab, 60)
+  tap(tab, right_place)
+  play_to(tab, 300)
+  for place in [left_place, right_place] { tap(tab, place) }
+  expect tab.texts(css(".standing")) == ["owner of a string"]
+  tab.press("x")
+  expect string_seen(tab, right_place) == (false, false)
+  expect string_seen(tab, left_place) == (true, true)
+
+  tab.press("escape")
+  play_to(tab, 360)
+  (colors, screen) = (picture(tab), tab.screen())
+  tap_tick(tab, 240)
+  if each(false, true) { tab.press("o") }
+  play_to(tab, 360)
+  tab.press("escape")
+  expect picture(tab) == colors and tab.screen() == screen
+  expect string_seen(tab, right_place) == (false, false)
+}
+
+test "taking a string down clears the notice about a ninth, and makes room for another" {
+  set_time_limit(480s)
+  tab = open_at(4)
+  play_to(tab, 60)
+  for _ in 0..9 { tab.click("Hang a string") }
+  expect persimmons(tab) == "513 persimmons" and tab.is_visible(refusal)
+  tab.press("x")
+  expect persimmons(tab) == "501 persimmons" and not tab.is_visible(refusal)
+  tab.click("Hang a string")
+  expect persimmons(tab) == "513 persimmons" and not tab.is_visible(refusal)
+}
+
+test "a string that's taken down in a replay clears the notice too" {
+  set_time_limit(480s)
+  tab = open_at(4)
+  play_to(tab, 60)
+  for _ in 0..8 { tab.press("h") }
+  play_to(tab, 120)
+  tab.press("x")
+  play_to(tab, 180)
+  tap_tick(tab, 100)
+  tab.press("h")
+  play_to(tab, 120)
+  expect tab.is_visible(refusal)
+  play_to(tab, 121)
+  expect not tab.is_visible(refusal) and behind(tab)[0] == "0:01 behind"
+}
+
+test "no string can be taken down in spring" {
+  set_time_limit(900s)
+  tab = open_at(4)
+  play_to(tab, 28_790)
+  expect persimmons(tab) == "60 persimmons"
+  tab.click("Hang a string")
+  expect not tab.is_disabled(button)
+
+  // These are 70 frames of one tick each.
+  for key in ["f", "p"] { tab.press(key) }
+  wait(1s * 70 / 60)
+  tab.press("p")
+  expect tab.texts(css(".season")) == ["Spring"] and tab.is_disabled(button)
+  expect persimmons(tab) == "72 persimmons"
+  tab.press("x")
+  expect persimmons(tab) == "72 persimmons"
+}
+
+test "all six buttons fit on a phone, and each is wide enough for a finger" {
+  set_time_limit(480s)
+  tab = open_blank_tab()
+  tab.add_touch_screen()
+  tab.add_gpu()
+  tab.visit("/")
+  tab.set_gpu_drawing(false)
+  wait(50ms)
+  tab.press("p")
+  for width in [721, 720, 390, 389, 320] {
+    tab.resize(width, 640)
+    var edge = 0.0
+    for label in ["Hang a string", button, "Cold snap", "Play", "Speed 1×", "How it works"] {
+      box = tab.bounding_box(label)
+      expect box.x >= edge and box.width >= 40.0 and not tab.overflows_horizontally(label)
+      edge = box.x + box.width
+    }
+
+    expect edge <= F64(width)
+  }
+
+  tab.tap("Hang a string")
+  expect persimmons(tab) == "429 persimmons"
+  tab.tap(button)
+  expect persimmons(tab) == "417 persimmons"
+}
