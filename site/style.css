@@ -48,6 +48,7 @@ canvas { position: fixed; inset: 0; width: 100%; height: 100%; touch-action: non
 .history :is(path, polyline) { fill: none; vector-effect: non-scaling-stroke; }
 .history path { stroke-width: 5; stroke-linecap: round; }
 .history .strings { stroke: #4a2511; }
+.history .taken-down { stroke: #0b5d2e; stroke-linecap: square; }
 .history .snaps { stroke: #1f4fa8; }
 .history polyline { stroke: #3c3228; stroke-width: 1; }
 .marker { position: absolute; inset-block: -3px; width: 2px; margin-left: -1px; border-radius: 1px; background: var(--foreground); pointer-events: none; }

@@ -1,7 +1,7 @@
 // Taking a string down, by the page's own controls. world/strings.tests has the rules.
 import shading { Vec2, vec2 }
 import test_tabs { BrowserTab, css, open_blank_tab, wait }
-import ./going_back { behind, census, open_at, picture, play_to, tap_tick }
+import ./going_back { behind, census, marks, open_at, picture, play_to, tap_tick }
 import ./looking { color_at, is_orange, tap }
 
 with test_tabs
@@ -115,6 +115,56 @@ test "a string that's taken down in a replay clears the notice too" {
   expect tab.is_visible(refusal)
   play_to(tab, 121)
   expect not tab.is_visible(refusal) and behind(tab)[0] == "0:01 behind"
+}
+
+test "a string is hung and taken down again at the same ticks, and the strip marks both" {
+  set_time_limit(480s)
+  tab = open_at(4)
+  play_to(tab, 600)
+  tap(tab, right_place)
+  play_to(tab, 605)
+  tab.click(button)
+  play_to(tab, 1200)
+  (colors, screen) = (picture(tab), tab.screen())
+  for _ in 0..2 {
+    tab.press("[")
+    expect persimmons(tab) == "417 persimmons"
+    expect marks(tab, "strings") == [600] and marks(tab, "taken-down") == [605]
+    for tick in 601..=606 {
+      play_to(tab, tick)
+      expect persimmons(tab) == (if tick <= 605 { "429 persimmons" } else { "417 persimmons" })
+    }
+
+    play_to(tab, 1200)
+    expect picture(tab) == colors and tab.screen() == screen
+  }
+}
+
+test "while behind, X drops what's ahead only if it takes a string down" {
+  set_time_limit(480s)
+  tab = open_at(4)
+  play_to(tab, 600)
+  tap(tab, right_place)
+  play_to(tab, 1200)
+  tap_tick(tab, 300)
+  tab.press("x")
+  expect behind(tab)[0] == "0:15 behind" and tab.count(css("polyline")) == 0
+
+  play_to(tab, 605)
+  tab.press("x")
+  expect persimmons(tab) == "417 persimmons" and behind(tab) == []
+  expect tab.count(css("polyline")) == 1 and marks(tab, "taken-down") == [605]
+}
+
+test "three marks in one tick are each at a height of their own" {
+  set_time_limit(480s)
+  tab = open_at(4)
+  play_to(tab, 600)
+  for key in ["h", "x", "c"] { tab.press(key) }
+
+  // The strip is 8 units tall and 24 pixels, so these are 8 pixels apart, and each is 5 across.
+  expect ["strings", "taken-down", "snaps"].map(kind => tab.attribute(css(".{kind}"), "d") else "")
+    == ["M5.00,-1.36h0", "M5.00,-4.00h0", "M5.00,-6.64h0"]
 }
 
 test "no string can be taken down in spring" {

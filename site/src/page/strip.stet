@@ -35,7 +35,8 @@ pub view Strip() {
   var grip: Grip? = none
 
   live marker = x_of(session.history.tick)
-  live strings = dots(@deeds, F64(@tallest) * -0.17, deed => deed != :cold_snap)
+  live strings = dots(@deeds, F64(@tallest) * -0.17, deed => deed is :hang(_))
+  live taken_down = dots(@deeds, F64(@tallest) * -0.5, deed => deed is :take_down(_))
   live snaps = dots(@deeds, F64(@tallest) * -0.83, deed => deed == :cold_snap)
 
   fn follow(event: PointerEvent) {
@@ -76,6 +77,7 @@ pub view Strip() {
       }
       <polygon points={journal.outline(@readings)}/>
       <path class="strings" d={@strings}/>
+      <path class="taken-down" d={@taken_down}/>
       <path class="snaps" d={@snaps}/>
       if session.history.is_behind() {
         <rect
