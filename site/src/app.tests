@@ -260,7 +260,8 @@ test "the keys go from owner to owner, and open the help" {
   tab.press("escape")
   tab.press("?")
   expect tab.texts(css("h2")) == ["How it works"]
-  expect tab.texts(css("dialog strong"))[3..] == ["Go back", "Try another way"]
+  expect tab.texts(css("dialog strong"))[3..]
+    == ["Take a string down", "Go back", "Try another way"]
   tab.click("Back to the village")
   expect tab.count(css("h2")) == 0
 }

@@ -25,12 +25,16 @@ pub view Help() {
       " can hang strings of fruit, for a new owner or a greedy neighbor to take. A cold snap makes every bird hungrier, and drives more down from the hills. Scroll or pinch to look closer, and drag to look around."
     </p>
     <p>
+      <strong>"Take a string down"</strong>
+      " with the scissors, and its fruit goes with it. If you're watching the owner of a string, that's the one that goes. Otherwise it's the newest."
+    </p>
+    <p>
       <strong>"Go back"</strong>
-      " by tapping or dragging on the strip of owners, as far as you've been in this winter. Or choose a line of news, to watch its story from five seconds before. The winter then repeats, with your strings and cold snaps, which are the brown and blue dots. “Back to now” returns to the furthest moment."
+      " by tapping or dragging on the strip of owners, as far as you've been in this winter. Or choose a line of news, to watch its story from five seconds before. The winter then repeats, with your strings and cold snaps, which are the brown and blue dots. A green square is where you took a string down. “Back to now” returns to the furthest moment."
     </p>
     <p>
       <strong>"Try another way"</strong>
-      " by hanging a string or bringing a cold snap while you're behind. That drops all that's ahead, as “Start afresh from here” does. A thin line keeps the number of owners in the course that you dropped, until a new winter clears the strip."
+      " by hanging a string, taking one down or bringing a cold snap while you're behind. That drops all that's ahead, as “Start afresh from here” does. A thin line keeps the number of owners in the course that you dropped, until a new winter clears the strip."
     </p>
     <p class="keys">
       "The arrow keys look around too, and + and − zoom. With Shift, the arrows move a crosshair."
