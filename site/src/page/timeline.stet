@@ -26,6 +26,11 @@ fn Stage.step(edit self) {
 
 // Returns false if it's refused.
 fn attempt(edit world: World, deed: Deed) -> Bool {
+  // Whatever the viewer does, the seven trees keep their fruit.
+  claim every number, was in old world.ledger.fruit {
+    if was.site < 7 { world.ledger.fruit[number].bites == was.bites }
+  }
+
   if world.calendar.is_spring() { return false }
   match deed {
     :hang(wanted) => return strings.hang(edit world, wanted)

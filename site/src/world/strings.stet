@@ -88,8 +88,14 @@ pub spec fn is_up(world: World, site: Int) -> Bool {
 
 // The sites of the strings that still have fruit, with the newest last.
 pub fn still_up(world: World) -> List<Size> {
+  claim every site: Size { result.has(site) == is_up(world, site) }
+  claim every site in result { site <= result[result.size - 1] }
+
   var sites = List<Size>()
   for site in village.plots.size..world.orchard.sites.size {
+    invariant every other: Size { sites.has(other) == (other < site and is_up(world, other)) }
+    invariant every other in sites { other <= sites[sites.size - 1] < site }
+
     if world.is_standing(site) { sites.push(site) }
   }
 

@@ -47,6 +47,9 @@ pub fn World.step(edit self) {
     every _, held in @claims.held { owners.is_paying(self, held) }
   }
 
+  // Only the viewer takes fruit away.
+  claim Ledger.take_away never called
+
   @events.clear()
   @calendar.step()
   if @calendar.is_spring() {
