@@ -76,7 +76,7 @@ pub fn World.bites_at(self, site: Size) -> Int {
   @orchard.sites[site].fruit.sum(id => @ledger.fruit[id].bites)
 }
 
-// A tree stays when it's bare, but a string is taken down.
+// A tree stays when it's bare, but a string goes once its fruit is eaten or taken away.
 pub fn World.is_standing(self, site: Size) -> Bool {
   site < village.plots.size or @bites_at(site) > 0
 }
