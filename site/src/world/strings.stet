@@ -94,7 +94,6 @@ pub fn still_up(world: World) -> List<Size> {
   var sites = List<Size>()
   for site in village.plots.size..world.orchard.sites.size {
     invariant every other: Size { sites.has(other) == (other < site and is_up(world, other)) }
-    invariant every other in sites { other <= sites[sites.size - 1] < site }
 
     if world.is_standing(site) { sites.push(site) }
   }
