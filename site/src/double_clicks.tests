@@ -1,0 +1,83 @@
+// A second click that comes hard on the heels of one on a button or a line of news.
+import test_tabs { BoundingBox, BrowserTab, css, wait }
+import ./going_back { behind, census, marks, open_at, play_to, tick_of }
+
+with test_tabs
+
+type Pointer = mouse | finger
+
+// Clicks or taps whatever is at this pixel of the window.
+fn poke(tab: BrowserTab, pointer: Pointer, place: (F64, F64)) {
+  (x, y) = place
+  match pointer {
+    :mouse => {
+      tab.point_at(css("html"), x, y)
+      tab.pointer_down()
+      tab.pointer_up()
+    }
+    :finger => {
+      tab.finger_down(css("html"), x, y)
+      tab.finger_up()
+    }
+  }
+}
+
+fn poke_twice(tab: BrowserTab, pointer: Pointer, place: (F64, F64)) {
+  poke(tab, pointer, place)
+  wait(100ms)
+  poke(tab, pointer, place)
+}
+
+fn middle_of(box: BoundingBox) -> (F64, F64) { (box.x + box.width / 2.0, box.y + box.height / 2.0) }
+
+// The newest line is "Karo gives up the mill tree…".
+fn open_after_a_snap() -> BrowserTab {
+  tab = open_at(4)
+  play_to(tab, 1100)
+  tab.press("c")
+  play_to(tab, 1200)
+  tab
+}
+
+test "a double click on a line of news plays its story, and drops nothing" {
+  set_time_limit(480s)
+  (pointer, place) =
+    each((Pointer.mouse, (420.0, 24.0)), (:finger, (100.0, 150.0)), (:finger, (290.0, 120.0)))
+  tab = open_after_a_snap()
+  if pointer == :finger { tab.resize(390, 844) }
+  poke_twice(tab, pointer, place)
+  expect tab.texts(css("h2")) == ["Karo"] and tab.is_visible("Pause")
+  expect census(tab).starts_with("417 persimmons") and behind(tab).first() == "0:10 behind"
+  expect marks(tab, "snaps") == [1100]
+}
+
+test "a second click that comes a whole second later hangs a string" {
+  set_time_limit(480s)
+  tab = open_after_a_snap()
+  poke(tab, :mouse, (420.0, 24.0))
+  wait(1s)
+  poke(tab, :mouse, (420.0, 24.0))
+  expect census(tab).starts_with("429 persimmons") and behind(tab) == []
+}
+
+test "a double click on Back to now, or on the card's close button, hangs no string" {
+  set_time_limit(480s)
+  tab = open_at(4)
+  play_to(tab, 600)
+  for key in ["o", "["] { tab.press(key) }
+  poke_twice(tab, :mouse, middle_of(tab.bounding_box("Stop watching")))
+  expect tab.count(css("h2")) == 0 and census(tab).starts_with("417 persimmons")
+  expect behind(tab).first() == "0:10 behind"
+
+  play_to(tab, 1200)
+  tab.press("[")
+  poke_twice(tab, :mouse, middle_of(tab.bounding_box("Back to now")))
+  expect tick_of(tab) == 1200 and census(tab).starts_with("415 persimmons")
+}
+
+test "a double click on the speed button counts twice" {
+  set_time_limit(480s)
+  tab = open_at(1)
+  poke_twice(tab, each(Pointer.mouse, :finger), middle_of(tab.bounding_box("Speed 1×")))
+  expect tab.is_visible("Speed 4×")
+}
