@@ -81,3 +81,55 @@ test "a double click on the speed button counts twice" {
   poke_twice(tab, each(Pointer.mouse, :finger), middle_of(tab.bounding_box("Speed 1×")))
   expect tab.is_visible("Speed 4×")
 }
+
+// ## Any button, whatever comes to lie under the pointer
+
+// In any winter, these keys bring up those buttons.
+table Showing | keys: Str           | buttons: Str {
+  toolbar     | "[ h"               | ".toolbar button"
+  news        | "["                 | ".news button, .behind button"
+  card        | "o ["               | ".card-of-bird button, .behind button, .take-down:disabled"
+  notice      | "h h h h h h h h h" | ".toast button"
+  help        | "?"                 | "dialog button"
+}
+
+fn set_up(tab: BrowserTab, showing: Showing) {
+  for key in ["escape", "shift+n"] { tab.press(key) }
+  while not tab.is_visible("Speed 4×") { tab.press("f") }
+  play_to(tab, 2400)
+  for key in showing.keys.split(' ') { tab.press(key) }
+  if showing == :help { tab.focus("Back to the village") }
+  wait(600ms)
+}
+
+fn is_inside(place: (F64, F64), box: BoundingBox) -> Bool {
+  box.overlaps(BoundingBox { x: place.0 - 1.0, y: place.1 - 1.0, width: 2.0, height: 2.0 })
+}
+
+test "no second click near a button does anything, unless it's on that button" {
+  set_time_limit(1920s)
+  (pointer, width, height) = each((Pointer.mouse, 800, 500), (:finger, 390, 844))
+  tab = open_at(4)
+  tab.resize(width, height)
+  for showing in Showing.all {
+    var number = 0
+    loop {
+      set_up(tab, showing)
+      box = tab.bounding_boxes(css(showing.buttons)).get(number) else break
+      number += 1
+
+      // The first click is near a corner, so that the second can reach the button's neighbors.
+      (x, y) = (box.x + 6.0, box.y + 6.0)
+      poke(tab, pointer, (x, y))
+      wait(450ms)
+      is_still_there = tab.bounding_boxes(css("button")).has(box)
+      before = (tab.screen(), tick_of(tab))
+      for (across, down) in [(0.0, 0.0), (-17.0, 0.0), (0.0, -19.0), (-13.0, -13.0), (13.0, 13.0)] {
+        place = (max(x + across, 0.0), max(y + down, 0.0))
+        if is_still_there and is_inside(place, box) { continue }
+        poke(tab, pointer, place)
+        expect (tab.screen(), tick_of(tab)) == before
+      }
+    }
+  }
+}
