@@ -6,6 +6,7 @@ import ./page/almanac { Almanac, Farewell, News }
 import ./page/card { Card }
 import ./page/commands
 import ./page/crosshair { Crosshair }
+import ./page/double_clicks
 import ./page/help { Help, Hint }
 import ./page/player
 import ./page/pointer
@@ -15,6 +16,12 @@ import ./page/toolbar { Toolbar }
 view Page() {
   <main
     class="light"
+    on.mount={double_clicks.listen()}
+    on.pointerdown={double_clicks.judge(event)}
+    // A grayed button gets only the first of these, and one that a finger just misses may get only
+    // the second.
+    on.pointerup={double_clicks.remember(event)}
+    on.mouseup={double_clicks.remember(event)}
     on.keydown={
       commands.hear(event)
       pointer.press_key(event)

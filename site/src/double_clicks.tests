@@ -1,6 +1,6 @@
 // A second click that comes hard on the heels of one on a button or a line of news.
 import test_tabs { BoundingBox, BrowserTab, css, wait }
-import ./going_back { behind, census, marks, open_at, play_to, tick_of }
+import ./going_back { behind, census, marks, open_undrawn, play_to, tick_of }
 
 with test_tabs
 
@@ -8,15 +8,18 @@ type Pointer = mouse | finger
 
 // Clicks or taps whatever is at this pixel of the window.
 fn poke(tab: BrowserTab, pointer: Pointer, place: (F64, F64)) {
-  (x, y) = place
+  // While the help is open, a test can point only by way of that.
+  top = css(if tab.count(css("dialog")) > 0 { "dialog" } else { "html" })
+  corner = tab.bounding_box(top)
+  (x, y) = (place.0 - corner.x, place.1 - corner.y)
   match pointer {
     :mouse => {
-      tab.point_at(css("html"), x, y)
+      tab.point_at(top, x, y)
       tab.pointer_down()
       tab.pointer_up()
     }
     :finger => {
-      tab.finger_down(css("html"), x, y)
+      tab.finger_down(top, x, y)
       tab.finger_up()
     }
   }
@@ -32,7 +35,7 @@ fn middle_of(box: BoundingBox) -> (F64, F64) { (box.x + box.width / 2.0, box.y +
 
 // The newest line is "Karo gives up the mill tree…".
 fn open_after_a_snap() -> BrowserTab {
-  tab = open_at(4)
+  tab = open_undrawn(800, 500)
   play_to(tab, 1100)
   tab.press("c")
   play_to(tab, 1200)
@@ -62,7 +65,7 @@ test "a second click that comes a whole second later hangs a string" {
 
 test "a double click on Back to now, or on the card's close button, hangs no string" {
   set_time_limit(480s)
-  tab = open_at(4)
+  tab = open_undrawn(800, 500)
   play_to(tab, 600)
   for key in ["o", "["] { tab.press(key) }
   poke_twice(tab, :mouse, middle_of(tab.bounding_box("Stop watching")))
@@ -77,7 +80,8 @@ test "a double click on Back to now, or on the card's close button, hangs no str
 
 test "a double click on the speed button counts twice" {
   set_time_limit(480s)
-  tab = open_at(1)
+  tab = open_undrawn(800, 500)
+  tab.press("f")
   poke_twice(tab, each(Pointer.mouse, :finger), middle_of(tab.bounding_box("Speed 1×")))
   expect tab.is_visible("Speed 4×")
 }
@@ -109,8 +113,7 @@ fn is_inside(place: (F64, F64), box: BoundingBox) -> Bool {
 test "no second click near a button does anything, unless it's on that button" {
   set_time_limit(1920s)
   (pointer, width, height) = each((Pointer.mouse, 800, 500), (:finger, 390, 844))
-  tab = open_at(4)
-  tab.resize(width, height)
+  tab = open_undrawn(width, height, is_phone: pointer == :finger)
   for showing in Showing.all {
     var number = 0
     loop {
@@ -132,4 +135,47 @@ test "no second click near a button does anything, unless it's on that button" {
       }
     }
   }
+}
+
+test "a second click counts once it's over half a second later, or over twenty pixels away" {
+  set_time_limit(480s)
+  tab = open_undrawn(800, 500)
+  play_to(tab, 60)
+  for (later, below, strings) in [(490ms, 20.0, 0), (510ms, 20.0, 1), (100ms, 21.0, 1)] {
+    wait(1s)
+    tab.press("[")
+    (x, y) = middle_of(tab.bounding_box("Back to now"))
+    poke(tab, :mouse, (x.round(), y.round()))
+    wait(later)
+    poke(tab, :mouse, (x.round(), y.round() + below))
+    expect census(tab).starts_with("{417 + 12 * strings} persimmons")
+    tab.press("x")
+  }
+}
+
+test "a key or a drag that comes just after a click still counts" {
+  set_time_limit(480s)
+  tab = open_undrawn(800, 500)
+  play_to(tab, 2400)
+  tab.press("[")
+  (box, strip) = (tab.bounding_box("Back to now"), tab.bounding_box(css(".history")))
+  poke(tab, :mouse, (box.x + 6.0, box.y + 1.0))
+  tab.point_at(css("html"), box.x + 6.0, box.y - 18.5)
+  tab.pointer_down()
+  expect tick_of(tab) == 2400
+  tab.press_in("Speed 4×", "enter")
+  expect tab.is_visible("Speed 1×")
+  tab.point_at(css("html"), strip.x, strip.y)
+  expect tick_of(tab) < 100
+}
+
+test "a double click on How it works leaves it open, and a later click outside closes it" {
+  set_time_limit(480s)
+  tab = open_undrawn(800, 1200)
+  place = middle_of(tab.bounding_box("How it works"))
+  poke_twice(tab, :mouse, place)
+  expect tab.texts(css("h2")) == ["How it works"]
+  wait(1s)
+  poke(tab, :mouse, place)
+  expect tab.count(css("h2")) == 0
 }

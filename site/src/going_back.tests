@@ -28,6 +28,19 @@ pub fn open_at(speed: Int) -> BrowserTab {
   tab
 }
 
+// Opens it at 4×, for a test that reads only the panels. Drawing even one frame takes seconds.
+pub fn open_undrawn(width: Int, height: Int, is_phone: Bool = false) -> BrowserTab {
+  tab = open_blank_tab()
+  if is_phone { tab.add_touch_screen() }
+  tab.add_gpu()
+  tab.resize(width, height)
+  tab.visit("/")
+  tab.set_gpu_drawing(false)
+  wait(50ms)
+  for _ in 0..2 { tab.press("f") }
+  tab
+}
+
 // Plays up to just this tick, in frames that get shorter as it nears, and pauses.
 pub fn play_to(tab: BrowserTab, tick: Int, speed: Int = 4) {
   if tab.is_visible("Play") { tab.press("p") }

@@ -2,6 +2,7 @@
 import widgets/dialog
 import widgets/shortcuts
 import ./commands { run }
+import ./double_clicks
 
 pub view Hint() {
   <p class="panel caption">
@@ -10,7 +11,7 @@ pub view Hint() {
 }
 
 pub view Help() {
-  <dialog.Dialog class="help" aria-label="How it works" on.close={run(:help)}>
+  <dialog.Dialog class="help" aria-label="How it works" on.close={run(:help)} on.pointerdown={double_clicks.judge(event)}>
     <h2 tabindex="-1" autofocus>"How it works"</h2>
     <p>
       <strong>"Owners"</strong>

@@ -2,6 +2,7 @@
 import shading { Vec2, vec2 }
 import extra/gestures { Motion }
 import ./crosshair
+import ./double_clicks
 import ./session
 
 var pointers = gestures.Pointers.new()
@@ -16,7 +17,8 @@ fn apply(motion: Motion, event: PointerEvent) {
 }
 
 pub fn press(event: PointerEvent) {
-  crosshair.put_away()
+  double_clicks.judge(event)
+  if not double_clicks.is_stray { crosshair.put_away() }
   @pointers.press(event)
 }
 
@@ -25,7 +27,8 @@ pub fn move(event: PointerEvent) {
 }
 
 pub fn lift(event: PointerEvent) {
-  if @pointers.lift(event) and event.button == 0 { session.tap(in_window(event.x, event.y, event)) }
+  is_tap = @pointers.lift(event) and event.button == 0
+  if is_tap and not double_clicks.is_stray { session.tap(in_window(event.x, event.y, event)) }
 }
 
 pub fn cancel(event: PointerEvent) { @pointers.cancel(event) }

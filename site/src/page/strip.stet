@@ -1,4 +1,5 @@
 // The strip of owners, which is also the winter's timeline.
+import ./double_clicks
 import ./journal { readings_per_winter, ticks_per_reading }
 import ./session
 import ./timeline { Deed }
@@ -40,7 +41,7 @@ pub view Strip() {
   live snaps = dots(@deeds, F64(@tallest) * -0.83, deed => deed == :cold_snap)
 
   fn follow(event: PointerEvent) {
-    if @grip is some(grip) and grip.pointer == event.id {
+    if @grip is some(grip) and grip.pointer == event.id and not double_clicks.is_stray {
       session.go_to(tick_under(event), grip.watched)
     }
   }
@@ -53,6 +54,7 @@ pub view Strip() {
     class="timeline"
     on.pointerdown={
       if event.button != 0 { return }
+      double_clicks.judge(event)
       @grip = Grip { pointer: event.id, watched: session.watched }
       follow(event)
     }
