@@ -1,7 +1,9 @@
 // Taking a string down, by the page's own controls. world/strings.tests has the rules.
 import shading { Vec2, vec2 }
 import test_tabs { BrowserTab, css, open_blank_tab, wait }
-import ./going_back { behind, census, marks, open_at, picture, play_to, tap_tick }
+import ./going_back {
+  behind, census, marks, open_at, open_undrawn, picture, play_to, tap_tick, tick_of,
+}
 import ./looking { color_at, is_orange, tap }
 
 with test_tabs
@@ -154,6 +156,50 @@ test "while behind, X drops what's ahead only if it takes a string down" {
   tab.press("x")
   expect persimmons(tab) == "417 persimmons" and behind(tab) == []
   expect tab.count(css("polyline")) == 1 and marks(tab, "taken-down") == [605]
+}
+
+// Presses O until the card has this name.
+fn watch_owner(tab: BrowserTab, name: Str) {
+  for _ in 0..15 {
+    if tab.texts(css("h2")).first() != name { tab.press("o") }
+  }
+
+  expect tab.texts(css("h2")) == [name]
+}
+
+fn news(tab: BrowserTab) -> List<Text> { tab.texts(css(".news li")) }
+
+test "an owner that's left with no fruit gives up as its string goes, and once in a replay" {
+  set_time_limit(480s)
+  tab = open_undrawn(800, 500)
+  play_to(tab, 60)
+  tap(tab, right_place)
+  play_to(tab, 3000)
+  watch_owner(tab, "Kaki")
+  tab.press("x")
+  expect tick_of(tab) == 3000 and census(tab) == "403 persimmons, 7 owners, 41 wanderers"
+  expect tab.texts(css(".standing"))[0].ends_with("wanderer")
+  tab.press("escape")
+  story = "Kaki has nothing left to guard."
+  expect news(tab)[0] == story
+
+  play_to(tab, 3600)
+  tab.press("[")
+  expect census(tab).starts_with("415 persimmons, 8 owners") and not news(tab).has(story)
+  play_to(tab, 3001)
+  expect census(tab).contains(" 7 owners") and news(tab).count(line => line == story) == 1
+}
+
+test "so does one whose cost is left above its saving" {
+  set_time_limit(480s)
+  tab = open_undrawn(800, 500)
+  play_to(tab, 60)
+  tap(tab, vec2(170, 42))
+  play_to(tab, 4420)
+  tab.press("x")
+  expect tick_of(tab) == 4420 and census(tab) == "376 persimmons, 5 owners, 43 wanderers"
+  expect news(tab)[0].starts_with("Sabo gives up ")
+  expect news(tab)[0].ends_with(" after spending 1.6 bites to save none.")
 }
 
 test "three marks in one tick are each at a height of their own" {
