@@ -11,7 +11,12 @@ pub view Hint() {
 }
 
 pub view Help() {
-  <dialog.Dialog class="help" aria-label="How it works" on.close={run(:help)} on.pointerdown={double_clicks.judge(event)}>
+  <dialog.Dialog
+    class="help"
+    aria-label="How it works"
+    on.close={run(:help)}
+    on.pointerdown={double_clicks.judge(event)}
+  >
     <h2 tabindex="-1" autofocus>"How it works"</h2>
     <p>
       <strong>"Owners"</strong>
