@@ -4,6 +4,7 @@ import shading { Vec2 }
 import ./journal { Journal, Reading }
 import ../scene/scene { Scene }
 import ../world/calendar { ticks_per_second }
+import ../world/owners { is_paying }
 import ../world/strings
 import ../world/world { World }
 
@@ -30,6 +31,10 @@ fn attempt(edit world: World, deed: Deed) -> Bool {
   claim every number, was in old world.ledger.fruit {
     if was.site < 7 { world.ledger.fruit[number].bites == was.bites }
   }
+
+  // Nor does it leave any owner with no fruit, or with a cost above its saving.
+  spec were_paying = every _, held in old world.claims.held { is_paying(old world, held) }
+  claim every _, held in world.claims.held { not were_paying or is_paying(world, held) }
 
   if world.calendar.is_spring() { return false }
   match deed {

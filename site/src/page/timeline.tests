@@ -2,6 +2,7 @@ import shading { vec2 }
 import ./words
 import ../world/calendar { winter_ticks }
 import ../world/migration
+import ../world/owners
 
 fn play_to(edit timeline: Timeline, tick: Int) {
   while timeline.tick < tick { timeline.step() }
@@ -216,6 +217,16 @@ fn check_moves(moves: [Move]) {
     expect timeline.shown == straight_through(kept, tick, furthest)
     expect timeline.readings() == straight_through(kept, furthest, furthest).journal.readings
     expect timeline.dropped == dropped
+    check_owners(timeline.shown.world)
+  }
+}
+
+// Whenever the viewer might look, each owner has fruit, and a cost that's no more than its saving.
+fn check_owners(world: World) {
+  for id, held in world.claims.held {
+    (cost, saving) = owners.balance(world, id)
+    expect cost <= saving
+    expect world.ledger.fruit.any(fruit => fruit.bites > 0 and held.circle.contains(fruit.point))
   }
 }
 
