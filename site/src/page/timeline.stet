@@ -25,6 +25,13 @@ fn Stage.step(edit self) {
   @scene.follow(@world)
 }
 
+// Shows what a deed has done without waiting for a tick, since the page may be paused. `told` is
+// how many events there were before it.
+fn Stage.catch_up(edit self, told: Size) {
+  @journal.tell(@world.events[told..], @world)
+  @scene.catch_up(@world)
+}
+
 // Returns false if it's refused.
 fn attempt(edit world: World, deed: Deed) -> Bool {
   // Whatever the viewer does, the seven trees keep their fruit.
@@ -33,8 +40,12 @@ fn attempt(edit world: World, deed: Deed) -> Bool {
   }
 
   // Nor does it leave any owner with no fruit, or with a cost above its saving.
-  spec were_paying = every _, held in old world.claims.held { is_paying(old world, held) }
-  claim every _, held in world.claims.held { not were_paying or is_paying(world, held) }
+  claim every id, held in world.claims.held {
+    if held.recent() returns _ {
+      old world.claims.held.get(id) == held
+        and (is_paying(world, held) or not is_paying(old world, held))
+    }
+  }
 
   if world.calendar.is_spring() { return false }
   match deed {
@@ -56,7 +67,9 @@ fn Stage.redo(edit self, deeds: Deeds, tick: Size) {
   for at, deed in done {
     invariant identical(@world, after(old @world, done[..at]))
 
+    told = @world.events.size
     _ = attempt(edit @world, deed)
+    @catch_up(told)
   }
 }
 
@@ -206,9 +219,11 @@ pub fn Timeline.meddle(edit self, deed: Deed) -> Bool {
   }
 
   var changed = @shown.world
+  told = changed.events.size
   if not attempt(edit changed, deed) { return false }
   @start_afresh()
   @shown.world = changed
+  @shown.catch_up(told)
   spec kept = @deeds
   @deeds.get_or_insert(@tick, []).push(deed)
   proof later_deeds_change_nothing(@checkpoints[0].world, @deeds, kept, @tick)

@@ -8,6 +8,7 @@ import shading {
 }
 import ./light { Light }
 import ../rules/ledger { BirdId }
+import ../world/calendar { tick_seconds }
 import ../world/orchard { place_of }
 import ../world/owners
 import ../world/world { World }
@@ -49,6 +50,15 @@ pub fn Territories.follow(edit self, world: World, seconds: F32) {
 
   for edit ring in @rings { ring.follow(world, seconds) }
   @rings.retain(ring => ring.gone < 1)
+}
+
+// Frays each ring by its owner's sums, with no time passing. One whose owner has just given up is
+// left as a tick would leave it, starting to blow apart.
+pub fn Territories.catch_up(edit self, world: World) {
+  for edit ring in @rings {
+    if ring.gone > 0 { continue }
+    ring.follow(world, if world.claims.held.has(ring.owner) { 0 } else { tick_seconds })
+  }
 }
 
 fn Ring.follow(edit self, world: World, seconds: F32) {

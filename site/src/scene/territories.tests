@@ -3,6 +3,7 @@ import ./sky
 import ../rules/guarding { Survey, Tally }
 import ../world/calendar { Calendar }
 import ../world/helpers { old_tree }
+import ../world/strings
 
 // Gives the rings time to catch up with a world that stands still.
 fn settle(edit rings: Territories, world: World, seconds: Int = 3) {
@@ -101,6 +102,31 @@ test "the ring of an owner that's left with no fruit is fully frayed too" {
   world.step()
   rings.follow(world, 1.0 / 60.0)
   expect rings.rings.filter(ring => ring.strain == 1).map(ring => ring.owner) == [old_tree]
+}
+
+test "with no tick, a string that's taken down frays each ring by its owner's new sums" {
+  var world = helpers.sated_village(), rings = Territories()
+  expect strings.hang(edit world, vec2(96, 97))
+  _ = helpers.run_for(edit world, 4)
+  for id in 7..world.birds.size {
+    if not world.claims.held.has(id) { world.birds[id].doing = :away }
+  }
+
+  // The lane tree's owner takes in this one, and is left with its tree.
+  expect strings.hang(edit world, vec2(69, 55))
+  _ = helpers.run_for(edit world, 15)
+  world.claims.note(1, Tally { cost: 9000 })
+  settle(edit rings, world)
+  before = copy rings.rings
+  for site in [7, 8] {
+    expect strings.take_down(edit world, site)
+    rings.catch_up(world)
+  }
+
+  (cost, saving) = owners.balance(world, 1)
+  expect rings.rings[1] == Ring { ..before[1], strain: F32(cost) / F32(saving) }
+  expect rings.rings[1].strain > before[1].strain and rings.rings[2..7] == before[2..7]
+  expect rings.rings[7].strain == 1 and 0 < rings.rings[7].gone < 0.015
 }
 
 fn brightness(color: Rgb) -> F32 {

@@ -208,6 +208,26 @@ pub fn do_sums(edit world: World, id: BirdId) {
   if world.claims.held.has(id) { weigh(edit world, id) }
 }
 
+// Call this if fruit goes between two ticks. No owner moves its border or forgets anything.
+pub fn weigh_all(edit world: World) {
+  claim every id: BirdId {
+    is_kept = old world.claims.held.get(id) is some(was) and is_paying(old world, was)
+    world.claims.held.get(id) == if is_kept { old world.claims.held.get(id) } else { none }
+  }
+
+  claim identical(world.ledger, old world.ledger)
+
+  for id in 0..ledger.bird_count {
+    invariant every other: BirdId {
+      is_kept =
+        other >= id or (old world.claims.held.get(other) is some(was) and is_paying(old world, was))
+      world.claims.held.get(other) == if is_kept { old world.claims.held.get(other) } else { none }
+    }
+
+    if world.claims.held.has(id) { weigh(edit world, id) }
+  }
+}
+
 fn review(edit world: World, id: BirdId) {
   // It's judged on what it remembers, and on the fruit that really is in its claim.
   claim world.claims.held.has(id) == is_paying(old world, old world.claims.held[id])

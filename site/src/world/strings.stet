@@ -1,6 +1,7 @@
 // The strings of persimmons that the viewer hangs and takes down.
 import shading { Vec2, direction, vec2 }
 import ./orchard { place_of }
+import ./owners { is_paying }
 import ./village
 import ./world { World }
 import ../rules/ledger { BirdId }
@@ -28,6 +29,12 @@ const clearance: F32 = 6.5
 pub fn hang(edit world: World, wanted: Vec2) -> Bool {
   // Every bird is still the owner of what it was.
   claim every id in 0..ledger.bird_count { world.home_of(id) == old world.home_of(id) }
+
+  // More fruit can only make a claim pay better.
+  claim identical(world.claims, old world.claims)
+  claim every _, held in world.claims.held {
+    if held.recent() returns _ and is_paying(old world, held) { is_paying(world, held) }
+  }
 
   if world.calendar.is_spring() or still_up(world).size >= most_strings { return false }
   center = free_spot_near(world, wanted)
@@ -61,11 +68,20 @@ pub fn next_to_take_down(world: World, watched: BirdId?) -> Size? {
 }
 
 // Takes away the string at this site with its fruit, unless there's none or the winter is over. To
-// the birds, it's as if it had been eaten bare.
+// the birds, it's as if it had been eaten bare. The news of any owner that gives up is added to the
+// latest tick's events.
 pub fn take_down(edit world: World, site: Size) -> Bool {
   claim result == (is_up(old world, site) and not old world.calendar.is_spring())
   claim if not result { identical(world, old world) }
-  claim identical(world, World { ..old world, ledger: world.ledger })
+  claim identical(world, World {
+    ..old world,
+    ledger: world.ledger,
+    claims: world.claims,
+    birds: world.birds,
+    dice: world.dice,
+    events: world.events,
+  })
+
   claim world.ledger.reserves == old world.ledger.reserves
   claim every number, was in old world.ledger.fruit {
     world.ledger.fruit[number].bites == (if result and was.site == site { 0 } else { was.bites })
@@ -76,8 +92,15 @@ pub fn take_down(edit world: World, site: Size) -> Bool {
     if was.site < 7 { identical(world.ledger.fruit[number], was) }
   }
 
+  // An owner goes at once if what's left doesn't pay, and otherwise its claim is just as it was.
+  claim every _, held in world.claims.held { not result or is_paying(world, held) }
+  claim every id, was in old world.claims.held {
+    if is_paying(world, was) { world.claims.held.get(id) == was }
+  }
+
   if world.calendar.is_spring() or not still_up(world).has(site) { return false }
   world.ledger.take_away(site)
+  owners.weigh_all(edit world)
   true
 }
 

@@ -109,7 +109,7 @@ test "the one to go is the watched owner's string while that's up, and otherwise
   expect next_to_take_down(world, none) == 9
   expect next_to_take_down(world, 0) == 9 and next_to_take_down(world, 20) == 9
 
-  expect take_down(edit world, 7) and world.home_of(owner) == 7
+  expect take_down(edit world, 7) and world.home_of(owner) is none
   expect next_to_take_down(world, owner) == 9
   while not world.calendar.is_spring() { world.calendar.step() }
   expect next_to_take_down(world, owner) is none
@@ -127,7 +127,7 @@ test "a tree's owner that has taken in a string keeps its tree when the string g
   expect run_for(edit world, 10).all(event => event is :staked(_, 8)) and world.home_of(1) == 1
 }
 
-test "when a string goes, its owner gives up in the next tick, and no bird gets another bite" {
+test "when a string goes, its owner gives up at once, and no bird gets another bite" {
   var world = sated_village()
   expect hang(edit world, vec2(96, 97))
   _ = run_for(edit world, 4)
@@ -136,9 +136,10 @@ test "when a string goes, its owner gives up in the next tick, and no bird gets 
   for id in thieves { send_intruder(edit world, id, 7) }
   while not thieves.any(id => world.birds[id].body.perched_ticks == 53) { world.step() }
 
-  expect take_down(edit world, 7)
+  world.events.clear()
+  expect take_down(edit world, 7) and world.events == [:stripped(owner, 7)]
   world.step()
-  expect world.events == [:stripped(owner, 7)]
+  expect world.events == []
   expect (thieves[..] + [owner]).all(id => world.birds[id].doing is :resting(_) | :fleeing(_, _))
 }
 

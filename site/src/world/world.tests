@@ -64,7 +64,7 @@ test "the rules hold at every tick, whatever the viewer does" (seed: u8, moves: 
       :wait => {}
       :cold_snap => world.calendar.bring_cold_snap()
       :hang(x, y) => _ = strings.hang(edit world, vec2(F32(x), F32(y) / 2))
-      :take_down(choice) => take_one_down(edit world, choice)
+      :take_down(choice) => take_one_down(edit world, edit onlooker, choice)
     }
 
     for _ in 0..6 * ticks_per_second { step_and_check(edit world, edit onlooker, edit roll) }
@@ -81,9 +81,16 @@ test "they hold through a whole winter in which strings are taken down" {
   check_winter(each(1..4), takes_down: true)
 }
 
-fn take_one_down(edit world: World, choice: Int) {
-  up = strings.still_up(world)
-  if not up.is_empty() { expect strings.take_down(edit world, up[choice % up.size]) }
+fn take_one_down(edit world: World, edit onlooker: Witness, choice: Int) {
+  (up, told, before) = (strings.still_up(world), world.events.size, Snapshot(world))
+  if up.is_empty() { return }
+  expect strings.take_down(edit world, up[choice % up.size])
+  onlooker.follow_taking_down(world.events[told..], world)
+
+  // No bird stirs but an owner that has given up.
+  for id, was in before.birds {
+    expect world.birds[id] == was or (before.claims.held.has(id) and not world.claims.held.has(id))
+  }
 }
 
 fn check_winter(seed: Int, takes_down: Bool = false) {
@@ -94,7 +101,10 @@ fn check_winter(seed: Int, takes_down: Bool = false) {
       _ = strings.hang(edit world, vec2(100, 60) + viewer.within(110))
     }
 
-    if takes_down and viewer.one_in(600) { take_one_down(edit world, viewer.below(1000)) }
+    if takes_down and viewer.one_in(600) {
+      take_one_down(edit world, edit onlooker, viewer.below(1000))
+    }
+
     step_and_check(edit world, edit onlooker, edit roll)
   }
 
