@@ -198,8 +198,44 @@ test "so does one whose cost is left above its saving" {
   play_to(tab, 4420)
   tab.press("x")
   expect tick_of(tab) == 4420 and census(tab) == "376 persimmons, 5 owners, 43 wanderers"
-  expect news(tab)[0].starts_with("Sabo gives up ")
-  expect news(tab)[0].ends_with(" after spending 1.6 bites to save none.")
+  expect news(tab)[0] == "Sabo gives up the mill tree after spending 1.6 bites to save none."
+}
+
+test "an owner that has outlived its string loses the one that it's guarding now" {
+  set_time_limit(480s)
+  tab = open_undrawn(800, 500)
+  for (tick, place) in [(60, vec2(185, 74)), (660, vec2(198, 74)), (19_700, left_place)] {
+    play_to(tab, tick)
+    tap(tab, place)
+  }
+
+  expect persimmons(tab) == "225 persimmons"
+  watch_owner(tab, "Riro")
+  expect tab.texts(css(".standing")) == ["owner of a string"]
+  tab.press("x")
+  expect census(tab) == "220 persimmons, 7 owners, 41 wanderers"
+}
+
+test "one that's left with part of a tree is that tree's owner, and keeps its color" {
+  set_time_limit(480s)
+  tab = open_undrawn(800, 500)
+  play_to(tab, 60)
+  tap(tab, vec2(30, 42))
+  play_to(tab, 1500)
+  watch_owner(tab, "Riro")
+  color = tab.attribute(css(".card-of-bird .swatch circle"), "stroke")
+  tab.press("x")
+  expect census(tab).contains(" 7 owners")
+  expect tab.texts(css(".standing")) == ["owner of the lane tree"]
+  expect tab.attribute(css(".card-of-bird .swatch circle"), "stroke") == color
+
+  tab.press("escape")
+  play_to(tab, 12_326)
+  expect persimmons(tab) == "284 persimmons"
+  expect news(tab)[0] == "A flock of 7 falls on Riro at the lane tree."
+  expect tab.attribute(css(".news li:first-child circle"), "stroke") == color
+  play_to(tab, 12_955)
+  expect news(tab)[0] == "A flock of 7 finds no room at the lane tree."
 }
 
 test "three marks in one tick are each at a height of their own" {
