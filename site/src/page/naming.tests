@@ -1,31 +1,21 @@
 // Whatever becomes of the strings, the cards, the news and X speak of what an owner really guards.
 import shading { vec2 }
 import ./words { activity_of, name_of, standing_of, story_of }
-import ../rules/claims { Claim }
 import ../rules/ledger { bird_count }
 import ../world/calendar { ticks_per_second, winter_ticks }
 import ../world/dice { Dice }
 import ../world/event { Event }
+import ../world/helpers { site_guarded }
 import ../world/strings
 import ../world/village
 import ../world/world { World }
-
-// README.md's rule, worked out from the ledger alone. The trees are the first seven sites.
-fn site_guarded(held: Claim, world: World) -> Size {
-  left = world.ledger.fruit.filter(fruit => fruit.bites > 0)
-  if held.site < 7 or left.any(fruit => fruit.site == held.site) { return held.site }
-  inside = left.filter(fruit => held.circle.contains(fruit.point))
-  inside.map(fruit => fruit.site).min_by(site => {
-    (-inside.filter(fruit => fruit.site == site).sum(fruit => fruit.bites), site)
-  }) else panic("an owner has fruit")
-}
 
 // Returns how many owners have outlived their strings.
 fn check_owners(world: World, events: [Event]) -> Int {
   up = strings.still_up(world)
   var outlived = 0
   for owner, held in world.claims.held {
-    site = site_guarded(held, world)
+    site = site_guarded(held, world.ledger) else panic("an owner has fruit")
     name = world.orchard.sites[site].name
     expect standing_of(owner, world) == "owner of {name}"
     expect strings.next_to_take_down(world, owner) == (if site >= 7 { site } else { up.last() })

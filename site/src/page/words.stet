@@ -4,6 +4,7 @@ import ../world/calendar { ticks_per_second }
 import ../world/event { Event }
 import ../world/flocks { Flock }
 import ../world/foraging
+import ../world/holdings { name_at }
 import ../world/world { World }
 
 const beginnings: List<Text> = [
@@ -28,28 +29,31 @@ pub fn behind_by(ticks: Int) -> Text {
   "{seconds / 60}:{(seconds % 60).zero_pad(2)} behind"
 }
 
-// A piece of news, and the site and the bird that it's about. A flock's is about the owner that it
-// came for.
+// A piece of news, the site whose color it has, and the bird that it's about. A flock's is about
+// the owner that it came for.
 pub data Story { text: Text, site: Size, bird: BirdId }
 
 pub fn story_of(event: Event, world: World) -> Story? {
-  sites = world.orchard.sites
   match event {
-    :staked(bird, site) => Story { text: "{name_of(bird)} claims {sites[site].name}.", site, bird }
+    :staked(bird, site) => Story {
+      text: "{name_of(bird)} claims {world.orchard.sites[site].name}.",
+      site,
+      bird,
+    }
     :raided(owner, site, birds) => Story {
-      text: "A flock of {birds} falls on {name_of(owner)} at {sites[site].name}.",
+      text: "A flock of {birds} falls on {name_of(owner)} at {name_at(world, site)}.",
       site,
       bird: owner,
     }
     :crowded_out(owner, site, birds) => Story {
-      text: "A flock of {birds} finds no room at {sites[site].name}.",
+      text: "A flock of {birds} finds no room at {name_at(world, site)}.",
       site,
       bird: owner,
     }
     :gave_up(bird, site, cost, saving) => {
       saved = if saving == 0 { "none" } else { "{saving / bite_energy}" }
       sums = "spending {in_bites(cost)} bites to save {saved}"
-      Story { text: "{name_of(bird)} gives up {sites[site].name} after {sums}.", site, bird }
+      Story { text: "{name_of(bird)} gives up {name_at(world, site)} after {sums}.", site, bird }
     }
     :stripped(bird, site) => Story {
       text: "{name_of(bird)} has nothing left to guard.",
@@ -71,7 +75,10 @@ pub fn farewell_of(world: World) -> Text {
 }
 
 pub fn standing_of(id: BirdId, world: World) -> Text {
-  if world.home_of(id) is some(site) { return "owner of {world.orchard.sites[site].name}" }
+  if holdings.site_of(world, id) is some(site) {
+    return "owner of {world.orchard.sites[site].name}"
+  }
+
   if foraging.nerve_of(world, id) > 0 { "a bold wanderer" } else { "a wary wanderer" }
 }
 
@@ -83,7 +90,7 @@ pub fn activity_of(id: BirdId, world: World) -> Text {
     :watching(_, _) => "Keeping watch."
     :feeding(fruit) => meal_of(id, fruit, world)
     :flocking(number) => errand_of(world.flocks[number], world)
-    :fleeing(_, site) => "Being driven from {world.orchard.sites[site].name}."
+    :fleeing(_, site) => "Being driven from {name_at(world, site)}."
     :settling(site) => "Off to claim {world.orchard.sites[site].name}."
     :chasing => match world.claims.held.get(id)?.quarry {
       some(quarry) => "Chasing {name_of(quarry)}."
@@ -102,7 +109,7 @@ fn meal_of(id: BirdId, fruit: FruitId, world: World) -> Text {
 }
 
 fn errand_of(flock: Flock, world: World) -> Text {
-  target = world.orchard.sites[flock.target].name
+  target = name_at(world, flock.target)
   if flock.plan == :advancing {
     return "Flying at {target} in a flock of {flock.members.size}."
   }

@@ -1,6 +1,7 @@
 // Checks in each tick that flocks set off only when they should and go for the owner's fruit, and
 // that the news says just what came of it.
 import shading { Vec2 }
+import ./helpers { is_there, site_guarded }
 import ./witness { Snapshot, Witness }
 import ./world { World }
 import ../page/words { Story }
@@ -77,11 +78,18 @@ fn check_descent(number: Size, before: Snapshot, world: World) -> Story? {
   // A bird that found nothing may go for a fruit later in the tick, but not as a raider.
   has_landed = members.any(id => world.birds[id].comebacks > 0 and is_going_into(border, id, world))
   deed = if has_landed { "falls on {words.name_of(owner)}" } else { "finds no room" }
-  Story {
-    text: "A flock of {members.size} {deed} at {site.name}.",
-    site: flock.target,
-    bird: owner,
+
+  // Where a string is gone, the place is named for what the owner guards, or did until just now.
+  held = world.claims.held.get(owner) else before.claims.held[owner]
+  guarded = site_guarded(held, world.ledger) else site_guarded(held, before.ledger)
+  is_plain = is_there(flock.target, world.ledger) and guarded == held.site
+  name = if is_plain {
+    site.name
+  } else {
+    world.orchard.sites[guarded else panic("it had fruit")].name
   }
+
+  Story { text: "A flock of {members.size} {deed} at {name}.", site: flock.target, bird: owner }
 }
 
 // A raider that was chased off comes back to the claim.

@@ -1,5 +1,6 @@
 // The strings of persimmons that the viewer hangs and takes down.
 import shading { Vec2, direction, vec2 }
+import ./holdings
 import ./orchard { place_of }
 import ./owners { is_paying }
 import ./village
@@ -27,7 +28,7 @@ const clearance: F32 = 6.5
 // Hangs a string at the free spot that's nearest to `wanted`, unless too many are up already or
 // the winter is over.
 pub fn hang(edit world: World, wanted: Vec2) -> Bool {
-  // Every bird is still the owner of what it was.
+  // Every claim is still staked where it was.
   claim every id in 0..ledger.bird_count { world.home_of(id) == old world.home_of(id) }
 
   // More fruit can only make a claim pay better.
@@ -50,12 +51,12 @@ pub fn hang(edit world: World, wanted: Vec2) -> Bool {
 
 // The string that a viewer who's watching this bird would take down, if any can be.
 pub fn next_to_take_down(world: World, watched: BirdId?) -> Size? {
-  spec own = if watched is some(id) { world.home_of(id) } else { none }
+  spec own = if watched is some(id) { holdings.site_of(world, id) } else { none }
   claim (result is none) == (world.calendar.is_spring() or still_up(world).is_empty())
   claim if result is some(site) {
     is_up(world, site)
-      and if own is some(home) and is_up(world, home) {
-        site == home
+      and if own is some(guarded) and is_up(world, guarded) {
+        site == guarded
       } else {
         every later in site + 1..world.orchard.sites.size { not is_up(world, later) }
       }
@@ -63,7 +64,10 @@ pub fn next_to_take_down(world: World, watched: BirdId?) -> Size? {
 
   if world.calendar.is_spring() { return none }
   up = still_up(world)
-  if watched is some(id) and world.home_of(id) is some(home) and up.has(home) { return home }
+  if watched is some(id) and holdings.site_of(world, id) is some(site) and up.has(site) {
+    return site
+  }
+
   up.last()
 }
 
@@ -80,6 +84,7 @@ pub fn take_down(edit world: World, site: Size) -> Bool {
     birds: world.birds,
     dice: world.dice,
     events: world.events,
+    last_guarded: world.last_guarded,
   })
 
   claim world.ledger.reserves == old world.ledger.reserves
@@ -100,6 +105,7 @@ pub fn take_down(edit world: World, site: Size) -> Bool {
 
   if world.calendar.is_spring() or not still_up(world).has(site) { return false }
   world.ledger.take_away(site)
+  holdings.remember(edit world)
   owners.weigh_all(edit world)
   true
 }

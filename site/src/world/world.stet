@@ -6,6 +6,7 @@ import ./calendar { Calendar, ticks_per_second }
 import ./dice { Dice }
 import ./event { Event }
 import ./flocks { Flock }
+import ./holdings
 import ./migration
 import ./owners
 import ./settling
@@ -18,6 +19,7 @@ import ../rules/tactics
 
 // `birds` is numbered as in the Ledger. `events` has what happened in the latest tick. The two
 // sets have the birds that ever left with no energy, and those that were here at the end of winter.
+// `last_guarded` has each string that a claim has outlived, and the site that it last counted as.
 pub data World {
   ledger: Ledger,
   orchard: Orchard,
@@ -28,6 +30,7 @@ pub data World {
   events: List<Event> = [],
   left_hungry: Set<BirdId> = Set(),
   saw_spring: Set<BirdId> = Set(),
+  last_guarded: Map<Size, Size> = Map(),
   birds: List<Bird> = List.filled(bird_count, Bird {}),
 }
 
@@ -65,6 +68,7 @@ pub fn World.step(edit self) {
     if @claims.held.has(id) { owners.step(edit self, id) } else { wanderers.step(edit self, id) }
   }
 
+  holdings.remember(edit self)
   for id in 0..bird_count {
     invariant every owner, held in @claims.held { owner >= id or owners.is_paying(self, held) }
 
