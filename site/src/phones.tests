@@ -45,3 +45,70 @@ fn into_spring(tab: BrowserTab) {
   tab.press("p")
   expect tab.texts(css(".season")) == ["Spring"]
 }
+
+// ## Whichever panels are showing
+
+// The names of those that are showing, once they've been checked at each size.
+fn check_panels(tab: BrowserTab) -> Text {
+  wait(500ms)
+  for (width, height) in sizes {
+    tab.resize(width, height)
+    panels = css(".panel, .news li, .toast")
+    boxes = tab.bounding_boxes(panels)
+    expect_apart(boxes, width, height)
+    expect not tab.overflows_horizontally(panels)
+    if width > height {
+      covered = boxes.sum(box => (box.width * box.height).ceil().to_int_clamped())
+      expect covered * 5 <= width * height * 3
+    }
+  }
+
+  kinds = ["behind", "card-of-bird", "news li", "caption", "toast"]
+  kinds.filter(kind => tab.is_visible(css(".{kind}"))).join(", ")
+}
+
+test "no panel overlaps another or leaves the window, and sideways they leave two fifths clear" {
+  set_time_limit(1920s)
+  tab = open_undrawn(800, 500, is_phone: each(true, false))
+  check_help(tab)
+  play_to(tab, 1800)
+  expect check_panels(tab) == "news li, caption"
+
+  // This snap gives the farewell its second sentence.
+  tab.press("c")
+  play_to(tab, 3000)
+  tab.press("[")
+  expect check_panels(tab) == "behind, news li, caption"
+
+  play_to(tab, 28_700)
+  for _ in 0..8 { tab.press("h") }
+  play_to(tab, 28_790)
+  tab.press("p")
+  wait(2500ms)
+  for key in ["p", "[", "h"] { tab.press(key) }
+  expect check_panels(tab) == "behind, news li, toast"
+  for _ in 0..8 {
+    for key in ["o", "h"] { tab.press(key) }
+    expect check_panels(tab) == "behind, card-of-bird, toast"
+  }
+
+  into_spring(tab)
+  expect tab.has_text(css(".caption"), "Of those")
+  expect check_panels(tab) == "behind, card-of-bird, caption, toast"
+  tab.press("escape")
+  expect check_panels(tab) == "behind, news li, caption, toast"
+  tab.press("]")
+  expect check_panels(tab) == "news li, caption"
+}
+
+// The help is meant to cover the rest.
+fn check_help(tab: BrowserTab) {
+  tab.press("?")
+  for (width, height) in sizes {
+    tab.resize(width, height)
+    wait(500ms)
+    expect_apart(tab.bounding_boxes(css("dialog")), width, height)
+  }
+
+  tab.press("escape")
+}
