@@ -68,7 +68,7 @@ canvas { position: fixed; inset: 0; width: 100%; height: 100%; touch-action: non
 
 .card-of-bird { top: 12px; right: 12px; width: 22rem; font-size: 0.8rem; }
 .card-of-bird header { display: flex; align-items: baseline; gap: 0.5rem; }
-.card-of-bird h2 { margin: 0; font-size: 1.1rem; }
+.card-of-bird h2 { margin: 0; font-size: 1.1rem; white-space: nowrap; }
 .card-of-bird button { margin: -0.3rem -0.5rem 0 auto; align-self: start; }
 .card-of-bird p { margin: 0; }
 .standing { color: var(--muted-foreground); }
@@ -81,17 +81,48 @@ canvas { position: fixed; inset: 0; width: 100%; height: 100%; touch-action: non
 .bar .cost { background: #3f69b5; }
 .bar .saving { background: #e5762b; }
 
+/* On a phone each panel has a cell of its own, so that none can cover another. */
 @media (max-width: 720px) {
-  .card-of-bird { top: auto; bottom: 4.6rem; left: 12px; width: auto; }
-  .almanac { right: 12px; width: auto; }
-  .toolbar { gap: 0; }
+  .panels { position: fixed; inset: 12px; display: grid; grid-template: "almanac" "news" "." 1fr "caption" "card" "toolbar" / minmax(0, 1fr); pointer-events: none; }
+  .panels > * { position: static; translate: none; }
+  .almanac, .card-of-bird, .toolbar { pointer-events: auto; }
+  .almanac { grid-area: almanac; width: auto; }
+  .news { grid-area: news; margin-top: 12px; max-width: none; justify-items: start; }
+  .caption { grid-area: caption; justify-self: center; margin-bottom: 8px; }
+  .card-of-bird { grid-area: card; width: auto; margin-bottom: 8px; }
+  .toolbar { grid-area: toolbar; justify-self: center; gap: 0; }
   .toolbar button { font-size: 0.8rem; }
   .toolbar button:not(.icon) { padding-inline: 0.5rem; }
   .toolbar .take-down { width: 44px; }
   .toolbar .primary svg, .toolbar .take-down span, .help :is(.keys, .shortcuts) { display: none; }
-  .news { top: 7.2rem; left: 12px; max-width: none; justify-items: start; }
-  .almanac:has(.behind) ~ .news { top: 9.25rem; }
   .news li:not(:first-child) { display: none; }
+
+  /* A toast floats over the page and can't have a cell, so it's sent to where the empty row is. */
+  .toast { font-size: 0.8rem; }
+  main:has(.card-of-bird, .caption) .toasts { --toasts-inset: 13rem 12px auto auto; }
+}
+
+/* Sideways, the card or the news goes beside the strip, and all shrink to leave the trees in view. */
+@media (min-width: 540px) and (max-width: 720px) and (max-height: 430px) {
+  .panels { inset: 6px; grid-template: "almanac side" ". ." 1fr "caption caption" "toolbar toolbar" / 18.25rem minmax(0, 1fr); column-gap: 6px; align-items: start; }
+  .almanac, .card-of-bird { padding: 0.3rem 0.6rem 0.4rem; }
+  .almanac { row-gap: 0.2rem; }
+  .almanac h1, .card-of-bird h2 { font-size: 0.95rem; }
+  .timeline::before { inset-inline: -0.6rem; }
+  .behind button { padding-inline: 0.3rem; }
+  .season, .census, .behind, .news li, .card-of-bird, .card-of-bird dt, .caption, .toast { font-size: 0.75rem; }
+  .news, .card-of-bird { grid-area: side; justify-self: end; margin: 0; }
+  .news { justify-items: end; }
+  .card-of-bird { width: min(100%, 19rem); }
+  .card-of-bird header { gap: 0.25rem; }
+  .card-of-bird dl { grid-template-columns: 7rem 1fr 3.6rem; gap: 0 0.3rem; margin-top: 0.1rem; }
+  .caption { max-width: 25rem; margin-bottom: 4px; padding: 0.2rem 0.6rem; }
+  .toolbar { padding: 2px; }
+  .toolbar .cold span { display: none; }
+  .toolbar .cold { width: 44px; }
+  .toasts, main:has(.card-of-bird) .toasts { --toasts-inset: auto 6px 3.7rem auto; }
+  main:has(.caption) .toasts { --toasts-inset: auto 6px 6.7rem auto; }
+  .toast { padding-block: 0.2rem; }
 }
 
 /* Six buttons of a finger's width are a little too many for the narrowest phones. */

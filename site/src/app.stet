@@ -38,14 +38,16 @@ view Page() {
       on.wheel={pointer.turn_wheel(event)}
     ></canvas>
     if player.has_gpu == true {
-      <Almanac/>
-      if session.watched is some(id) { <Card id={id}/> } else { <News/> }
-      if session.is_spring {
-        <Farewell/>
-      } else if not session.has_joined_in {
-        <Hint/>
-      }
-      <Toolbar/>
+      <div class="panels">
+        <Almanac/>
+        if session.watched is some(id) { <Card id={id}/> } else { <News/> }
+        if session.is_spring {
+          <Farewell/>
+        } else if not session.has_joined_in {
+          <Hint/>
+        }
+        <Toolbar/>
+      </div>
       <Crosshair/>
     }
     if player.has_gpu == false {

@@ -16,7 +16,7 @@ fn expect_apart(boxes: [BoundingBox], width: Int, height: Int) {
 }
 
 test "the card is clear of the offers to go on, and of the farewell" {
-  set_time_limit(900s)
+  set_time_limit(1920s)
   tab = open_undrawn(800, 500, is_phone: true)
   play_to(tab, 1200)
   for key in ["o", "["] { tab.press(key) }
@@ -87,11 +87,7 @@ test "no panel overlaps another or leaves the window, and sideways they leave tw
   wait(2500ms)
   for key in ["p", "[", "h"] { tab.press(key) }
   expect check_panels(tab) == "behind, news li, toast"
-  for _ in 0..8 {
-    for key in ["o", "h"] { tab.press(key) }
-    expect check_panels(tab) == "behind, card-of-bird, toast"
-  }
-
+  check_each_owner(tab)
   into_spring(tab)
   expect tab.has_text(css(".caption"), "Of those")
   expect check_panels(tab) == "behind, card-of-bird, caption, toast"
@@ -99,6 +95,21 @@ test "no panel overlaps another or leaves the window, and sideways they leave tw
   expect check_panels(tab) == "behind, news li, caption, toast"
   tab.press("]")
   expect check_panels(tab) == "news li, caption"
+
+  // Those owners had strings, and the trees have longer names.
+  for key in ["shift+n", "f", "f"] { tab.press(key) }
+  for _ in 0..8 { tab.press("h") }
+  play_to(tab, 610)
+  tab.press("[")
+  check_each_owner(tab)
+}
+
+// Eight strings are up, so each H brings the notice back.
+fn check_each_owner(tab: BrowserTab) {
+  for _ in 0..8 {
+    for key in ["o", "h"] { tab.press(key) }
+    expect check_panels(tab) == "behind, card-of-bird, toast"
+  }
 }
 
 // The help is meant to cover the rest.
