@@ -91,3 +91,34 @@ test "the farewell has no more to say if nobody left" {
   expect farewell_after([])
     == "The village saw 48 thrushes through to spring, and 0 had to leave hungry."
 }
+
+// Each sentence for a bird with nothing to do, and what has to be so of the bird.
+fn is_true_of(said: Str, id: BirdId, world: World) -> Bool {
+  (is_perched, is_night) = (world.birds[id].body.is_perched(), world.calendar.is_night())
+  (reserve, line) = (world.ledger.reserves[id], foraging.hunger_line(world, id))
+  match said {
+    "Flying to a perch." => not is_perched
+    "Dozing until dawn." => is_perched and is_night
+    "Resting until it's hungry." => is_perched and not is_night and reserve >= max(line, 1000)
+    "Hungry, and looking for food." => is_perched and not is_night and reserve < line
+    "Keeping watch." => world.claims.held.has(id) and not is_night
+    else => false
+  }
+}
+
+test "through a winter of plenty and then of famine, the card is true of each idle bird" {
+  set_time_limit(300s)
+  var world = World(each(1, 2)), heard = Set<Text>()
+  for tick in 1..calendar.winter_ticks {
+    if tick >= 18_000 and tick % 1500 == 0 { world.calendar.bring_cold_snap() }
+    world.step()
+    for id, bird in world.birds {
+      if bird.doing is not :resting(_) | :watching(_, _) { continue }
+      said = activity_of(id, world)
+      expect is_true_of(said, id, world)
+      heard.add(said)
+    }
+  }
+
+  expect heard.size == 5
+}
