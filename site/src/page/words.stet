@@ -85,8 +85,8 @@ pub fn standing_of(id: BirdId, world: World) -> Text {
 pub fn activity_of(id: BirdId, world: World) -> Text {
   match world.birds[id].doing {
     :away | :leaving => "Leaving the village."
-    :resting(_) | :watching(_, _) if world.calendar.is_night() => "Dozing until dawn."
-    :resting(_) => "Resting until it's hungry."
+    :resting(_) => rest_of(id, world)
+    :watching(_, _) if world.calendar.is_night() => rest_of(id, world)
     :watching(_, _) => "Keeping watch."
     :feeding(fruit) => meal_of(id, fruit, world)
     :flocking(number) => errand_of(world.flocks[number], world)
@@ -97,6 +97,13 @@ pub fn activity_of(id: BirdId, world: World) -> Text {
       none => "Keeping watch."
     }
   }
+}
+
+fn rest_of(id: BirdId, world: World) -> Text {
+  if not world.birds[id].body.is_perched() { return "Flying to a perch." }
+  if world.calendar.is_night() { return "Dozing until dawn." }
+  if foraging.is_hungry(world, id) { return "Hungry, and looking for food." }
+  "Resting until it's hungry."
 }
 
 fn meal_of(id: BirdId, fruit: FruitId, world: World) -> Text {

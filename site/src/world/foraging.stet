@@ -15,6 +15,10 @@ pub fn hunger_line(world: World, id: BirdId) -> Int {
   if world.calendar.is_cold() { 7600 } else { 4200 + greed * 320 }
 }
 
+pub fn is_hungry(world: World, id: BirdId) -> Bool {
+  world.ledger.reserves[id] < hunger_line(world, id)
+}
+
 pub fn look_for_food(edit world: World, id: BirdId) {
   if go_for_unguarded(edit world, id) { return }
   if world.claims.held.is_empty() {

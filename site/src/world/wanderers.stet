@@ -45,7 +45,7 @@ fn think(edit world: World, id: BirdId, spot: Vec2) {
   if world.ledger.reserves[id] == 0 {
     world.birds[id].doing = :leaving
     world.left_hungry.add(id)
-  } else if world.ledger.reserves[id] < foraging.hunger_line(world, id) {
+  } else if foraging.is_hungry(world, id) {
     foraging.look_for_food(edit world, id)
   } else {
     pass_the_time(edit world, id, spot)
