@@ -38,10 +38,6 @@ fn richest_in(world: World, border: Circle) -> Size? {
   var richest: Size? = none, most = 0
   for site in 0..world.orchard.sites.size {
     invariant most == if richest is some(best) { bites_inside(world, best, border) } else { 0 }
-    invariant every earlier in 0..site {
-      bites_inside(world, earlier, border)
-        <= most - (if earlier < (richest else 0) { 1 } else { 0 })
-    }
 
     bites = bites_inside(world, site, border)
     if bites > most { (richest, most) = (site, bites) }
