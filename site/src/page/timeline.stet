@@ -25,9 +25,10 @@ fn Stage.step(edit self) {
   @scene.follow(@world)
 }
 
-// Shows what a deed has done without waiting for a tick, since the page may be paused. `told` is
-// how many events there were before it.
-fn Stage.catch_up(edit self, told: Size) {
+// Taking a string down can end a claim, which has to show even if the page is paused. `told` is how
+// many events there were before the deed.
+fn Stage.catch_up(edit self, deed: Deed, told: Size) {
+  if deed is not :take_down(_) { return }
   @journal.tell(@world.events[told..], @world)
   @scene.catch_up(@world)
 }
@@ -69,7 +70,7 @@ fn Stage.redo(edit self, deeds: Deeds, tick: Size) {
 
     told = @world.events.size
     _ = attempt(edit @world, deed)
-    @catch_up(told)
+    @catch_up(deed, told)
   }
 }
 
@@ -223,7 +224,7 @@ pub fn Timeline.meddle(edit self, deed: Deed) -> Bool {
   if not attempt(edit changed, deed) { return false }
   @start_afresh()
   @shown.world = changed
-  @shown.catch_up(told)
+  @shown.catch_up(deed, told)
   spec kept = @deeds
   @deeds.get_or_insert(@tick, []).push(deed)
   proof later_deeds_change_nothing(@checkpoints[0].world, @deeds, kept, @tick)

@@ -137,15 +137,16 @@ fn straight_through(kept: [(Int, Deed)], last: Int, furthest: Int) -> Stage {
 
     for (at, deed) in kept {
       if at != tick or tick == last < furthest { continue }
-      events_before = world.events.size
       match deed {
         :hang(wanted) => expect strings.hang(edit world, wanted)
-        :take_down(site) => expect strings.take_down(edit world, site)
+        :take_down(site) => {
+          told = world.events.size
+          expect strings.take_down(edit world, site)
+          journal.tell(world.events[told..], world)
+          scene.catch_up(world)
+        }
         :cold_snap => world.calendar.bring_cold_snap()
       }
-
-      journal.tell(world.events[events_before..], world)
-      scene.catch_up(world)
     }
   }
 

@@ -59,7 +59,7 @@ pub fn Scene.follow(edit self, world: World) {
   @weather.follow(world.calendar, tick_seconds)
 }
 
-// Call this when the viewer has changed the world between two ticks.
+// Call this when fruit has gone between two ticks.
 pub fn Scene.catch_up(edit self, world: World) { @territories.catch_up(world) }
 
 pub fn Scene.draw(
