@@ -2,10 +2,12 @@
 // in the picture for what that says should be there.
 import shading { Vec2, vec2 }
 import test_tabs { BrowserTab, css, open_tab, role, wait }
-import ./looking {
+import ./helpers/driving { open_village, skip, tap, tap_by_keys }
+import ./helpers/looking {
   color_at, gaps_in_ring, has_ring, is_blue, is_brown, is_chestnut, is_dark, is_dyed, is_orange,
-  is_snow, is_tawny, open_village, open_village_in, skip, tap, tap_by_keys, wing_of,
+  is_snow, is_tawny, wing_of,
 }
+import ./helpers/reading { behind, news, ninth_string_notice }
 import ./page/words
 import ./scene/cedars
 import ./scene/specks { Speck, Specks }
@@ -29,7 +31,7 @@ test "a browser with no GPU is told so" {
 
 test "a stream runs through the snow under a blue sky, which darkens at night" {
   set_time_limit(480s)
-  tab = open_village()
+  tab = open_village(is_drawn: true)
   expect is_blue(color_at(tab, vec2(70, 6))) and color_at(tab, vec2(70, 6)).b > 150
   expect is_snow(color_at(tab, vec2(90, 104)))
   expect is_blue(color_at(tab, vec2(village.stream_x(108), 108)))
@@ -40,7 +42,7 @@ test "a stream runs through the snow under a blue sky, which darkens at night" {
 
 test "each tree stands on a dark trunk, and its fruit hangs where the world has it" {
   set_time_limit(480s)
-  tab = open_village()
+  tab = open_village(is_drawn: true)
   for site, tree in World(1).orchard.trees {
     expect is_dark(color_at(tab, tree.joints[1].at))
     expect tree.tips[..5].count(tip => is_orange(color_at(tab, tip + vec2(0, 1)))) >= 4
@@ -50,7 +52,7 @@ test "each tree stands on a dark trunk, and its fruit hangs where the world has 
 
 test "the village has a telegraph line, snowy roofs, and windows that glow at night" {
   set_time_limit(480s)
-  tab = open_village()
+  tab = open_village(is_drawn: true)
   expect is_dark(color_at(tab, village.poles[3] + vec2(0, 6)))
   house = village.houses[6]
   expect is_snow(color_at(tab, house.foot - vec2(0.2, 1.1) * house.size))
@@ -63,7 +65,7 @@ test "the village has a telegraph line, snowy roofs, and windows that glow at ni
 
 test "cedars stand beside the houses, and smoke rises from the roofs" {
   set_time_limit(480s)
-  tab = open_village()
+  tab = open_village(is_drawn: true)
 
   // These two stand clear of the walls, with their lower boughs against the snow.
   clear = cedars.plant().filter(cedar => 30 < cedar.foot.x < 70)
@@ -80,7 +82,7 @@ test "cedars stand beside the houses, and smoke rises from the roofs" {
 
 test "resting thrushes are drawn where the world has them, and facing the right way" {
   set_time_limit(480s)
-  tab = open_village()
+  tab = open_village(is_drawn: true)
   world = World(1)
   for id in 10..14 {
     body = world.birds[id].body
@@ -94,7 +96,7 @@ test "resting thrushes are drawn where the world has them, and facing the right 
 
 test "a claim is ringed in its color, and its owner wears a scarf to match" {
   set_time_limit(480s)
-  tab = open_village()
+  tab = open_village(is_drawn: true)
   var world = World(1)
   _ = run_for(edit world, 2)
   skip(tab, 2s)
@@ -112,7 +114,7 @@ test "a claim is ringed in its color, and its owner wears a scarf to match" {
 
 test "a cold snap frosts the corners of the picture, until it has blown over" {
   set_time_limit(480s)
-  tab = open_village()
+  tab = open_village(is_drawn: true)
   corner = vec2(1, 1)
   expect color_at(tab, corner).r < 150
 
@@ -126,7 +128,7 @@ test "a cold snap frosts the corners of the picture, until it has blown over" {
 
 test "a cold snap fills the sky with snowflakes" {
   set_time_limit(480s)
-  tab = open_village()
+  tab = open_village(is_drawn: true)
   patch = List.filled_by(300, k => vec2(125 + F32(k % 30), 8 + F32(k / 30)))
   calm = patch.count(at => color_at(tab, at).r > 180)
   tab.click("Cold snap")
@@ -137,7 +139,7 @@ test "a cold snap fills the sky with snowflakes" {
 
 test "in a wide window, snow falls at each edge about as thickly as in the middle" {
   set_time_limit(900s)
-  tab = open_village_in(1280, 360)
+  tab = open_village(1280, 360, is_drawn: true)
   tab.click("Cold snap")
   skip(tab, 6s)
 
@@ -154,7 +156,7 @@ test "in a wide window, snow falls at each edge about as thickly as in the middl
 
 test "a tap hangs a string there, and a ninth is refused" {
   set_time_limit(480s)
-  tab = open_village()
+  tab = open_village(is_drawn: true)
   (spot, fruit) = (vec2(120, 42), vec2(116.7, 43.3))
   expect not is_orange(color_at(tab, fruit))
   tap(tab, spot)
@@ -164,30 +166,29 @@ test "a tap hangs a string there, and a ninth is refused" {
   expect Int(bamboo.g) > Int(bamboo.b) + 30
 
   tab.set_gpu_drawing(false)
-  refusal = "All 8 strings are up. Take one down, or wait for one to be eaten."
   for _ in 0..7 { tab.click("Hang a string") }
-  expect not tab.is_visible(refusal)
+  expect not tab.is_visible(ninth_string_notice)
   tab.click("Hang a string")
-  expect tab.is_visible(refusal)
+  expect tab.is_visible(ninth_string_notice)
 }
 
 test "the panels count the fruit and the birds, and tell the news" {
   set_time_limit(480s)
-  tab = open_village()
+  tab = open_village(is_drawn: true)
   expect tab.texts(css(".season")) == ["10 days to spring"]
   expect tab.texts(css(".census li")) == ["417 persimmons", "7 owners", "41 wanderers"]
-  expect tab.texts(css(".news li")) == []
+  expect news(tab) == []
 
   var world = World(1)
   stories = run_for(edit world, 32).filter_map(event => words.story_of(event, world))
   skip(tab, 32s)
-  expect tab.texts(css(".news li")) == stories.reversed()[..3].map(story => story.text)
+  expect news(tab) == stories.reversed()[..3].map(story => story.text)
   expect tab.texts(css(".census li"))[1] == "{world.claims.held.size} owners"
 }
 
 test "a tap on a claim shows its owner's sums, and marks the owner in the picture" {
   set_time_limit(480s)
-  tab = open_village()
+  tab = open_village(is_drawn: true)
   world = World(1)
   tap(tab, village.plots[old_tree].crown)
   wait(20ms)
@@ -206,7 +207,7 @@ test "a tap on a claim shows its owner's sums, and marks the owner in the pictur
 
 test "the page pauses, and goes on from where it was if the GPU is lost" {
   set_time_limit(480s)
-  tab = open_village()
+  tab = open_village(is_drawn: true)
   tab.click("Pause")
   skip(tab, 50s)
   expect tab.texts(css(".season")) == ["10 days to spring"]
@@ -224,7 +225,7 @@ test "the page pauses, and goes on from where it was if the GPU is lost" {
 
 test "a paused village still has its rings after the GPU is lost" {
   set_time_limit(480s)
-  tab = open_village()
+  tab = open_village(is_drawn: true)
   var world = World(1)
   _ = run_for(edit world, 2)
   skip(tab, 2s)
@@ -236,7 +237,7 @@ test "a paused village still has its rings after the GPU is lost" {
 
 test "losing the GPU changes nothing in the picture, whatever is going on" {
   set_time_limit(480s)
-  tab = open_village()
+  tab = open_village(is_drawn: true)
   tap(tab, vec2(120, 42))
   if each(false, true) { tab.click("Cold snap") }
   skip(tab, 16s)
@@ -251,7 +252,7 @@ test "losing the GPU changes nothing in the picture, whatever is going on" {
 
 test "the keys go from owner to owner, and open the help" {
   set_time_limit(480s)
-  tab = open_village()
+  tab = open_village(is_drawn: true)
   tab.set_gpu_drawing(false)
   tab.press("o")
   tab.press("o")
@@ -277,7 +278,7 @@ test "the help opens at its beginning, however short the window is" {
 
 test "the keys alone can hang a string at a chosen place, and watch a wanderer" {
   set_time_limit(480s)
-  tab = open_village()
+  tab = open_village(is_drawn: true)
   tab.press("p")
   tab.set_gpu_drawing(false)
   tap_by_keys(tab, vec2(120, 42))
@@ -296,7 +297,7 @@ test "wherever it is, a tap by the keys does what one by the mouse does" {
   set_time_limit(480s)
   places = [vec2(4, 50), vec2(196, 75), vec2(100, 5), vec2(28, 95), vec2(152, 55), vec2(96, 100)]
   [by_mouse, by_keys] = [false, true].map(uses_keys => {
-    tab = open_village()
+    tab = open_village(is_drawn: true)
     tab.press("p")
     tab.set_gpu_drawing(false)
     places.map(at => {
@@ -312,14 +313,14 @@ test "wherever it is, a tap by the keys does what one by the mouse does" {
 
 test "everything that has a tip can take the focus" {
   set_time_limit(480s)
-  tab = open_village()
+  tab = open_village(is_drawn: true)
   expect tab.count(css("[data-tip]"))
     == tab.count(css(`button[data-tip], [data-tip][tabindex="0"]`))
 }
 
 test "spring turns the fields green and counts the birds, and then another winter begins" {
   set_time_limit(900s)
-  tab = open_village()
+  tab = open_village(is_drawn: true)
   tab.click("Speed 1×")
   tab.click("Speed 2×")
   skip(tab, 124s)
@@ -344,7 +345,7 @@ test "spring turns the fields green and counts the birds, and then another winte
 
 test "a flock is drawn on the wing, and the ring that it breaks is gone" {
   set_time_limit(480s)
-  tab = open_village()
+  tab = open_village(is_drawn: true)
   var world = World(1)
   _ = run_for(edit world, 68)
   skip(tab, 67967ms)
@@ -360,7 +361,7 @@ test "a flock is drawn on the wing, and the ring that it breaks is gone" {
 
 test "a ring is whole while guarding pays, and frayed just before its owner gives up" {
   set_time_limit(480s)
-  tab = open_village()
+  tab = open_village(is_drawn: true)
   var world = World(1)
   _ = run_for(edit world, 206)
   for _ in 0..40 { world.step() }
@@ -378,7 +379,7 @@ test "a ring is whole while guarding pays, and frayed just before its owner give
 
 test "a chase leaves a streak in its owner's color, which then fades" {
   set_time_limit(480s)
-  tab = open_village()
+  tab = open_village(is_drawn: true)
   var world = World(1), path = List<Vec2>()
   owner = 3
   for _ in 0..3 * 60 {
@@ -399,7 +400,7 @@ test "a chase leaves a streak in its owner's color, which then fades" {
 
 test "a fruit that's been eaten is no longer drawn" {
   set_time_limit(480s)
-  tab = open_village()
+  tab = open_village(is_drawn: true)
   var world = World(1)
   _ = run_for(edit world, 76)
   eaten =
@@ -412,7 +413,7 @@ test "a fruit that's been eaten is no longer drawn" {
 
 test "the wheel zooms in, up to four times" {
   set_time_limit(480s)
-  tab = open_village()
+  tab = open_village(is_drawn: true)
   (middle, trunk) = (vec2(100, 62.5), vec2(97.7, 70))
   magnified = middle + (trunk - middle) * 4
   expect is_dark(color_at(tab, trunk)) and not is_dark(color_at(tab, magnified))
@@ -423,7 +424,7 @@ test "the wheel zooms in, up to four times" {
 
 test "the keys zoom and look around, wherever the focus is" {
   set_time_limit(480s)
-  tab = open_village()
+  tab = open_village(is_drawn: true)
   tab.press("p")
   if each(none, some("Hang a string")) is some(button) { tab.focus(button) }
   (middle, trunk) = (vec2(100, 62.5), vec2(97.7, 70))
@@ -441,7 +442,7 @@ test "the keys zoom and look around, wherever the focus is" {
 
 test "the view and the shortcuts answer the keys at each stop of Tab" {
   set_time_limit(1920s)
-  tab = open_village()
+  tab = open_village(is_drawn: true)
   tab.press("p")
   tab.press("o")
   trunk = village.plots[old_tree].foot - vec2(0, 1.5)
@@ -464,7 +465,7 @@ test "the view and the shortcuts answer the keys at each stop of Tab" {
 
 test "a feast leaves crumbs in the snow" {
   set_time_limit(480s)
-  tab = open_village()
+  tab = open_village(is_drawn: true)
   var world = World(1), litter = Specks()
   for _ in 0..78 * 60 {
     world.step()
@@ -480,7 +481,7 @@ test "a feast leaves crumbs in the snow" {
 
 test "a bird that takes fright sheds feathers" {
   set_time_limit(480s)
-  tab = open_village()
+  tab = open_village(is_drawn: true)
   var world = World(1), litter = Specks()
   for _ in 0..4 * 60 {
     world.step()
@@ -529,7 +530,7 @@ fn crumbs_seen(tab: BrowserTab, specks: [Speck]) -> Int {
 
 test "a new winter has none of the last one's frost, crumbs or rings" {
   set_time_limit(900s)
-  tab = open_village()
+  tab = open_village(is_drawn: true)
   (world, specks) = make_a_mess(tab)
   (corner, east_tree) = (vec2(1, 1), 5)
   reach = world.claims.held[east_tree].circle.reach
@@ -545,14 +546,14 @@ test "a new winter has none of the last one's frost, crumbs or rings" {
 
 test "whatever the last winter held, a new one looks the same, at the viewer's zoom and speed" {
   set_time_limit(900s)
-  used = open_village()
+  used = open_village(is_drawn: true)
   (_, specks) = make_a_mess(used)
   used.set_gpu_drawing(false)
   for key in ["h", "h", "h", "h", "h", "h", "h", "h", "h", "o", "+", "f"] { used.press(key) }
-  expect used.is_visible("All 8 strings are up. Take one down, or wait for one to be eaten.")
+  expect used.is_visible(ninth_string_notice)
   draw_new_winter(used)
 
-  fresh = open_village()
+  fresh = open_village(is_drawn: true)
   draw_new_winter(fresh)
   for key in ["o", "escape", "+", "f"] { fresh.press(key) }
   wait(20ms)

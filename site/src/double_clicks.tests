@@ -1,6 +1,8 @@
 // A second click that comes hard on the heels of one on a button or a line of news.
 import test_tabs { BoundingBox, BrowserTab, css, wait }
-import ./going_back { behind, census, marks, open_undrawn, play_to, tick_of }
+import ./helpers/driving { open_village, play_to, set_speed }
+import ./helpers/reading { behind, census, marks, news, tick_of }
+import ./world/helpers { strip }
 
 with test_tabs
 
@@ -35,7 +37,7 @@ fn middle_of(box: BoundingBox) -> (F64, F64) { (box.x + box.width / 2.0, box.y +
 
 // The newest line is "Karo gives up the mill tree…".
 fn open_after_a_snap() -> BrowserTab {
-  tab = open_undrawn(800, 500)
+  tab = open_village(speed: 4)
   play_to(tab, 1100)
   tab.press("c")
   play_to(tab, 1200)
@@ -65,7 +67,7 @@ test "a second click that comes a whole second later hangs a string" {
 
 test "a double click on Back to now, or on the card's close button, hangs no string" {
   set_time_limit(480s)
-  tab = open_undrawn(800, 500)
+  tab = open_village(speed: 4)
   play_to(tab, 600)
   for key in ["o", "["] { tab.press(key) }
   poke_twice(tab, :mouse, middle_of(tab.bounding_box("Stop watching")))
@@ -80,7 +82,7 @@ test "a double click on Back to now, or on the card's close button, hangs no str
 
 test "a double click on the speed button counts twice" {
   set_time_limit(480s)
-  tab = open_undrawn(800, 500)
+  tab = open_village(speed: 4)
   tab.press("f")
   poke_twice(tab, each(Pointer.mouse, :finger), middle_of(tab.bounding_box("Speed 1×")))
   expect tab.is_visible("Speed 4×")
@@ -99,7 +101,7 @@ table Showing | keys: Str           | buttons: Str {
 
 fn set_up(tab: BrowserTab, showing: Showing) {
   for key in ["escape", "shift+n"] { tab.press(key) }
-  while not tab.is_visible("Speed 4×") { tab.press("f") }
+  set_speed(tab, 4)
   play_to(tab, 2400)
   for key in showing.keys.split(' ') { tab.press(key) }
   if showing == :help { tab.focus("Back to the village") }
@@ -113,7 +115,7 @@ fn is_inside(place: (F64, F64), box: BoundingBox) -> Bool {
 test "no second click near a button does anything, unless it's on that button" {
   set_time_limit(1920s)
   (pointer, width, height) = each((Pointer.mouse, 800, 500), (:finger, 390, 844))
-  tab = open_undrawn(width, height, is_phone: pointer == :finger)
+  tab = open_village(width, height, speed: 4, is_phone: pointer == :finger)
   for showing in Showing.all {
     var number = 0
     loop {
@@ -139,7 +141,7 @@ test "no second click near a button does anything, unless it's on that button" {
 
 test "a second click counts once it's over half a second later, or over twenty pixels away" {
   set_time_limit(480s)
-  tab = open_undrawn(800, 500)
+  tab = open_village(speed: 4)
   play_to(tab, 60)
   for (later, below, strings) in [(490ms, 20.0, 0), (510ms, 20.0, 1), (100ms, 21.0, 1)] {
     wait(1s)
@@ -155,7 +157,7 @@ test "a second click counts once it's over half a second later, or over twenty p
 
 test "a key or a drag that comes just after a click still counts" {
   set_time_limit(480s)
-  tab = open_undrawn(800, 500)
+  tab = open_village(speed: 4)
   play_to(tab, 2400)
   tab.press("[")
   (box, strip) = (tab.bounding_box("Back to now"), tab.bounding_box(css(".history")))
@@ -171,7 +173,7 @@ test "a key or a drag that comes just after a click still counts" {
 
 test "a double click on How it works leaves it open, and a later click outside closes it" {
   set_time_limit(480s)
-  tab = open_undrawn(800, 1200)
+  tab = open_village(800, 1200, speed: 4)
   place = middle_of(tab.bounding_box("How it works"))
   poke_twice(tab, :mouse, place)
   expect tab.texts(css("h2")) == ["How it works"]

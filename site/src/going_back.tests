@@ -1,94 +1,19 @@
 // Going back in the winter, by the page's own controls. page/timeline.tests has the rules.
 import shading { vec2 }
-import test_tabs { BrowserTab, TestColor, css, open_blank_tab, role, wait }
-import ./looking { color_at, gaps_in_ring, is_dark, open_village, tap, wing_of }
-import ./page/words { name_of }
-import ./world/helpers { old_tree, run_for }
+import test_tabs { css, role, wait }
+import ./helpers/driving { open_village, play_to, point_at_tick, tap, tap_tick }
+import ./helpers/looking { color_at, gaps_in_ring, is_dark, picture, wing_of }
+import ./helpers/reading { behind, census, marks, news, ninth_string_notice, tick_of }
+import ./page/words
+import ./world/helpers { old_tree, run_for, strip }
 import ./world/village
 import ./world/world { World }
 
 with test_tabs
 
-pub fn behind(tab: BrowserTab) -> List<Text> { tab.texts(css(".behind > *")) }
-
-pub fn census(tab: BrowserTab) -> Text { tab.texts(css(".census li")).join(", ") }
-
-// Reads the tick that's shown from the place of the strip's marker.
-pub fn tick_of(tab: BrowserTab) -> Int {
-  style = tab.attribute(css(".marker"), "style") else panic("the marker has a place")
-  percent = style.replace("left:", "").cut('%').0.trim().to_float() else panic("it's a number")
-  (percent * 288.0).round().to_int_clamped()
-}
-
-// Opens the page at this speed, and draws nothing until it's asked for a picture.
-pub fn open_at(speed: Int) -> BrowserTab {
-  tab = open_village()
-  tab.set_gpu_drawing(false)
-  while not tab.is_visible("Speed {speed}×") { tab.press("f") }
-  tab
-}
-
-// Opens it at 4×, for a test that reads only the panels. Drawing even one frame takes seconds.
-pub fn open_undrawn(width: Int, height: Int, is_phone: Bool = false) -> BrowserTab {
-  tab = open_blank_tab()
-  if is_phone { tab.add_touch_screen() }
-  tab.add_gpu()
-  tab.resize(width, height)
-  tab.visit("/")
-  tab.set_gpu_drawing(false)
-  wait(50ms)
-  for _ in 0..2 { tab.press("f") }
-  tab
-}
-
-// Plays up to just this tick, in frames that get shorter as it nears, and pauses.
-pub fn play_to(tab: BrowserTab, tick: Int, speed: Int = 4) {
-  if tab.is_visible("Play") { tab.press("p") }
-  for rate in [4, 20, 60 * speed] {
-    tab.set_frame_rate(rate)
-    loop {
-      frames = (tick - tick_of(tab)) * rate / (60 * speed)
-      if frames <= (if rate < 60 { 1 } else { 0 }) { break }
-      wait(1s * max(frames - 2, 1) / rate)
-    }
-  }
-
-  tab.press("p")
-  tab.set_frame_rate(60)
-  expect tick_of(tab) == tick
-}
-
-// The strip is 240 units wide.
-fn point_at_tick(tab: BrowserTab, tick: Int) {
-  tab.point_at(css(".history"), F64(tick) / 120.0, -4.0)
-}
-
-pub fn tap_tick(tab: BrowserTab, tick: Int) {
-  point_at_tick(tab, tick)
-  tab.pointer_down()
-  tab.pointer_up()
-}
-
-// The strip's dots of one kind, by their ticks.
-pub fn marks(tab: BrowserTab, kind: Str) -> List<Int> {
-  path = tab.attribute(css(".history .{kind}"), "d") else ""
-  places = path.split('M').list().filter_map(dot => dot.cut(',').0.to_float())
-  places.map(x => (x * 120.0).round().to_int_clamped())
-}
-
-// Draws a frame, and reads a grid of its pixels.
-pub fn picture(tab: BrowserTab) -> List<TestColor> {
-  tab.set_gpu_drawing(true)
-  wait(20ms)
-  grid = List.filled_by(96, k => vec2(1 + F32(k % 12) * 17.3, 1 + F32(k / 12) * 16.1))
-  colors = grid.map(at => color_at(tab, at))
-  tab.set_gpu_drawing(false)
-  colors
-}
-
 test "the brackets jump ten seconds back and on, as far as the furthest moment" {
   set_time_limit(480s)
-  tab = open_at(4)
+  tab = open_village(speed: 4)
   play_to(tab, 3600)
   (colors, screen) = (picture(tab), tab.screen())
   expect census(tab) == "396 persimmons, 7 owners, 41 wanderers" and behind(tab) == []
@@ -97,8 +22,7 @@ test "the brackets jump ten seconds back and on, as far as the furthest moment" 
   expect picture(tab)[4].b < 130 and tab.is_visible("Play") and tick_of(tab) == 2400
   expect census(tab) == "407 persimmons, 6 owners, 42 wanderers"
   expect behind(tab) == ["0:20 behind", "Back to now", "Start afresh from here"]
-  expect tab.texts(css(".news li"))[0]
-    == "Suki gives up the stream tree after spending 3.0 bites to save 1."
+  expect news(tab)[0] == "Suki gives up the stream tree after spending 3.0 bites to save 1."
 
   for _ in 0..3 { tab.press("]") }
   expect picture(tab) == colors and tab.screen() == screen and tick_of(tab) == 3600
@@ -106,7 +30,7 @@ test "the brackets jump ten seconds back and on, as far as the furthest moment" 
 
 test "a line of news plays from five seconds before its story, watching its bird" {
   set_time_limit(480s)
-  tab = open_at(4)
+  tab = open_village(speed: 4)
   play_to(tab, 1200)
   story = "Karo gives up the mill tree after spending 2.8 bites to save 2."
   if each(false, true) {
@@ -120,11 +44,11 @@ test "a line of news plays from five seconds before its story, watching its bird
   expect tab.texts(css("h2, .standing")) == ["Karo", "owner of the mill tree"]
 
   tab.press("escape")
-  for (tick, news) in [(701, "A flock of 11 falls on Karo at the mill tree."), (895, story)] {
-    play_to(tab, tick - 1, speed: 1)
-    expect tab.texts(css(".news li")).first() != news
-    play_to(tab, tick, speed: 1)
-    expect tab.texts(css(".news li")).first() == news
+  for (tick, line) in [(701, "A flock of 11 falls on Karo at the mill tree."), (895, story)] {
+    play_to(tab, tick - 1)
+    expect news(tab).first() != line
+    play_to(tab, tick)
+    expect news(tab).first() == line
   }
 
   // The ring is still at the border that Karo had a tick ago, and is in shreds.
@@ -137,7 +61,7 @@ test "a line of news plays from five seconds before its story, watching its bird
 
 test "a story from the first five seconds plays from the start" {
   set_time_limit(480s)
-  tab = open_at(4)
+  tab = open_village(speed: 4)
   play_to(tab, 30)
   tap(tab, vec2(120, 42))
   play_to(tab, 290)
@@ -147,7 +71,7 @@ test "a story from the first five seconds plays from the start" {
 
 test "a snap comes again by itself, and leaves a thin line once it's dropped from the spring" {
   set_time_limit(900s)
-  tab = open_at(4)
+  tab = open_village(speed: 4)
   play_to(tab, 2700)
   tab.click("Cold snap")
   play_to(tab, 3600)
@@ -191,7 +115,7 @@ test "a snap comes again by itself, and leaves a thin line once it's dropped fro
 
 test "a string comes again at its own tick and place, and a new one takes over from it" {
   set_time_limit(480s)
-  tab = open_at(4)
+  tab = open_village(speed: 4)
   play_to(tab, 600)
   tab.click("Hang a string")
   play_to(tab, 1200)
@@ -215,7 +139,7 @@ test "a string comes again at its own tick and place, and a new one takes over f
 
 test "a ninth string is refused while behind, and drops nothing" {
   set_time_limit(480s)
-  tab = open_at(4)
+  tab = open_village(speed: 4)
   play_to(tab, 60)
   for _ in 0..8 { tab.click("Hang a string") }
   play_to(tab, 600)
@@ -223,7 +147,7 @@ test "a ninth string is refused while behind, and drops nothing" {
 
   tap_tick(tab, 290)
   tab.click("Hang a string")
-  expect tab.is_visible("All 8 strings are up. Take one down, or wait for one to be eaten.")
+  expect tab.is_visible(ninth_string_notice)
   expect tick_of(tab) == 290 and behind(tab)[0] == "0:06 behind"
   tab.click("Back to now")
   expect picture(tab) == colors and tab.screen() == screen
@@ -231,7 +155,7 @@ test "a ninth string is refused while behind, and drops nothing" {
 
 test "the second winter goes back only to its own start, where there's no white fade" {
   set_time_limit(900s)
-  tab = open_at(4)
+  tab = open_village(speed: 4)
   play_to(tab, 120)
   tab.press("[")
   tab.click("Start afresh from here")
@@ -250,7 +174,7 @@ test "the second winter goes back only to its own start, where there's no white 
 
 test "a drag stops at the furthest moment, and keeps the zoom and a bird that's there at its end" {
   set_time_limit(480s)
-  tab = open_at(4)
+  tab = open_village(speed: 4)
   play_to(tab, 60)
   tab.press("c")
   play_to(tab, 1200)
@@ -269,7 +193,7 @@ test "a drag stops at the furthest moment, and keeps the zoom and a bird that's 
   for tick in [1140, 30, 9000] {
     point_at_tick(tab, tick)
     expect tick_of(tab) == min(tick, 1200)
-    expect tab.texts(css("h2")).first() == (if tick > 60 { name_of(id) } else { none })
+    expect tab.texts(css("h2")).first() == (if tick > 60 { words.name_of(id) } else { none })
   }
 
   tab.pointer_up()
@@ -288,14 +212,8 @@ test "a drag stops at the furthest moment, and keeps the zoom and a bird that's 
 
 test "on a phone a finger drags along the strip, and the offers fit and cover nothing" {
   set_time_limit(480s)
-  tab = open_blank_tab()
-  tab.add_touch_screen()
-  tab.add_gpu()
-  tab.resize(320, 640)
-  tab.visit("/")
-  tab.set_gpu_drawing(false)
-  wait(50ms)
-  play_to(tab, 1200, speed: 1)
+  tab = open_village(320, 640, is_phone: true)
+  play_to(tab, 1200)
   strip = tab.bounding_box(css(".history"))
   tab.finger_down(css(".history"), 2.0, -4.0)
   tab.finger_move(css(".history"), 8.0, 9.0)
@@ -309,7 +227,7 @@ test "on a phone a finger drags along the strip, and the offers fit and cover no
 
 test "the strip's tip doesn't cover how far behind the viewer is, or the offers" {
   set_time_limit(480s)
-  tab = open_at(4)
+  tab = open_village(speed: 4)
   play_to(tab, 60)
   tab.press("[")
   tab.hover(css(".history"))

@@ -1,6 +1,6 @@
 // The panels on a phone's screen, upright and sideways.
 import test_tabs { BoundingBox, BrowserTab, css, wait }
-import ./going_back { open_undrawn, play_to }
+import ./helpers/driving { into_spring, open_village, play_to }
 
 with test_tabs
 
@@ -17,7 +17,7 @@ fn expect_apart(boxes: [BoundingBox], width: Int, height: Int) {
 
 test "the card is clear of the offers to go on, and of the farewell" {
   set_time_limit(1920s)
-  tab = open_undrawn(800, 500, is_phone: true)
+  tab = open_village(speed: 4, is_phone: true)
   play_to(tab, 1200)
   for key in ["o", "["] { tab.press(key) }
   for (width, height) in sizes {
@@ -36,14 +36,6 @@ test "the card is clear of the offers to go on, and of the farewell" {
     expect boxes.size == 2
     expect_apart(boxes, width, height)
   }
-}
-
-// Plays 70 ticks, and pauses.
-fn into_spring(tab: BrowserTab) {
-  for key in ["f", "p"] { tab.press(key) }
-  wait(1s * 70 / 60)
-  tab.press("p")
-  expect tab.texts(css(".season")) == ["Spring"]
 }
 
 // ## Whichever panels are showing
@@ -69,7 +61,7 @@ fn check_panels(tab: BrowserTab) -> Text {
 
 test "no panel overlaps another or leaves the window, and sideways they leave two fifths clear" {
   set_time_limit(1920s)
-  tab = open_undrawn(800, 500, is_phone: each(true, false))
+  tab = open_village(speed: 4, is_phone: each(true, false))
   check_help(tab)
   play_to(tab, 1800)
   expect check_panels(tab) == "news li, caption"

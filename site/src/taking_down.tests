@@ -1,21 +1,17 @@
 // Taking a string down, by the page's own controls. world/strings.tests has the rules.
 import shading { Vec2, vec2 }
-import test_tabs { BrowserTab, css, open_blank_tab, wait }
-import ./going_back {
-  behind, census, marks, open_at, open_undrawn, picture, play_to, tap_tick, tick_of,
-}
-import ./looking { color_at, is_orange, tap }
+import test_tabs { BrowserTab, css, wait }
+import ./helpers/driving { into_spring, open_village, play_to, tap, tap_tick, watch_owner }
+import ./helpers/looking { color_at, is_orange, picture }
+import ./helpers/reading { behind, census, marks, news, ninth_string_notice, persimmons, tick_of }
 
 with test_tabs
 
 const button = "Take a string down"
-const refusal = "All 8 strings are up. Take one down, or wait for one to be eaten."
 
 // These are pixels (480, 168) and (280, 168).
 const right_place = vec2(120, 42)
 const left_place = vec2(70, 42)
-
-fn persimmons(tab: BrowserTab) -> Text { tab.texts(css(".census li"))[0] }
 
 // Draws a frame, and says whether it has the fruit of a string at this place, and its rack's bar.
 fn string_seen(tab: BrowserTab, place: Vec2) -> (Bool, Bool) {
@@ -28,7 +24,7 @@ fn string_seen(tab: BrowserTab, place: Vec2) -> (Bool, Bool) {
 
 test "the button takes a string down at once with its rack, and is grayed out with none up" {
   set_time_limit(480s)
-  tab = open_at(4)
+  tab = open_village(speed: 4)
   play_to(tab, 600)
   screen = tab.screen()
   expect persimmons(tab) == "417 persimmons" and tab.is_disabled(button)
@@ -50,7 +46,7 @@ test "the button takes a string down at once with its rack, and is grayed out wi
 
 test "while a tree's owner is watched, the newest string goes, and then the one before" {
   set_time_limit(480s)
-  tab = open_at(4)
+  tab = open_village(speed: 4)
   play_to(tab, 600)
   for place in [right_place, left_place] { tap(tab, place) }
   expect persimmons(tab) == "441 persimmons"
@@ -70,7 +66,7 @@ test "while a tree's owner is watched, the newest string goes, and then the one 
 
 test "the watched owner's string goes, and goes again in a replay whoever is watched" {
   set_time_limit(480s)
-  tab = open_at(4)
+  tab = open_village(speed: 4)
   play_to(tab, 60)
   tap(tab, right_place)
   play_to(tab, 300)
@@ -93,19 +89,19 @@ test "the watched owner's string goes, and goes again in a replay whoever is wat
 
 test "taking a string down clears the notice about a ninth, and makes room for another" {
   set_time_limit(480s)
-  tab = open_at(4)
+  tab = open_village(speed: 4)
   play_to(tab, 60)
   for _ in 0..9 { tab.click("Hang a string") }
-  expect persimmons(tab) == "513 persimmons" and tab.is_visible(refusal)
+  expect persimmons(tab) == "513 persimmons" and tab.is_visible(ninth_string_notice)
   tab.press("x")
-  expect persimmons(tab) == "501 persimmons" and not tab.is_visible(refusal)
+  expect persimmons(tab) == "501 persimmons" and not tab.is_visible(ninth_string_notice)
   tab.click("Hang a string")
-  expect persimmons(tab) == "513 persimmons" and not tab.is_visible(refusal)
+  expect persimmons(tab) == "513 persimmons" and not tab.is_visible(ninth_string_notice)
 }
 
 test "a string that's taken down in a replay clears the notice too" {
   set_time_limit(480s)
-  tab = open_at(4)
+  tab = open_village(speed: 4)
   play_to(tab, 60)
   for _ in 0..8 { tab.press("h") }
   play_to(tab, 120)
@@ -114,14 +110,14 @@ test "a string that's taken down in a replay clears the notice too" {
   tap_tick(tab, 100)
   tab.press("h")
   play_to(tab, 120)
-  expect tab.is_visible(refusal)
+  expect tab.is_visible(ninth_string_notice)
   play_to(tab, 121)
-  expect not tab.is_visible(refusal) and behind(tab)[0] == "0:01 behind"
+  expect not tab.is_visible(ninth_string_notice) and behind(tab)[0] == "0:01 behind"
 }
 
 test "a string is hung and taken down again at the same ticks, and the strip marks both" {
   set_time_limit(480s)
-  tab = open_at(4)
+  tab = open_village(speed: 4)
   play_to(tab, 600)
   tap(tab, right_place)
   play_to(tab, 605)
@@ -144,7 +140,7 @@ test "a string is hung and taken down again at the same ticks, and the strip mar
 
 test "while behind, X drops what's ahead only if it takes a string down" {
   set_time_limit(480s)
-  tab = open_at(4)
+  tab = open_village(speed: 4)
   play_to(tab, 600)
   tap(tab, right_place)
   play_to(tab, 1200)
@@ -158,20 +154,9 @@ test "while behind, X drops what's ahead only if it takes a string down" {
   expect tab.count(css("polyline")) == 1 and marks(tab, "taken-down") == [605]
 }
 
-// Presses O until the card has this name.
-fn watch_owner(tab: BrowserTab, name: Str) {
-  for _ in 0..15 {
-    if tab.texts(css("h2")).first() != name { tab.press("o") }
-  }
-
-  expect tab.texts(css("h2")) == [name]
-}
-
-fn news(tab: BrowserTab) -> List<Text> { tab.texts(css(".news li")) }
-
 test "an owner that's left with no fruit gives up as its string goes, and once in a replay" {
   set_time_limit(480s)
-  tab = open_undrawn(800, 500)
+  tab = open_village(speed: 4)
   play_to(tab, 60)
   tap(tab, right_place)
   play_to(tab, 3000)
@@ -192,7 +177,7 @@ test "an owner that's left with no fruit gives up as its string goes, and once i
 
 test "so does one whose cost is left above its saving" {
   set_time_limit(480s)
-  tab = open_undrawn(800, 500)
+  tab = open_village(speed: 4)
   play_to(tab, 60)
   tap(tab, vec2(170, 42))
   play_to(tab, 4420)
@@ -203,7 +188,7 @@ test "so does one whose cost is left above its saving" {
 
 test "an owner that has outlived its string loses the one that it's guarding now" {
   set_time_limit(480s)
-  tab = open_undrawn(800, 500)
+  tab = open_village(speed: 4)
   for (tick, place) in [(60, vec2(185, 74)), (660, vec2(198, 74)), (19_700, left_place)] {
     play_to(tab, tick)
     tap(tab, place)
@@ -218,7 +203,7 @@ test "an owner that has outlived its string loses the one that it's guarding now
 
 test "one that's left with part of a tree is that tree's owner, and keeps its color" {
   set_time_limit(480s)
-  tab = open_undrawn(800, 500)
+  tab = open_village(speed: 4)
   play_to(tab, 60)
   tap(tab, vec2(30, 42))
   play_to(tab, 1500)
@@ -240,7 +225,7 @@ test "one that's left with part of a tree is that tree's owner, and keeps its co
 
 test "three marks in one tick are each at a height of their own" {
   set_time_limit(480s)
-  tab = open_at(4)
+  tab = open_village(speed: 4)
   play_to(tab, 600)
   for key in ["h", "x", "c"] { tab.press(key) }
 
@@ -251,17 +236,14 @@ test "three marks in one tick are each at a height of their own" {
 
 test "no string can be taken down in spring" {
   set_time_limit(900s)
-  tab = open_at(4)
+  tab = open_village(speed: 4)
   play_to(tab, 28_790)
   expect persimmons(tab) == "60 persimmons"
   tab.click("Hang a string")
   expect not tab.is_disabled(button)
 
-  // These are 70 frames of one tick each.
-  for key in ["f", "p"] { tab.press(key) }
-  wait(1s * 70 / 60)
-  tab.press("p")
-  expect tab.texts(css(".season")) == ["Spring"] and tab.is_disabled(button)
+  into_spring(tab)
+  expect tab.is_disabled(button)
   expect persimmons(tab) == "72 persimmons"
   tab.press("x")
   expect persimmons(tab) == "72 persimmons"
@@ -269,12 +251,7 @@ test "no string can be taken down in spring" {
 
 test "all six buttons fit on a phone, and each is wide enough for a finger" {
   set_time_limit(480s)
-  tab = open_blank_tab()
-  tab.add_touch_screen()
-  tab.add_gpu()
-  tab.visit("/")
-  tab.set_gpu_drawing(false)
-  wait(50ms)
+  tab = open_village(1280, 800, is_phone: true)
   tab.press("p")
   for width in [721, 720, 390, 389, 320] {
     tab.resize(width, 640)

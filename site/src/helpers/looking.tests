@@ -1,61 +1,28 @@
-// Ways for a page test to open the village and look at its picture.
+// Ways for a page test to look at the picture.
 import shading { Vec2, vec2 }
-import test_tabs { BrowserTab, TestColor, css, open_blank_tab, wait }
-import ./rules/circle { Circle }
-import ./scene/territories
-import ./scene/thrushes
-import ./world/orchard
-import ./world/village
-import ./world/world { World }
+import test_tabs { BrowserTab, TestColor, css, wait }
+import ../rules/circle { Circle }
+import ../scene/territories
+import ../scene/thrushes
+import ../world/orchard
+import ../world/village
+import ../world/world { World }
 
-// In a window of this size, each of the village's units is four pixels.
-const pixels_per_unit = 4.0
-
-pub fn open_village() -> BrowserTab { open_village_in(800, 500) }
-
-pub fn open_village_in(width: Int, height: Int) -> BrowserTab {
-  tab = open_blank_tab()
-  tab.add_gpu()
-  tab.resize(width, height)
-  tab.visit("/")
-  wait(50ms)
-  tab
-}
+// In a window of 800 by 500, each of the village's units is four pixels.
+pub const pixels_per_unit = 4.0
 
 pub fn color_at(tab: BrowserTab, at: Vec2) -> TestColor {
   tab.color_at(css("canvas"), F64(at.x) * pixels_per_unit, F64(at.y) * pixels_per_unit)
 }
 
-pub fn tap(tab: BrowserTab, at: Vec2) {
-  tab.point_at(css("canvas"), F64(at.x) * pixels_per_unit, F64(at.y) * pixels_per_unit)
-  tab.pointer_down()
-  tab.pointer_up()
-}
-
-// Does the same with the keys, to within half a step. The crosshair starts in the middle of the
-// window, and takes fifty steps to cross it.
-pub fn tap_by_keys(tab: BrowserTab, at: Vec2) {
-  steps = (at / vec2(village.width, village.height) - 0.5) * 50
-  for _ in 0..steps.x.abs().round().to_int_clamped() {
-    tab.press(if steps.x < 0 { "shift+left" } else { "shift+right" })
-  }
-
-  for _ in 0..steps.y.abs().round().to_int_clamped() {
-    tab.press(if steps.y < 0 { "shift+up" } else { "shift+down" })
-  }
-
-  tab.press("t")
-}
-
-// Lets time pass without drawing any but its last frame, since the tests' GPU is slow.
-pub fn skip(tab: BrowserTab, time: Duration) {
-  tab.set_gpu_drawing(false)
-  tab.set_frame_rate(5)
-  wait(time - 500ms)
-  tab.set_frame_rate(60)
-  wait(480ms)
+// Draws a frame, and reads a grid of its pixels.
+pub fn picture(tab: BrowserTab) -> List<TestColor> {
   tab.set_gpu_drawing(true)
   wait(20ms)
+  grid = List.filled_by(96, k => vec2(1 + F32(k % 12) * 17.3, 1 + F32(k / 12) * 16.1))
+  colors = grid.map(at => color_at(tab, at))
+  tab.set_gpu_drawing(false)
+  colors
 }
 
 // The middle of the folded wing of a bird whose feet are here.
