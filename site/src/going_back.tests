@@ -5,7 +5,7 @@ import ./helpers/driving { open_village, play_to, point_at_tick, tap, tap_tick }
 import ./helpers/looking { color_at, gaps_in_ring, is_dark, picture, wing_of }
 import ./helpers/reading { behind, census, marks, news, ninth_string_notice, tick_of }
 import ./page/words
-import ./world/helpers { old_tree, run_for, strip }
+import ./world/helpers { old_tree, run_for }
 import ./world/village
 import ./world/world { World }
 
@@ -208,21 +208,6 @@ test "a drag stops at the furthest moment, and keeps the zoom and a bird that's 
   tab.press("[")
   expect tab.texts(css("h2")) == watched and watched.size == 1
   expect behind(tab)[0] == "0:20 behind" and tab.is_visible("Pause")
-}
-
-test "on a phone a finger drags along the strip, and the offers fit and cover nothing" {
-  set_time_limit(480s)
-  tab = open_village(320, 640, is_phone: true)
-  play_to(tab, 1200)
-  strip = tab.bounding_box(css(".history"))
-  tab.finger_down(css(".history"), 2.0, -4.0)
-  tab.finger_move(css(".history"), 8.0, 9.0)
-  tab.finger_up()
-  expect tick_of(tab) == 960 and tab.bounding_box(css(".history")) == strip
-  expect not tab.overflows_horizontally(css(".almanac"))
-  expect not tab.bounding_box(css(".almanac")).overlaps(tab.bounding_box(css(".news")))
-  tab.tap("Back to now")
-  expect tick_of(tab) == 1200
 }
 
 test "the strip's tip doesn't cover how far behind the viewer is, or the offers" {

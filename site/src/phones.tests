@@ -1,9 +1,12 @@
 // The panels on a phone's screen, upright and sideways.
 import test_tabs { BoundingBox, BrowserTab, css, wait }
 import ./helpers/driving { into_spring, open_village, play_to }
+import ./helpers/reading { persimmons, tick_of }
+import ./world/helpers { strip }
 
 with test_tabs
 
+const take_down = "Take a string down"
 const sizes: List<(Int, Int)> = [(320, 568), (390, 844), (568, 320), (667, 375)]
 
 // Expects each of these to be whole in the window, and clear of the others.
@@ -36,6 +39,43 @@ test "the card is clear of the offers to go on, and of the farewell" {
     expect boxes.size == 2
     expect_apart(boxes, width, height)
   }
+}
+
+test "all six buttons fit on a phone, and each is wide enough for a finger" {
+  set_time_limit(480s)
+  tab = open_village(1280, 800, is_phone: true)
+  tab.press("p")
+  for width in [721, 720, 390, 389, 320] {
+    tab.resize(width, 640)
+    var edge = 0.0
+    for label in ["Hang a string", take_down, "Cold snap", "Play", "Speed 1×", "How it works"] {
+      box = tab.bounding_box(label)
+      expect box.x >= edge and box.width >= 40.0 and not tab.overflows_horizontally(label)
+      edge = box.x + box.width
+    }
+
+    expect edge <= F64(width)
+  }
+
+  tab.tap("Hang a string")
+  expect persimmons(tab) == "429 persimmons"
+  tab.tap(take_down)
+  expect persimmons(tab) == "417 persimmons"
+}
+
+test "on a phone a finger drags along the strip, and the offers fit and cover nothing" {
+  set_time_limit(480s)
+  tab = open_village(320, 640, is_phone: true)
+  play_to(tab, 1200)
+  strip = tab.bounding_box(css(".history"))
+  tab.finger_down(css(".history"), 2.0, -4.0)
+  tab.finger_move(css(".history"), 8.0, 9.0)
+  tab.finger_up()
+  expect tick_of(tab) == 960 and tab.bounding_box(css(".history")) == strip
+  expect not tab.overflows_horizontally(css(".almanac"))
+  expect not tab.bounding_box(css(".almanac")).overlaps(tab.bounding_box(css(".news")))
+  tab.tap("Back to now")
+  expect tick_of(tab) == 1200
 }
 
 // ## Whichever panels are showing

@@ -175,7 +175,7 @@ test "an owner that's left with no fruit gives up as its string goes, and once i
   expect census(tab).contains(" 7 owners") and news(tab).count(line => line == story) == 1
 }
 
-test "so does one whose cost is left above its saving" {
+test "an owner whose cost is left above its saving gives up as its string goes" {
   set_time_limit(480s)
   tab = open_village(speed: 4)
   play_to(tab, 60)
@@ -201,7 +201,7 @@ test "an owner that has outlived its string loses the one that it's guarding now
   expect census(tab) == "220 persimmons, 7 owners, 41 wanderers"
 }
 
-test "one that's left with part of a tree is that tree's owner, and keeps its color" {
+test "an owner that's left with part of a tree is that tree's owner, and keeps its color" {
   set_time_limit(480s)
   tab = open_village(speed: 4)
   play_to(tab, 60)
@@ -247,26 +247,4 @@ test "no string can be taken down in spring" {
   expect persimmons(tab) == "72 persimmons"
   tab.press("x")
   expect persimmons(tab) == "72 persimmons"
-}
-
-test "all six buttons fit on a phone, and each is wide enough for a finger" {
-  set_time_limit(480s)
-  tab = open_village(1280, 800, is_phone: true)
-  tab.press("p")
-  for width in [721, 720, 390, 389, 320] {
-    tab.resize(width, 640)
-    var edge = 0.0
-    for label in ["Hang a string", button, "Cold snap", "Play", "Speed 1×", "How it works"] {
-      box = tab.bounding_box(label)
-      expect box.x >= edge and box.width >= 40.0 and not tab.overflows_horizontally(label)
-      edge = box.x + box.width
-    }
-
-    expect edge <= F64(width)
-  }
-
-  tab.tap("Hang a string")
-  expect persimmons(tab) == "429 persimmons"
-  tab.tap(button)
-  expect persimmons(tab) == "417 persimmons"
 }
