@@ -2,9 +2,11 @@
 // file of tests beside this one, and they share what's in helpers/.
 import shading { vec2 }
 import test_tabs { BrowserTab, css, wait }
-import ./helpers/driving { open_village, skip }
+import ./helpers/driving {
+  into_spring, open_village, play_to, set_speed, skip, tap_pixel, tap_tick,
+}
 import ./helpers/looking { color_at, has_ring, is_dark, is_snow }
-import ./helpers/reading { ninth_string_notice }
+import ./helpers/reading { census, news, ninth_string_notice, persimmons, speed_of, tick_of }
 import ./page/words
 import ./scene/specks { Speck, Specks }
 import ./world/helpers { old_tree, run_for }
@@ -12,6 +14,47 @@ import ./world/village
 import ./world/world { World }
 
 with test_tabs
+
+test "a winter of strings, taking down and a snap ends the same when it's played again" {
+  set_time_limit(1920s)
+  tab = open_village(speed: 4)
+  play_to(tab, 60)
+  tap_pixel(tab, 480, 168)
+  tap_pixel(tab, 120, 168)
+  play_to(tab, 1500)
+  tab.press("x")
+  expect census(tab) == "426 persimmons, 8 owners, 40 wanderers"
+  expect news(tab)[0] == "Riro has nothing left to guard."
+
+  play_to(tab, 2700)
+  tab.press("c")
+  play_to(tab, 3000)
+  tab.press("x")
+  expect census(tab) == "405 persimmons, 5 owners, 79 wanderers"
+  expect news(tab)[0] == "Kaki has nothing left to guard."
+
+  play_to(tab, 9000)
+  tap_pixel(tab, 280, 168)
+  play_to(tab, 25_919)
+  expect tab.texts(css(".season")) == ["2 days to spring"]
+  play_to(tab, 25_920)
+  expect tab.texts(css(".season")) == ["1 day to spring"] and persimmons(tab) == "62 persimmons"
+
+  play_to(tab, 28_790)
+  into_spring(tab)
+  expect persimmons(tab) == "12 persimmons"
+  expect tab.texts(css(".caption")) == [
+    "The village saw 47 thrushes through to spring, and 3 had to leave hungry. Of those, 1 was back by spring.",
+  ]
+
+  ending = tab.screen()
+  tap_tick(tab, 0)
+  expect tick_of(tab) == 0 and census(tab) == "417 persimmons, 7 owners, 41 wanderers"
+  set_speed(tab, 4)
+  play_to(tab, 28_790)
+  into_spring(tab)
+  expect tab.screen() == ending
+}
 
 test "spring turns the fields green and counts the birds, and then another winter begins" {
   set_time_limit(900s)
@@ -36,6 +79,25 @@ test "spring turns the fields green and counts the birds, and then another winte
   expect tab.texts(css(".season")) == ["10 days to spring"] and is_snow(color_at(tab, trunk))
   skip(tab, 1s)
   expect is_snow(color_at(tab, vec2(90, 104))) and is_dark(color_at(tab, trunk))
+}
+
+// ## A new winter
+
+test "the help starts a new winter, which closes the card and plays at the same speed" {
+  set_time_limit(480s)
+  tab = open_village(speed: 4)
+  play_to(tab, 1200)
+  tab.press("o")
+  tab.click("How it works")
+  wait(1s)
+  expect tab.count(css("dialog, .card-of-bird")) == 2
+  tab.click("Start a new winter")
+  expect tab.count(css("dialog, .card-of-bird")) == 0
+  expect tick_of(tab) == 0 and tab.is_visible("Pause") and speed_of(tab) == 4
+  expect census(tab) == "417 persimmons, 7 owners, 41 wanderers"
+
+  play_to(tab, 3600)
+  expect persimmons(tab) == "392 persimmons" and news(tab)[0] == "Yubo claims the stream tree."
 }
 
 // Lets the first winter run for 45 seconds, and then for 15 more in a cold snap. Returns the same

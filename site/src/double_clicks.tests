@@ -1,7 +1,7 @@
 // A second click that comes hard on the heels of one on a button or a line of news.
 import test_tabs { BoundingBox, BrowserTab, css, wait }
 import ./helpers/driving { open_village, play_to, set_speed }
-import ./helpers/reading { behind, census, marks, news, tick_of }
+import ./helpers/reading { behind, card, census, marks, news, tick_of }
 import ./world/helpers { strip }
 
 with test_tabs

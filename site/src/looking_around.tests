@@ -1,8 +1,9 @@
 // Zooming and moving the view. page/camera.tests has the rules.
 import shading { vec2 }
 import test_tabs { css, wait }
-import ./helpers/driving { open_village, skip }
+import ./helpers/driving { open_village, play_to, skip }
 import ./helpers/looking { color_at, is_dark }
+import ./helpers/reading { card, persimmons }
 
 with test_tabs
 
@@ -33,4 +34,42 @@ test "the keys zoom and look around, wherever the focus is" {
   tab.press("left")
   wait(20ms)
   expect is_dark(color_at(tab, magnified + vec2(20, 0))) and not is_dark(color_at(tab, magnified))
+}
+
+test "the camera goes along with a watched bird through a zoom, but not once it's moved away" {
+  set_time_limit(480s)
+  (key, in_the_middle): (Str?, Str) =
+    each((none, "Karo"), (some("-"), "Karo"), (some("left"), "Tori"))
+  tab = open_village(speed: 4)
+  play_to(tab, 60)
+  for _ in 0..9 { tab.press("+") }
+  tab.press("o")
+  if key is some(pressed) { tab.press(pressed) }
+  play_to(tab, 600)
+  tab.press("escape")
+  expect card(tab) == []
+  tab.press("t")
+  expect card(tab).first() == in_the_middle
+}
+
+test "two fingers zoom in as they spread, and tap nothing as they lift" {
+  set_time_limit(480s)
+  tab = open_village(speed: 4, is_phone: true)
+  play_to(tab, 60)
+  canvas = css("canvas")
+  tab.finger_down(canvas, 380, 250, finger: 1)
+  tab.finger_down(canvas, 420, 250, finger: 2)
+  tab.finger_move(canvas, 360, 250, finger: 1)
+  tab.finger_move(canvas, 440, 250, finger: 2)
+  for finger in [1, 2] { tab.finger_up(finger) }
+  expect persimmons(tab) == "417 persimmons" and card(tab) == []
+
+  tab.finger_down(canvas, 790, 220)
+  tab.finger_up()
+  expect card(tab).first() == "Karo"
+
+  for key in ["escape", "0"] { tab.press(key) }
+  tab.finger_down(canvas, 790, 220)
+  tab.finger_up()
+  expect persimmons(tab) == "429 persimmons" and card(tab) == []
 }

@@ -30,3 +30,6 @@ pub fn marks(tab: BrowserTab, kind: Str) -> List<Int> {
   places = path.split('M').list().filter_map(dot => dot.cut(',').0.to_float())
   places.map(x => (x * 120.0).round().to_int_clamped())
 }
+
+// The watched bird's name, its standing and what it's doing. It's empty if there's no card.
+pub fn card(tab: BrowserTab) -> List<Text> { tab.texts(css(".card-of-bird :is(h2, p)")) }
