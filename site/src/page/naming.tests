@@ -3,9 +3,9 @@ import shading { vec2 }
 import ./words { activity_of, name_of, standing_of, story_of }
 import ../rules/ledger { bird_count }
 import ../world/calendar { ticks_per_second, winter_ticks }
+import ../world/checkers/ownership { site_guarded }
 import ../world/dice { Dice }
 import ../world/event { Event }
-import ../world/helpers { site_guarded }
 import ../world/strings
 import ../world/village
 import ../world/world { World }

@@ -240,7 +240,7 @@ test "the village, news and picture are those of a viewer who never went back" (
   check_moves(moves)
 }
 
-test "they are too when deeds fall on a checkpoint, at the furthest moment, or at the start" {
+test "going back changes nothing when deeds fall on a checkpoint, the furthest moment or the start" {
   set_time_limit(120s)
   check_moves([
     :hang(20), :back(:one), :play(:whole), :snap, :hang(90), :hang(90), :back(:one), :play(:one),
@@ -249,7 +249,7 @@ test "they are too when deeds fall on a checkpoint, at the furthest moment, or a
   ])
 }
 
-test "they are too when strings are hung and taken down in one tick, or taken down while behind" {
+test "going back changes nothing when a string goes in the tick that it's hung in, or while behind" {
   set_time_limit(120s)
   check_moves([
     :hang(20), :take_down(0), :hang(20), :play(:whole), :hang(90), :take_down(0), :snap,

@@ -16,7 +16,7 @@ test "a wanderer waits for a flock that's well on its way" {
   expect choose(peckish) == :wait_for_flock
 }
 
-test "it slips in alone if the owner is busy, the wait is long, or it's bold" {
+test "a wanderer slips in alone if the owner is busy, the wait is long, or it's bold" {
   expect choose(Prospect { ..peckish, is_owner_busy: true }) == :slip_in
   expect choose(Prospect { ..peckish, missing: 13 }) == :slip_in
   expect choose(Prospect { ..peckish, nerve: 2000 }) == :slip_in

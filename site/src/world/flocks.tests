@@ -25,7 +25,7 @@ test "a flock that's one bird short sits on the wire, and doesn't raid" {
   }
 }
 
-test "with one more bird it raids, and the owner is overwhelmed" {
+test "a flock that has just enough birds raids, and the owner is overwhelmed" {
   var world = village_with_flock(15)
   events = run_for(edit world, 20)
   expect events.first() == :raided(old_tree, old_tree, 15)

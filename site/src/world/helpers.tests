@@ -6,8 +6,7 @@ import ./flight { Body }
 import ./orchard
 import ./wanderers
 import ./world { World }
-import ../rules/claims { Claim }
-import ../rules/ledger { BirdId, FruitId, Ledger }
+import ../rules/ledger { BirdId, FruitId }
 
 // The first owners have the numbers of their trees.
 pub const old_tree = 6
@@ -48,18 +47,4 @@ pub fn eat_up(edit world: World, fruit: FruitId) {
 
 pub fn strip(edit world: World, site: Size) {
   for fruit in copy world.orchard.sites[site].fruit { eat_up(edit world, fruit) }
-}
-
-// The trees are the first seven sites.
-pub fn is_there(site: Size, book: Ledger) -> Bool {
-  site < 7 or book.fruit.any(fruit => fruit.site == site and fruit.bites > 0)
-}
-
-// What README.md says that an owner counts as owning, worked out from the ledger alone.
-pub fn site_guarded(held: Claim, book: Ledger) -> Size? {
-  if is_there(held.site, book) { return held.site }
-  inside = book.fruit.filter(fruit => fruit.bites > 0 and held.circle.contains(fruit.point))
-  inside.map(fruit => fruit.site).min_by(site => {
-    (-inside.filter(fruit => fruit.site == site).sum(fruit => fruit.bites), site)
-  })
 }

@@ -208,7 +208,7 @@ test "an owner stays at a tie, and gives up after one more tick of chasing" {
   expect not world.claims.held.has(old_tree)
 }
 
-test "it gives up even if it was just about to forget that cost" {
+test "an owner gives up even if it was just about to forget the cost" {
   var (world, fruit) = village_with_stock(old_tree, 48, before_thinking)
   remember_from_long_ago(edit world, Tally { cost: 5000 })
   start_long_chase(edit world, fruit)

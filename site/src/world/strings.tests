@@ -35,7 +35,7 @@ test "an owner expands to take in a string that's hung beside its tree" {
   expect world.owner_at(7) == 1
 }
 
-test "a string is taken down once it's eaten" {
+test "a string is up until its last bite is eaten" {
   var world = sated_village()
   expect hang(edit world, vec2(96, 97))
   for bite in 0..96 {
@@ -57,7 +57,7 @@ test "an owner keeps its home when a new string is hung just where its own used 
   expect world.home_of(owner) == 7
 }
 
-test "an owner doesn't go on sitting on a string that's been taken down" {
+test "an owner doesn't go on sitting on a string that's been eaten bare or taken down" {
   var world = sated_village()
   for id in 7..world.birds.size { world.birds[id].doing = :away }
   expect hang(edit world, vec2(49, 30))
@@ -97,7 +97,7 @@ test "a tree can't be taken down, nor a string that isn't up, nor any in spring"
   expect not take_down(edit world, site) and world == before
 }
 
-test "the one to go is the watched owner's string while that's up, and otherwise the newest" {
+test "the string to go is the watched owner's while that's up, and otherwise the newest" {
   var world = sated_village()
   expect next_to_take_down(world, none) is none and next_to_take_down(world, 0) is none
   expect hang(edit world, vec2(96, 97))

@@ -12,7 +12,7 @@ test "a wanderer at rest with nothing in reserve sets off within a second, and f
   expect not world.birds[20].is_here()
 }
 
-test "one that runs out at night waits for the dawn" {
+test "a wanderer that runs out at night waits for the dawn" {
   var world = sated_village()
   while not world.calendar.is_night() { world.calendar.step() }
   drain(edit world, 20)
@@ -25,7 +25,7 @@ test "one that runs out at night waits for the dawn" {
   expect world.birds[20].doing == :leaving
 }
 
-test "one that runs out on its way to fruit stays to eat" {
+test "a wanderer that runs out on its way to fruit stays to eat" {
   var world = sated_village()
   drain(edit world, 20)
   expect feeding.go_for(edit world, 20, fruit => fruit.site == old_tree)
@@ -33,7 +33,7 @@ test "one that runs out on its way to fruit stays to eat" {
   expect world.ledger.reserves[20] == 1000 and world.left_hungry.is_empty()
 }
 
-test "one that runs out in a flock drops out of it, and goes for fruit alone" {
+test "a wanderer that runs out in a flock drops out of it, and goes for fruit alone" {
   var world = sated_village()
   flocks.join(edit world, 20, 0)
   drain(edit world, 20)

@@ -1,9 +1,9 @@
+import ./checkers/raids { check_raids }
+import ./checkers/roll_call { RollCall }
+import ./checkers/witness { Sight, Snapshot, Witness }
 import ./helpers { run_for }
-import ./raids { check_raids }
-import ./roll_call { RollCall }
 import ./strings
 import ./village
-import ./witness { Sight, Snapshot, Witness }
 
 test "hungry birds find the fruit" {
   var world = World(1)
@@ -71,12 +71,12 @@ test "the rules hold at every tick, whatever the viewer does" (seed: u8, moves: 
   }
 }
 
-test "they hold through a whole winter of meddling too" {
+test "the rules hold through a whole winter of strings and snaps" {
   set_time_limit(300s)
   check_winter(each(1..7))
 }
 
-test "they hold through a whole winter in which strings are taken down" {
+test "the rules hold through a whole winter in which strings are taken down" {
   set_time_limit(300s)
   check_winter(each(1..4), takes_down: true)
 }
@@ -198,7 +198,7 @@ fn fingerprint_of_winter(seed: Int) -> (Int, Int, Int, Int) {
   (world.ledger.eaten, world.ledger.burned, hung, world.dice.below(1_000_000))
 }
 
-test "a winter of strings and snaps runs as it did before a string could be taken down" {
+test "two winters of strings and snaps end with just the figures that are recorded here" {
   set_time_limit(120s)
   expect fingerprint_of_winter(1) == (5106, 5_100_485, 24, 304_947)
   expect fingerprint_of_winter(2) == (4875, 4_942_284, 24, 853_717)

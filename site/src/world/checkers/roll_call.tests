@@ -1,12 +1,12 @@
 // Checks who comes and goes in each tick, that no bird goes hungry for long, and that the farewell
 // tells it as it was.
-import ./calendar { ticks_per_second }
-import ./village
-import ./wanderers
+import ../calendar { ticks_per_second }
+import ../village
+import ../wanderers
 import ./witness { Snapshot }
-import ./world { World }
-import ../page/words
-import ../rules/ledger { BirdId, bird_count }
+import ../world { World }
+import ../../page/words
+import ../../rules/ledger { BirdId, bird_count }
 
 // The lists count, for each bird, the ticks on end for which it has had nothing in reserve, and
 // those for which it has also been at rest by day. `gone_hungry` has the name of each bird that has

@@ -1,13 +1,13 @@
 // Checks in each tick that flocks set off only when they should and go for the owner's fruit, and
 // that the news says just what came of it.
 import shading { Vec2 }
-import ./helpers { is_there, site_guarded }
+import ./ownership { is_there, site_guarded }
 import ./witness { Snapshot, Witness }
-import ./world { World }
-import ../page/words { Story }
-import ../rules/circle { Circle }
-import ../rules/ledger { BirdId, Fruit, FruitId }
-import ../rules/tactics
+import ../world { World }
+import ../../page/words { Story }
+import ../../rules/circle { Circle }
+import ../../rules/ledger { BirdId, Fruit, FruitId }
+import ../../rules/tactics
 
 pub fn check_raids(before: Snapshot, world: World, onlooker: Witness) {
   var descents = List<Story>()

@@ -1,16 +1,16 @@
 // Someone who stands in the village with a notebook. It sees only what the birds do and what the
 // ledger gains and loses, and works out from README.md's rules what each owner should remember and
 // decide. It shares no sums with the code that it checks, and has to stay that way.
-import ./bird { Bird }
-import ./event { Event }
-import ./flocks { Flock }
-import ./orchard { place_of }
-import ./wanderers
-import ./world { World }
-import ../rules/circle { Circle, Point }
-import ../rules/claims { Claims }
-import ../rules/guarding { Tally }
-import ../rules/ledger { BirdId, FruitId, Ledger, bird_count }
+import ../bird { Bird }
+import ../event { Event }
+import ../flocks { Flock }
+import ../orchard { place_of }
+import ../wanderers
+import ../world { World }
+import ../../rules/circle { Circle, Point }
+import ../../rules/claims { Claims }
+import ../../rules/guarding { Tally }
+import ../../rules/ledger { BirdId, FruitId, Ledger, bird_count }
 
 // The parts of a World that have to be kept, to see what a tick did to them.
 pub data Snapshot {
