@@ -108,9 +108,7 @@ test "with no tick, a string that's taken down frays each ring by its owner's ne
   var world = helpers.sated_village(), rings = Territories()
   expect strings.hang(edit world, vec2(96, 97))
   _ = helpers.run_for(edit world, 4)
-  for id in 7..world.birds.size {
-    if not world.claims.held.has(id) { world.birds[id].doing = :away }
-  }
+  helpers.send_wanderers_away(edit world)
 
   // The lane tree's owner takes in this one, and is left with its tree.
   expect strings.hang(edit world, vec2(69, 55))

@@ -1,8 +1,7 @@
-import ./helpers { eat_up, old_tree, run_for, sated_village, strip }
+import ./helpers { eat_up, old_tree, run_for, sated_village, seat_owner, strip, unseat_owners }
 import ./strings
 import ../page/words
-import ../rules/circle { Circle }
-import ../rules/claims { Claims }
+import ../rules/circle { Reach }
 
 // A flock of this many hungry birds, which has its eye on the old tree.
 fn village_with_flock(birds: Size) -> World {
@@ -40,12 +39,10 @@ test "a flock that has waited a while takes off and roams" {
 }
 
 // The lane tree's owner is the only one, and has stretched its border to take in a string.
-fn stretch_lane_tree(edit world: World, reach: circle.Reach) {
-  world.claims = Claims()
-  for id in 0..7 { wanderers.rest(edit world, id) }
+fn stretch_lane_tree(edit world: World, reach: Reach) {
+  unseat_owners(edit world)
   expect strings.hang(edit world, vec2(69, 55))
-  expect world.claims.stake(1, 1, Circle { center: world.orchard.sites[1].center, reach })
-  owners.take_post(edit world, 1)
+  _ = seat_owner(edit world, 1, 1, reach)
 }
 
 test "a flock breaks an owner whose tree is bare, and whose fruit is all on a string" {
@@ -87,11 +84,9 @@ test "a flock that turns to a weaker owner needs fewer birds at once" {
 // at the first. The rest of the tree's fruit is outside it, and is either left there or eaten.
 fn news_of_raid_on_rita(fruit_in_claim: Size, is_rest_eaten: Bool) -> List<Text> {
   var world = village_with_flock(5)
-  (rita, border) = (44, Circle { center: world.orchard.sites[0].center, reach: 9 })
-  world.claims = Claims()
-  for id in 0..7 { wanderers.rest(edit world, id) }
-  expect world.claims.stake(rita, 0, border)
-  owners.take_post(edit world, rita)
+  rita = 44
+  unseat_owners(edit world)
+  border = seat_owner(edit world, rita, 0, reach: 9)
 
   on_tree = copy world.orchard.sites[0].fruit
   inside = on_tree.filter(fruit => border.contains(world.ledger.fruit[fruit].point))

@@ -4,8 +4,11 @@ import ./calendar { ticks_per_second }
 import ./event { Event }
 import ./flight { Body }
 import ./orchard
+import ./owners
 import ./wanderers
 import ./world { World }
+import ../rules/circle { Circle, Point, Reach }
+import ../rules/claims { Claims }
 import ../rules/ledger { BirdId, FruitId }
 
 // The first owners have the numbers of their trees.
@@ -37,12 +40,43 @@ pub fn send_intruder(edit world: World, id: BirdId, site: Size) {
   wanderers.feed_at(edit world, id, site)
 }
 
-// Has one bird eat all that's left of a fruit, while no time passes.
-pub fn eat_up(edit world: World, fruit: FruitId) {
-  while world.ledger.fruit[fruit].bites > 0 {
-    _ = world.ledger.burn(95, 1000)
-    expect world.ledger.bite(95, fruit)
+// Leaves only the owners in the village, so that no bird robs them or stakes a claim.
+pub fn send_wanderers_away(edit world: World) {
+  for id in 0..ledger.bird_count {
+    if not world.claims.held.has(id) { world.birds[id].doing = :away }
   }
+}
+
+// Ends every claim, and sends its owner to rest.
+pub fn unseat_owners(edit world: World) {
+  for id in world.claims.held.keys() { wanderers.rest(edit world, id) }
+  world.claims = Claims()
+}
+
+// Stakes a bird's claim on a site, and returns its border. That's around the site's own center,
+// unless another is given.
+pub fn seat_owner(
+  edit world: World,
+  id: BirdId,
+  site: Size,
+  reach: Reach,
+  center: Point? = none,
+) -> Circle {
+  border = Circle { center: center else world.orchard.sites[site].center, reach }
+  expect world.claims.stake(id, site, border)
+  owners.take_post(edit world, id)
+  border
+}
+
+// Has a bird that's away in the hills take a bite, so that no time passes and no owner notices.
+pub fn bite_once(edit world: World, fruit: FruitId) {
+  eater = ledger.bird_count - 1
+  _ = world.ledger.burn(eater, ledger.bite_energy)
+  expect world.ledger.bite(eater, fruit)
+}
+
+pub fn eat_up(edit world: World, fruit: FruitId) {
+  while world.ledger.fruit[fruit].bites > 0 { bite_once(edit world, fruit) }
 }
 
 pub fn strip(edit world: World, site: Size) {

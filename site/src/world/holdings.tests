@@ -1,9 +1,6 @@
 import shading { vec2 }
-import ./helpers { eat_up, sated_village, strip }
-import ./owners
+import ./helpers { bite_once, eat_up, sated_village, seat_owner, strip, unseat_owners }
 import ./strings
-import ./wanderers
-import ../rules/claims { Claims }
 
 const riki = 20
 const lane_tree = 1
@@ -12,12 +9,9 @@ const lane_tree = 1
 // tree. Each of those has just two fruit left inside it.
 fn village_with_wide_claim() -> World {
   var world = sated_village()
-  world.claims = Claims()
-  for id in 0..7 { wanderers.rest(edit world, id) }
+  unseat_owners(edit world)
   for place in [vec2(70, 55), vec2(70, 41), vec2(70, 68)] { expect strings.hang(edit world, place) }
-  border = Circle { center: world.orchard.sites[7].center, reach: 20 }
-  expect world.claims.stake(riki, 7, border)
-  owners.take_post(edit world, riki)
+  _ = seat_owner(edit world, riki, 7, reach: 20)
   for site in [0, 2, 3, 4, 5, 6] { strip(edit world, site) }
   for site in [lane_tree, 8, 9] {
     for fruit in fruit_inside(world, site)[2..] { eat_up(edit world, fruit) }
@@ -42,8 +36,7 @@ test "the most bites in the ring win, and in a tie a tree does, and then the old
   for site in [lane_tree, 8, 9] {
     expect site_of(world, riki) == site
     expect strings.next_to_take_down(world, riki) == (if site == lane_tree { 9 } else { site })
-    _ = world.ledger.burn(riki, 1000)
-    expect world.ledger.bite(riki, fruit_inside(world, site)[0])
+    bite_once(edit world, fruit_inside(world, site)[0])
   }
 
   expect site_of(world, riki) == lane_tree and world.home_of(riki) == 7

@@ -1,8 +1,9 @@
 import ./event { Event }
-import ./helpers { eat_up, old_tree, run_for, sated_village, send_intruder }
+import ./helpers {
+  bite_once, eat_up, old_tree, run_for, sated_village, seat_owner, send_intruder, unseat_owners,
+}
 import ./strings
 import ../page/words
-import ../rules/claims { Claims }
 import ../rules/ledger { FruitId }
 
 test "an owner drives out a lone intruder, and remembers just the energy that it burned" {
@@ -110,9 +111,9 @@ fn sit_at(edit world: World, id: BirdId, fruit: FruitId) {
 test "a string's owner notices a thief on the far side of a tree's fruit that it has taken in" {
   var world = sated_village()
   expect strings.hang(edit world, vec2(149, 89))
-  (border, fruit) = (Circle { center: world.orchard.sites[7].center, reach: 22 }, FruitId(288))
-  world.claims = Claims()
-  expect world.claims.stake(21, 7, border) and border.contains(world.ledger.fruit[fruit].point)
+  unseat_owners(edit world)
+  (border, fruit) = (seat_owner(edit world, 21, 7, reach: 22), FruitId(288))
+  expect border.contains(world.ledger.fruit[fruit].point)
   sit_at(edit world, 20, fruit)
   expect find_intruder(world, 21) == 20
 }
@@ -125,9 +126,8 @@ test "an owner notices a thief at any fruit that's just inside its border, on an
     sit_at(edit world, 20, FruitId(number))
     for turn in 0..48 {
       center = place_of(fruit.point) + shading.direction(F32(turn) * 0.131) * (F32(reach) - 0.3)
-      border = Circle { center: orchard.point_of(center), reach }
-      world.claims = Claims()
-      expect world.claims.stake(21, 7, border)
+      unseat_owners(edit world)
+      border = seat_owner(edit world, 21, 7, reach, center: orchard.point_of(center))
       expect (find_intruder(world, 21) == 20) == border.contains(fruit.point)
     }
   }
@@ -158,8 +158,7 @@ fn village_with_stock(site: Size, bites: Size, ticks: Size) -> (World, FruitId) 
 
   for fruit in reverse inside_out {
     while world.bites_at(site) > bites and world.ledger.fruit[fruit].bites > 0 {
-      _ = world.ledger.burn(95, 1000)
-      expect world.ledger.bite(95, fruit)
+      bite_once(edit world, fruit)
     }
   }
 
@@ -254,10 +253,8 @@ test "an owner gives up in the tick in which it forgets the chase that made guar
 
 test "an owner gives up in the tick in which it draws its border in past too much fruit" {
   var (world, _) = village_with_stock(old_tree, 720, before_thinking)
-  border = Circle { ..world.claims.held[old_tree].circle, reach: 15 }
-  world.claims = Claims()
-  for id in 0..old_tree { wanderers.rest(edit world, id) }
-  expect world.claims.stake(old_tree, old_tree, border)
+  unseat_owners(edit world)
+  border = seat_owner(edit world, old_tree, old_tree, reach: 15)
   (_, saving) = balance(world, old_tree)
   world.claims.note(old_tree, Tally { cost: saving })
   world.step()

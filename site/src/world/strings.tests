@@ -1,5 +1,7 @@
 import ./flocks
-import ./helpers { eat_up, run_for, sated_village, send_intruder, strip }
+import ./helpers {
+  bite_once, eat_up, run_for, sated_village, send_intruder, send_wanderers_away, strip,
+}
 
 fn last_center(world: World) -> Vec2 {
   place_of(world.orchard.sites[world.orchard.sites.size - 1].center)
@@ -26,7 +28,7 @@ test "wherever they're asked for, eight strings fit in the village, and no more"
 
 test "an owner expands to take in a string that's hung beside its tree" {
   var world = sated_village()
-  for id in 7..world.birds.size { world.birds[id].doing = :away }
+  send_wanderers_away(edit world)
   _ = run_for(edit world, 5)
   expect world.claims.held[1].circle.reach <= 14
 
@@ -40,8 +42,7 @@ test "a string is up until its last bite is eaten" {
   expect hang(edit world, vec2(96, 97))
   for bite in 0..96 {
     expect still_up(world) == [7]
-    _ = world.ledger.burn(20, 1000)
-    expect world.ledger.bite(20, world.orchard.sites[7].fruit[bite / 8])
+    bite_once(edit world, world.orchard.sites[7].fruit[bite / 8])
   }
 
   expect still_up(world) == []
@@ -59,7 +60,7 @@ test "an owner keeps its home when a new string is hung just where its own used 
 
 test "an owner doesn't go on sitting on a string that's been eaten bare or taken down" {
   var world = sated_village()
-  for id in 7..world.birds.size { world.birds[id].doing = :away }
+  send_wanderers_away(edit world)
   expect hang(edit world, vec2(49, 30))
   for _ in 0..60 {
     _ = run_for(edit world, 1)
@@ -117,7 +118,7 @@ test "the string to go is the watched owner's while that's up, and otherwise the
 
 test "a tree's owner that has taken in a string keeps its tree when the string goes" {
   var world = sated_village()
-  for id in 7..world.birds.size { world.birds[id].doing = :away }
+  send_wanderers_away(edit world)
   expect hang(edit world, vec2(69, 55))
   _ = run_for(edit world, 15)
   expect hang(edit world, vec2(96, 97))
