@@ -110,7 +110,7 @@ fn make_a_mess(tab: BrowserTab) -> (World, List<Speck>) {
   for tick in 0..=60 * 60 {
     if tick == 45 * 60 + 1 { world.calendar.bring_cold_snap() }
     world.step()
-    litter.follow(world, 1.0 / 60.0)
+    litter.follow(world)
   }
 
   (world, litter.specks)

@@ -119,7 +119,7 @@ test "a bird that takes fright sheds feathers" {
   var world = World(1), litter = Specks()
   for _ in 0..4 * 60 {
     world.step()
-    litter.follow(world, 1.0 / 60.0)
+    litter.follow(world)
   }
 
   // Nothing else is as long and thin. Those that are about a second old have left the bird behind.
@@ -150,7 +150,7 @@ test "a feast leaves crumbs in the snow" {
   var world = World(1), litter = Specks()
   for _ in 0..78 * 60 {
     world.step()
-    litter.follow(world, 1.0 / 60.0)
+    litter.follow(world)
   }
 
   skip(tab, 78s)

@@ -38,7 +38,7 @@ pub fn Journal.tell(edit self, events: [Event], world: World) {
 }
 
 // How many claims there were over time, as the corners of a line.
-pub fn skyline(readings: [Reading]) -> Text {
+pub fn step_line(readings: [Reading]) -> Text {
   var steps = List<Text>()
   for x, reading in readings {
     steps.push("{x},{-reading.claims} {x + 1},{-reading.claims}")
@@ -48,4 +48,4 @@ pub fn skyline(readings: [Reading]) -> Text {
 }
 
 // The same, as a shape that stands on y = 0.
-pub fn outline(readings: [Reading]) -> Text { "0,0 {skyline(readings)} {readings.size},0" }
+pub fn outline(readings: [Reading]) -> Text { "0,0 {step_line(readings)} {readings.size},0" }

@@ -90,7 +90,7 @@ pub view Strip() {
           height={@tallest}
         />
       }
-      if not @dropped.is_empty() { <polyline points={journal.skyline(@dropped)}/> }
+      if not @dropped.is_empty() { <polyline points={journal.step_line(@dropped)}/> }
     </svg>
     <div class="marker" style.left="{@marker * 100.0 / F64(readings_per_winter)}%"></div>
   </div>

@@ -15,7 +15,7 @@ const flesh = srgb(0xffc15a)
 const calyx = srgb(0x453a22)
 
 // The middle of a fruit is this many of its radii below its stalk.
-pub const drop: F32 = 1.05
+const drop: F32 = 1.05
 
 // `variety` runs from 0.0 to 1.0, and makes each look a little different.
 data Persimmon { stalk: Vec2, radius: F32, bites_gone: F32, variety: F32 }

@@ -17,9 +17,15 @@ pub fn draw(edit pass: RenderPass, world: World, light: Light) {
   strokes.draw(edit pass, gpu.Buffer.of(parts), light)
 }
 
+// The height of the snow under a string. For one that hangs in the sky, that's just in front of the
+// fields' far edge.
+pub fn ground_under(center: Vec2) -> F32 {
+  max(center.y + strings.pole_height, village.skyline + 6)
+}
+
 fn rack(center: Vec2) -> List<Stroke> {
   top = center - vec2(0, bar_height)
-  ground = max(center.y + strings.pole_height, village.skyline + 6)
+  ground = ground_under(center)
   (left, right) = (top - vec2(strand_gap + 1.6, 0), top + vec2(strand_gap + 1.6, 0))
   pole = Stroke { from: left, to: right, from_radius: 0.27, to_radius: 0.24, color: bamboo, ground }
   cord = Stroke { ..pole, from_radius: 0.08, to_radius: 0.08, color: straw }

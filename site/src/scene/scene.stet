@@ -17,7 +17,6 @@ import ./territories { Territories }
 import ./thrushes
 import ./weather { Flake, Weather }
 import ../rules/ledger { BirdId }
-import ../world/calendar { tick_seconds }
 import ../world/village { House }
 import ../world/world { World }
 
@@ -54,9 +53,9 @@ pub fn Scene.for_next_winter(self) -> Scene {
 
 // Call this after each of the world's ticks.
 pub fn Scene.follow(edit self, world: World) {
-  @territories.follow(world, tick_seconds)
-  @specks.follow(world, tick_seconds)
-  @weather.follow(world.calendar, tick_seconds)
+  @territories.follow(world)
+  @specks.follow(world)
+  @weather.follow(world.calendar)
 }
 
 // Call this when fruit has gone between two ticks.

@@ -4,12 +4,13 @@ import gpu
 import graphics { RenderPass }
 import shading { Quad, Rgb, Vec2, direction, sin, smoothstep, srgb, vec2, white }
 import ./light { Light }
+import ./racks
 import ./shapes
 import ./territories
 import ../rules/ledger { FruitId }
+import ../world/calendar { tick_seconds }
 import ../world/dice { Dice }
 import ../world/orchard { place_of }
-import ../world/strings
 import ../world/village
 import ../world/world { World }
 
@@ -38,7 +39,7 @@ pub type Specks {
 
 pub fn Specks.new() -> Specks { Specks { dice: Dice(1) } }
 
-pub fn Specks.follow(edit self, world: World, seconds: F32) {
+pub fn Specks.follow(edit self, world: World) {
   for event in world.events {
     match event {
       :bit(fruit) => @drop_crumbs(world, fruit)
@@ -54,16 +55,14 @@ pub fn Specks.follow(edit self, world: World, seconds: F32) {
 
   @sites_seen = world.orchard.sites.size
   @streak_chases(world)
-  for edit speck in @specks { speck.drift(seconds) }
+  for edit speck in @specks { speck.drift() }
   @specks.retain(speck => speck.age < speck.lifetime)
 }
 
 fn Specks.drop_crumbs(edit self, world: World, index: FruitId) {
   fruit = world.ledger.fruit[index]
-  below = village.plots.get(fruit.site)?.foot.y else max(
-    F32(world.orchard.sites[fruit.site].center.y) + strings.pole_height,
-    village.skyline + 6,
-  )
+  center = place_of(world.orchard.sites[fruit.site].center)
+  below = village.plots.get(fruit.site)?.foot.y else racks.ground_under(center)
   for lifetime in [F32(0.6), 0.9, 30] {
     @specks.push(Speck {
       at: fruit.stalk + vec2(0, 0.8),
@@ -109,11 +108,11 @@ fn Specks.streak_chases(edit self, world: World) {
   }
 }
 
-fn Speck.drift(edit self, seconds: F32) {
-  @age += seconds
+fn Speck.drift(edit self) {
+  @age += tick_seconds
   if @at.y >= @ground { return }
-  @velocity = @velocity.mix(vec2(0, @weight), seconds * 2.5)
-  @at += @velocity * seconds
+  @velocity = @velocity.mix(vec2(0, @weight), tick_seconds * 2.5)
+  @at += @velocity * tick_seconds
 }
 
 pub fn Specks.draw(self, edit pass: RenderPass, light: Light) {

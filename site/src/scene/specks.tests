@@ -1,11 +1,12 @@
 import ../world/helpers { old_tree, sated_village, send_intruder }
+import ../world/strings
 
 test "each bite leaves one crumb in the snow under its tree" {
   var world = sated_village(), specks = Specks()
   send_intruder(edit world, 20, old_tree)
   for _ in 0..7 * 60 {
     world.step()
-    specks.follow(world, 1.0 / 60.0)
+    specks.follow(world)
   }
 
   fallen = specks.specks.filter(speck => speck.color == pulp and speck.at.y > 115)
@@ -17,7 +18,7 @@ test "an owner leaves a streak of its color behind it while it chases, and at no
   send_intruder(edit world, 20, old_tree)
   for _ in 0..6 * 60 {
     world.step()
-    specks.follow(world, 1.0 / 60.0)
+    specks.follow(world)
     streak = specks.specks.filter(speck => speck.color == srgb(territories.dye_of(old_tree)))
     if world.birds[old_tree].doing == :chasing {
       path.push(world.birds[old_tree].body.at - vec2(0, 1.5))
@@ -39,7 +40,7 @@ test "a new string makes a puff of snow, unless it was taken down in the same ti
   for x in [F32(70), 120] { expect strings.hang(edit world, vec2(x, 42)) }
   expect strings.take_down(edit world, 7)
   world.step()
-  specks.follow(world, 1.0 / 60.0)
+  specks.follow(world)
   expect specks.specks.size == 50
   expect specks.specks.all(speck => (speck.at - vec2(120, 42)).length() < 1)
 }

@@ -7,6 +7,7 @@ import shading {
   Quad, Rgb, Rgba, Vec2, abs, direction, fract, mix, noise, sin, smoothstep, srgb, vec2,
 }
 import ./light { Light }
+import ../rules/claims { Claim }
 import ../rules/ledger { BirdId }
 import ../world/calendar { tick_seconds }
 import ../world/orchard { place_of }
@@ -36,7 +37,7 @@ pub type Territories { rings: List<Ring> = [] }
 
 pub fn Territories.new() -> Territories { Territories {} }
 
-pub fn Territories.follow(edit self, world: World, seconds: F32) {
+pub fn Territories.follow(edit self, world: World) {
   for owner, held in world.claims.held {
     if @rings.any(ring => ring.owner == owner and ring.gone == 0) { continue }
     color = srgb(dye_of(held.site))
@@ -48,7 +49,15 @@ pub fn Territories.follow(edit self, world: World, seconds: F32) {
     })
   }
 
-  for edit ring in @rings { ring.follow(world, seconds) }
+  for edit ring in @rings {
+    if ring.claim_in(world) is some(held) {
+      ring.fray(world)
+      ring.brush_toward(held.circle.reach)
+    } else {
+      ring.blow_apart(world)
+    }
+  }
+
   @rings.retain(ring => ring.gone < 1)
 }
 
@@ -57,24 +66,31 @@ pub fn Territories.follow(edit self, world: World, seconds: F32) {
 pub fn Territories.catch_up(edit self, world: World) {
   for edit ring in @rings {
     if ring.gone > 0 { continue }
-    ring.follow(world, if world.claims.held.has(ring.owner) { 0 } else { tick_seconds })
+    if ring.claim_in(world) is none { ring.blow_apart(world) } else { ring.fray(world) }
   }
 }
 
-fn Ring.follow(edit self, world: World, seconds: F32) {
-  if @gone == 0
-      and world.claims.held.get(@owner) is some(held)
-      and place_of(held.circle.center) == @center {
-    (cost, saving) = owners.balance(world, @owner)
-    @strain = min(F32(cost) / F32(max(saving, 1)), 1)
-    @radius = mix(@radius, F32(held.circle.reach), min(seconds * 3, 1))
-    @drawn = min(@drawn + seconds * 0.9, 1)
-  } else {
-    // In winter a claim only ends when its owner gives up. Spring ends sound ones too.
-    if not world.calendar.is_spring() { @strain = 1 }
-    @gone += seconds * 0.6
-    @radius += seconds * 4
-  }
+// It's none once the claim has ended, even if its owner has staked another since.
+fn Ring.claim_in(self, world: World) -> read Claim? {
+  held = try world.claims.held.get(@owner)
+  if @gone == 0 and place_of(held.circle.center) == @center { held } else { none }
+}
+
+fn Ring.fray(edit self, world: World) {
+  (cost, saving) = owners.balance(world, @owner)
+  @strain = min(F32(cost) / F32(max(saving, 1)), 1)
+}
+
+fn Ring.brush_toward(edit self, reach: Int) {
+  @radius = mix(@radius, F32(reach), tick_seconds * 3)
+  @drawn = min(@drawn + tick_seconds * 0.9, 1)
+}
+
+fn Ring.blow_apart(edit self, world: World) {
+  // In winter a claim only ends when its owner gives up. Spring ends sound ones too.
+  if not world.calendar.is_spring() { @strain = 1 }
+  @gone += tick_seconds * 0.6
+  @radius += tick_seconds * 4
 }
 
 pub fn Territories.draw(self, edit pass: RenderPass, light: Light) {

@@ -7,7 +7,7 @@ import ../world/strings
 
 // Gives the rings time to catch up with a world that stands still.
 fn settle(edit rings: Territories, world: World, seconds: Int = 3) {
-  for _ in 0..seconds * 60 { rings.follow(world, 1.0 / 60.0) }
+  for _ in 0..seconds * 60 { rings.follow(world) }
 }
 
 // Of 100 places around this owner's border, how many have been inked.
@@ -77,7 +77,7 @@ test "all winter, a ring is as frayed as the card says, and fully so when its ow
   var world = World(1), rings = Territories(), losses = 0
   while world.calendar.days_left() > 0 {
     world.step()
-    rings.follow(world, 1.0 / 60.0)
+    rings.follow(world)
     for ring in rings.rings.filter(ring => ring.gone == 0) {
       (cost, saving) = owners.balance(world, ring.owner)
       expect (ring.strain * F32(saving) - F32(cost)).abs() < 1
@@ -100,7 +100,7 @@ test "the ring of an owner that's left with no fruit is fully frayed too" {
   settle(edit rings, world)
   helpers.strip(edit world, old_tree)
   world.step()
-  rings.follow(world, 1.0 / 60.0)
+  rings.follow(world)
   expect rings.rings.filter(ring => ring.strain == 1).map(ring => ring.owner) == [old_tree]
 }
 

@@ -6,7 +6,7 @@ import shading {
 }
 import ./light { Light }
 import ./shapes
-import ../world/calendar { Calendar, ticks_per_second }
+import ../world/calendar { Calendar, tick_seconds, ticks_per_second }
 
 const flake_count = 10_000
 const frost = srgb(0xeef7ff)
@@ -39,11 +39,12 @@ pub fn scatter_flakes() -> gpu.Buffer<Flake> {
 
 fn wind(chill: F32) -> Vec2 { vec2(1.5, 6).mix(vec2(58, 26), chill) }
 
-pub fn Weather.follow(edit self, calendar: Calendar, seconds: F32) {
-  @chill = mix(@chill, if calendar.is_cold() { 1 } else { 0 }, seconds * 0.8)
-  @drift += wind(@chill) * seconds
+pub fn Weather.follow(edit self, calendar: Calendar) {
+  @chill = mix(@chill, if calendar.is_cold() { 1 } else { 0 }, tick_seconds * 0.8)
+  @drift += wind(@chill) * tick_seconds
   is_year_ending = calendar.ticks_to_next_winter() < 2 * ticks_per_second
-  @whiteout = saturate(@whiteout + (if is_year_ending { seconds } else { -seconds }) * 0.55)
+  @whiteout =
+    saturate(@whiteout + (if is_year_ending { tick_seconds } else { -tick_seconds }) * 0.55)
 }
 
 pub fn Weather.draw(self, edit pass: RenderPass, flakes: gpu.Buffer<Flake>, light: Light) {

@@ -176,7 +176,7 @@ fn aim_at(edit world: World, number: Size, site: Size) {
 }
 
 // It looks over a few claims at random, and picks the richest that no other flock is after.
-fn choose_target(edit world: World, number: Size, looks: Size = 1) -> Size {
+fn choose_target(edit world: World, number: Size, looks: Size) -> Size {
   held = world.claims.held
   if held.is_empty() { return world.flocks[number].target }
   seen = List.filled_by(looks, _ => held.value_at(world.dice.below(held.size)).site)
