@@ -5,6 +5,9 @@
   --font-heading: "Iowan Old Style", "Palatino Linotype", Palatino, Georgia, serif;
   --radius: 10px;
   --paper: rgb(252 248 240 / 0.9);
+
+  /* From the bottom of the window, this clears the toolbar and its margin. */
+  --above-toolbar: 4.6rem;
 }
 
 html, body { margin: 0; height: 100%; overflow: hidden; background: #c9d6e4; }
@@ -27,13 +30,13 @@ canvas { position: fixed; inset: 0; width: 100%; height: 100%; touch-action: non
 .toolbar { bottom: 12px; left: 50%; translate: -50%; display: flex; gap: 4px; padding: 5px; }
 .toolbar button { white-space: nowrap; }
 .toolbar .cold[aria-pressed="true"] { background: #cfe4f7; }
-.toasts { --toasts-inset: auto 12px 4.6rem auto; }
+.toasts { --toasts-inset: auto 12px var(--above-toolbar) auto; }
 .help { width: min(36rem, 100vw - 24px); font-size: 0.9rem; }
 .help h2 { outline: none; }
 .help p { color: var(--foreground); }
 .help .shortcuts { display: grid; grid-template-columns: 1fr 1fr; gap: 0 2rem; }
 
-.caption { bottom: 4.6rem; left: 50%; translate: -50%; width: max-content; max-width: calc(100vw - 24px); padding: 0.35rem 0.9rem; font-size: 0.875rem; text-align: center; pointer-events: none; }
+.caption { bottom: var(--above-toolbar); left: 50%; translate: -50%; width: max-content; max-width: calc(100vw - 24px); padding: 0.35rem 0.9rem; font-size: 0.875rem; text-align: center; pointer-events: none; }
 
 .almanac { top: 12px; left: 12px; width: 20.5rem; display: grid; grid-template-columns: 1fr auto; gap: 0.3rem 0.5rem; align-items: baseline; }
 .almanac h1 { margin: 0; font-size: 1.1rem; white-space: nowrap; }
@@ -97,9 +100,12 @@ canvas { position: fixed; inset: 0; width: 100%; height: 100%; touch-action: non
   .toolbar .primary svg, .toolbar .take-down span, .help :is(.keys, .shortcuts) { display: none; }
   .news li:not(:first-child) { display: none; }
 
-  /* A toast floats over the page and can't have a cell, so it's sent to where the empty row is. */
+  /* The notice is a toast, which floats over the page and can't have a cell. If a card or a caption
+     has the place above the toolbar, it goes to the top of the empty row. From the top of the window,
+     this clears the almanac with its offers to go on, and a story of two lines under that. */
+  :root { --below-news: 13rem; }
+  main:has(.card-of-bird, .caption) .toasts { --toasts-inset: var(--below-news) 12px auto auto; }
   .toast { font-size: 0.8rem; }
-  main:has(.card-of-bird, .caption) .toasts { --toasts-inset: 13rem 12px auto auto; }
 }
 
 /* Sideways, the card or the news goes beside the strip, and all shrink to leave the trees in view. */
@@ -120,8 +126,12 @@ canvas { position: fixed; inset: 0; width: 100%; height: 100%; touch-action: non
   .toolbar { padding: 2px; }
   .toolbar .cold span { display: none; }
   .toolbar .cold { width: 44px; }
-  .toasts, main:has(.card-of-bird) .toasts { --toasts-inset: auto 6px 3.7rem auto; }
-  main:has(.caption) .toasts { --toasts-inset: auto 6px 6.7rem auto; }
+
+  /* The notice stays at the bottom. It clears the toolbar, which is lower here, and the hint or the
+     farewell if one is showing, which may take two lines. */
+  :root { --above-toolbar: 3.7rem; --above-caption: calc(var(--above-toolbar) + 3rem); }
+  .toasts, main:has(.card-of-bird) .toasts { --toasts-inset: auto 6px var(--above-toolbar) auto; }
+  main:has(.caption) .toasts { --toasts-inset: auto 6px var(--above-caption) auto; }
   .toast { padding-block: 0.2rem; }
 }
 
