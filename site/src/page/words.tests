@@ -1,5 +1,5 @@
 import ../world/helpers { sated_village }
-import ../world/wanderers
+import ../world/resting
 
 test "no two birds have the same name" {
   expect Set.of(List.filled_by(ledger.bird_count, id => name_of(id))).size == ledger.bird_count
@@ -69,7 +69,7 @@ fn farewell_after(departures: [(BirdId, BirdId)]) -> Text {
     _ = world.ledger.burn(leaver, ledger.full_reserve)
     while world.birds[leaver].doing != :leaving { world.step() }
     world.ledger.arrive(newcomer, ledger.full_reserve)
-    wanderers.rest(edit world, newcomer)
+    resting.rest(edit world, newcomer)
   }
 
   while world.calendar.ticks < calendar.winter_ticks - 1 { world.calendar.step() }

@@ -1,8 +1,10 @@
-// Finding a fruit, and eating it a bite at a time.
+// How any bird finds a fruit, and eats it a bite at a time.
 import shading { Vec2, vec2 }
 import ./orchard
+import ./resting
 import ./village
 import ./world { World }
+import ../rules/circle { Circle }
 import ../rules/guarding { Tally }
 import ../rules/ledger { BirdId, Fruit, FruitId }
 
@@ -25,15 +27,50 @@ fn pick_fruit(edit world: World, id: BirdId, from: Vec2, wanted: fn(Fruit) -> Bo
   best
 }
 
-// Sends a bird to a fruit that it wants, and returns false if there is none.
-pub fn go_for(edit world: World, id: BirdId, wanted: fn(Fruit) -> Bool) -> Bool {
-  go_for_near(edit world, id, world.birds[id].body.at, wanted)
-}
-
-pub fn go_for_near(edit world: World, id: BirdId, place: Vec2, wanted: fn(Fruit) -> Bool) -> Bool {
-  fruit = pick_fruit(edit world, id, place, wanted) else return false
+// Sends a bird to a `wanted` fruit, and returns false if there is none. It looks around itself,
+// unless it's told to look `near` some other place.
+pub fn go_for_fruit(
+  edit world: World,
+  id: BirdId,
+  wanted: fn(Fruit) -> Bool,
+  near: Vec2? = none,
+) -> Bool {
+  fruit = pick_fruit(edit world, id, near else world.birds[id].body.at, wanted) else return false
   world.birds[id].doing = :feeding(fruit)
   true
+}
+
+// Sends a bird to a fruit at this site, or to rest if it's full or there's none to be had. One
+// that's after a claim tries `first_inside` its border, since a claim may hold only part of its
+// site's fruit, and may have taken in another's.
+pub fn eat_at_site_or_rest(
+  edit world: World,
+  id: BirdId,
+  site: Size,
+  first_inside: Circle? = none,
+) {
+  if first_inside is some(border)
+      and go_for_fruit_unless_full(edit world, id, site, fruit => border.contains(fruit.point)) {
+    return
+  }
+
+  if not world.ledger.has_room(id) { world.birds[id].scares = 0 }
+  if not go_for_fruit_unless_full(edit world, id, site, fruit => fruit.site == site) {
+    resting.rest(edit world, id)
+  }
+}
+
+fn go_for_fruit_unless_full(
+  edit world: World,
+  id: BirdId,
+  site: Size,
+  wanted: fn(Fruit) -> Bool,
+) -> Bool {
+  // One that's perched takes the next fruit along, but those in the air fan out over the tree.
+  body = world.birds[id].body
+  center = orchard.place_of(world.orchard.sites[site].center)
+  place = if body.is_perched() { body.at } else { center + world.dice.within(20) }
+  world.ledger.has_room(id) and go_for_fruit(edit world, id, wanted, near: place)
 }
 
 // A bird stands beside a fruit on the side toward the trunk, and leans out to it.

@@ -1,11 +1,12 @@
 // Flocks, which roam from one stretch of wire to another until they're large enough to raid.
 import shading { Vec2, direction, random, vec2 }
 import ./calendar { ticks_per_second }
+import ./feeding
 import ./flight { Body }
 import ./orchard { place_of }
 import ./owners
+import ./resting
 import ./village
-import ./wanderers
 import ./world { World }
 import ../rules/ledger { BirdId }
 import ../rules/tactics
@@ -67,7 +68,7 @@ pub fn join(edit world: World, id: BirdId, number: Size) {
 
 pub fn leave(edit world: World, id: BirdId, number: Size) {
   world.flocks[number].members.retain(member => member != id)
-  wanderers.rest(edit world, id)
+  resting.rest(edit world, id)
 }
 
 // Moves one member. In the air, each circles the lead on an orbit of its own.
@@ -209,7 +210,7 @@ fn descend(edit world: World, number: Size) {
   (members, site) = (replace(edit world.flocks[number].members, []), world.flocks[number].target)
   for id in members {
     world.birds[id].comebacks = 2
-    wanderers.raid(edit world, id, site)
+    feeding.eat_at_site_or_rest(edit world, id, site, first_inside: world.border_at(site))
   }
 
   if world.owner_at(site) is some(owner) and members.size > 0 {

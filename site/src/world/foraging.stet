@@ -22,7 +22,7 @@ pub fn is_hungry(world: World, id: BirdId) -> Bool {
 pub fn look_for_food(edit world: World, id: BirdId) {
   if go_for_unguarded(edit world, id) { return }
   if world.claims.held.is_empty() {
-    _ = feeding.go_for(edit world, id, _ => true)
+    _ = feeding.go_for_fruit(edit world, id, _ => true)
     return
   }
 
@@ -31,14 +31,14 @@ pub fn look_for_food(edit world: World, id: BirdId) {
     :wait_for_flock => flocks.join(edit world, id, number)
     :slip_in => {
       border = world.claims.held[owner].circle
-      _ = feeding.go_for(edit world, id, fruit => border.contains(fruit.point))
+      _ = feeding.go_for_fruit(edit world, id, fruit => border.contains(fruit.point))
     }
   }
 }
 
 fn go_for_unguarded(edit world: World, id: BirdId) -> Bool {
   (from, claims) = (world.birds[id].body, world.claims)
-  feeding.go_for(
+  feeding.go_for_fruit(
     edit world,
     id,
     fruit => from.distance_to(fruit.stalk) < sight and claims.owner_of(fruit.point) is none,

@@ -14,6 +14,6 @@ test "being chased off costs a bird its nerve, and a full meal restores it" {
   world.birds[20].doing = :fleeing(world.birds[20].body.at, old_tree)
   wanderers.step(edit world, 20)
   expect nerve_of(world, 20) < at_first
-  wanderers.feed_at(edit world, 20, old_tree)
+  feeding.eat_at_site_or_rest(edit world, 20, old_tree)
   expect nerve_of(world, 20) == at_first
 }

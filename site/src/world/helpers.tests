@@ -2,10 +2,11 @@
 import ./bird { Bird }
 import ./calendar { ticks_per_second }
 import ./event { Event }
+import ./feeding
 import ./flight { Body }
 import ./orchard
 import ./owners
-import ./wanderers
+import ./resting
 import ./world { World }
 import ../rules/circle { Circle, Point, Reach }
 import ../rules/claims { Claims }
@@ -37,7 +38,7 @@ pub fn send_intruder(edit world: World, id: BirdId, site: Size) {
   _ = world.ledger.burn(id, 7000)
   center = orchard.place_of(world.orchard.sites[site].center)
   world.birds[id] = Bird { body: Body { at: center + world.dice.within(8) } }
-  wanderers.feed_at(edit world, id, site)
+  feeding.eat_at_site_or_rest(edit world, id, site)
 }
 
 // Leaves only the owners in the village, so that no bird robs them or stakes a claim.
@@ -49,7 +50,7 @@ pub fn send_wanderers_away(edit world: World) {
 
 // Ends every claim, and sends its owner to rest.
 pub fn unseat_owners(edit world: World) {
-  for id in world.claims.held.keys() { wanderers.rest(edit world, id) }
+  for id in world.claims.held.keys() { resting.rest(edit world, id) }
   world.claims = Claims()
 }
 

@@ -3,8 +3,8 @@ import shading { direction, random, vec2 }
 import ./bird { Bird }
 import ./calendar
 import ./flight { Body }
+import ./resting
 import ./village
-import ./wanderers
 import ./world { World }
 import ../rules/claims { Claims }
 import ../rules/ledger { BirdId }
@@ -26,7 +26,7 @@ pub fn birds_drawn(world: World) -> Int {
 pub fn populate(edit world: World) {
   for id in 0..usual_birds {
     world.ledger.arrive(id, 4000 + world.dice.below(6000))
-    wanderers.rest(edit world, id)
+    resting.rest(edit world, id)
     world.birds[id].start_in_place()
   }
 }
@@ -50,7 +50,7 @@ fn fly_in(edit world: World, id: BirdId) {
   world.ledger.arrive(id, 5000 + world.dice.below(2000))
   gate = village.nearest_gate(village.resting_place(edit world.dice))
   world.birds[id] = Bird { body: Body { at: gate + world.dice.within(8) } }
-  wanderers.rest(edit world, id)
+  resting.rest(edit world, id)
 }
 
 // In spring there's nothing to guard. The thrushes wheel over the village, and then go north.

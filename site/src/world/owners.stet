@@ -4,7 +4,6 @@ import ./calendar { ticks_per_second }
 import ./feeding
 import ./flight
 import ./orchard { place_of }
-import ./wanderers
 import ./world { World }
 import ../rules/circle { Circle }
 import ../rules/claims { Claim }
@@ -70,11 +69,11 @@ fn chase(edit world: World, id: BirdId, quarry: BirdId) {
   claim if reserve < price {
     world.claims.held[id].quarry is none
       and world.claims.held[id].has_noted(Tally {}, old world.claims.held[id])
-      and wanderers.frighten never called
+      and frighten never called
   }
 
   claim world.claims.differs_only_for(id, old world.claims)
-  claim before wanderers.frighten(_, bird, _, _) { bird == quarry }
+  claim before frighten(_, bird, _, _) { bird == quarry }
 
   cost = guarding.chase_rate(world.calendar.is_cold()) / ticks_per_second
   if world.ledger.reserves[id] < cost {
@@ -88,13 +87,22 @@ fn chase(edit world: World, id: BirdId, quarry: BirdId) {
   world.birds[id].body.steer(prey.at, flight.darting_speed, 7)
   is_close = world.birds[id].body.distance_to(prey.at) < striking_distance
   if is_after_fruit_in(world, quarry, border) {
-    if is_close { wanderers.frighten(edit world, quarry, site, border) }
+    if is_close { frighten(edit world, quarry, site, border) }
   } else if world.birds[quarry].doing is not :fleeing(_, _) {
     end_chase(edit world, id)
   } else if prey.distance_to(place_of(border.center)) > F32(border.reach) + fringe {
     world.claims.note(id, Tally { repelled: 1 })
     end_chase(edit world, id)
   }
+}
+
+// An intruder bolts for the nearest border, and upward if it can.
+fn frighten(edit world: World, id: BirdId, site: Size, border: Circle) {
+  world.events.push(:frightened(id))
+  center = place_of(border.center)
+  outward = world.birds[id].body.at - center + world.dice.within(3) - vec2(0, 4)
+  refuge = center + outward.normalize_or_zero() * (F32(border.reach) + 22)
+  world.birds[id].doing = :fleeing(refuge, site)
 }
 
 fn end_chase(edit world: World, id: BirdId) {
@@ -118,7 +126,7 @@ fn keep_watch(edit world: World, id: BirdId) {
     :feeding(fruit) => if feeding.feed(edit world, id, fruit) { take_post(edit world, id) }
     :watching(post, site) if world.is_standing(site) => {
       world.birds[id].body.settle_on(post)
-      if wanderers.is_time_to_think(world, id) { think(edit world, id) }
+      if world.is_time_to_think(id) { think(edit world, id) }
     }
     else => take_post(edit world, id)
   }
@@ -130,7 +138,7 @@ fn think(edit world: World, id: BirdId) {
     // It eats from the edge first, where the fruit is hardest to keep.
     border = world.claims.held[id].circle
     edge = place_of(border.center) + world.dice.within(1).normalize_or_zero() * F32(border.reach)
-    _ = feeding.go_for_near(edit world, id, edge, fruit => border.contains(fruit.point))
+    _ = feeding.go_for_fruit(edit world, id, fruit => border.contains(fruit.point), near: edge)
   } else if world.dice.one_in(7) {
     take_post(edit world, id)
   } else if world.dice.one_in(2) {
@@ -194,7 +202,7 @@ pub fn do_sums(edit world: World, id: BirdId) {
   require world.claims.held.has(id)
 
   // An owner moves its border and forgets when its time comes, and at no other.
-  spec is_due = wanderers.is_time_to_think(old world, id)
+  spec is_due = old world.is_time_to_think(id)
   claim review.calls.size == if is_due { 1 } else { 0 }
 
   // It goes if its claim doesn't pay, either as the birds left it or after those changes.
@@ -204,7 +212,7 @@ pub fn do_sums(edit world: World, id: BirdId) {
   claim world.claims.differs_only_for(id, old world.claims)
   claim identical(world.ledger, old world.ledger)
 
-  if wanderers.is_time_to_think(world, id) { review(edit world, id) }
+  if world.is_time_to_think(id) { review(edit world, id) }
   if world.claims.held.has(id) { weigh(edit world, id) }
 }
 
@@ -254,5 +262,5 @@ fn leave(edit world: World, id: BirdId, lost: Claim, stock: Size) {
   )
 
   // If it can't keep the fruit, it may as well join the feast.
-  wanderers.feed_in(edit world, id, lost.site, lost.circle)
+  feeding.eat_at_site_or_rest(edit world, id, lost.site, first_inside: lost.circle)
 }

@@ -5,6 +5,7 @@ import ./helpers {
 import ./strings
 import ../page/words
 import ../rules/ledger { FruitId }
+import ./resting
 
 test "an owner drives out a lone intruder, and remembers just the energy that it burned" {
   var world = sated_village()
@@ -221,7 +222,7 @@ test "one stolen bite ends a claim in that tick, whichever bird moves first" {
 
   // The only birds that move before this owner are owners too, so one of them steps down.
   _ = world.claims.review(0, Survey { stock: 0, at_edge: 0, beyond: 0 })
-  wanderers.rest(edit world, 0)
+  resting.rest(edit world, 0)
   world.claims.note(old_tree, Tally { cost: 4500 })
   bite_next(edit world, thief, fruit)
   expect news_of_next_tick(edit world)

@@ -1,8 +1,8 @@
 // How a wanderer becomes an owner.
 import ./orchard { place_of }
 import ./owners
+import ./resting
 import ./village
-import ./wanderers
 import ./world { World }
 import ../rules/circle { Circle }
 import ../rules/guarding
@@ -57,7 +57,7 @@ pub fn step(edit world: World, id: BirdId, site: Size) {
     world.events.push(:staked(id, site))
     owners.take_post(edit world, id)
   } else {
-    wanderers.rest(edit world, id)
+    resting.rest(edit world, id)
   }
 }
 

@@ -28,7 +28,7 @@ test "a wanderer that runs out at night waits for the dawn" {
 test "a wanderer that runs out on its way to fruit stays to eat" {
   var world = sated_village()
   drain(edit world, 20)
-  expect feeding.go_for(edit world, 20, fruit => fruit.site == old_tree)
+  expect feeding.go_for_fruit(edit world, 20, fruit => fruit.site == old_tree)
   while world.ledger.reserves[20] == 0 and world.birds[20].doing is :feeding(_) { world.step() }
   expect world.ledger.reserves[20] == 1000 and world.left_hungry.is_empty()
 }

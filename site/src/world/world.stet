@@ -8,11 +8,12 @@ import ./event { Event }
 import ./flocks { Flock }
 import ./holdings
 import ./migration
+import ./orchard { Orchard }
 import ./owners
 import ./settling
-import ./orchard { Orchard }
 import ./village
 import ./wanderers
+import ../rules/circle { Circle }
 import ../rules/claims { Claims }
 import ../rules/ledger { BirdId, Ledger, bird_count }
 import ../rules/tactics
@@ -76,6 +77,11 @@ pub fn World.step(edit self) {
   }
 }
 
+// Each bird makes up its mind once a second, and not all in the same tick.
+pub fn World.is_time_to_think(self, id: BirdId) -> Bool {
+  (@calendar.ticks + id * 7) % ticks_per_second == 0
+}
+
 pub fn World.bites_at(self, site: Size) -> Int {
   @orchard.sites[site].fruit.sum(id => @ledger.fruit[id].bites)
 }
@@ -86,6 +92,9 @@ pub fn World.is_standing(self, site: Size) -> Bool {
 }
 
 pub fn World.owner_at(self, site: Size) -> BirdId? { @claims.owner_of(@orchard.sites[site].center) }
+
+// The border of the claim that holds this site's center, if one does.
+pub fn World.border_at(self, site: Size) -> Circle? { @claims.held[try @owner_at(site)].circle }
 
 // The site that this bird's claim is centered on, if it has one.
 pub fn World.home_of(self, id: BirdId) -> Size? { @claims.held.get(id)?.site }

@@ -1,9 +1,8 @@
 // Checks who comes and goes in each tick, that no bird goes hungry for long, and that the farewell
 // tells it as it was.
+import ./witness { Snapshot }
 import ../calendar { ticks_per_second }
 import ../village
-import ../wanderers
-import ./witness { Snapshot }
 import ../world { World }
 import ../../page/words
 import ../../rules/ledger { BirdId, bird_count }
@@ -23,7 +22,7 @@ pub fn RollCall.follow(edit self, before: Snapshot, world: World) {
   check_arrivals(before, world)
   check_departures(before, world)
   for id in leavers_in(before, world) {
-    if world.ledger.reserves[id] == 0 and wanderers.is_time_to_think(world, id) {
+    if world.ledger.reserves[id] == 0 and world.is_time_to_think(id) {
       @gone_hungry.add(words.name_of(id))
     }
   }

@@ -5,7 +5,6 @@ import ../bird { Bird }
 import ../event { Event }
 import ../flocks { Flock }
 import ../orchard { place_of }
-import ../wanderers
 import ../world { World }
 import ../../rules/circle { Circle, Point }
 import ../../rules/claims { Claims }
@@ -98,7 +97,7 @@ pub fn Witness.follow(edit self, before: Snapshot, world: World) {
 
   // Owners are judged once every bird has moved, and again if they've just forgotten a second.
   for id in @pages.keys().sorted() {
-    if @keeps_claim(id, world) and wanderers.is_time_to_think(world, id) {
+    if @keeps_claim(id, world) and world.is_time_to_think(id) {
       @follow_review(id, world)
       _ = @keeps_claim(id, world)
     }
