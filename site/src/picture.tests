@@ -11,7 +11,7 @@ import ./helpers/reading { behind }
 import ./scene/cedars
 import ./scene/specks { Specks }
 import ./world/helpers { old_tree, run_for }
-import ./world/owners
+import ./world/sums
 import ./world/village
 import ./world/world { World }
 
@@ -187,13 +187,13 @@ test "a ring is whole while guarding pays, and frayed just before its owner give
   _ = run_for(edit world, 206)
   for _ in 0..40 { world.step() }
   skip(tab, 206633ms)
-  (cost, saving) = owners.balance(world, lane_tree)
+  (cost, saving) = sums.balance(world, lane_tree)
   expect cost * 4 < saving
   expect gaps_in_ring(tab, world.claims.held[lane_tree].circle) <= 5
 
   _ = run_for(edit world, 5)
   skip(tab, 5s)
-  (late_cost, late_saving) = owners.balance(world, lane_tree)
+  (late_cost, late_saving) = sums.balance(world, lane_tree)
   expect late_cost * 4 > late_saving * 3
   expect 10 <= gaps_in_ring(tab, world.claims.held[lane_tree].circle) <= 25
 }

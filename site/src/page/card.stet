@@ -4,7 +4,7 @@ import ./almanac { Swatch }
 import ./session
 import ./words
 import ../rules/ledger { BirdId, full_reserve }
-import ../world/owners
+import ../world/sums
 
 pub view Card(id: BirdId) {
   live home = session.winter.home_of(id)
@@ -38,16 +38,16 @@ pub view Card(id: BirdId) {
 
 // The owner gives up as soon as the first of these bars would pass the second.
 view Balance(id: BirdId) {
-  live sums = if session.winter.claims.held.has(id) {
-    owners.balance(session.winter, id)
+  live balance = if session.winter.claims.held.has(id) {
+    sums.balance(session.winter, id)
   } else {
     (0, 0)
   }
 
-  live most = max(max(@sums.0, @sums.1), 2 * full_reserve)
+  live most = max(max(@balance.0, @balance.1), 2 * full_reserve)
 
-  <Gauge label="Recent chases cost" kind="cost" energy={@sums.0} most={@most}/>
-  <Gauge label="Expects to save" kind="saving" energy={@sums.1} most={@most}/>
+  <Gauge label="Recent chases cost" kind="cost" energy={@balance.0} most={@most}/>
+  <Gauge label="Expects to save" kind="saving" energy={@balance.1} most={@most}/>
 }
 
 view Gauge(label: Str, kind: Literal, energy: Int, most: Int) {

@@ -4,8 +4,8 @@ import shading { Vec2 }
 import ./journal { Journal, Reading }
 import ../scene/scene { Scene }
 import ../world/calendar { ticks_per_second }
-import ../world/owners { is_paying }
 import ../world/strings
+import ../world/sums { is_paying }
 import ../world/world { World }
 
 // A jump replays fewer ticks than this. The white fade that opens a winter is over sooner, so no

@@ -2,7 +2,7 @@ import shading { vec2 }
 import ./words
 import ../world/calendar { winter_ticks }
 import ../world/migration
-import ../world/owners
+import ../world/sums
 
 fn play_to(edit timeline: Timeline, tick: Int) {
   while timeline.tick < tick { timeline.step() }
@@ -229,7 +229,7 @@ fn check_moves(moves: [Move]) {
 // Whenever the viewer might look, each owner has fruit, and a cost that's no more than its saving.
 fn check_owners(world: World) {
   for id, held in world.claims.held {
-    (cost, saving) = owners.balance(world, id)
+    (cost, saving) = sums.balance(world, id)
     expect cost <= saving
     expect world.ledger.fruit.any(fruit => fruit.bites > 0 and held.circle.contains(fruit.point))
   }

@@ -11,7 +11,7 @@ import ../rules/claims { Claim }
 import ../rules/ledger { BirdId }
 import ../world/calendar { tick_seconds }
 import ../world/orchard { place_of }
-import ../world/owners
+import ../world/sums
 import ../world/world { World }
 
 // Neighboring trees get dyes that are far apart, and none is near the color of the fruit.
@@ -77,7 +77,7 @@ fn Ring.claim_in(self, world: World) -> read Claim? {
 }
 
 fn Ring.fray(edit self, world: World) {
-  (cost, saving) = owners.balance(world, @owner)
+  (cost, saving) = sums.balance(world, @owner)
   @strain = min(F32(cost) / F32(max(saving, 1)), 1)
 }
 

@@ -79,7 +79,7 @@ test "all winter, a ring is as frayed as the card says, and fully so when its ow
     world.step()
     rings.follow(world)
     for ring in rings.rings.filter(ring => ring.gone == 0) {
-      (cost, saving) = owners.balance(world, ring.owner)
+      (cost, saving) = sums.balance(world, ring.owner)
       expect (ring.strain * F32(saving) - F32(cost)).abs() < 1
     }
 
@@ -121,7 +121,7 @@ test "with no tick, a string that's taken down frays each ring by its owner's ne
     rings.catch_up(world)
   }
 
-  (cost, saving) = owners.balance(world, 1)
+  (cost, saving) = sums.balance(world, 1)
   expect rings.rings[1] == Ring { ..before[1], strain: F32(cost) / F32(saving) }
   expect rings.rings[1].strain > before[1].strain and rings.rings[2..7] == before[2..7]
   expect rings.rings[7].strain == 1 and 0 < rings.rings[7].gone < 0.015

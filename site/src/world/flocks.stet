@@ -6,6 +6,7 @@ import ./flight { Body }
 import ./orchard { place_of }
 import ./owners
 import ./resting
+import ./sums
 import ./village
 import ./world { World }
 import ../rules/ledger { BirdId }
@@ -169,7 +170,7 @@ fn aim_at(edit world: World, number: Size, site: Size) {
   world.flocks[number].target = site
   world.flocks[number].needed = match world.owner_at(site) {
     some(owner) => {
-      stock = owners.survey(world, world.claims.held[owner].circle).stock
+      stock = sums.survey(world, world.claims.held[owner].circle).stock
       tactics.flock_needed(stock, world.calendar.is_cold())
     }
     none => tactics.largest_flock

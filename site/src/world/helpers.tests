@@ -41,6 +41,14 @@ pub fn send_intruder(edit world: World, id: BirdId, site: Size) {
   feeding.eat_at_site_or_rest(edit world, id, site)
 }
 
+// Has a bird sit at a fruit for as long as any owner could take to notice it.
+pub fn sit_at(edit world: World, id: BirdId, fruit: FruitId) {
+  world.birds[id].doing = :feeding(fruit)
+  world.birds[id].body = Body { at: world.ledger.fruit[fruit].stalk }
+  while not world.birds[id].body.is_perched() { _ = feeding.feed(edit world, id, fruit) }
+  world.birds[id].body.perched_ticks = 2 * ticks_per_second
+}
+
 // Leaves only the owners in the village, so that no bird robs them or stakes a claim.
 pub fn send_wanderers_away(edit world: World) {
   for id in 0..ledger.bird_count {

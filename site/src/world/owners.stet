@@ -1,4 +1,5 @@
-// The life of a thrush that holds a claim.
+// The life of a thrush that holds a claim: keeping watch, and chasing intruders. Whether that still
+// pays is for sums.stet to say.
 import shading { vec2 }
 import ./calendar { ticks_per_second }
 import ./feeding
@@ -6,8 +7,7 @@ import ./flight
 import ./orchard { place_of }
 import ./world { World }
 import ../rules/circle { Circle }
-import ../rules/claims { Claim }
-import ../rules/guarding { Survey, Tally }
+import ../rules/guarding { Tally }
 import ../rules/ledger { BirdId, bite_energy }
 
 // An owner eats little and often, so that it's never too weak to fight.
@@ -18,9 +18,6 @@ const striking_distance: F32 = 3.5
 
 // A bird stands beside its fruit, so one that's robbing a claim can be nearly this far outside it.
 const fringe: F32 = 4
-
-// An owner can see this many units beyond its border.
-const outlook = 7
 
 pub fn step(edit world: World, id: BirdId) {
   if world.claims.held[id].quarry is some(quarry) {
@@ -144,123 +141,4 @@ fn think(edit world: World, id: BirdId) {
   } else if world.dice.one_in(2) {
     world.birds[id].body.facing *= -1
   }
-}
-
-spec fn bites_within(world: World, border: Circle) -> Int {
-  world.ledger.fruit.sum(fruit => if border.contains(fruit.point) { fruit.bites } else { 0 })
-}
-
-// Whether a claim has fruit, and its owner's cost is no more than its expected saving.
-pub spec fn is_paying(world: World, held: Claim) -> Bool {
-  stock = bites_within(world, held.circle)
-  stock > 0 and held.recent().cost <= guarding.expected_saving(held.recent(), stock)
-}
-
-// Counts the bites in and around a claim. Those that a neighbor holds aren't there for the taking.
-pub fn survey(world: World, border: Circle) -> Survey {
-  claim result.stock == bites_within(world, border)
-
-  var found = Survey { stock: 0, at_edge: 0, beyond: 0 }
-  (inner, outer) = (border.reach - 1, border.reach + outlook)
-  for fruit in world.ledger.fruit {
-    (bites, distance) = (fruit.bites, border.center.squared_distance(fruit.point))
-    if border.contains(fruit.point) {
-      found.stock += bites
-      if distance >= inner * inner { found.at_edge += bites }
-    } else if distance < outer * outer and world.claims.owner_of(fruit.point) is none {
-      found.beyond += bites
-    }
-  }
-
-  found
-}
-
-// The same as a survey's stock, but cheap enough to count in every tick.
-fn stock_in(world: World, border: Circle) -> Size {
-  claim result == bites_within(world, border)
-
-  var stock: Size = 0
-  for fruit in world.ledger.fruit {
-    if fruit.bites > 0 and border.contains(fruit.point) { stock += fruit.bites }
-  }
-
-  stock
-}
-
-// An owner's recent costs, and the saving that it weighs them against.
-pub fn balance(world: World, id: BirdId) -> (Int, Int) {
-  spec recent = world.claims.held[id].recent()
-  spec stock = bites_within(world, world.claims.held[id].circle)
-  claim result == (recent.cost, guarding.expected_saving(recent, stock))
-
-  held = world.claims.held[id]
-  (held.recent().cost, guarding.expected_saving(held.recent(), stock_in(world, held.circle)))
-}
-
-// Call this in each tick, once every bird has moved.
-pub fn do_sums(edit world: World, id: BirdId) {
-  require world.claims.held.has(id)
-
-  // An owner moves its border and forgets when its time comes, and at no other.
-  spec is_due = old world.is_time_to_think(id)
-  claim review.calls.size == if is_due { 1 } else { 0 }
-
-  // It goes if its claim doesn't pay, either as the birds left it or after those changes.
-  spec was_paying = is_paying(old world, old world.claims.held[id])
-  claim if world.claims.held.get(id) is some(now) { was_paying and is_paying(world, now) }
-  claim if was_paying and not is_due { identical(world, old world) }
-  claim world.claims.differs_only_for(id, old world.claims)
-  claim identical(world.ledger, old world.ledger)
-
-  if world.is_time_to_think(id) { review(edit world, id) }
-  if world.claims.held.has(id) { weigh(edit world, id) }
-}
-
-// Call this if fruit goes between two ticks. No owner moves its border or forgets anything.
-pub fn weigh_all(edit world: World) {
-  claim every id: BirdId {
-    is_kept = old world.claims.held.get(id) is some(was) and is_paying(old world, was)
-    world.claims.held.get(id) == if is_kept { old world.claims.held.get(id) } else { none }
-  }
-
-  claim identical(world.ledger, old world.ledger)
-
-  for id in 0..ledger.bird_count {
-    invariant every other: BirdId {
-      is_kept =
-        other >= id or (old world.claims.held.get(other) is some(was) and is_paying(old world, was))
-      world.claims.held.get(other) == if is_kept { old world.claims.held.get(other) } else { none }
-    }
-
-    if world.claims.held.has(id) { weigh(edit world, id) }
-  }
-}
-
-fn review(edit world: World, id: BirdId) {
-  // It's judged on what it remembers, and on the fruit that really is in its claim.
-  claim world.claims.held.has(id) == is_paying(old world, old world.claims.held[id])
-  claim world.claims.differs_only_for(id, old world.claims)
-
-  held = copy world.claims.held[id]
-  found = survey(world, held.circle)
-  if world.claims.review(id, found) == :abandon { leave(edit world, id, held, found.stock) }
-}
-
-fn weigh(edit world: World, id: BirdId) {
-  claim world.claims.held.has(id) == is_paying(old world, old world.claims.held[id])
-  claim world.claims.differs_only_for(id, old world.claims)
-
-  held = copy world.claims.held[id]
-  stock = stock_in(world, held.circle)
-  if not world.claims.weigh(id, stock) { leave(edit world, id, held, stock) }
-}
-
-fn leave(edit world: World, id: BirdId, lost: Claim, stock: Size) {
-  (cost, saving) = (lost.recent().cost, guarding.expected_saving(lost.recent(), stock))
-  world.events.push(
-    if stock == 0 { :stripped(id, lost.site) } else { :gave_up(id, lost.site, cost, saving) }
-  )
-
-  // If it can't keep the fruit, it may as well join the feast.
-  feeding.eat_at_site_or_rest(edit world, id, lost.site, first_inside: lost.circle)
 }

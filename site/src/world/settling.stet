@@ -2,6 +2,7 @@
 import ./orchard { place_of }
 import ./owners
 import ./resting
+import ./sums
 import ./village
 import ./world { World }
 import ../rules/circle { Circle }
@@ -12,7 +13,7 @@ import ../rules/ledger { BirdId }
 fn first_claim(world: World, site: Size) -> Circle {
   var wanted = Circle { center: world.orchard.sites[site].center, reach: circle.least_reach }
   half = world.bites_at(site) / 2
-  while wanted.reach + 2 <= circle.most_reach and owners.survey(world, wanted).stock < half {
+  while wanted.reach + 2 <= circle.most_reach and sums.survey(world, wanted).stock < half {
     wanted.reach += 2
   }
 
@@ -28,7 +29,7 @@ fn looks_worth_guarding(world: World, id: BirdId, site: Size) -> Bool {
   if world.bites_at(site) == 0 { return false }
   wanted = first_claim(world, site)
   if not world.claims.has_room(id, wanted) { return false }
-  stock = owners.survey(world, wanted).stock
+  stock = sums.survey(world, wanted).stock
   guarding.is_worth_staking(crowd_at(world, site), stock, world.calendar.is_cold())
 }
 

@@ -2,7 +2,7 @@
 import shading { Vec2, direction, vec2 }
 import ./holdings
 import ./orchard { place_of }
-import ./owners { is_paying }
+import ./sums { is_paying }
 import ./village
 import ./world { World }
 import ../rules/ledger { BirdId }
@@ -105,8 +105,7 @@ pub fn take_down(edit world: World, site: Size) -> Bool {
 
   if world.calendar.is_spring() or not still_up(world).has(site) { return false }
   world.ledger.take_away(site)
-  holdings.remember(edit world)
-  owners.weigh_all(edit world)
+  sums.do_all(edit world, :between_ticks)
   true
 }
 

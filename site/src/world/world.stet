@@ -6,11 +6,11 @@ import ./calendar { Calendar, ticks_per_second }
 import ./dice { Dice }
 import ./event { Event }
 import ./flocks { Flock }
-import ./holdings
 import ./migration
 import ./orchard { Orchard }
 import ./owners
 import ./settling
+import ./sums
 import ./village
 import ./wanderers
 import ../rules/circle { Circle }
@@ -48,7 +48,7 @@ pub fn World.new(seed: Int) -> World {
 pub fn World.step(edit self) {
   // Whatever happened in a tick of winter, no owner is left with a claim that doesn't pay.
   claim if not @calendar.is_spring() {
-    every _, held in @claims.held { owners.is_paying(self, held) }
+    every _, held in @claims.held { sums.is_paying(self, held) }
   }
 
   // Only the viewer takes fruit away.
@@ -69,12 +69,7 @@ pub fn World.step(edit self) {
     if @claims.held.has(id) { owners.step(edit self, id) } else { wanderers.step(edit self, id) }
   }
 
-  holdings.remember(edit self)
-  for id in 0..bird_count {
-    invariant every owner, held in @claims.held { owner >= id or owners.is_paying(self, held) }
-
-    if @claims.held.has(id) { owners.do_sums(edit self, id) }
-  }
+  sums.do_all(edit self, :end_of_tick)
 }
 
 // Each bird makes up its mind once a second, and not all in the same tick.
