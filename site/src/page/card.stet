@@ -7,7 +7,7 @@ import ../rules/ledger { BirdId, full_reserve }
 import ../world/sums
 
 pub view Card(id: BirdId) {
-  live home = session.winter.home_of(id)
+  live staked_site = session.winter.staked_site_of(id)
   live activity = words.activity_of(id, session.winter)
 
   // It's rounded to the tenth of a bite that's shown, so that the card isn't redrawn at every tick.
@@ -16,7 +16,7 @@ pub view Card(id: BirdId) {
   <section class="panel card-of-bird" aria-label="The bird being watched">
     <header>
       <h2>
-        if @home is some(site) { <Swatch site={site}/> }
+        if @staked_site is some(site) { <Swatch site={site}/> }
         {words.name_of(id)}
       </h2>
       <p class="standing">{words.standing_of(id, session.winter)}</p>
@@ -31,7 +31,7 @@ pub view Card(id: BirdId) {
     <p class="activity">{@activity}</p>
     <dl>
       <Gauge label="In reserve" kind="reserve" energy={@reserve} most={full_reserve}/>
-      if @home is not none { <Balance id={id}/> }
+      if @staked_site is not none { <Balance id={id}/> }
     </dl>
   </section>
 }

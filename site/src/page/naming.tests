@@ -19,12 +19,12 @@ fn check_owners(world: World, events: [Event]) -> Int {
     name = world.orchard.sites[site].name
     expect standing_of(owner, world) == "owner of {name}"
     expect strings.next_to_take_down(world, owner) == (if site >= 7 { site } else { up.last() })
-    if site != held.site { outlived += 1 }
+    if site != held.staked_site { outlived += 1 }
 
     for id, bird in world.birds {
       is_about_it = match bird.doing {
-        :fleeing(_, from) => from == held.site
-        :flocking(number) => world.flocks[number].target == held.site
+        :fleeing(_, from) => from == held.staked_site
+        :flocking(number) => world.flocks[number].target == held.staked_site
         else => false
       }
 
@@ -33,7 +33,7 @@ fn check_owners(world: World, events: [Event]) -> Int {
 
     for event in events {
       if event is :raided(bird, at, _) | :crowded_out(bird, at, _)
-          and (bird, at) == (owner, held.site) {
+          and (bird, at) == (owner, held.staked_site) {
         expect story_of(event, world)?.text.ends_with(" at {name}.") == true
       }
     }

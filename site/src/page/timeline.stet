@@ -4,6 +4,7 @@ import shading { Vec2 }
 import ./journal { Journal, Reading }
 import ../scene/scene { Scene }
 import ../world/calendar { ticks_per_second }
+import ../world/orchard { is_tree }
 import ../world/strings
 import ../world/sums { is_paying }
 import ../world/world { World }
@@ -37,7 +38,7 @@ fn Stage.catch_up(edit self, deed: Deed, told: Size) {
 fn attempt(edit world: World, deed: Deed) -> Bool {
   // Whatever the viewer does, the seven trees keep their fruit.
   claim every number, was in old world.ledger.fruit {
-    if was.site < 7 { world.ledger.fruit[number].bites == was.bites }
+    if is_tree(was.site) { world.ledger.fruit[number].bites == was.bites }
   }
 
   // Nor does it leave any owner with no fruit, or with a cost above its saving.

@@ -75,7 +75,7 @@ pub fn farewell_of(world: World) -> Text {
 }
 
 pub fn standing_of(id: BirdId, world: World) -> Text {
-  if holdings.site_of(world, id) is some(site) {
+  if holdings.owned_site_of(world, id) is some(site) {
     return "owner of {world.orchard.sites[site].name}"
   }
 

@@ -6,10 +6,10 @@ import ./ledger { BirdId }
 // An owner remembers this many seconds, including the one that's under way.
 pub const memory_seconds = 12
 
-// `site` is the tree or string that it was staked on. `seconds` has a Tally for each second that
-// the owner remembers, with the newest last.
+// `staked_site` is the tree or string that it was staked on. `seconds` has a Tally for each second
+// that the owner remembers, with the newest last.
 pub type Claim {
-  pub readonly site: Size,
+  pub readonly staked_site: Size,
   pub readonly circle: Circle,
   pub readonly quarry: BirdId? = none,
   seconds: List<Tally> = List.filled(memory_seconds, Tally {}),
@@ -61,7 +61,7 @@ pub type Claims { pub readonly held: Map<BirdId, Claim> = Map() }
   // A claim keeps its site for as long as it lasts.
   claim every pub method {
     every owner, was in old @held {
-      if @held.get(owner) is some(now) { now.site == was.site }
+      if @held.get(owner) is some(now) { now.staked_site == was.staked_site }
     }
   }
   // No owner goes straight from one intruder to another.
@@ -117,7 +117,7 @@ pub fn Claims.has_room(self, bird: BirdId, wanted: Circle) -> Bool {
 pub fn Claims.stake(edit self, bird: BirdId, site: Size, wanted: Circle) -> Bool {
   claim result == (not old @held.has(bird) and old @has_room(bird, wanted))
   claim if result {
-    @held.has(bird) and @held[bird].site == site and @held[bird].circle == wanted
+    @held.has(bird) and @held[bird].staked_site == site and @held[bird].circle == wanted
   }
 
   claim if result {
@@ -129,7 +129,7 @@ pub fn Claims.stake(edit self, bird: BirdId, site: Size, wanted: Circle) -> Bool
   claim every owner, held in old @held { @held.get(owner) == held }
 
   if @held.has(bird) or not @has_room(bird, wanted) { return false }
-  @held[bird] = Claim { site, circle: wanted }
+  @held[bird] = Claim { staked_site: site, circle: wanted }
   true
 }
 

@@ -102,7 +102,7 @@ fn Specks.puff(edit self, at: Vec2, count: Size, speed: F32) {
 fn Specks.streak_chases(edit self, world: World) {
   for owner, held in world.claims.held {
     if held.quarry is none { continue }
-    color = srgb(territories.dye_of(held.site))
+    color = srgb(territories.dye_of(held.staked_site))
     at = world.birds[owner].body.at - vec2(0, 1.5)
     @specks.push(Speck { at, radii: vec2(0.6, 0.6), color, lifetime: 0.55 })
   }

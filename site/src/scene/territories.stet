@@ -40,7 +40,7 @@ pub fn Territories.new() -> Territories { Territories {} }
 pub fn Territories.follow(edit self, world: World) {
   for owner, held in world.claims.held {
     if @rings.any(ring => ring.owner == owner and ring.gone == 0) { continue }
-    color = srgb(dye_of(held.site))
+    color = srgb(dye_of(held.staked_site))
     @rings.push(Ring {
       owner,
       center: place_of(held.circle.center),

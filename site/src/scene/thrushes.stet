@@ -50,7 +50,7 @@ pub fn draw_marker(edit pass: RenderPass, bird: Bird, light: Light) {
 }
 
 fn scarf_of(world: World, id: BirdId) -> Rgba {
-  site = world.home_of(id) else return transparent
+  site = world.staked_site_of(id) else return transparent
   srgb(territories.dye_of(site)).opaque()
 }
 

@@ -181,7 +181,7 @@ fn aim_at(edit world: World, number: Size, site: Size) {
 fn choose_target(edit world: World, number: Size, looks: Size) -> Size {
   held = world.claims.held
   if held.is_empty() { return world.flocks[number].target }
-  seen = List.filled_by(looks, _ => held.value_at(world.dice.below(held.size)).site)
+  seen = List.filled_by(looks, _ => held.value_at(world.dice.below(held.size)).staked_site)
   seen.max_by(site => {
     is_taken = world.flocks.any(flock => flock.target == site and not flock.members.is_empty())
     (not is_taken, world.bites_at(site))

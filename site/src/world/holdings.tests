@@ -30,16 +30,16 @@ fn fruit_inside(world: World, site: Size) -> List<ledger.FruitId> {
 test "the most bites in the ring win, and in a tie a tree does, and then the older string" {
   var world = village_with_wide_claim()
   for fruit in copy world.orchard.sites[7].fruit[1..] { eat_up(edit world, fruit) }
-  expect site_of(world, riki) == 7
+  expect owned_site_of(world, riki) == 7
   if each(false, true) { expect strings.take_down(edit world, 7) } else { strip(edit world, 7) }
 
   for site in [lane_tree, 8, 9] {
-    expect site_of(world, riki) == site
+    expect owned_site_of(world, riki) == site
     expect strings.next_to_take_down(world, riki) == (if site == lane_tree { 9 } else { site })
     bite_once(edit world, fruit_inside(world, site)[0])
   }
 
-  expect site_of(world, riki) == lane_tree and world.home_of(riki) == 7
+  expect owned_site_of(world, riki) == lane_tree and world.staked_site_of(riki) == 7
 }
 
 test "a claim that has ended keeps the name that it last had" {
@@ -48,5 +48,5 @@ test "a claim that has ended keeps the name that it last had" {
   expect strings.take_down(edit world, 7) and name_at(world, 7) == "the lane tree"
   for site in [lane_tree, 8, 9] { strip(edit world, site) }
   world.step()
-  expect world.home_of(riki) is none and name_at(world, 7) == "the lane tree"
+  expect world.staked_site_of(riki) is none and name_at(world, 7) == "the lane tree"
 }

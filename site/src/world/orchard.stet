@@ -12,6 +12,11 @@ const tree_seed = 11
 // A place with fruit, around whose `center` a bird may stake a claim.
 pub data Site { name: Text, center: Point, fruit: List<FruitId> }
 
+// The first sites are the trees, and the rest are strings. Only claims use this. The code counts
+// village.plots instead, so the proofs hold it to seven.
+const tree_count = 7
+pub spec fn is_tree(site: Int) -> Bool { site < tree_count }
+
 pub type Orchard { pub readonly trees: List<Tree> = [], pub readonly sites: List<Site> = [] }
 
 pub fn Orchard.new(edit ledger: Ledger) -> Orchard {

@@ -79,7 +79,7 @@ fn chase(edit world: World, id: BirdId, quarry: BirdId) {
   }
 
   world.claims.note(id, Tally { cost: world.ledger.burn(id, cost) })
-  (site, border) = (world.claims.held[id].site, world.claims.held[id].circle)
+  (site, border) = (world.claims.held[id].staked_site, world.claims.held[id].circle)
   prey = world.birds[quarry].body
   world.birds[id].body.steer(prey.at, flight.darting_speed, 7)
   is_close = world.birds[id].body.distance_to(prey.at) < striking_distance

@@ -1,7 +1,7 @@
 // The strings of persimmons that the viewer hangs and takes down.
 import shading { Vec2, direction, vec2 }
 import ./holdings
-import ./orchard { place_of }
+import ./orchard { is_tree, place_of }
 import ./sums { is_paying }
 import ./village
 import ./world { World }
@@ -29,7 +29,9 @@ const clearance: F32 = 6.5
 // the winter is over.
 pub fn hang(edit world: World, wanted: Vec2) -> Bool {
   // Every claim is still staked where it was.
-  claim every id in 0..ledger.bird_count { world.home_of(id) == old world.home_of(id) }
+  claim every id in 0..ledger.bird_count {
+    world.staked_site_of(id) == old world.staked_site_of(id)
+  }
 
   // More fruit can only make a claim pay better.
   claim identical(world.claims, old world.claims)
@@ -51,7 +53,7 @@ pub fn hang(edit world: World, wanted: Vec2) -> Bool {
 
 // The string that a viewer who's watching this bird would take down, if any can be.
 pub fn next_to_take_down(world: World, watched: BirdId?) -> Size? {
-  spec own = if watched is some(id) { holdings.site_of(world, id) } else { none }
+  spec own = if watched is some(id) { holdings.owned_site_of(world, id) } else { none }
   claim (result is none) == (world.calendar.is_spring() or still_up(world).is_empty())
   claim if result is some(site) {
     is_up(world, site)
@@ -64,7 +66,7 @@ pub fn next_to_take_down(world: World, watched: BirdId?) -> Size? {
 
   if world.calendar.is_spring() { return none }
   up = still_up(world)
-  if watched is some(id) and holdings.site_of(world, id) is some(site) and up.has(site) {
+  if watched is some(id) and holdings.owned_site_of(world, id) is some(site) and up.has(site) {
     return site
   }
 
@@ -84,7 +86,7 @@ pub fn take_down(edit world: World, site: Size) -> Bool {
     birds: world.birds,
     dice: world.dice,
     events: world.events,
-    last_guarded: world.last_guarded,
+    last_owned: world.last_owned,
   })
 
   claim world.ledger.reserves == old world.ledger.reserves
@@ -94,7 +96,7 @@ pub fn take_down(edit world: World, site: Size) -> Bool {
 
   // A tree's fruit is never taken.
   claim every number, was in old world.ledger.fruit {
-    if was.site < 7 { identical(world.ledger.fruit[number], was) }
+    if is_tree(was.site) { identical(world.ledger.fruit[number], was) }
   }
 
   // An owner goes at once if what's left doesn't pay, and otherwise its claim is just as it was.
@@ -109,9 +111,9 @@ pub fn take_down(edit world: World, site: Size) -> Bool {
   true
 }
 
-// The first seven sites are the trees.
+// Whether this site is a string that still has fruit.
 pub spec fn is_up(world: World, site: Int) -> Bool {
-  7 <= site < world.orchard.sites.size and world.bites_at(site) > 0
+  not is_tree(site) and site < world.orchard.sites.size and world.bites_at(site) > 0
 }
 
 // The sites of the strings that still have fruit, with the newest last.

@@ -48,14 +48,14 @@ test "a string is up until its last bite is eaten" {
   expect still_up(world) == []
 }
 
-test "an owner keeps its home when a new string is hung just where its own used to be" {
+test "an owner keeps its staked site when a new string is hung just where its own used to be" {
   var world = sated_village()
   expect hang(edit world, vec2(96, 97))
   _ = run_for(edit world, 4)
   owner = world.owner_at(7) else panic("nobody claimed it")
   strip(edit world, 7)
   expect hang(edit world, vec2(96, 97)) and last_center(world) == vec2(96, 97)
-  expect world.home_of(owner) == 7
+  expect world.staked_site_of(owner) == 7
 }
 
 test "an owner doesn't go on sitting on a string that's been eaten bare or taken down" {
@@ -110,7 +110,7 @@ test "the string to go is the watched owner's while that's up, and otherwise the
   expect next_to_take_down(world, none) == 9
   expect next_to_take_down(world, 0) == 9 and next_to_take_down(world, 20) == 9
 
-  expect take_down(edit world, 7) and world.home_of(owner) is none
+  expect take_down(edit world, 7) and world.staked_site_of(owner) is none
   expect next_to_take_down(world, owner) == 9
   while not world.calendar.is_spring() { world.calendar.step() }
   expect next_to_take_down(world, owner) is none
@@ -125,7 +125,8 @@ test "a tree's owner that has taken in a string keeps its tree when the string g
   expect world.owner_at(7) == 1 and next_to_take_down(world, 1) == 8
 
   expect take_down(edit world, 7)
-  expect run_for(edit world, 10).all(event => event is :staked(_, 8)) and world.home_of(1) == 1
+  expect run_for(edit world, 10).all(event => event is :staked(_, 8))
+    and world.staked_site_of(1) == 1
 }
 
 test "when a string goes, its owner gives up at once, and no bird gets another bite" {

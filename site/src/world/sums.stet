@@ -82,7 +82,7 @@ pub fn do_all(edit world: World, occasion: Occasion) {
     }
   }
 
-  holdings.remember(edit world)
+  holdings.note_owned_sites(edit world)
   for id in 0..ledger.bird_count {
     invariant every owner, held in world.claims.held { owner >= id or is_paying(world, held) }
     invariant if occasion == :between_ticks {
@@ -140,9 +140,13 @@ fn give_up_unless_paying(edit world: World, id: BirdId) {
 
   (cost, saving) = (held.recent().cost, guarding.expected_saving(held.recent(), stock))
   world.events.push(
-    if stock == 0 { :stripped(id, held.site) } else { :gave_up(id, held.site, cost, saving) }
+    if stock == 0 {
+      :stripped(id, held.staked_site)
+    } else {
+      :gave_up(id, held.staked_site, cost, saving)
+    }
   )
 
   // If it can't keep the fruit, it may as well join the feast.
-  feeding.eat_at_site_or_rest(edit world, id, held.site, first_inside: held.circle)
+  feeding.eat_at_site_or_rest(edit world, id, held.staked_site, first_inside: held.circle)
 }

@@ -20,7 +20,7 @@ import ../rules/tactics
 
 // `birds` is numbered as in the Ledger. `events` has what happened in the latest tick. The two
 // sets have the birds that ever left with no energy, and those that were here at the end of winter.
-// `last_guarded` has each string that a claim has outlived, and the site that it last counted as.
+// `last_owned` has each staked site that a claim has outlived, with that claim's latest owned site.
 pub data World {
   ledger: Ledger,
   orchard: Orchard,
@@ -31,7 +31,7 @@ pub data World {
   events: List<Event> = [],
   left_hungry: Set<BirdId> = Set(),
   saw_spring: Set<BirdId> = Set(),
-  last_guarded: Map<Size, Size> = Map(),
+  last_owned: Map<Size, Size> = Map(),
   birds: List<Bird> = List.filled(bird_count, Bird {}),
 }
 
@@ -91,8 +91,9 @@ pub fn World.owner_at(self, site: Size) -> BirdId? { @claims.owner_of(@orchard.s
 // The border of the claim that holds this site's center, if one does.
 pub fn World.border_at(self, site: Size) -> Circle? { @claims.held[try @owner_at(site)].circle }
 
-// The site that this bird's claim is centered on, if it has one.
-pub fn World.home_of(self, id: BirdId) -> Size? { @claims.held.get(id)?.site }
+// The site that this bird's claim is centered on, if it has one. holdings.stet has the site that it
+// counts as owning, which may be another.
+pub fn World.staked_site_of(self, id: BirdId) -> Size? { @claims.held.get(id)?.staked_site }
 
 // The bird that someone means by pointing here: one whose body is there, or else the owner of the
 // place.

@@ -10,7 +10,7 @@ pub fn is_there(site: Size, book: Ledger) -> Bool {
 
 // What README.md says that an owner counts as owning, worked out from the ledger alone.
 pub fn site_guarded(held: Claim, book: Ledger) -> Size? {
-  if is_there(held.site, book) { return held.site }
+  if is_there(held.staked_site, book) { return held.staked_site }
   inside = book.fruit.filter(fruit => fruit.bites > 0 and held.circle.contains(fruit.point))
   inside.map(fruit => fruit.site).min_by(site => {
     (-inside.filter(fruit => fruit.site == site).sum(fruit => fruit.bites), site)

@@ -82,7 +82,7 @@ fn check_descent(number: Size, before: Snapshot, world: World) -> Story? {
   // Where a string is gone, the place is named for what the owner guards, or did until just now.
   held = world.claims.held.get(owner) else before.claims.held[owner]
   guarded = site_guarded(held, world.ledger) else site_guarded(held, before.ledger)
-  is_plain = is_there(flock.target, world.ledger) and guarded == held.site
+  is_plain = is_there(flock.target, world.ledger) and guarded == held.staked_site
   name = if is_plain {
     site.name
   } else {

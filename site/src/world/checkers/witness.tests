@@ -119,7 +119,7 @@ fn Witness.compare(self, events: [Event], world: World) {
   expect events.filter(event => event is :gave_up(_, _, _, _) | :stripped(_, _)) == @endings
   expect world.claims.held.keys().sorted() == @pages.keys().sorted()
   for id, page in @pages {
-    expect world.claims.held[id].circle == page.border and world.home_of(id) == page.site
+    expect world.claims.held[id].circle == page.border and world.staked_site_of(id) == page.site
     expect world.claims.held[id].recent() == page.total()
     expect world.calendar.ticks - page.since < ticks_per_second
   }
