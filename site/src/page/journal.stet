@@ -1,7 +1,6 @@
 // What the page remembers of a winter: its latest news, and how many claims it had over time.
 import ./words { Story }
 import ../world/calendar { ticks_per_second, winter_ticks }
-import ../world/event { Event }
 import ../world/world { World }
 
 const stories_kept = 3
@@ -21,15 +20,15 @@ pub fn Journal.new() -> Journal { Journal {} }
 
 // Call this after each of the world's ticks.
 pub fn Journal.follow(edit self, world: World) {
-  @tell(world.events, world)
+  @tell_news(world)
   if world.calendar.ticks % ticks_per_reading == 1 and @readings.size < readings_per_winter {
     @readings.push(Reading { claims: world.claims.held.size, is_cold: world.calendar.is_cold() })
   }
 }
 
-// Adds the news of what has just happened.
-pub fn Journal.tell(edit self, events: [Event], world: World) {
-  for event in events {
+// Adds a story for each of the world's events that makes one.
+pub fn Journal.tell_news(edit self, world: World) {
+  for event in world.events {
     story = words.story_of(event, world) else continue
     number = (@entries.first()?.number else 0) + 1
     @entries.insert(0, Entry { number, tick: world.calendar.ticks, story })

@@ -5,13 +5,12 @@ import ../rules/ledger { bird_count }
 import ../world/calendar { ticks_per_second, winter_ticks }
 import ../world/checkers/ownership { site_guarded }
 import ../world/dice { Dice }
-import ../world/event { Event }
 import ../world/strings
 import ../world/village
 import ../world/world { World }
 
 // Returns how many owners have outlived their strings.
-fn check_owners(world: World, events: [Event]) -> Int {
+fn check_owners(world: World) -> Int {
   up = strings.still_up(world)
   var outlived = 0
   for owner, held in world.claims.held {
@@ -31,7 +30,7 @@ fn check_owners(world: World, events: [Event]) -> Int {
       if is_about_it { expect activity_of(id, world).contains(name) }
     }
 
-    for event in events {
+    for event in world.events {
       if event is :raided(bird, at, _) | :crowded_out(bird, at, _)
           and (bird, at) == (owner, held.staked_site) {
         expect story_of(event, world)?.text.ends_with(" at {name}.") == true
@@ -69,14 +68,12 @@ test "a claim is named for what it holds, and no string is spoken of long after 
         expect all_that_is_said(world).filter(said => said.contains("string")) == []
       }
 
-      if tick % 10 == 0 or not world.events.is_empty() {
-        outlived += check_owners(world, world.events)
-      }
+      if tick % 10 == 0 or not world.events.is_empty() { outlived += check_owners(world) }
 
       if viewer.one_in(if is_busy { 600 } else { 30 })
           and strings.still_up(world).first() is some(oldest) {
         expect strings.take_down(edit world, oldest)
-        outlived += check_owners(world, [])
+        outlived += check_owners(world)
       }
     }
   }

@@ -1,9 +1,10 @@
 // The winter that's being watched, and what the viewer can do to it. In each function, `uv` runs
 // from (0, 0) to (1, 1) across the window.
 import shading { Vec2, vec2 }
-import widgets/toasts
 import ./camera { Camera }
 import ./journal { Entry }
+import ./notice
+import ./stage { Deed }
 import ./timeline { Timeline }
 import ../rules/ledger { BirdId }
 import ../world/calendar { ticks_per_second }
@@ -34,11 +35,7 @@ pub live string_to_take = strings.next_to_take_down(@winter, @watched)
 // This reads `history` itself, since asking for `winter` between ticks would copy it each time.
 pub fn step() {
   if @history.shown.world.calendar.ticks_to_next_winter() <= 0 { start_next_winter() }
-  taken = @history.shown.world.ledger.taken
-  @history.step()
-
-  // A replay may have taken a string down.
-  if @history.shown.world.ledger.taken > taken { refuse_string.stop() }
+  for deed in @history.step() { follow_deed(deed) }
   follow_watched_bird()
 }
 
@@ -46,7 +43,7 @@ pub fn start_next_winter() {
   @winter_number += 1
   @history = Timeline(@winter_number, scene: @history.shown.scene.for_next_winter())
   (@watched, @is_paused) = (none, false)
-  refuse_string.stop()
+  notice.clear()
 }
 
 pub fn pause_or_play() { @is_paused = not @is_paused }
@@ -61,7 +58,7 @@ pub fn change_speed() {
 pub fn go_to(tick: Int, bird: BirdId?) {
   @history.go_to(tick)
   @watched = if bird is some(id) and @winter.birds[id].is_here() { id } else { none }
-  refuse_string.stop()
+  notice.clear()
 }
 
 pub fn jump_by(seconds: Int) { go_to(@history.tick + seconds * ticks_per_second, @watched) }
@@ -78,7 +75,19 @@ pub fn start_afresh() { @history.start_afresh() }
 
 // ## Meddling
 
-pub fn bring_cold_snap() { _ = @history.meddle(:cold_snap) }
+// Returns false if it's refused.
+fn meddle(deed: Deed) -> Bool {
+  if not @history.meddle(deed) { return false }
+  follow_deed(deed)
+  true
+}
+
+// Whether it's new or replayed, a string that's taken down makes room for another.
+fn follow_deed(deed: Deed) {
+  if deed is :take_down(_) { notice.clear() }
+}
+
+pub fn bring_cold_snap() { _ = meddle(:cold_snap) }
 
 pub fn tap(uv: Vec2) {
   match @winter.bird_at(@lens.place_at(uv)) {
@@ -94,20 +103,11 @@ pub fn hang_string_anywhere() {
 fn hang_string(uv: Vec2) {
   if @is_spring { return }
   @has_joined_in = true
-  if not @history.meddle(:hang(@lens.place_at(uv))) { refuse_string() }
+  if not meddle(:hang(@lens.place_at(uv))) { notice.show() }
 }
 
 pub fn take_string_down() {
-  site = @string_to_take else return
-  if @history.meddle(:take_down(site)) { refuse_string.stop() }
-}
-
-// Only a toast with a button can be taken down early, which stopping this action does.
-action refuse_string() {
-  restart if running
-
-  refusal = "All {strings.most_strings} strings are up. Take one down, or wait for one to be eaten."
-  _ = await toasts.show_with_button(refusal, "OK", duration: 5s)
+  if @string_to_take is some(site) { _ = meddle(:take_down(site)) }
 }
 
 // ## Looking

@@ -2,7 +2,7 @@
 import ./double_clicks
 import ./journal { readings_per_winter, ticks_per_reading }
 import ./session
-import ./timeline { Deed }
+import ./stage { Deed }
 import ../rules/ledger { BirdId }
 import ../world/calendar { winter_ticks }
 

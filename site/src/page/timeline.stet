@@ -1,78 +1,31 @@
 // A winter that the viewer can go back in. The village has its own dice, so any moment can be
 // reached again from an earlier one, by doing what the viewer did at the same ticks.
-import shading { Vec2 }
-import ./journal { Journal, Reading }
+import ./journal { Reading }
+import ./stage { Deed, Stage }
 import ../scene/scene { Scene }
 import ../world/calendar { ticks_per_second }
-import ../world/orchard { is_tree }
 import ../world/strings
-import ../world/sums { is_paying }
 import ../world/world { World }
 
 // A jump replays fewer ticks than this. The white fade that opens a winter is over sooner, so no
 // checkpoint has any of it.
 const ticks_per_checkpoint = 5 * ticks_per_second
 
-// Something that the viewer does to the village. A string is chosen before it becomes a deed, so
-// that a replay takes the same one down whichever bird is being watched.
-pub type Deed = hang(wanted: Vec2) | take_down(site: Size) | cold_snap
-
-// The village at one tick, with what the panels and the picture remember by then.
-pub data Stage { world: World, journal: Journal = Journal(), scene: Scene = Scene() }
-
-fn Stage.step(edit self) {
-  @world.step()
-  @journal.follow(@world)
-  @scene.follow(@world)
-}
-
-// Taking a string down can end a claim, which has to show even if the page is paused. `told` is how
-// many events there were before the deed.
-fn Stage.catch_up(edit self, deed: Deed, told: Size) {
-  if deed is not :take_down(_) { return }
-  @journal.tell(@world.events[told..], @world)
-  @scene.catch_up(@world)
-}
-
-// Returns false if it's refused.
-fn attempt(edit world: World, deed: Deed) -> Bool {
-  // Whatever the viewer does, the seven trees keep their fruit.
-  claim every number, was in old world.ledger.fruit {
-    if is_tree(was.site) { world.ledger.fruit[number].bites == was.bites }
-  }
-
-  // Nor does it leave any owner with no fruit, or with a cost above its saving.
-  claim every id, held in world.claims.held {
-    if held.recent() returns _ {
-      old world.claims.held.get(id) == held
-        and (is_paying(world, held) or not is_paying(old world, held))
-    }
-  }
-
-  if world.calendar.is_spring() { return false }
-  match deed {
-    :hang(wanted) => return strings.hang(edit world, wanted)
-    :take_down(site) => return strings.take_down(edit world, site)
-    :cold_snap => world.calendar.bring_cold_snap()
-  }
-
-  true
-}
-
 // What the viewer did in each tick, in order.
 pub type Deeds = Map<Size, List<Deed>>
 
-fn Stage.redo(edit self, deeds: Deeds, tick: Size) {
-  claim identical(@world, after(old @world, done_at(deeds, tick)))
+// Does this tick's deeds again, and returns them.
+fn redo(edit stage: Stage, deeds: Deeds, tick: Size) -> List<Deed> {
+  claim identical(stage.world, after(old stage.world, done_at(deeds, tick)))
 
-  done = deeds.get(tick) else return
+  done = deeds.get(tick) else return []
   for at, deed in done {
-    invariant identical(@world, after(old @world, done[..at]))
+    invariant identical(stage.world, after(old stage.world, done[..at]))
 
-    told = @world.events.size
-    _ = attempt(edit @world, deed)
-    @catch_up(deed, told)
+    _ = stage.attempt(deed)
   }
+
+  done
 }
 
 // ## The winter of a viewer who never goes back
@@ -89,7 +42,13 @@ fn stepped(take world: World) -> World {
 }
 
 fn attempted(take world: World, deed: Deed) -> World {
-  _ = attempt(edit world, deed)
+  if world.calendar.is_spring() { return world }
+  match deed {
+    :hang(wanted) => _ = strings.hang(edit world, wanted)
+    :cold_snap => world.calendar.bring_cold_snap()
+    :take_down(site) => _ = strings.take_down(edit world, site)
+  }
+
   world
 }
 
@@ -166,19 +125,22 @@ pub fn Timeline.readings(self) -> [Reading] {
   if @is_behind() { @readings_at_furthest } else { @shown.journal.readings }
 }
 
-pub fn Timeline.step(edit self) {
+// Moves on by one tick, and returns the deeds that came again as it did.
+pub fn Timeline.step(edit self) -> List<Deed> {
   claim @tick == old @tick + 1 and @furthest == max(@tick, old @furthest)
 
   if @is_behind() {
-    @shown.redo(@deeds, @tick)
+    var redone = redo(edit @shown, @deeds, @tick)
     @shown.step()
     @tick += 1
-    if @tick == @furthest { @shown.redo(@deeds, @tick) }
+    if @tick == @furthest { redone.append(redo(edit @shown, @deeds, @tick)) }
+    redone
   } else {
     @shown.step()
     @tick += 1
     @furthest = @tick
     if @tick % ticks_per_checkpoint == 0 { @checkpoints.push(Frozen.of(@shown)) }
+    []
   }
 }
 
@@ -193,11 +155,11 @@ pub fn Timeline.go_to(edit self, wanted: Int) {
   for tick in number * ticks_per_checkpoint..@tick {
     invariant identical(@shown.world, course(@checkpoints[0].world, @deeds, tick))
 
-    @shown.redo(@deeds, tick)
+    _ = redo(edit @shown, @deeds, tick)
     @shown.step()
   }
 
-  if @tick == @furthest { @shown.redo(@deeds, @tick) }
+  if @tick == @furthest { _ = redo(edit @shown, @deeds, @tick) }
 }
 
 // Returns false, and drops nothing, if it's refused.
@@ -220,12 +182,10 @@ pub fn Timeline.meddle(edit self, deed: Deed) -> Bool {
       }
   }
 
-  var changed = @shown.world
-  told = changed.events.size
-  if not attempt(edit changed, deed) { return false }
+  var changed = @shown
+  if not changed.attempt(deed) { return false }
   @start_afresh()
-  @shown.world = changed
-  @shown.catch_up(deed, told)
+  @shown = changed
   spec kept = @deeds
   @deeds.get_or_insert(@tick, []).push(deed)
   proof later_deeds_change_nothing(@checkpoints[0].world, @deeds, kept, @tick)

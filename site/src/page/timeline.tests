@@ -1,11 +1,12 @@
 import shading { vec2 }
+import ./journal { Journal }
 import ./words
 import ../world/calendar { winter_ticks }
 import ../world/migration
 import ../world/sums
 
 fn play_to(edit timeline: Timeline, tick: Int) {
-  while timeline.tick < tick { timeline.step() }
+  while timeline.tick < tick { _ = timeline.step() }
 }
 
 // The persimmons, the owners and the wanderers.
@@ -70,7 +71,7 @@ test "a string is hung again in the same place, and only once, however often it'
   for _ in 0..3 {
     timeline.go_to(600)
     expect timeline.shown.world.orchard.sites[7..] == []
-    timeline.step()
+    _ = timeline.step()
     expect timeline.shown.world.orchard.sites[7..] == [string]
     expect timeline.shown.world.bites_at(7) == 12 * 8
     play_to(edit timeline, 1200)
@@ -90,12 +91,23 @@ test "a string is taken down again at its own tick, however often it's replayed"
     timeline.go_to(600)
     for tick in 600..=606 {
       expect census(timeline).0 == (if 601 <= tick <= 605 { 429 } else { 417 })
-      timeline.step()
+      _ = timeline.step()
     }
 
     play_to(edit timeline, 1200)
     expect timeline.shown == first_time
   }
+}
+
+test "a step returns just the deeds that it replays, and those of the furthest moment too" {
+  var timeline = Timeline(1)
+  (string, taking_down) = (Deed.hang(vec2(120, 42)), Deed.take_down(7))
+  play_to(edit timeline, 1)
+  expect timeline.meddle(string) and timeline.step() == []
+  expect timeline.meddle(:cold_snap) and timeline.step() == []
+  expect timeline.meddle(taking_down)
+  timeline.go_to(0)
+  expect List.filled_by(4, _ => timeline.step()) == [[], [string], [:cold_snap, taking_down], []]
 }
 
 test "a ninth string drops nothing, and nor does taking down what isn't up, or anything in spring" {
@@ -140,10 +152,9 @@ fn straight_through(kept: [(Int, Deed)], last: Int, furthest: Int) -> Stage {
       match deed {
         :hang(wanted) => expect strings.hang(edit world, wanted)
         :take_down(site) => {
-          told = world.events.size
           expect strings.take_down(edit world, site)
-          journal.tell(world.events[told..], world)
-          scene.catch_up(world)
+          journal.tell_news(world)
+          scene.fray_rings(world)
         }
         :cold_snap => world.calendar.bring_cold_snap()
       }
@@ -179,7 +190,7 @@ fn check_moves(moves: [Move]) {
     match move {
       :play(span) => {
         (tick, furthest) = (tick + span.ticks, max(tick + span.ticks, furthest))
-        for _ in 0..span.ticks { timeline.step() }
+        for _ in 0..span.ticks { _ = timeline.step() }
       }
       :back(span) => {
         timeline.go_to(tick - span.ticks)
@@ -261,7 +272,7 @@ test "going back changes nothing when a string goes in the tick that it's hung i
 test "a jump finds none of the white fade that opens a winter, but does find the one that ends it" {
   set_time_limit(120s)
   var first = Timeline(1)
-  while first.shown.world.calendar.ticks_to_next_winter() > 0 { first.step() }
+  while first.shown.world.calendar.ticks_to_next_winter() > 0 { _ = first.step() }
   faded = copy first.shown.scene
   first.go_to(0)
   first.go_to(first.furthest)

@@ -58,8 +58,8 @@ pub fn Scene.follow(edit self, world: World) {
   @weather.follow(world.calendar)
 }
 
-// Call this when fruit has gone between two ticks.
-pub fn Scene.catch_up(edit self, world: World) { @territories.catch_up(world) }
+// Shows the owners' sums as they now stand, with no time passing.
+pub fn Scene.fray_rings(edit self, world: World) { @territories.fray(world) }
 
 pub fn Scene.draw(
   self,

@@ -63,7 +63,7 @@ pub fn Territories.follow(edit self, world: World) {
 
 // Frays each ring by its owner's sums, with no time passing. One whose owner has just given up is
 // left as a tick would leave it, starting to blow apart.
-pub fn Territories.catch_up(edit self, world: World) {
+pub fn Territories.fray(edit self, world: World) {
   for edit ring in @rings {
     if ring.gone > 0 { continue }
     if ring.claim_in(world) is none { ring.blow_apart(world) } else { ring.fray(world) }

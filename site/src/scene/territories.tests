@@ -118,7 +118,7 @@ test "with no tick, a string that's taken down frays each ring by its owner's ne
   before = copy rings.rings
   for site in [7, 8] {
     expect strings.take_down(edit world, site)
-    rings.catch_up(world)
+    rings.fray(world)
   }
 
   (cost, saving) = sums.balance(world, 1)

@@ -1,4 +1,4 @@
-// What happened in a tick that a viewer might want to be shown or told.
+// What happened in the village that a viewer might want to be shown or told.
 import ../rules/ledger { BirdId, FruitId }
 
 // An owner either `gave_up`, with the cost and the saving that it compared, or found its claim

@@ -74,8 +74,8 @@ pub fn next_to_take_down(world: World, watched: BirdId?) -> Size? {
 }
 
 // Takes away the string at this site with its fruit, unless there's none or the winter is over. To
-// the birds, it's as if it had been eaten bare. The news of any owner that gives up is added to the
-// latest tick's events.
+// the birds, it's as if it had been eaten bare. Afterward the world's events are those that came of
+// it, as they are after a tick.
 pub fn take_down(edit world: World, site: Size) -> Bool {
   claim result == (is_up(old world, site) and not old world.calendar.is_spring())
   claim if not result { identical(world, old world) }
@@ -106,6 +106,7 @@ pub fn take_down(edit world: World, site: Size) -> Bool {
   }
 
   if world.calendar.is_spring() or not still_up(world).has(site) { return false }
+  world.events.clear()
   world.ledger.take_away(site)
   sums.do_all(edit world, :between_ticks)
   true

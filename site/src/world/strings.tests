@@ -138,7 +138,6 @@ test "when a string goes, its owner gives up at once, and no bird gets another b
   for id in thieves { send_intruder(edit world, id, 7) }
   while not thieves.any(id => world.birds[id].body.perched_ticks == 53) { world.step() }
 
-  world.events.clear()
   expect take_down(edit world, 7) and world.events == [:stripped(owner, 7)]
   world.step()
   expect world.events == []

@@ -18,9 +18,9 @@ import ../rules/claims { Claims }
 import ../rules/ledger { BirdId, Ledger, bird_count }
 import ../rules/tactics
 
-// `birds` is numbered as in the Ledger. `events` has what happened in the latest tick. The two
-// sets have the birds that ever left with no energy, and those that were here at the end of winter.
-// `last_owned` has each staked site that a claim has outlived, with that claim's latest owned site.
+// `birds` is numbered as in the Ledger. `events` has what came of the latest tick or taking down.
+// The two sets have the birds that ever left with no energy, and those that were here at the end of
+// winter. `last_owned` has each staked site that a claim has outlived, with its latest owned site.
 pub data World {
   ledger: Ledger,
   orchard: Orchard,

@@ -82,10 +82,10 @@ test "the rules hold through a whole winter in which strings are taken down" {
 }
 
 fn take_one_down(edit world: World, edit onlooker: Witness, choice: Int) {
-  (up, told, before) = (strings.still_up(world), world.events.size, Snapshot(world))
+  (up, before) = (strings.still_up(world), Snapshot(world))
   if up.is_empty() { return }
   expect strings.take_down(edit world, up[choice % up.size])
-  onlooker.follow_taking_down(world.events[told..], world)
+  onlooker.follow_taking_down(world)
 
   // No bird stirs but an owner that has given up.
   for id, was in before.birds {

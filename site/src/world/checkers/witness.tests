@@ -103,20 +103,20 @@ pub fn Witness.follow(edit self, before: Snapshot, world: World) {
     }
   }
 
-  @compare(world.events, world)
+  @compare(world)
 }
 
-// Owners are judged as a string goes too. `events` are those that came of it.
-pub fn Witness.follow_taking_down(edit self, events: [Event], world: World) {
+// Owners are judged as a string goes too.
+pub fn Witness.follow_taking_down(edit self, world: World) {
   (@bites, @endings) = (world.ledger.fruit.map(fruit => Int(fruit.bites)), [])
   for id in @pages.keys().sorted() { _ = @keeps_claim(id, world) }
 
-  @compare(events, world)
+  @compare(world)
 }
 
-fn Witness.compare(self, events: [Event], world: World) {
+fn Witness.compare(self, world: World) {
   expect every number, fruit in world.ledger.fruit { fruit.bites == @bites[number] }
-  expect events.filter(event => event is :gave_up(_, _, _, _) | :stripped(_, _)) == @endings
+  expect world.events.filter(event => event is :gave_up(_, _, _, _) | :stripped(_, _)) == @endings
   expect world.claims.held.keys().sorted() == @pages.keys().sorted()
   for id, page in @pages {
     expect world.claims.held[id].circle == page.border and world.staked_site_of(id) == page.site
