@@ -6,7 +6,7 @@ import ./helpers/driving {
   into_spring, open_village, play_to, set_speed, skip, tap_pixel, tap_tick,
 }
 import ./helpers/looking { color_at, has_ring, is_dark, is_snow }
-import ./helpers/reading { census, news, ninth_string_notice, persimmons, speed_of, tick_of }
+import ./helpers/reading { card, census, news, ninth_string_notice, persimmons, speed_of, tick_of }
 import ./page/words
 import ./scene/specks { Speck, Specks }
 import ./world/helpers { old_tree, run_for }
@@ -14,6 +14,23 @@ import ./world/village
 import ./world/world { World }
 
 with test_tabs
+
+test "README.md's example runs as it says" {
+  set_time_limit(480s)
+  tab = open_village(speed: 4)
+  play_to(tab, 12 * 60)
+  expect news(tab)[0] == "A flock of 11 falls on Karo at the mill tree."
+  play_to(tab, 15 * 60)
+  expect news(tab)[0] == "Karo gives up the mill tree after spending 2.8 bites to save 2."
+
+  tab.click("A flock of 11 falls on Karo at the mill tree.")
+  expect card(tab)[..2] == ["Karo", "owner of the mill tree"] and tab.is_visible("Pause")
+  expect tab.texts(css("dt"))[1..] == ["Recent chases cost", "Expects to save"]
+  play_to(tab, 12 * 60)
+  expect tab.texts(css(".amount"))[1..] == ["1.9 bites", "21.0 bites"]
+  play_to(tab, 15 * 60)
+  expect card(tab)[..2] == ["Karo", "a wary wanderer"]
+}
 
 test "a winter of strings, taking down and a snap ends the same when it's played again" {
   set_time_limit(1920s)
