@@ -16,7 +16,7 @@ import ./world/world { World }
 with test_tabs
 
 test "README.md's example runs as it says" {
-  set_time_limit(480s)
+  set_time_limit(15m)
   tab = open_village(speed: 4)
   play_to(tab, 12 * 60)
   expect news(tab)[0] == "A flock of 11 falls on Karo at the mill tree."
@@ -33,7 +33,7 @@ test "README.md's example runs as it says" {
 }
 
 test "a winter of strings, taking down and a snap ends the same when it's played again" {
-  set_time_limit(1920s)
+  set_time_limit(15m)
   tab = open_village(speed: 4)
   play_to(tab, 60)
   tap_pixel(tab, 480, 168)
@@ -74,7 +74,7 @@ test "a winter of strings, taking down and a snap ends the same when it's played
 }
 
 test "spring turns the fields green and counts the birds, and then another winter begins" {
-  set_time_limit(900s)
+  set_time_limit(15m)
   tab = open_village(is_drawn: true)
   tab.click("Speed 1×")
   tab.click("Speed 2×")
@@ -101,7 +101,7 @@ test "spring turns the fields green and counts the birds, and then another winte
 // ## A new winter
 
 test "the help starts a new winter, which closes the card and plays at the same speed" {
-  set_time_limit(480s)
+  set_time_limit(15m)
   tab = open_village(speed: 4)
   play_to(tab, 1200)
   tab.press("o")
@@ -149,7 +149,7 @@ fn crumbs_seen(tab: BrowserTab, specks: [Speck]) -> Int {
 }
 
 test "a new winter has none of the last one's frost, crumbs or rings" {
-  set_time_limit(900s)
+  set_time_limit(15m)
   tab = open_village(is_drawn: true)
   (world, specks) = make_a_mess(tab)
   (corner, east_tree) = (vec2(1, 1), 5)
@@ -165,7 +165,8 @@ test "a new winter has none of the last one's frost, crumbs or rings" {
 }
 
 test "whatever the last winter held, a new one looks the same, at the viewer's zoom and speed" {
-  set_time_limit(900s)
+  // This takes about three minutes, since it draws in two tabs and compares them pixel by pixel.
+  set_time_limit(30m)
   used = open_village(is_drawn: true)
   (_, specks) = make_a_mess(used)
   used.set_gpu_drawing(false)

@@ -45,7 +45,7 @@ fn open_after_a_snap() -> BrowserTab {
 }
 
 test "a double click on a line of news plays its story, and drops nothing" {
-  set_time_limit(480s)
+  set_time_limit(15m)
   (pointer, place) =
     each((Pointer.mouse, (420.0, 24.0)), (:finger, (100.0, 150.0)), (:finger, (290.0, 120.0)))
   tab = open_after_a_snap()
@@ -57,7 +57,7 @@ test "a double click on a line of news plays its story, and drops nothing" {
 }
 
 test "a second click that comes a whole second later hangs a string" {
-  set_time_limit(480s)
+  set_time_limit(15m)
   tab = open_after_a_snap()
   poke(tab, :mouse, (420.0, 24.0))
   wait(1s)
@@ -66,7 +66,7 @@ test "a second click that comes a whole second later hangs a string" {
 }
 
 test "a double click on Back to now, or on the card's close button, hangs no string" {
-  set_time_limit(480s)
+  set_time_limit(15m)
   tab = open_village(speed: 4)
   play_to(tab, 600)
   for key in ["o", "["] { tab.press(key) }
@@ -81,7 +81,7 @@ test "a double click on Back to now, or on the card's close button, hangs no str
 }
 
 test "a double click on the speed button counts twice" {
-  set_time_limit(480s)
+  set_time_limit(15m)
   tab = open_village(speed: 4)
   tab.press("f")
   poke_twice(tab, each(Pointer.mouse, :finger), middle_of(tab.bounding_box("Speed 1×")))
@@ -113,7 +113,8 @@ fn is_inside(place: (F64, F64), box: BoundingBox) -> Bool {
 }
 
 test "no second click near a button does anything, unless it's on that button" {
-  set_time_limit(1920s)
+  // Each run takes about four minutes, since it sets the page up afresh for every button.
+  set_time_limit(30m)
   (pointer, width, height) = each((Pointer.mouse, 800, 500), (:finger, 390, 844))
   tab = open_village(width, height, speed: 4, is_phone: pointer == :finger)
   for showing in Showing.all {
@@ -140,7 +141,7 @@ test "no second click near a button does anything, unless it's on that button" {
 }
 
 test "a second click counts once it's over half a second later, or over twenty pixels away" {
-  set_time_limit(480s)
+  set_time_limit(15m)
   tab = open_village(speed: 4)
   play_to(tab, 60)
   for (later, below, strings) in [(490ms, 20.0, 0), (510ms, 20.0, 1), (100ms, 21.0, 1)] {
@@ -156,7 +157,7 @@ test "a second click counts once it's over half a second later, or over twenty p
 }
 
 test "a key or a drag that comes just after a click still counts" {
-  set_time_limit(480s)
+  set_time_limit(15m)
   tab = open_village(speed: 4)
   play_to(tab, 2400)
   tab.press("[")
@@ -172,7 +173,7 @@ test "a key or a drag that comes just after a click still counts" {
 }
 
 test "a double click on How it works leaves it open, and a later click outside closes it" {
-  set_time_limit(480s)
+  set_time_limit(15m)
   tab = open_village(800, 1200, speed: 4)
   place = middle_of(tab.bounding_box("How it works"))
   poke_twice(tab, :mouse, place)

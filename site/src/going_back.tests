@@ -12,7 +12,7 @@ import ./world/world { World }
 with test_tabs
 
 test "the brackets jump ten seconds back and on, as far as the furthest moment" {
-  set_time_limit(480s)
+  set_time_limit(15m)
   tab = open_village(speed: 4)
   play_to(tab, 3600)
   (colors, screen) = (picture(tab), tab.screen())
@@ -29,7 +29,7 @@ test "the brackets jump ten seconds back and on, as far as the furthest moment" 
 }
 
 test "a line of news plays from five seconds before its story, watching its bird" {
-  set_time_limit(480s)
+  set_time_limit(15m)
   tab = open_village(speed: 4)
   play_to(tab, 1200)
   story = "Karo gives up the mill tree after spending 2.8 bites to save 2."
@@ -60,7 +60,7 @@ test "a line of news plays from five seconds before its story, watching its bird
 }
 
 test "a story from the first five seconds plays from the start" {
-  set_time_limit(480s)
+  set_time_limit(15m)
   tab = open_village(speed: 4)
   play_to(tab, 30)
   tap(tab, vec2(120, 42))
@@ -70,7 +70,7 @@ test "a story from the first five seconds plays from the start" {
 }
 
 test "a snap comes again by itself, and leaves a thin line once it's dropped from the spring" {
-  set_time_limit(900s)
+  set_time_limit(15m)
   tab = open_village(speed: 4)
   play_to(tab, 2700)
   tab.click("Cold snap")
@@ -114,7 +114,7 @@ test "a snap comes again by itself, and leaves a thin line once it's dropped fro
 }
 
 test "a string comes again at its own tick and place, and a new one takes over from it" {
-  set_time_limit(480s)
+  set_time_limit(15m)
   tab = open_village(speed: 4)
   play_to(tab, 600)
   tab.click("Hang a string")
@@ -138,7 +138,7 @@ test "a string comes again at its own tick and place, and a new one takes over f
 }
 
 test "a ninth string is refused while behind, and drops nothing" {
-  set_time_limit(480s)
+  set_time_limit(15m)
   tab = open_village(speed: 4)
   play_to(tab, 60)
   for _ in 0..8 { tab.click("Hang a string") }
@@ -154,7 +154,7 @@ test "a ninth string is refused while behind, and drops nothing" {
 }
 
 test "the second winter goes back only to its own start, where there's no white fade" {
-  set_time_limit(900s)
+  set_time_limit(15m)
   tab = open_village(speed: 4)
   play_to(tab, 120)
   tab.press("[")
@@ -173,7 +173,7 @@ test "the second winter goes back only to its own start, where there's no white 
 }
 
 test "a drag stops at the furthest moment, and keeps the zoom and a bird that's there at its end" {
-  set_time_limit(480s)
+  set_time_limit(15m)
   tab = open_village(speed: 4)
   play_to(tab, 60)
   tab.press("c")
@@ -211,7 +211,7 @@ test "a drag stops at the furthest moment, and keeps the zoom and a bird that's 
 }
 
 test "the strip's tip doesn't cover how far behind the viewer is, or the offers" {
-  set_time_limit(480s)
+  set_time_limit(15m)
   tab = open_village(speed: 4)
   play_to(tab, 60)
   tab.press("[")

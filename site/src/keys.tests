@@ -11,7 +11,7 @@ import ./world/world { World }
 with test_tabs
 
 test "the keys go from owner to owner, and open the help" {
-  set_time_limit(480s)
+  set_time_limit(15m)
   tab = open_village(is_drawn: true)
   tab.set_gpu_drawing(false)
   tab.press("o")
@@ -28,7 +28,7 @@ test "the keys go from owner to owner, and open the help" {
 }
 
 test "the keys alone can hang a string at a chosen place, and watch a wanderer" {
-  set_time_limit(480s)
+  set_time_limit(15m)
   tab = open_village(is_drawn: true)
   tab.press("p")
   tab.set_gpu_drawing(false)
@@ -45,7 +45,7 @@ test "the keys alone can hang a string at a chosen place, and watch a wanderer" 
 }
 
 test "wherever it is, a tap by the keys does what one by the mouse does" {
-  set_time_limit(480s)
+  set_time_limit(15m)
   places = [vec2(4, 50), vec2(196, 75), vec2(100, 5), vec2(28, 95), vec2(152, 55), vec2(96, 100)]
   [by_mouse, by_keys] = [false, true].map(uses_keys => {
     tab = open_village(is_drawn: true)
@@ -63,14 +63,15 @@ test "wherever it is, a tap by the keys does what one by the mouse does" {
 }
 
 test "everything that has a tip can take the focus" {
-  set_time_limit(480s)
+  set_time_limit(15m)
   tab = open_village(is_drawn: true)
   expect tab.count(css("[data-tip]"))
     == tab.count(css(`button[data-tip], [data-tip][tabindex="0"]`))
 }
 
 test "the view and the shortcuts answer the keys at each stop of Tab" {
-  set_time_limit(1920s)
+  // This takes about three minutes, since it draws two frames at every stop.
+  set_time_limit(30m)
   tab = open_village(is_drawn: true)
   tab.press("p")
   tab.press("o")

@@ -8,7 +8,7 @@ import ./helpers/reading { card, persimmons }
 with test_tabs
 
 test "the wheel zooms in, up to four times" {
-  set_time_limit(480s)
+  set_time_limit(15m)
   tab = open_village(is_drawn: true)
   (middle, trunk) = (vec2(100, 62.5), vec2(97.7, 70))
   magnified = middle + (trunk - middle) * 4
@@ -19,7 +19,7 @@ test "the wheel zooms in, up to four times" {
 }
 
 test "the keys zoom and look around, wherever the focus is" {
-  set_time_limit(480s)
+  set_time_limit(15m)
   tab = open_village(is_drawn: true)
   tab.press("p")
   if each(none, some("Hang a string")) is some(button) { tab.focus(button) }
@@ -37,7 +37,7 @@ test "the keys zoom and look around, wherever the focus is" {
 }
 
 test "the camera goes along with a watched bird through a zoom, but not once it's moved away" {
-  set_time_limit(480s)
+  set_time_limit(15m)
   (key, in_the_middle): (Str?, Str) =
     each((none, "Karo"), (some("-"), "Karo"), (some("left"), "Tori"))
   tab = open_village(speed: 4)
@@ -53,7 +53,7 @@ test "the camera goes along with a watched bird through a zoom, but not once it'
 }
 
 test "two fingers zoom in as they spread, and tap nothing as they lift" {
-  set_time_limit(480s)
+  set_time_limit(15m)
   tab = open_village(speed: 4, is_phone: true)
   play_to(tab, 60)
   canvas = css("canvas")

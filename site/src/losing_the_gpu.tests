@@ -15,7 +15,7 @@ test "a browser with no GPU is told so" {
 }
 
 test "the page pauses, and goes on from where it was if the GPU is lost" {
-  set_time_limit(480s)
+  set_time_limit(15m)
   tab = open_village(is_drawn: true)
   tab.click("Pause")
   skip(tab, 50s)
@@ -33,7 +33,7 @@ test "the page pauses, and goes on from where it was if the GPU is lost" {
 }
 
 test "a paused village still has its rings after the GPU is lost" {
-  set_time_limit(480s)
+  set_time_limit(15m)
   tab = open_village(is_drawn: true)
   var world = World(1)
   _ = run_for(edit world, 2)
@@ -45,7 +45,7 @@ test "a paused village still has its rings after the GPU is lost" {
 }
 
 test "losing the GPU changes nothing in the picture, whatever is going on" {
-  set_time_limit(480s)
+  set_time_limit(15m)
   tab = open_village(is_drawn: true)
   tap(tab, vec2(120, 42))
   if each(false, true) { tab.click("Cold snap") }

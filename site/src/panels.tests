@@ -12,7 +12,7 @@ import ./world/world { World }
 with test_tabs
 
 test "the panels count the fruit and the birds, and tell the news" {
-  set_time_limit(480s)
+  set_time_limit(15m)
   tab = open_village(is_drawn: true)
   expect tab.texts(css(".season")) == ["10 days to spring"]
   expect tab.texts(css(".census li")) == ["417 persimmons", "7 owners", "41 wanderers"]
@@ -26,7 +26,7 @@ test "the panels count the fruit and the birds, and tell the news" {
 }
 
 test "a tap hangs a string there, and a ninth is refused" {
-  set_time_limit(480s)
+  set_time_limit(15m)
   tab = open_village(is_drawn: true)
   (spot, fruit) = (vec2(120, 42), vec2(116.7, 43.3))
   expect not is_orange(color_at(tab, fruit))
@@ -44,7 +44,7 @@ test "a tap hangs a string there, and a ninth is refused" {
 }
 
 test "the hint outlasts a right click and a cold snap, and goes for good with a tap or a card" {
-  set_time_limit(480s)
+  set_time_limit(15m)
   hint = "Tap the snow to hang persimmons, or a bird to see what it's thinking."
   tab = open_village(speed: 4)
   play_to(tab, 600)
@@ -74,7 +74,7 @@ test "the help opens at its beginning, however short the window is" {
 // ## The card
 
 test "a tap on a claim shows its owner's sums, and marks the owner in the picture" {
-  set_time_limit(480s)
+  set_time_limit(15m)
   tab = open_village(is_drawn: true)
   world = World(1)
   tap(tab, village.plots[old_tree].crown)
@@ -93,7 +93,7 @@ test "a tap on a claim shows its owner's sums, and marks the owner in the pictur
 }
 
 test "the card says who a bird is, and what it's doing to whom" {
-  set_time_limit(480s)
+  set_time_limit(15m)
   tab = open_village(speed: 4)
   play_to(tab, 690)
   tap_pixel(tab, 251, 209)
@@ -111,7 +111,7 @@ test "the card says who a bird is, and what it's doing to whom" {
 }
 
 test "a bird that can find no food is said to be hungry, and its card closes once it has left" {
-  set_time_limit(1920s)
+  set_time_limit(15m)
   tab = open_village(speed: 4)
   for tick in [22_500, 24_000, 25_500] {
     play_to(tab, tick)
@@ -135,7 +135,7 @@ test "a bird that can find no food is said to be hungry, and its card closes onc
 }
 
 test "a bird isn't said to be dozing until it has landed" {
-  set_time_limit(480s)
+  set_time_limit(15m)
   tab = open_village(speed: 4)
   play_to(tab, 5200)
   tap_pixel(tab, 563, 393)

@@ -19,7 +19,8 @@ fn expect_apart(boxes: [BoundingBox], width: Int, height: Int) {
 }
 
 test "the card is clear of the offers to go on, and of the farewell" {
-  set_time_limit(1920s)
+  // This takes about four minutes, since it plays a whole winter, and resizes the window often.
+  set_time_limit(30m)
   tab = open_village(speed: 4, is_phone: true)
   play_to(tab, 1200)
   for key in ["o", "["] { tab.press(key) }
@@ -42,7 +43,7 @@ test "the card is clear of the offers to go on, and of the farewell" {
 }
 
 test "all six buttons fit on a phone, and each is wide enough for a finger" {
-  set_time_limit(480s)
+  set_time_limit(15m)
   tab = open_village(1280, 800, is_phone: true)
   tab.press("p")
   for width in [721, 720, 390, 389, 320] {
@@ -64,7 +65,7 @@ test "all six buttons fit on a phone, and each is wide enough for a finger" {
 }
 
 test "on a phone a finger drags along the strip, and the offers fit and cover nothing" {
-  set_time_limit(480s)
+  set_time_limit(15m)
   tab = open_village(320, 640, is_phone: true)
   play_to(tab, 1200)
   strip = tab.bounding_box(css(".history"))
@@ -100,7 +101,7 @@ fn check_panels(tab: BrowserTab) -> Text {
 }
 
 test "no panel overlaps another or leaves the window, and sideways they leave two fifths clear" {
-  set_time_limit(1920s)
+  set_time_limit(15m)
   tab = open_village(speed: 4, is_phone: each(true, false))
   check_help(tab)
   play_to(tab, 1800)

@@ -26,7 +26,7 @@ const lane_tree = 1
 // ## The village
 
 test "a stream runs through the snow under a blue sky, which darkens at night" {
-  set_time_limit(480s)
+  set_time_limit(15m)
   tab = open_village(is_drawn: true)
   expect is_blue(color_at(tab, vec2(70, 6))) and color_at(tab, vec2(70, 6)).b > 150
   expect is_snow(color_at(tab, vec2(90, 104)))
@@ -37,7 +37,7 @@ test "a stream runs through the snow under a blue sky, which darkens at night" {
 }
 
 test "each tree stands on a dark trunk, and its fruit hangs where the world has it" {
-  set_time_limit(480s)
+  set_time_limit(15m)
   tab = open_village(is_drawn: true)
   for site, tree in World(1).orchard.trees {
     expect is_dark(color_at(tab, tree.joints[1].at))
@@ -47,7 +47,7 @@ test "each tree stands on a dark trunk, and its fruit hangs where the world has 
 }
 
 test "the village has a telegraph line, snowy roofs, and windows that glow at night" {
-  set_time_limit(480s)
+  set_time_limit(15m)
   tab = open_village(is_drawn: true)
   expect is_dark(color_at(tab, village.poles[3] + vec2(0, 6)))
   house = village.houses[6]
@@ -60,7 +60,7 @@ test "the village has a telegraph line, snowy roofs, and windows that glow at ni
 }
 
 test "cedars stand beside the houses, and smoke rises from the roofs" {
-  set_time_limit(480s)
+  set_time_limit(15m)
   tab = open_village(is_drawn: true)
 
   // These two stand clear of the walls, with their lower boughs against the snow.
@@ -79,7 +79,7 @@ test "cedars stand beside the houses, and smoke rises from the roofs" {
 // ## The birds, and what they leave behind
 
 test "resting thrushes are drawn where the world has them, and facing the right way" {
-  set_time_limit(480s)
+  set_time_limit(15m)
   tab = open_village(is_drawn: true)
   world = World(1)
   for id in 10..14 {
@@ -93,7 +93,7 @@ test "resting thrushes are drawn where the world has them, and facing the right 
 }
 
 test "a chase leaves a streak in its owner's color, which then fades" {
-  set_time_limit(480s)
+  set_time_limit(15m)
   tab = open_village(is_drawn: true)
   var world = World(1), path = List<Vec2>()
   owner = 3
@@ -114,7 +114,7 @@ test "a chase leaves a streak in its owner's color, which then fades" {
 }
 
 test "a bird that takes fright sheds feathers" {
-  set_time_limit(480s)
+  set_time_limit(15m)
   tab = open_village(is_drawn: true)
   var world = World(1), litter = Specks()
   for _ in 0..4 * 60 {
@@ -132,7 +132,7 @@ test "a bird that takes fright sheds feathers" {
 }
 
 test "a fruit that's been eaten is no longer drawn" {
-  set_time_limit(480s)
+  set_time_limit(15m)
   tab = open_village(is_drawn: true)
   var world = World(1)
   _ = run_for(edit world, 76)
@@ -145,7 +145,7 @@ test "a fruit that's been eaten is no longer drawn" {
 }
 
 test "a feast leaves crumbs in the snow" {
-  set_time_limit(480s)
+  set_time_limit(15m)
   tab = open_village(is_drawn: true)
   var world = World(1), litter = Specks()
   for _ in 0..78 * 60 {
@@ -163,7 +163,7 @@ test "a feast leaves crumbs in the snow" {
 // ## Rings
 
 test "a claim is ringed in its color, and its owner wears a scarf to match" {
-  set_time_limit(480s)
+  set_time_limit(15m)
   tab = open_village(is_drawn: true)
   var world = World(1)
   _ = run_for(edit world, 2)
@@ -181,7 +181,7 @@ test "a claim is ringed in its color, and its owner wears a scarf to match" {
 }
 
 test "a ring is whole while guarding pays, and frayed just before its owner gives up" {
-  set_time_limit(480s)
+  set_time_limit(15m)
   tab = open_village(is_drawn: true)
   var world = World(1)
   _ = run_for(edit world, 206)
@@ -199,7 +199,7 @@ test "a ring is whole while guarding pays, and frayed just before its owner give
 }
 
 test "a flock is drawn on the wing, and the ring that it breaks is gone" {
-  set_time_limit(480s)
+  set_time_limit(15m)
   tab = open_village(is_drawn: true)
   var world = World(1)
   _ = run_for(edit world, 68)
@@ -217,7 +217,7 @@ test "a flock is drawn on the wing, and the ring that it breaks is gone" {
 // ## Cold snaps
 
 test "a cold snap frosts the corners of the picture, until it has blown over" {
-  set_time_limit(480s)
+  set_time_limit(15m)
   tab = open_village(is_drawn: true)
   corner = vec2(1, 1)
   expect color_at(tab, corner).r < 150
@@ -231,7 +231,7 @@ test "a cold snap frosts the corners of the picture, until it has blown over" {
 }
 
 test "a cold snap fills the sky with snowflakes" {
-  set_time_limit(480s)
+  set_time_limit(15m)
   tab = open_village(is_drawn: true)
   patch = List.filled_by(300, k => vec2(125 + F32(k % 30), 8 + F32(k / 30)))
   calm = patch.count(at => color_at(tab, at).r > 180)
@@ -242,7 +242,7 @@ test "a cold snap fills the sky with snowflakes" {
 }
 
 test "in a wide window, snow falls at each edge about as thickly as in the middle" {
-  set_time_limit(900s)
+  set_time_limit(15m)
   tab = open_village(1280, 360, is_drawn: true)
   tab.click("Cold snap")
   skip(tab, 6s)

@@ -23,7 +23,7 @@ fn string_seen(tab: BrowserTab, place: Vec2) -> (Bool, Bool) {
 }
 
 test "the button takes a string down at once with its rack, and is grayed out with none up" {
-  set_time_limit(480s)
+  set_time_limit(15m)
   tab = open_village(speed: 4)
   play_to(tab, 600)
   screen = tab.screen()
@@ -45,7 +45,7 @@ test "the button takes a string down at once with its rack, and is grayed out wi
 }
 
 test "while a tree's owner is watched, the newest string goes, and then the one before" {
-  set_time_limit(480s)
+  set_time_limit(15m)
   tab = open_village(speed: 4)
   play_to(tab, 600)
   for place in [right_place, left_place] { tap(tab, place) }
@@ -65,7 +65,7 @@ test "while a tree's owner is watched, the newest string goes, and then the one 
 }
 
 test "the watched owner's string goes, and goes again in a replay whoever is watched" {
-  set_time_limit(480s)
+  set_time_limit(15m)
   tab = open_village(speed: 4)
   play_to(tab, 60)
   tap(tab, right_place)
@@ -88,7 +88,7 @@ test "the watched owner's string goes, and goes again in a replay whoever is wat
 }
 
 test "taking a string down clears the notice about a ninth, and makes room for another" {
-  set_time_limit(480s)
+  set_time_limit(15m)
   tab = open_village(speed: 4)
   play_to(tab, 60)
   for _ in 0..9 { tab.click("Hang a string") }
@@ -100,7 +100,7 @@ test "taking a string down clears the notice about a ninth, and makes room for a
 }
 
 test "a string that's taken down in a replay clears the notice too" {
-  set_time_limit(480s)
+  set_time_limit(15m)
   tab = open_village(speed: 4)
   play_to(tab, 60)
   for _ in 0..8 { tab.press("h") }
@@ -116,7 +116,7 @@ test "a string that's taken down in a replay clears the notice too" {
 }
 
 test "a string is hung and taken down again at the same ticks, and the strip marks both" {
-  set_time_limit(480s)
+  set_time_limit(15m)
   tab = open_village(speed: 4)
   play_to(tab, 600)
   tap(tab, right_place)
@@ -139,7 +139,7 @@ test "a string is hung and taken down again at the same ticks, and the strip mar
 }
 
 test "while behind, X drops what's ahead only if it takes a string down" {
-  set_time_limit(480s)
+  set_time_limit(15m)
   tab = open_village(speed: 4)
   play_to(tab, 600)
   tap(tab, right_place)
@@ -155,7 +155,7 @@ test "while behind, X drops what's ahead only if it takes a string down" {
 }
 
 test "an owner that's left with no fruit gives up as its string goes, and once in a replay" {
-  set_time_limit(480s)
+  set_time_limit(15m)
   tab = open_village(speed: 4)
   play_to(tab, 60)
   tap(tab, right_place)
@@ -176,7 +176,7 @@ test "an owner that's left with no fruit gives up as its string goes, and once i
 }
 
 test "an owner whose cost is left above its saving gives up as its string goes" {
-  set_time_limit(480s)
+  set_time_limit(15m)
   tab = open_village(speed: 4)
   play_to(tab, 60)
   tap(tab, vec2(170, 42))
@@ -187,7 +187,7 @@ test "an owner whose cost is left above its saving gives up as its string goes" 
 }
 
 test "an owner that has outlived its string loses the one that it's guarding now" {
-  set_time_limit(480s)
+  set_time_limit(15m)
   tab = open_village(speed: 4)
   for (tick, place) in [(60, vec2(185, 74)), (660, vec2(198, 74)), (19_700, left_place)] {
     play_to(tab, tick)
@@ -202,7 +202,7 @@ test "an owner that has outlived its string loses the one that it's guarding now
 }
 
 test "an owner that's left with part of a tree is that tree's owner, and keeps its color" {
-  set_time_limit(480s)
+  set_time_limit(15m)
   tab = open_village(speed: 4)
   play_to(tab, 60)
   tap(tab, vec2(30, 42))
@@ -224,7 +224,7 @@ test "an owner that's left with part of a tree is that tree's owner, and keeps i
 }
 
 test "three marks in one tick are each at a height of their own" {
-  set_time_limit(480s)
+  set_time_limit(15m)
   tab = open_village(speed: 4)
   play_to(tab, 600)
   for key in ["h", "x", "c"] { tab.press(key) }
@@ -235,7 +235,7 @@ test "three marks in one tick are each at a height of their own" {
 }
 
 test "no string can be taken down in spring" {
-  set_time_limit(900s)
+  set_time_limit(15m)
   tab = open_village(speed: 4)
   play_to(tab, 28_790)
   expect persimmons(tab) == "60 persimmons"

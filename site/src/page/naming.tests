@@ -50,7 +50,7 @@ fn all_that_is_said(world: World) -> List<Text> {
 // The viewer hangs strings beside the trees and each other, and takes them down again. For the
 // second half of each day, none is up.
 test "a claim is named for what it holds, and no string is spoken of long after the last has gone" {
-  set_time_limit(600s)
+  set_time_limit(300s)
   var outlived = 0
   for seed in 1..=4 {
     var world = World(seed), viewer = Dice(-seed), last_up = 0
