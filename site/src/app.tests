@@ -165,7 +165,7 @@ test "a new winter has none of the last one's frost, crumbs or rings" {
 }
 
 test "whatever the last winter held, a new one looks the same, at the viewer's zoom and speed" {
-  // This takes about three minutes, since it draws in two tabs and compares them pixel by pixel.
+  // This takes about four minutes, since it draws in two tabs and compares them pixel by pixel.
   set_time_limit(30m)
   used = open_village(is_drawn: true)
   (_, specks) = make_a_mess(used)

@@ -19,7 +19,7 @@ fn expect_apart(boxes: [BoundingBox], width: Int, height: Int) {
 }
 
 test "the card is clear of the offers to go on, and of the farewell" {
-  // This takes about four minutes, since it plays a whole winter, and resizes the window often.
+  // This takes four to seven minutes, since it plays a whole winter and resizes the window often.
   set_time_limit(30m)
   tab = open_village(speed: 4, is_phone: true)
   play_to(tab, 1200)

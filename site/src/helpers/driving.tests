@@ -1,7 +1,7 @@
 // Ways for a page test to open the village, let time pass, and use the controls.
 //
 // A test that opens the village begins with `set_time_limit(15m)`, which can't be put in a helper.
-// Chromium's GPU is drawn in software, so on four cores such a test takes from ten seconds to two
+// Chromium's GPU is drawn in software, so on four cores such a test takes from ten seconds to three
 // minutes, and several times that on a busy machine. The limit is only there to end one that hangs.
 // The few that need longer say why.
 import shading { Vec2, vec2 }
